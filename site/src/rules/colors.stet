@@ -1,0 +1,55 @@
+// Colors, and pictures that are made of them.
+import ./grid { Grid }
+
+// A color is 0xRRGGBB. Two are the same only if every bit is.
+pub type Color = Int where 0 <= it <= 0xffffff
+
+pub type Picture = Grid<Color>
+
+pub fn from_channels(red: u8, green: u8, blue: u8) -> Color {
+  Int(red) * 0x10000 + Int(green) * 0x100 + blue
+}
+
+pub fn channels(color: Color) -> (u8, u8, u8) {
+  (u8(color / 0x10000), u8(color / 0x100 % 0x100), u8(color % 0x100))
+}
+
+pub fn to_hex(color: Color) -> Text { "#{color.hex(6)}" }
+
+pub fn from_hex(text: Str) -> Color? {
+  digits = try text.strip_prefix("#")
+  if digits.size != 6 { return none }
+  Color.of(try digits.parse_digits(16))
+}
+
+// How unlike two colors look. The eye notices green most, and blue least.
+pub fn distance(a: Color, b: Color) -> Int {
+  (red_a, green_a, blue_a) = channels(a)
+  (red_b, green_b, blue_b) = channels(b)
+  (red, green, blue) = (Int(red_a) - red_b, Int(green_a) - green_b, Int(blue_a) - blue_b)
+  3 * red * red + 4 * green * green + 2 * blue * blue
+}
+
+// How many of the pixels have each color, in the order that the colors first appear.
+pub fn tally(pixels: [Color]) -> Map<Color, Int> {
+  var counts = Map<Color, Int>()
+  for color in pixels { counts.increment(color) }
+  counts
+}
+
+// The different colors among the pixels, with the most used first.
+pub fn by_use(pixels: [Color]) -> List<Color> {
+  counts = tally(pixels)
+  counts.keys().sorted_by(color => -counts[color])
+}
+
+expect to_hex(0x0a0b0c) == "#0a0b0c"
+expect from_hex("#FFa000") == 0xffa000
+expect from_hex("#fff") is none and from_hex("ffa000") is none and from_hex("#+fa000") is none
+expect by_use([7, 9, 9, 8, 9, 8]) == [9, 8, 7]
+
+test "a color survives being written as text or split into channels" (color: Color) {
+  expect from_hex(to_hex(color)) == color
+  (red, green, blue) = channels(color)
+  expect from_channels(red, green, blue) == color
+}

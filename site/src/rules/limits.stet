@@ -1,0 +1,57 @@
+// What a console can show, and how that divides a scene into cells.
+import ./colors { Color, Picture }
+import ./grid { Grid, Point, Side }
+
+pub type TileSide = Int where 4 <= it <= 32, "Enter a size from 4 to 32 pixels."
+pub type PaletteCount = Int where 1 <= it <= 16, "Enter from 1 to 16 palettes."
+
+// With at most 16 colors, each pixel of an exported tile is one hex digit.
+pub type ColorCount = Int where 2 <= it <= 16, "Enter from 2 to 16 colors."
+pub type SlotCount = Int where 1 <= it <= 2048, "Enter from 1 to 2,048 slots."
+
+pub data Limits {
+  tile_width: TileSide,
+  tile_height: TileSide,
+  palettes: PaletteCount,
+  colors: ColorCount,
+  slots: SlotCount,
+}
+
+// A cell is a place in the scene that one tile covers. A scene needn't be a whole number of cells,
+// and then its last column or row hangs over the edge.
+pub fn Limits.columns(self, scene_width: Side) -> Side { (scene_width - 1) / @tile_width + 1 }
+
+pub fn Limits.rows(self, scene_height: Side) -> Side { (scene_height - 1) / @tile_height + 1 }
+
+pub fn Limits.tile_area(self) -> Int { @tile_width * @tile_height }
+
+// The cell that a pixel is in.
+pub fn Limits.cell_of(self, pixel: Point) -> Point {
+  Point { x: pixel.x.floor_div(@tile_width), y: pixel.y.floor_div(@tile_height) }
+}
+
+// The top left pixel of a cell.
+pub fn Limits.corner_of(self, cell: Point) -> Point {
+  Point { x: cell.x * @tile_width, y: cell.y * @tile_height }
+}
+
+// What's painted in one cell.
+pub fn Limits.block(self, scene: Picture, column: Size, row: Size) -> Picture {
+  scene.cut(column * @tile_width, row * @tile_height, @tile_width, @tile_height)
+}
+
+// What's painted in every cell.
+pub fn Limits.blocks(self, scene: Picture) -> Grid<Picture> {
+  grid.filled_by(@columns(scene.width), @rows(scene.height), (column, row) => {
+    @block(scene, column, row)
+  })
+}
+
+test "a scene that isn't a whole number of tiles gets cells that hang over its edges" {
+  limits = Limits { tile_width: 4, tile_height: 8, palettes: 1, colors: 4, slots: 9 }
+  scene: Picture = grid.filled_by(9, 8, (x, y) => Color(x + 10 * y))
+  blocks = limits.blocks(scene)
+  expect (blocks.width, blocks.height) == (3, 1)
+  expect blocks.at(1, 0).items[..5] == [4, 5, 6, 7, 14]
+  expect blocks.at(2, 0).items[..5] == [8, 8, 8, 8, 18]
+}
