@@ -18,6 +18,11 @@ pub table Flip | is_across: Bool | is_down: Bool {
 }
 
 pub fn filled_by<T>(width: Side, height: Side, item_at: pure fn(Int, Int) -> T) -> Grid<T> {
+  claim result.width == width and result.height == height
+  claim every y in 0..height {
+    every x in 0..width { identical(result.at(x, y), item_at(x, y)) }
+  }
+
   Grid { width, height, items: List.filled_by(width * height, i => item_at(i % width, i / width)) }
 }
 

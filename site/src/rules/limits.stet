@@ -47,6 +47,46 @@ pub fn Limits.blocks(self, scene: Picture) -> Grid<Picture> {
   })
 }
 
+// Puts the cells' blocks back together, and trims what hangs over the edges.
+pub fn Limits.join(self, blocks: Grid<Picture>, width: Side, height: Side) -> Picture {
+  require @covers(blocks, width, height)
+  claim never panics
+
+  grid.filled_by(width, height, (x, y) => @pixel(blocks, x, y))
+}
+
+// Whether there's a block of the right size for each cell of a scene of this size.
+fn Limits.covers(self, blocks: Grid<Picture>, width: Side, height: Side) -> Bool {
+  blocks.width == @columns(width)
+    and blocks.height == @rows(height)
+    and blocks.items.all(block => block.width == @tile_width and block.height == @tile_height)
+}
+
+fn Limits.pixel(self, blocks: Grid<Picture>, x: Int, y: Int) -> Color {
+  block = blocks.at(x / @tile_width, y / @tile_height)
+  block.at(x % @tile_width, y % @tile_height)
+}
+
+pub proof fn Limits.blocks_join_up(self, scene: Picture) {
+  claim @join(@blocks(scene), scene.width, scene.height) == scene
+
+  prove every i in 0..scene.items.size {
+    @pixel(@blocks(scene), i % scene.width, i / scene.width) == scene.items[i]
+  } by {
+    @pixel_is_in_its_block(scene, i % scene.width, i / scene.width)
+  }
+}
+
+proof fn Limits.pixel_is_in_its_block(self, scene: Picture, x: Size, y: Size) {
+  require scene.has(x, y)
+
+  claim @pixel(@blocks(scene), x, y) == scene.at(x, y)
+
+  spec block = @blocks(scene).at(x / @tile_width, y / @tile_height)
+
+  prove block == @block(scene, x / @tile_width, y / @tile_height)
+}
+
 test "a scene that isn't a whole number of tiles gets cells that hang over its edges" {
   limits = Limits { tile_width: 4, tile_height: 8, palettes: 1, colors: 4, slots: 9 }
   scene: Picture = grid.filled_by(9, 8, (x, y) => Color(x + 10 * y))
@@ -54,4 +94,5 @@ test "a scene that isn't a whole number of tiles gets cells that hang over its e
   expect (blocks.width, blocks.height) == (3, 1)
   expect blocks.at(1, 0).items[..5] == [4, 5, 6, 7, 14]
   expect blocks.at(2, 0).items[..5] == [8, 8, 8, 8, 18]
+  expect limits.join(blocks, 9, 8) == scene
 }

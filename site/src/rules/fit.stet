@@ -1,0 +1,108 @@
+// Decides how each cell of a scene is drawn. The search for good palettes and tiles is elsewhere,
+// and isn't trusted: whatever it proposes, a Fit keeps the limits and misdraws nothing.
+import ./colors { Picture }
+import ./grid { Flip, Grid }
+import ./limits { Limits }
+import ./sheet { Sheet }
+import ./tileset { Palette, Placement, Tile, Tileset }
+
+pub type Fit {
+  pub readonly scene: Picture,
+  pub readonly limits: Limits,
+  pub readonly tileset: Tileset,
+
+  // A cell that has no placement is unfitted.
+  pub readonly cells: Grid<Placement?>,
+}
+  // There are never too many palettes, colors in a palette, or tiles.
+  claim @tileset.obeys(@limits)
+
+  // Every cell of the scene is either unfitted, or drawn exactly as it was painted.
+  claim @cells.width == @limits.columns(@scene.width)
+    and @cells.height == @limits.rows(@scene.height)
+  claim every i, cell in @cells.items {
+    if cell is some(placement) { @tileset.draw(placement) == @limits.blocks(@scene).items[i] }
+  }
+
+pub fn Fit.new(scene: Picture, limits: Limits, proposed: Tileset) -> Fit {
+  claim result.scene == scene and result.limits == limits
+
+  tileset = within_limits(proposed, limits)
+  views = views_of(tileset.tiles)
+  cells = limits.blocks(scene).map(block => place(block, tileset, views))
+  Fit { scene, limits, tileset, cells }
+}
+
+// Leaves out whatever the console has no room for. The cells that needed it will be unfitted.
+fn within_limits(proposed: Tileset, limits: Limits) -> Tileset {
+  palettes = proposed.palettes.filter(palette => palette.entries.size <= limits.colors)
+  tiles = proposed.tiles.filter(tile => {
+    tile.width == limits.tile_width and tile.height == limits.tile_height
+  })
+
+  Tileset {
+    palettes: palettes.first_items(limits.palettes),
+    tiles: tiles.first_items(limits.slots),
+  }
+}
+
+// Every way that one of the tiles can look once it's flipped, with the slot and flip that give it.
+fn views_of(tiles: [Tile]) -> Map<Tile, (Size, Flip)> {
+  claim are_views_of(result, tiles)
+
+  var views = Map<Tile, (Size, Flip)>()
+  for slot, tile in tiles {
+    for flip in Flip.all {
+      flipped = tile.flipped(flip)
+      if not views.has(flipped) { views[flipped] = (slot, flip) }
+    }
+  }
+
+  views
+}
+
+spec fn are_views_of(views: Map<Tile, (Size, Flip)>, tiles: [Tile]) -> Bool {
+  every flipped, source in views {
+    source.0 < tiles.size and tiles[source.0].flipped(source.1) == flipped
+  }
+}
+
+fn place(block: Picture, tileset: Tileset, views: Map<Tile, (Size, Flip)>) -> Placement? {
+  proved require are_views_of(views, tileset.tiles)
+  claim if result is some(placement) { tileset.draw(placement) == block }
+
+  for number, palette in tileset.palettes {
+    tile = palette.encode(block) else continue
+    (slot, flip) = views.get(tile) else continue
+    return Placement { slot, palette: number, flip }
+  }
+
+  none
+}
+
+pub fn Fit.unfitted_count(self) -> Int { @cells.items.count(cell => cell is none) }
+
+// The palettes, tiles and map, if every cell is fitted.
+pub fn Fit.sheet(self) -> Sheet? {
+  claim (result is none) == @cells.items.any(cell => cell is none)
+  claim if result is some(sheet) { sheet.limits == @limits and sheet.rebuild() == @scene }
+
+  proof @limits.blocks_join_up(@scene)
+  var placements = List<Placement>()
+  for cell in @cells.items { placements.push(try cell) }
+  map = Grid { width: @cells.width, height: @cells.height, items: placements }
+  prove every i, placement in map.items {
+    @tileset.draw(placement) == @limits.blocks(@scene).items[i]
+  }
+
+  sheet = Sheet {
+    limits: @limits,
+    width: @scene.width,
+    height: @scene.height,
+    tileset: @tileset,
+    map,
+  }
+
+  prove sheet.blocks() == @limits.blocks(@scene)
+  sheet
+}

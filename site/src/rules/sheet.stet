@@ -1,0 +1,29 @@
+// What's exported: the palettes, the tiles and the map. It has none of the painted pixels.
+import ./colors { Color, Picture }
+import ./grid { Grid, Side }
+import ./limits { Limits }
+import ./tileset { Placement, Tileset }
+
+pub data Sheet { limits: Limits, width: Side, height: Side, tileset: Tileset, map: Grid<Placement> }
+
+// Draws the scene as a console would. It's none if the sheet breaks its own limits, if its map is
+// the wrong size, or if the map names a tile, a palette or a color that isn't there.
+pub fn Sheet.rebuild(self) -> Picture? {
+  if not @tileset.obeys(@limits) { return none }
+  if @map.width != @limits.columns(@width) or @map.height != @limits.rows(@height) { return none }
+
+  @limits.join(try @blocks(), @width, @height)
+}
+
+pub fn Sheet.blocks(self) -> Grid<Picture>? {
+  claim (result is none) == @map.items.any(placement => @tileset.draw(placement) is none)
+  claim if result is some(blocks) {
+    blocks.width == @map.width
+      and blocks.height == @map.height
+      and every i, placement in @map.items { @tileset.draw(placement) == blocks.items[i] }
+  }
+
+  var drawn = List<Picture>()
+  for placement in @map.items { drawn.push(try @tileset.draw(placement)) }
+  Grid { width: @map.width, height: @map.height, items: drawn }
+}

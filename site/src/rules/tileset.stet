@@ -1,0 +1,71 @@
+// Palettes and tiles, and what a console shows when it draws one with the other.
+import ./colors { Color, Picture }
+import ./grid { Flip, Grid }
+import ./limits { Limits }
+
+// An entry may be unused, since the colors after it may have to line up with another palette's.
+pub data Palette { entries: List<Color?> }
+
+// A tile has no colors of its own. Each of its pixels is a position in a palette.
+pub type Tile = Grid<Size>
+
+// How one cell is drawn.
+pub data Placement { slot: Size, palette: Size, flip: Flip }
+
+// A tile's position in `tiles` is its slot.
+pub data Tileset { palettes: List<Palette>, tiles: List<Tile> }
+
+pub fn Palette.has(self, color: Color) -> Bool { @entries.has(some(color)) }
+
+pub fn Palette.colors(self) -> List<Color> { @entries.filter_map(entry => entry) }
+
+pub fn Palette.color(self, index: Size) -> Color? {
+  if index < @entries.size { @entries[index] } else { none }
+}
+
+// The tile that shows `block` in this palette, or none if the palette lacks one of its colors.
+pub fn Palette.encode(self, block: Picture) -> Tile? {
+  claim if result is some(tile) { @decode(tile) == block }
+
+  var indexes = List<Size>()
+  for color in block.items { indexes.push(try @entries.find(some(color))) }
+  Grid { width: block.width, height: block.height, items: indexes }
+}
+
+// What a tile looks like in this palette, or none if it uses an entry that has no color.
+pub fn Palette.decode(self, tile: Tile) -> Picture? {
+  var pixels = List<Color>()
+  for index in tile.items { pixels.push(try @color(index)) }
+  Grid { width: tile.width, height: tile.height, items: pixels }
+}
+
+pub fn Tileset.obeys(self, limits: Limits) -> Bool {
+  @palettes.size <= limits.palettes
+    and @palettes.all(palette => palette.entries.size <= limits.colors)
+    and @tiles.size <= limits.slots
+    and @tiles.all(tile => tile.width == limits.tile_width and tile.height == limits.tile_height)
+}
+
+// What the console shows for a placement, or none if that names something that isn't there.
+pub fn Tileset.draw(self, placement: Placement) -> Picture? {
+  tile = try @tiles.get(placement.slot)
+  palette = try @palettes.get(placement.palette)
+  palette.decode(tile.flipped(placement.flip))
+}
+
+test "a placement is drawn with its own palette and flip" {
+  tileset = Tileset {
+    palettes: [
+      Palette { entries: [10, 11] },
+      Palette { entries: [20, 21] },
+      Palette { entries: [30, none] },
+    ],
+    tiles: [Grid { width: 2, height: 2, items: [1, 0, 0, 0] }],
+  }
+
+  expect tileset.draw(Placement { slot: 0, palette: 0, flip: :unflipped })?.items
+    == [11, 10, 10, 10]
+  expect tileset.draw(Placement { slot: 0, palette: 1, flip: :down })?.items == [20, 20, 21, 20]
+  expect tileset.draw(Placement { slot: 0, palette: 2, flip: :down }) is none
+  expect tileset.draw(Placement { slot: 1, palette: 0, flip: :down }) is none
+}
