@@ -1,0 +1,103 @@
+// Groups the cells' colors into a few palettes. Doing that perfectly can take for ever, so the
+// search has a fixed allowance of work, and gives the same answer on every machine.
+import ../rules/colors { Color, Picture }
+import ../rules/limits { Limits }
+
+// Different colors, in no order that matters yet.
+pub type Group = List<Color>
+
+// An allowance counts how often a color is looked for in a group.
+const first_search_allowance = 1_500_000
+const regrouping_allowance = 150_000
+const total_regrouping_allowance = 3_000_000
+
+// Returns a group for each palette, of which some may be empty. If the blocks don't all fit, it
+// gives up on those that would take the fewest pixels to repaint.
+pub fn pack(blocks: [Picture], limits: Limits) -> List<Group> {
+  needs = needs_of(blocks, limits)
+  var allowance = first_search_allowance
+  pack_all(needs, limits, edit allowance) else pack_most(needs, limits)
+}
+
+// The sets of colors that have to share a palette, with those that matter most first. A set can be
+// got rid of by repainting the rarest color in each of its blocks, so that's what it's worth.
+fn needs_of(blocks: [Picture], limits: Limits) -> List<Group> {
+  var worth = Map<Group, Int>()
+  for block in blocks {
+    counts = colors.tally(block.items)
+    if counts.size > limits.colors { continue }
+    worth.get_or_insert(counts.keys().sorted(), 0) += counts.values().min() else 0
+  }
+
+  worth.keys().sorted_by(need => -worth[need])
+}
+
+fn pack_all(needs: [Group], limits: Limits, edit allowance: Int) -> List<Group>? {
+  allowance -= needs.sum(need => need.size)
+  if Set.of(needs.flatten()).size > limits.palettes * limits.colors { return none }
+  search(List.filled(limits.palettes, Group()), needs, limits.colors, edit allowance)
+}
+
+// Takes the needs in order, and keeps each one that can be fitted beside those already kept.
+fn pack_most(needs: [Group], limits: Limits) -> List<Group> {
+  var groups = List.filled(limits.palettes, Group()), kept = List<Group>()
+  var total_allowance = total_regrouping_allowance
+  for need in needs {
+    kept.push(need)
+    if homes_for(need, groups, limits.colors).first() is some(home) {
+      add_to(edit groups[home], need)
+    } else if regroup(kept, limits, edit total_allowance) is some(regrouped) {
+      groups = regrouped
+    } else {
+      kept.pop()
+    }
+  }
+
+  groups
+}
+
+fn regroup(needs: [Group], limits: Limits, edit total_allowance: Int) -> List<Group>? {
+  if total_allowance <= 0 { return none }
+  var allowance = regrouping_allowance
+  groups = pack_all(needs, limits, edit allowance)
+  total_allowance -= regrouping_allowance - allowance
+  groups
+}
+
+// Backtracks over where each need goes. It always settles the need that has the fewest homes left,
+// so that a dead end shows early.
+fn search(groups: [Group], needs: [Group], capacity: Int, edit allowance: Int) -> List<Group>? {
+  allowance -= 2 * groups.size * needs.sum(need => need.size)
+  unmet = needs.filter(need => not groups.any(group => missing(need, group) == 0))
+  hardest = unmet.min_by(need => (homes_for(need, groups, capacity).size, -need.size))
+    else return groups.list()
+
+  for home in homes_for(hardest, groups, capacity) {
+    if allowance <= 0 { break }
+    var grown = groups.list()
+    add_to(edit grown[home], hardest)
+    if search(grown, unmet, capacity, edit allowance) is some(packed) { return packed }
+  }
+
+  none
+}
+
+// The groups that have room for a need, starting with those that it adds the least to. The empty
+// ones are all alike, so only one of them is worth trying.
+fn homes_for(need: Group, groups: [Group], capacity: Int) -> List<Int> {
+  first_empty = groups.find_where(group => group.is_empty())
+  var homes = List<(Int, Int, Int)>()
+  for number, group in groups {
+    if group.is_empty() and first_empty != number { continue }
+    added = missing(need, group)
+    if group.size + added <= capacity { homes.push((added, group.size, number)) }
+  }
+
+  homes.sorted().map(home => home.2)
+}
+
+fn missing(need: Group, group: Group) -> Int { need.count(color => not group.has(color)) }
+
+fn add_to(edit group: Group, need: Group) {
+  for color in need { group.push_unique(color) }
+}
