@@ -27,9 +27,14 @@ pub fn Palette.color(self, index: Size) -> Color? {
 pub fn Palette.encode(self, block: Picture) -> Tile? {
   claim if result is some(tile) { @decode(tile) == block }
 
-  var indexes = List<Size>()
-  for color in block.items { indexes.push(try @entries.find(some(color))) }
-  Grid { width: block.width, height: block.height, items: indexes }
+  Grid { width: block.width, height: block.height, items: try @positions_of(block.items) }
+}
+
+// Where each of the colors is, or none if the palette lacks one.
+pub fn Palette.positions_of(self, wanted: [Color]) -> List<Size>? {
+  var positions = List<Size>()
+  for color in wanted { positions.push(try @entries.find(some(color))) }
+  positions
 }
 
 // What a tile looks like in this palette, or none if it uses an entry that has no color.

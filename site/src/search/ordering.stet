@@ -1,0 +1,92 @@
+// Decides where in its palette each color goes. Two blocks that differ only in color can share a
+// tile only if their palettes hold the matching colors at the same positions.
+import ../rules/limits { Limits }
+import ../rules/tileset { Palette }
+import ./families { Coloring, Family, Indexing }
+import ./packing { Group }
+
+// The allowance counts how often a member is tried against a palette.
+const ordering_allowance = 600_000
+
+// Starts with the groups in any order, and keeps making the moves that save a tile. A move may copy
+// a color into a palette's spare room, but never takes one out.
+pub fn order(groups: [Group], all_families: [Family], limits: Limits) -> List<Palette> {
+  var palettes = groups.map(group => {
+    Palette {
+      entries: List.filled_by(limits.colors, index => group.get(index).map(color => color)),
+    }
+  })
+
+  // A family with many colors says the most about how the palettes should line up.
+  shared = all_families
+    .filter(family => family.members.size > 1)
+    .sorted_by(family => -family.region_count())
+  var search = Search { families: shared, palettes, tile_count: count_tiles(shared, palettes) }
+  loop {
+    before = search.tile_count
+    for family in shared { search.merge(family) }
+    if search.tile_count == before { return search.palettes }
+  }
+}
+
+type Search {
+  families: List<Family>,
+  palettes: List<Palette>,
+  tile_count: Int,
+  allowance: Int = ordering_allowance,
+}
+
+// Tries to get each member onto one of the other tiles that its family already needs.
+fn Search.merge(edit self, family: Family) {
+  for member in family.members {
+    if @allowance <= 0 { return }
+    @allowance -= family.members.size * @palettes.size
+    own = member.indexings(@palettes)
+    if own.is_empty() { continue }
+    for indexing in family.indexings(@palettes) {
+      if own.has(indexing) { continue }
+      if member.colorings.any(coloring => @try_lining_up(coloring, indexing)) { break }
+    }
+  }
+}
+
+// Returns true if some palette was changed to show the coloring by this indexing, to save a tile.
+fn Search.try_lining_up(edit self, coloring: Coloring, indexing: Indexing) -> Bool {
+  // Spare room is scarce, so start with the palettes that already have the colors.
+  numbers = List
+    .filled_by(@palettes.size, number => number)
+    .sorted_by(number => coloring.count(color => not @palettes[number].has(color)))
+
+  for number in numbers {
+    if @allowance <= 0 { break }
+    @allowance -= 1
+    moved = lined_up(@palettes[number], coloring, indexing) else continue
+    var trial = copy @palettes
+    trial[number] = moved
+    @allowance -= @families.sum(family => family.members.size) * trial.size
+    tile_count = count_tiles(@families, trial)
+    if tile_count < @tile_count {
+      @palettes = trial
+      @tile_count = tile_count
+      return true
+    }
+  }
+
+  false
+}
+
+// The palette with each of the colors at its given position, or none if there's no room for them.
+fn lined_up(palette: Palette, coloring: Coloring, indexing: Indexing) -> Palette? {
+  var entries = palette.entries
+  for region, color in coloring {
+    position = entries.find(some(color)) else try entries.find(none)
+    entries[position] = color
+    entries.swap(position, indexing[region])
+  }
+
+  Palette { entries }
+}
+
+fn count_tiles(all_families: [Family], palettes: [Palette]) -> Int {
+  all_families.sum(family => family.indexings(palettes).size)
+}

@@ -1,0 +1,48 @@
+import ../rules/colors { Picture }
+import ../rules/sketches { budget, inks, palette, sketch }
+
+// Orders the groups for a scene, and gives the palettes and how many tiles they need.
+fn ordered(scene: Picture, groups: [Str], limits: Limits) -> (List<Palette>, Int) {
+  all_families = families.families_of(limits.blocks(scene).items)
+  palettes = order(groups.map(inks), all_families, limits)
+  (palettes, count_tiles(all_families, palettes))
+}
+
+fn recolored_pair() -> Picture {
+  sketch([
+    "abcc zzyx",
+    "bbcc zzyy",
+    "cccc zzzz",
+    "cccc zzzz",
+  ])
+}
+
+test "palettes are lined up so that a flipped recoloring shares a tile" {
+  (palettes, tile_count) = ordered(recolored_pair(), ["abc", "zxy"], budget(2, 3, 9))
+  expect tile_count == 1
+  expect palettes == [palette("cab"), palette("zxy")]
+}
+
+test "colors are copied into a spare palette to save a tile" {
+  expect ordered(recolored_pair(), ["abcxyz", ""], budget(2, 6, 9)).1 == 1
+}
+
+test "a recoloring needs its own tile if there's only one palette" {
+  expect ordered(recolored_pair(), ["abcxyz"], budget(1, 6, 9)).1 == 2
+}
+
+test "a symmetrical shape can be lined up either way round" {
+  scene = sketch([
+    "aabb xxyy abbb yxxx",
+    "aabb xxyy bbbb xxxx",
+    "aabb xxyy bbbb xxxx",
+    "aabb xxyy bbbb xxxx",
+  ])
+
+  expect ordered(scene, ["ab", "xy"], budget(2, 2, 9)).1 == 2
+}
+
+test "lining up keeps every color, and needs room for the new ones" {
+  expect lined_up(palette("ab_"), inks("cb"), [0, 2]) == palette("cab")
+  expect lined_up(palette("ab"), inks("c"), [0]) is none
+}
