@@ -1,0 +1,89 @@
+// Finds what the console can already draw that's most like a given block.
+import ../rules/colors { Picture }
+import ../rules/grid { Flip }
+import ../rules/tileset { Palette, Placement, Tile, Tileset }
+
+// A block's nearest likeness is almost always in a palette that has most of its colors.
+const palettes_tried = 2
+
+// Stands for a color that a palette lacks. No tile has it.
+const no_position = 16
+
+// Every tile in each of its four flips.
+pub type Gallery { entries: List<Entry> }
+
+data Entry { slot: Size, flip: Flip, tile: Tile }
+
+// `difference` counts the pixels that would have to change.
+pub data Likeness { placement: Placement, difference: Int }
+
+pub fn Gallery.new(tiles: [Tile]) -> Gallery {
+  var entries = List<Entry>()
+  for slot, tile in tiles {
+    for flip in Flip.all { entries.push(Entry { slot, flip, tile: tile.flipped(flip) }) }
+  }
+
+  Gallery { entries }
+}
+
+// The nearest drawing of `block` that doesn't use the slot `except`, if it differs by no more than
+// `within` pixels.
+pub fn Gallery.nearest(
+  self,
+  block: Picture,
+  palettes: [Palette],
+  within: Int,
+  except: Size? = none,
+) -> Likeness? {
+  var best: Likeness? = none, most = within
+  for (number, positions) in closest_palettes(block, palettes) {
+    if positions.count(position => position == no_position) > most { break }
+    for entry in @entries {
+      difference = difference_within(positions, entry.tile.items, most) else continue
+      if entry.slot == except or palettes[number].decode(entry.tile) is none { continue }
+      placement = Placement { slot: entry.slot, palette: number, flip: entry.flip }
+      best = Likeness { placement, difference }
+      most = difference - 1
+    }
+  }
+
+  best
+}
+
+// The slot of the tile that's most like the one in `slot`, and how many pixels they differ by.
+pub fn Gallery.neighbor(self, tile: Tile, slot: Size, within: Int) -> (Size, Int)? {
+  var best: (Size, Int)? = none, most = within
+  for entry in @entries {
+    difference = difference_within(tile.items, entry.tile.items, most) else continue
+    if entry.slot == slot { continue }
+    best = (entry.slot, difference)
+    most = difference - 1
+  }
+
+  best
+}
+
+// The palettes that have the most of a block's pixels, each with the block's positions in it.
+fn closest_palettes(block: Picture, palettes: [Palette]) -> List<(Size, List<Size>)> {
+  var found = List<(Size, List<Size>)>()
+  for number, palette in palettes {
+    found.push(
+      (number, block.items.map(color => Size(palette.entries.find(some(color)) else no_position)))
+    )
+  }
+
+  found.sort_by(it => it.1.count(position => position == no_position))
+  found.truncate(palettes_tried)
+  found
+}
+
+// Gives up as soon as there are more than `most` differences, which is what keeps a search quick.
+fn difference_within(a: [Size], b: [Size], most: Int) -> Int? {
+  var difference = 0
+  for i, position in a {
+    if position != b[i] { difference += 1 }
+    if difference > most { return none }
+  }
+
+  difference
+}

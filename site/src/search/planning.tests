@@ -1,0 +1,70 @@
+import random
+import ../rules/colors { Color }
+import ../rules/fit { Fit }
+import ../rules/grid { Flip, Grid }
+import ../rules/sketches { budget, sketch }
+
+fn fitted(scene: Picture, limits: Limits) -> Fit { Fit(scene, limits, plan(scene, limits)) }
+
+fn fitted_cells(fit: Fit) -> List<Bool> { fit.cells.items.map(cell => cell is not none) }
+
+test "all four flips of a tile, in two palettes, take one slot" {
+  scene = sketch([
+    "bbba abbb aaaa aaaa xxxx",
+    "baaa aaab aaaa aaaa xxxx",
+    "aaaa aaaa baaa aaab xxxy",
+    "aaaa aaaa bbba abbb xyyy",
+  ])
+
+  fit = fitted(scene, budget(2, 2, 1))
+  expect fit.tileset.tiles.size == 1 and fit.sheet()?.rebuild() == scene
+}
+
+test "a tile that's turned on its side isn't a flip" {
+  scene = sketch(["bbbb baaa", "aaaa baaa", "aaaa baaa", "aaaa baaa"])
+  expect plan(scene, budget(1, 2, 9)).tiles.size == 2
+}
+
+test "the tile that goes without a slot is the one that's nearly another" {
+  scene = sketch([
+    "abab aaaa aaaa aaaa bbbb",
+    "baba abaa aaaa aaaa bbbb",
+    "abab aaaa aaaa aaaa bbaa",
+    "baba aaaa aaaa aaaa bbaa",
+  ])
+
+  expect fitted_cells(fitted(scene, budget(1, 2, 3))) == [true, false, true, true, true]
+}
+
+test "of two tiles that are nearly alike, only one goes without" {
+  scene = sketch([
+    "abab abab aaaa aaaa",
+    "baba baba aaaa abba",
+    "abab abab aaaa aaaa",
+    "baba babb aaaa aaaa",
+  ])
+
+  cells = fitted_cells(fitted(scene, budget(1, 2, 2)))
+  expect cells[0] != cells[1] and cells[2] != cells[3]
+}
+
+test "a scene that a console drew from 12 tiles and 4 palettes fits them again" (seed: u8) {
+  var rng = random.new(seed)
+  var tiles = List<Grid<Int>>()
+  for _ in 0..12 {
+    var items = List<Int>()
+    for _ in 0..16 { items.push(rng.below(4)) }
+    tiles.push(Grid { width: 4, height: 4, items })
+  }
+
+  // As on many consoles, every palette starts with the same backdrop color.
+  var scene: Picture = grid.filled_by(32, 32, (_, _) => Color(0))
+  for cell in 0..64 {
+    (tile, flip, palette) = (tiles[rng.below(12)], Flip.all[rng.below(4)], rng.below(4))
+    block =
+      tile.flipped(flip).map(index => Color(if index == 0 { 0 } else { 10 * palette + index }))
+    scene.paste(block, cell % 8 * 4, cell / 8 * 4)
+  }
+
+  expect fitted(scene, budget(4, 4, 12)).sheet()?.rebuild() == scene
+}
