@@ -43,6 +43,19 @@ pub fn by_use(pixels: [Color]) -> List<Color> {
   counts.keys().sorted_by(color => -counts[color])
 }
 
+// The positions at which two pictures of the same size differ.
+pub fn differences(a: Picture, b: Picture) -> List<Int> {
+  require a.items.size == b.items.size
+  claim result == range_list(0, a.items.size).filter(i => a.items[i] != b.items[i])
+
+  var positions = List<Int>()
+  for i, color in a.items {
+    if color != b.items[i] { positions.push(i) }
+  }
+
+  positions
+}
+
 expect to_hex(0x0a0b0c) == "#0a0b0c"
 expect from_hex("#FFa000") == 0xffa000
 expect from_hex("#fff") is none and from_hex("ffa000") is none and from_hex("#+fa000") is none

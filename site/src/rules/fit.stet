@@ -1,7 +1,7 @@
 // Decides how each cell of a scene is drawn. The search for good palettes and tiles is elsewhere,
 // and isn't trusted: whatever it proposes, a Fit keeps the limits and misdraws nothing.
 import ./colors { Picture }
-import ./grid { Flip, Grid }
+import ./grid { Flip, Grid, Point, numbers }
 import ./limits { Limits }
 import ./sheet { Sheet }
 import ./tileset { Palette, Placement, Tile, Tileset }
@@ -80,7 +80,12 @@ fn place(block: Picture, tileset: Tileset, views: Map<Tile, (Size, Flip)>) -> Pl
   none
 }
 
-pub fn Fit.unfitted_count(self) -> Int { @cells.items.count(cell => cell is none) }
+pub fn Fit.unfitted_cells(self) -> List<Point> {
+  spec unfitted = range_list(0, @cells.items.size).filter(i => @cells.items[i] is none)
+  claim result == unfitted.map(i => @cells.point_of(i))
+
+  numbers(@cells.items.size).filter(i => @cells.items[i] is none).map(i => @cells.point_of(i))
+}
 
 // The palettes, tiles and map, if every cell is fitted.
 pub fn Fit.sheet(self) -> Sheet? {

@@ -31,11 +31,11 @@ test "one tile draws its flips and its recolorings" {
 test "a proposal with too many palettes leaves a cell unfitted, and there's no sheet" {
   fit = Fit(scene(), budget(1, 2, 1), proposal())
   expect fit.tileset.palettes == [palette("ab")]
-  expect fit.cells.items[2] is none and fit.unfitted_count() == 1
+  expect fit.unfitted_cells() == [Point { x: 2, y: 0 }]
   expect fit.sheet() is none
 }
 
 test "a proposed palette with too many colors isn't used" {
   fit = Fit(scene(), budget(2, 2, 1), Tileset { palettes: [palette("abc")], tiles: [corner()] })
-  expect fit.tileset.palettes.is_empty() and fit.unfitted_count() == 3
+  expect fit.tileset.palettes.is_empty() and fit.unfitted_cells().size == 3
 }

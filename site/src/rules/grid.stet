@@ -17,6 +17,13 @@ pub table Flip | is_across: Bool | is_down: Bool {
   both         | true            | true
 }
 
+// The positions in a list of this size.
+pub fn numbers(count: Size) -> List<Int> {
+  claim result == range_list(0, count)
+
+  List.filled_by(count, i => i)
+}
+
 pub fn filled_by<T>(width: Side, height: Side, item_at: pure fn(Int, Int) -> T) -> Grid<T> {
   claim result.width == width and result.height == height
   claim every y in 0..height {

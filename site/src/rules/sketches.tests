@@ -23,3 +23,37 @@ pub fn palette(letters: Str) -> Palette {
 pub fn budget(palettes: PaletteCount, colors: ColorCount, slots: SlotCount) -> Limits {
   Limits { tile_width: 4, tile_height: 4, palettes, colors, slots }
 }
+
+type UpTo4 = Int where 0 <= it <= 4
+type UpTo15 = Int where 0 <= it <= 15
+
+data Dab { x: UpTo15, y: UpTo15, width: UpTo4, height: UpTo4, color: UpTo4 }
+
+// A small scene and tight limits, for generated tests. Its tiles needn't divide it evenly.
+pub data Doodle {
+  dabs: List<Dab>,
+  tile: (Bool, Bool),
+  palettes: UpTo4,
+  colors: UpTo4,
+  slots: UpTo15,
+}
+
+pub fn Doodle.scene(self) -> Picture {
+  var scene: Picture = grid.filled_by(16, 12, (_, _) => Color(0))
+  for dab in @dabs {
+    color = Color(0x203040 * (dab.color + 1))
+    scene.paste(grid.filled_by(dab.width + 1, dab.height + 1, (_, _) => color), dab.x, dab.y)
+  }
+
+  scene
+}
+
+pub fn Doodle.limits(self) -> Limits {
+  Limits {
+    tile_width: if @tile.0 { 5 } else { 4 },
+    tile_height: if @tile.1 { 7 } else { 4 },
+    palettes: @palettes + 1,
+    colors: @colors + 2,
+    slots: @slots + 1,
+  }
+}

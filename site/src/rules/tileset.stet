@@ -32,6 +32,10 @@ pub fn Palette.encode(self, block: Picture) -> Tile? {
 
 // Where each of the colors is, or none if the palette lacks one.
 pub fn Palette.positions_of(self, wanted: [Color]) -> List<Size>? {
+  claim if result is some(found) {
+    found.size == wanted.size and every i, color in wanted { @color(found[i]) == color }
+  }
+
   var positions = List<Size>()
   for color in wanted { positions.push(try @entries.find(some(color))) }
   positions

@@ -36,7 +36,8 @@ pub fn Gallery.nearest(
   except: Size? = none,
 ) -> Likeness? {
   var best: Likeness? = none, most = within
-  for (number, positions) in closest_palettes(block, palettes) {
+  for tried, (number, positions) in closest_palettes(block, palettes) {
+    if tried >= palettes_tried and best is not none { break }
     if positions.count(position => position == no_position) > most { break }
     for entry in @entries {
       difference = difference_within(positions, entry.tile.items, most) else continue
@@ -63,7 +64,7 @@ pub fn Gallery.neighbor(self, tile: Tile, slot: Size, within: Int) -> (Size, Int
   best
 }
 
-// The palettes that have the most of a block's pixels, each with the block's positions in it.
+// The block's positions in each palette, starting with the palettes that have most of its pixels.
 fn closest_palettes(block: Picture, palettes: [Palette]) -> List<(Size, List<Size>)> {
   var found = List<(Size, List<Size>)>()
   for number, palette in palettes {
@@ -73,7 +74,6 @@ fn closest_palettes(block: Picture, palettes: [Palette]) -> List<(Size, List<Siz
   }
 
   found.sort_by(it => it.1.count(position => position == no_position))
-  found.truncate(palettes_tried)
   found
 }
 

@@ -1,5 +1,6 @@
 // Decides where in its palette each color goes. Two blocks that differ only in color can share a
 // tile only if their palettes hold the matching colors at the same positions.
+import ../rules/grid
 import ../rules/limits { Limits }
 import ../rules/tileset { Palette }
 import ./families { Coloring, Family, Indexing }
@@ -53,11 +54,10 @@ fn Search.merge(edit self, family: Family) {
 // Returns true if some palette was changed to show the coloring by this indexing, to save a tile.
 fn Search.try_lining_up(edit self, coloring: Coloring, indexing: Indexing) -> Bool {
   // Spare room is scarce, so start with the palettes that already have the colors.
-  numbers = List
-    .filled_by(@palettes.size, number => number)
+  candidates = grid.numbers(@palettes.size)
     .sorted_by(number => coloring.count(color => not @palettes[number].has(color)))
 
-  for number in numbers {
+  for number in candidates {
     if @allowance <= 0 { break }
     @allowance -= 1
     moved = lined_up(@palettes[number], coloring, indexing) else continue

@@ -53,6 +53,13 @@ fn pack_most(needs: [Group], limits: Limits) -> List<Group> {
     }
   }
 
+  // A regrouping may have made room for a need that was turned away before it.
+  for need in needs {
+    if homes_for(need, groups, limits.colors).first() is some(home) {
+      add_to(edit groups[home], need)
+    }
+  }
+
   groups
 }
 

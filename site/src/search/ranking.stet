@@ -1,4 +1,5 @@
 // Decides which tiles go without a slot when there are too few.
+import ../rules/grid
 import ../rules/limits { Limits }
 import ../rules/tileset { Tile }
 import ./families { Wanted }
@@ -11,20 +12,21 @@ pub fn rank(wanted: [Wanted], limits: Limits) -> List<Tile> {
   if by_use.size <= limits.slots { return by_use.map(it => it.tile) }
 
   losers = choose_losers(by_use, by_use.size - limits.slots, limits.tile_area())
-  slots_of(by_use).sorted_by(slot => losers.has(slot)).map(slot => by_use[slot].tile)
+  grid.numbers(by_use.size).sorted_by(slot => losers.has(slot)).map(slot => by_use[slot].tile)
 }
 
-fn choose_losers(wanted: [Wanted], count: Int, tile_area: Int) -> Set<Size> {
+fn choose_losers(wanted: [Wanted], count: Int, tile_area: Int) -> Set<Int> {
   gallery = Gallery(wanted.map(it => it.tile))
 
   // Beyond a third of their pixels, two tiles aren't alike, and it doesn't matter by how much.
-  neighbors = slots_of(wanted).map(slot => gallery.neighbor(wanted[slot].tile, slot, tile_area / 3))
-  cheapest_first = slots_of(wanted).sorted_by(slot => {
+  neighbors =
+    grid.numbers(wanted.size).map(slot => gallery.neighbor(wanted[slot].tile, slot, tile_area / 3))
+  cheapest_first = grid.numbers(wanted.size).sorted_by(slot => {
     (wanted[slot].cell_count * (neighbors[slot]?.1 else tile_area), -slot)
   })
 
   // Of two tiles that are each other's neighbor, one has to stay for the other to be repainted as.
-  var losers = Set<Size>(), models = Set<Size>()
+  var losers = Set<Int>(), models = Set<Int>()
   for slot in cheapest_first {
     (neighbor, _) = neighbors[slot] else continue
     if losers.size == count or models.has(slot) or losers.has(neighbor) { continue }
@@ -38,5 +40,3 @@ fn choose_losers(wanted: [Wanted], count: Int, tile_area: Int) -> Set<Size> {
 
   losers
 }
-
-fn slots_of(wanted: [Wanted]) -> List<Size> { List.filled_by(wanted.size, slot => Size(slot)) }

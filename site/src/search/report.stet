@@ -1,0 +1,38 @@
+// Everything that the page says about a scene.
+import ../rules/colors { Picture }
+import ../rules/fit { Fit }
+import ../rules/grid { Point }
+import ../rules/limits { Limits }
+import ../rules/tileset { Tileset }
+import ./flaws { Flaw }
+import ./likeness { Gallery }
+import ./planning
+
+pub type Report {
+  pub readonly fit: Fit,
+  pub readonly flaws: List<Flaw>,
+
+  // This has the tiles that got no slot, too.
+  pub readonly plan: Tileset,
+}
+  // The cells that are marked are exactly those that are unfitted.
+  claim @flaws.map(flaw => flaw.cell) == @fit.unfitted_cells()
+
+pub fn Report.new(scene: Picture, limits: Limits) -> Report {
+  claim result.fit.scene == scene and result.fit.limits == limits
+
+  plan = planning.plan(scene, limits)
+  fit = Fit(scene, limits, plan)
+  gallery = Gallery(fit.tileset.tiles)
+  found = fit.unfitted_cells().map(cell => flaws.diagnose(fit, gallery, cell))
+  Report { fit, flaws: found, plan }
+}
+
+// A cell whose colors have no palette has no tile yet, so mending it may raise this.
+pub fn Report.slots_needed(self) -> Int { @plan.tiles.size }
+
+pub fn Report.color_flaw_count(self) -> Int { @flaws.count(flaw => flaw.problem.is_about_color()) }
+
+pub fn Report.flaw_at(self, cell: Point) -> read Flaw? {
+  @flaws.first_where(flaw => flaw.cell == cell)
+}

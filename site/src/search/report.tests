@@ -1,0 +1,72 @@
+import ../rules/grid { Flip }
+import ../rules/sketches { Doodle, budget, sketch }
+
+fn summary(report: Report) -> List<(flaws.Problem, List<Point>)> {
+  report.flaws.map(flaw => (flaw.problem, flaw.culprits))
+}
+
+test "in a cell with too many colors, the rarest are blamed" {
+  report = Report(sketch(["aaaa", "aacb", "bbbb", "dbbb"]), budget(1, 2, 9))
+  expect summary(report) == [(:too_many_colors(4), [Point { x: 2, y: 1 }, Point { x: 0, y: 3 }])]
+  expect report.flaws[0].remedy == sketch(["aaaa", "aabb", "bbbb", "bbbb"])
+}
+
+test "where no palette has room, the pixels that are outside the best one are blamed" {
+  scene = sketch(["aabb ccdd aaaa", "aabb ccdd aaaa", "aabb ccdd aaca", "aabb ccdd aaaa"])
+  expect summary(Report(scene, budget(2, 2, 9))) == [(:no_palette, [Point { x: 10, y: 2 }])]
+}
+
+test "where there's no slot, the pixels that differ from a flipped recoloring are blamed" {
+  scene = sketch(["bbba bbba xyyy", "baaa baaa xxxy", "aaaa aaaa xxxx", "aaaa aaaa xyxx"])
+  report = Report(scene, budget(2, 2, 1))
+  expect report.slots_needed() == 2
+  expect summary(report) == [(:no_slot, [Point { x: 9, y: 3 }])]
+}
+
+test "a stray dot's remedy is the tile that it was put on, and not the nearest color" {
+  scene = sketch(["aabb aabb", "aabb azbb", "aabb aabb", "aabb aabb"])
+  expect Report(scene, budget(1, 2, 9)).flaws[0].remedy == sketch(["aabb", "aabb", "aabb", "aabb"])
+}
+
+// Tries every placement, and works out each pixel without the code that's being tested.
+fn can_be_drawn(fit: Fit, cell: Point) -> Bool {
+  (width, height) = (fit.limits.tile_width, fit.limits.tile_height)
+  fit.tileset.tiles.any(tile => fit.tileset.palettes.any(palette => Flip.all.any(flip => {
+    List.filled_by(width * height, i => i).all(i => {
+      (x, y) = (i % width, i / width)
+      from_x = if flip is :across | :both { width - 1 - x } else { x }
+      from_y = if flip is :down | :both { height - 1 - y } else { y }
+      painted = fit.scene.at(
+        min(cell.x * width + x, fit.scene.width - 1),
+        min(cell.y * height + y, fit.scene.height - 1),
+      )
+
+      palette.entries[tile.items[from_y * width + from_x]] == painted
+    })
+  })))
+}
+
+test "a cell is marked just when nothing in the tileset can draw it" (doodle: Doodle) {
+  report = Report(doodle.scene(), doodle.limits())
+  for position in 0..report.fit.cells.items.size {
+    cell = report.fit.cells.point_of(position)
+    expect (report.flaw_at(cell) is none) == can_be_drawn(report.fit, cell)
+  }
+}
+
+test "every marked cell has pixels to blame, which are inside it" (doodle: Doodle) {
+  report = Report(doodle.scene(), doodle.limits())
+  for flaw in report.flaws {
+    expect not flaw.culprits.is_empty()
+    expect flaw.culprits.all(pixel => doodle.limits().cell_of(pixel) == flaw.cell)
+    expect flaw.culprits.all(pixel => doodle.scene().has(pixel.x, pixel.y))
+  }
+}
+
+test "no slot is wasted, and none is refused while one is free" (doodle: Doodle) {
+  report = Report(doodle.scene(), doodle.limits())
+  used = Set.of(report.fit.cells.items.filter_map(cell => cell?.slot))
+  expect used.size == report.fit.tileset.tiles.size
+  is_short = report.flaws.any(flaw => flaw.problem is :no_slot)
+  expect is_short == (report.slots_needed() > doodle.limits().slots)
+}
