@@ -2,12 +2,14 @@
 import ./colors { Color, Picture }
 import ./grid { Grid, Point, Side }
 
+pub const max_slots = 2048
+
 pub type TileSide = Int where 4 <= it <= 32, "Enter a size from 4 to 32 pixels."
 pub type PaletteCount = Int where 1 <= it <= 16, "Enter from 1 to 16 palettes."
 
 // With at most 16 colors, each pixel of an exported tile is one hex digit.
 pub type ColorCount = Int where 2 <= it <= 16, "Enter from 2 to 16 colors."
-pub type SlotCount = Int where 1 <= it <= 2048, "Enter from 1 to 2,048 slots."
+pub type SlotCount = Int where 1 <= it <= max_slots, "Enter from 1 to 2,048 slots."
 
 pub data Limits {
   tile_width: TileSide,

@@ -1,0 +1,146 @@
+// Looks for repaints that would help. Each one is tried on a copy of the scene, which is then
+// fitted again, so the figures that come with it are just what applying it will give.
+import ../rules/colors { Picture }
+import ../rules/fit { Fit }
+import ../rules/grid { Point }
+import ../rules/limits { Limits, max_slots }
+import ../rules/repaint { Repaint }
+import ./likeness { Gallery }
+import ./report { Report }
+
+const most_color_mends = 3
+const most_slot_savers = 5
+
+// Each trial fits the whole scene again, so only so many that don't help are put up with.
+const spare_trials = 4
+const most_mending_rounds = 10
+
+pub type Purpose = mend_colors | free_slot | mend_all
+
+pub data Suggestion {
+  purpose: Purpose,
+  repaint: Repaint,
+
+  // The cells that it changes.
+  cells: List<Point>,
+
+  // How the scene stands afterward.
+  slots_needed: Int,
+  flaw_count: Int,
+}
+
+// New pixels for some cells, which haven't been tried yet.
+data Idea { patches: List<(Point, Picture)>, pixel_count: Int }
+
+// Small repaints, each of which mends a cell's colors or frees a slot.
+pub fn small_repaints(report: Report) -> List<Suggestion> {
+  best_of(color_ideas(report), :mend_colors, most_color_mends, report)
+    + best_of(slot_ideas(report), :free_slot, most_slot_savers, report)
+}
+
+// One repaint that mends every marked cell, or as many as it can.
+pub fn full_repaint(report: Report) -> Suggestion? {
+  var latest = copy report
+  for _ in 0..most_mending_rounds {
+    if latest.flaws.is_empty() { break }
+    latest = patched(latest, latest.flaws.map(flaw => (flaw.cell, flaw.remedy)))
+  }
+
+  if not helps(:mend_all, report, latest) { return none }
+  describe(:mend_all, report, latest)
+}
+
+fn best_of(ideas: [Idea], purpose: Purpose, most: Int, report: Report) -> List<Suggestion> {
+  var found = List<Suggestion>()
+  for idea in ideas.first_items(most + spare_trials) {
+    if found.size == most { break }
+    after = patched(report, idea.patches)
+    if helps(purpose, report, after) { found.push(describe(purpose, report, after)) }
+  }
+
+  found
+}
+
+// A cell with wrong colors needs no slot, so spoiling one mustn't count as freeing a slot.
+fn helps(purpose: Purpose, before: Report, after: Report) -> Bool {
+  match purpose {
+    :mend_colors => after.color_flaw_count() < before.color_flaw_count()
+    :free_slot => after.slots_needed() < before.slots_needed()
+      and after.color_flaw_count() <= before.color_flaw_count()
+    :mend_all => after.flaws.size < before.flaws.size
+  }
+}
+
+fn color_ideas(report: Report) -> List<Idea> {
+  report.flaws
+    .filter(flaw => flaw.problem.is_about_color())
+    .map(flaw => Idea { patches: [(flaw.cell, flaw.remedy)], pixel_count: flaw.culprits.size })
+    .sorted_by(idea => idea.pixel_count)
+}
+
+// For each tile, tries drawing all its cells with other tiles. The smallest repaints come first.
+fn slot_ideas(report: Report) -> List<Idea> {
+  gallery = Gallery(report.fit.tileset.tiles)
+  var ideas = List<Idea>(), swaps = Set<(Size, Size)>()
+  for (slot, cells) in cells_by_tile(report).sorted_by(it => -it.0) {
+    (idea, model) = redraw_without(slot, cells, report.fit, gallery) else continue
+
+    // Repainting A as B is the same saving as repainting B as A, so only one is offered.
+    if swaps.has((model, slot)) { continue }
+    swaps.add((slot, model))
+    ideas.push(idea)
+  }
+
+  ideas.sorted_by(idea => idea.pixel_count)
+}
+
+// The cells that each tile would draw, whether or not it got a slot.
+fn cells_by_tile(report: Report) -> List<(Size, List<Point>)> {
+  roomy = Fit(report.fit.scene, Limits { ..report.fit.limits, slots: max_slots }, report.plan)
+  var cells = Map<Size, List<Point>>()
+  for position, cell in roomy.cells.items {
+    placement = cell else continue
+    cells.get_or_insert(placement.slot, []).push(roomy.cells.point_of(position))
+  }
+
+  cells.into_list()
+}
+
+// Gives the idea, and a slot that it uses in this one's place. A repaint is small if it changes
+// no more than half a tile's worth of pixels in all.
+fn redraw_without(slot: Size, cells: [Point], fit: Fit, gallery: Gallery) -> (Idea, Size)? {
+  var idea = Idea { patches: [], pixel_count: 0 }, model = slot
+  for cell in cells {
+    block = fit.limits.block(fit.scene, cell.x, cell.y)
+    pixels_left = fit.limits.tile_area() / 2 - idea.pixel_count
+    nearest = try gallery.nearest(block, fit.tileset.palettes, pixels_left, except: slot)
+    idea.patches.push((cell, try fit.tileset.draw(nearest.placement)))
+    idea.pixel_count += nearest.difference
+    model = nearest.placement.slot
+  }
+
+  (idea, model)
+}
+
+fn patched(report: Report, patches: [(Point, Picture)]) -> Report {
+  var scene = copy report.fit.scene
+  for (cell, block) in patches {
+    corner = report.fit.limits.corner_of(cell)
+    scene.paste(block, corner.x, corner.y)
+  }
+
+  Report(scene, report.fit.limits)
+}
+
+fn describe(purpose: Purpose, before: Report, after: Report) -> Suggestion {
+  repaint = Repaint(before.fit.scene, after.fit.scene)
+  cells =
+    Set.of(repaint.changed.map(i => before.fit.limits.cell_of(repaint.before.point_of(i)))).keys()
+  Suggestion {
+    purpose,
+    repaint,
+    cells,
+    slots_needed: after.slots_needed(),
+    flaw_count: after.flaws.size,
+  }
+}

@@ -1,0 +1,58 @@
+import ../rules/sketches { Doodle, budget, sketch }
+
+fn outline(suggestion: Suggestion) -> (Purpose, Int, Int, Int) {
+  (
+    suggestion.purpose,
+    suggestion.repaint.pixel_count(),
+    suggestion.slots_needed,
+    suggestion.flaw_count,
+  )
+}
+
+test "freeing a slot repaints every cell that uses its tile, each with its own flip and palette" {
+  scene = sketch([
+    "bbba bbba bbba bbba xyyy",
+    "baaa baaa baaa baaa xxxy",
+    "aaaa aaaa aaaa aaaa xxxx",
+    "aaaa aaaa aaaa aaba xyxx",
+  ])
+
+  found = small_repaints(Report(scene, budget(2, 2, 9)))
+  expect found.map(outline) == [(:free_slot, 2, 1, 0)]
+  expect found[0].cells == [Point { x: 3, y: 0 }, Point { x: 4, y: 0 }]
+  expect found[0].repaint.after == sketch([
+    "bbba bbba bbba bbba xyyy",
+    "baaa baaa baaa baaa xxxy",
+    "aaaa aaaa aaaa aaaa xxxx",
+    "aaaa aaaa aaaa aaaa xxxx",
+  ])
+}
+
+test "nothing is suggested when every repaint would be large" {
+  scene = sketch(["aaaa bbbb", "aaaa bbbb", "aaaa bbbb", "aaaa bbba"])
+  expect small_repaints(Report(scene, budget(1, 2, 9))).is_empty()
+  expect full_repaint(Report(scene, budget(1, 2, 9))) is none
+}
+
+test "a full repaint mends colors, and then the slots that the mended cells need" {
+  scene = sketch(["aabb aabb aabb", "aabb aabb aacb", "aabb aabb aabb", "aabb aabb abbb"])
+  report = Report(scene, budget(1, 2, 1))
+  expect small_repaints(report).map(outline) == [(:mend_colors, 1, 2, 1)]
+  expect full_repaint(report).map(outline) == (:mend_all, 2, 1, 0)
+}
+
+test "applying a suggestion does just what it says" (doodle: Doodle) {
+  report = Report(doodle.scene(), doodle.limits())
+  var offered = small_repaints(report)
+  if full_repaint(report) is some(full) { offered.push(full) }
+  for suggestion in offered {
+    var scene = doodle.scene()
+    expect suggestion.repaint.apply(edit scene)
+    changed = grid.numbers(scene.items.size).count(i => scene.items[i] != report.fit.scene.items[i])
+    after = Report(scene, doodle.limits())
+    expect changed > 0
+    expect outline(suggestion)
+      == (suggestion.purpose, changed, after.slots_needed(), after.flaws.size)
+    if suggestion.purpose is :free_slot { expect after.slots_needed() < report.slots_needed() }
+  }
+}
