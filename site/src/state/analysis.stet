@@ -1,0 +1,18 @@
+// Fits the scene whenever it changes. That's done in a worker, so painting never waits for it.
+import worker
+import ../search/report { Report }
+import ./work
+
+// The latest report, which is a moment behind the project after each change.
+pub var latest: Report? = none
+
+pub live is_current = @latest is some(found)
+  and found.fit.limits == work.project.limits
+  and found.fit.scene == work.project.scene
+
+task refit {
+  restart on work.project
+
+  (scene, limits) = (work.project.scene, work.project.limits)
+  @latest = await worker.run(() => Report(scene, limits)) else Report(scene, limits)
+}

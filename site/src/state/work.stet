@@ -1,0 +1,4 @@
+// The project that's open.
+import ./example
+
+pub var project = example.castle()

@@ -1,0 +1,31 @@
+import browser
+import ../rules/colors { Picture }
+
+// Draws a picture on a canvas, one pixel to each of its own. CSS does the enlarging.
+pub view Pixels(picture: Picture, ...canvas) {
+  var surface: HTMLCanvasElement? = none
+
+  task paint {
+    restart on picture, @surface
+
+    // A new size wipes the canvas, so that has to reach it first.
+    await next_draw()
+    pen = @surface?.get_context("2d") else return
+    image = ImageData(Uint8ClampedArray(to_rgba(picture)), picture.width, picture.height)
+    pen.put_image_data(image, 0, 0)
+  }
+
+  <canvas
+    class="pixels"
+    width={picture.width}
+    height={picture.height}
+    on.mount={@surface = element}
+    ...
+  ></canvas>
+}
+
+fn to_rgba(picture: Picture) -> List<u8> {
+  var bytes = List<u8>()
+  for color in picture.items { bytes.put_be32(u32(color) << 8 | 0xff) }
+  bytes
+}

@@ -1,0 +1,42 @@
+.stage {
+  flex: 1;
+  min-height: 0;
+  container-type: size;
+  background: radial-gradient(#1d1b30 1px, transparent 1px) 0 0 / 16px 16px var(--well);
+}
+
+.stage :global(.zoomable-frame) { background: none; border: 0; border-radius: 0; }
+
+.easel {
+  position: relative;
+  width: min(100cqw - 2rem, (100cqh - 2rem) * var(--aspect));
+  box-shadow: 0 0 0 1px var(--line), 0 8px 40px #000;
+}
+
+.easel :global(canvas) { width: 100%; }
+
+svg {
+  position: absolute;
+  inset: 0;
+  width: 100%;
+  height: 100%;
+  fill: none;
+  pointer-events: none;
+}
+
+.grid-lines { stroke: #fff; stroke-opacity: 0.16; stroke-width: 0.14; }
+.halo { stroke: #000; stroke-opacity: 0.75; stroke-width: 1.1; }
+.marked { stroke: var(--flaw); stroke-width: 0.55; }
+
+.culprits {
+  fill: #fff;
+  stroke: #fff;
+  stroke-width: 0.18;
+  animation: blink 1.4s steps(1) infinite;
+}
+
+@keyframes blink { 50% { fill-opacity: 0; } }
+
+@media (prefers-reduced-motion: reduce) {
+  .culprits { animation: none; fill-opacity: 0.6; }
+}

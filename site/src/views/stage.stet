@@ -1,0 +1,35 @@
+// The scene, with the marks that are drawn over it.
+import extra/zoomable { Zoomable }
+import ../search/report { Report }
+import ../state/analysis
+import ../state/work
+import ./outlines
+import ./pixels { Pixels }
+
+pub view Stage() {
+  live scene = work.project.scene
+
+  <Zoomable label="Scene" class="stage" fills={true} wheel_zooms={true} most={16.0}>
+    <div class="easel" style.--aspect={F64(@scene.width) / F64(@scene.height)}>
+      <Pixels id="scene" picture={@scene} role="img" aria-label="The painted scene"/>
+      <svg viewBox="0 0 {@scene.width} {@scene.height}" aria-hidden="true">
+        <path
+          class="grid-lines"
+          d={outlines.grid_lines(@scene.width, @scene.height, work.project.limits)}
+        />
+        if analysis.latest is some(report) { <Marks report={report}/> }
+      </svg>
+    </div>
+  </Zoomable>
+}
+
+view Marks(report: Report) {
+  limits = report.fit.limits
+  color_cells = report.flaws.filter(flaw => flaw.problem.is_about_color()).map(flaw => flaw.cell)
+  slot_cells = report.flaws.filter(flaw => not flaw.problem.is_about_color()).map(flaw => flaw.cell)
+
+  <path class="halo" d={outlines.cells(color_cells + slot_cells, limits)}/>
+  <path class="marked for-slot" d={outlines.cells(slot_cells, limits)}/>
+  <path class="marked for-color" d={outlines.cells(color_cells, limits)}/>
+  <path class="culprits" d={outlines.pixels(report.flaws.flat_map(flaw => flaw.culprits))}/>
+}
