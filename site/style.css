@@ -52,6 +52,7 @@
 }
 
 .tagline { color: var(--muted-foreground); }
+.actions { display: flex; align-items: center; gap: 0.25rem; margin-left: auto; }
 
 .workbench {
   grid-area: workbench;
@@ -89,7 +90,10 @@
   }
 }
 
+.hardware { grid-area: hardware; border-right: 1px solid var(--line); }
 .findings { grid-area: findings; border-left: 1px solid var(--line); }
+
+.note { font-size: 0.85rem; color: var(--muted-foreground); }
 
 .pixels { display: block; image-rendering: pixelated; }
 

@@ -1,16 +1,20 @@
+import widgets/tooltips { Tooltips }
 import ./state/analysis
+import ./views/limits_form { LimitsForm }
 import ./views/stage { Stage }
+import ./views/top_bar { TopBar }
 import ./views/verdict { Verdict }
 
 view Page() {
   <div class="studio dark">
-    <header class="top">
-      <h1><img src="/icon.svg" alt=""/>"Palette Fitter"</h1>
-      <p class="tagline">"Paint freely. See what an old console could show."</p>
-    </header>
+    <TopBar/>
+    <aside class="panel hardware" aria-label="Console memory">
+      <LimitsForm/>
+    </aside>
     <main class="workbench"><Stage/></main>
     <aside class="panel findings" aria-label="Findings">
       if analysis.latest is some(report) { <Verdict report={report}/> }
     </aside>
+    <Tooltips/>
   </div>
 }

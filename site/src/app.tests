@@ -1,10 +1,10 @@
-import test_tabs { css, open_tab, wait }
+import test_tabs { css }
+import ./driving { open_example }
 
 with test_tabs
 
 test "a first visit shows the example, and why it doesn't fit" {
-  tab = open_tab("/")
-  wait(1s)
+  tab = open_example()
   expect tab.texts(css(".verdict h2")) == ["6 tiles don’t fit"]
   expect tab.texts(css(".slot-meter span")) == ["44 of 41 slots", "3 over"]
   expect tab.texts(css(".reasons li")) == [
