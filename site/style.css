@@ -90,7 +90,13 @@
   }
 }
 
-.hardware { grid-area: hardware; border-right: 1px solid var(--line); }
+.hardware {
+  grid-area: hardware;
+  display: flex;
+  flex-direction: column;
+  border-right: 1px solid var(--line);
+}
+
 .findings { grid-area: findings; border-left: 1px solid var(--line); }
 
 .note { font-size: 0.85rem; color: var(--muted-foreground); }

@@ -1,7 +1,9 @@
 import widgets/tooltips { Tooltips }
 import ./state/analysis
 import ./views/limits_form { LimitsForm }
+import ./views/palettes { Palettes }
 import ./views/stage { Stage }
+import ./views/tile_sheet { TileSheet }
 import ./views/top_bar { TopBar }
 import ./views/verdict { Verdict }
 
@@ -10,6 +12,10 @@ view Page() {
     <TopBar/>
     <aside class="panel hardware" aria-label="Console memory">
       <LimitsForm/>
+      if analysis.latest is some(report) {
+        <Palettes fit={report.fit}/>
+        <TileSheet report={report}/>
+      }
     </aside>
     <main class="workbench"><Stage/></main>
     <aside class="panel findings" aria-label="Findings">

@@ -87,6 +87,17 @@ pub fn Fit.unfitted_cells(self) -> List<Point> {
   numbers(@cells.items.size).filter(i => @cells.items[i] is none).map(i => @cells.point_of(i))
 }
 
+// It's none for a cell that's unfitted, or outside the scene.
+pub fn Fit.placement_at(self, cell: Point) -> Placement? {
+  if @cells.has(cell.x, cell.y) { @cells.at(cell.x, cell.y) } else { none }
+}
+
+pub fn Fit.cells_in_palette(self, palette: Size) -> List<Point> {
+  numbers(@cells.items.size)
+    .filter(i => @cells.items[i]?.palette == palette)
+    .map(i => @cells.point_of(i))
+}
+
 // The palettes, tiles and map, if every cell is fitted.
 pub fn Fit.sheet(self) -> Sheet? {
   claim (result is none) == @cells.items.any(cell => cell is none)

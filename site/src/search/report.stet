@@ -3,17 +3,19 @@ import ../rules/colors { Picture }
 import ../rules/fit { Fit }
 import ../rules/grid { Point }
 import ../rules/limits { Limits }
-import ../rules/tileset { Tileset }
 import ./flaws { Flaw }
 import ./likeness { Gallery }
 import ./planning
+import ./usage { TileUse }
 
 pub type Report {
   pub readonly fit: Fit,
   pub readonly flaws: List<Flaw>,
 
-  // This has the tiles that got no slot, too.
-  pub readonly plan: Tileset,
+  // These two include the tiles that got no slot. A cell whose colors have no palette has no tile
+  // yet, so mending it may add one.
+  pub readonly tiles: List<TileUse>,
+  pub readonly slots_needed: Int,
 }
   // The cells that are marked are exactly those that are unfitted.
   claim @flaws.map(flaw => flaw.cell) == @fit.unfitted_cells()
@@ -25,11 +27,8 @@ pub fn Report.new(scene: Picture, limits: Limits) -> Report {
   fit = Fit(scene, limits, plan)
   gallery = Gallery(fit.tileset.tiles)
   found = fit.unfitted_cells().map(cell => flaws.diagnose(fit, gallery, cell))
-  Report { fit, flaws: found, plan }
+  Report { fit, flaws: found, tiles: usage.tile_uses(fit, plan), slots_needed: plan.tiles.size }
 }
-
-// A cell whose colors have no palette has no tile yet, so mending it may raise this.
-pub fn Report.slots_needed(self) -> Int { @plan.tiles.size }
 
 pub fn Report.color_flaw_count(self) -> Int { @flaws.count(flaw => flaw.problem.is_about_color()) }
 

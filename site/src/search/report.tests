@@ -19,7 +19,7 @@ test "where no palette has room, the pixels that are outside the best one are bl
 test "where there's no slot, the pixels that differ from a flipped recoloring are blamed" {
   scene = sketch(["bbba bbba xyyy", "baaa baaa xxxy", "aaaa aaaa xxxx", "aaaa aaaa xyxx"])
   report = Report(scene, budget(2, 2, 1))
-  expect report.slots_needed() == 2
+  expect report.slots_needed == 2
   expect summary(report) == [(:no_slot, [Point { x: 9, y: 3 }])]
 }
 
@@ -68,5 +68,5 @@ test "no slot is wasted, and none is refused while one is free" (doodle: Doodle)
   used = Set.of(report.fit.cells.items.filter_map(cell => cell?.slot))
   expect used.size == report.fit.tileset.tiles.size
   is_short = report.flaws.any(flaw => flaw.problem is :no_slot)
-  expect is_short == (report.slots_needed() > doodle.limits().slots)
+  expect is_short == (report.slots_needed > doodle.limits().slots)
 }

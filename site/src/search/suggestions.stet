@@ -3,7 +3,6 @@
 import ../rules/colors { Picture }
 import ../rules/fit { Fit }
 import ../rules/grid { Point }
-import ../rules/limits { Limits, max_slots }
 import ../rules/repaint { Repaint }
 import ./likeness { Gallery }
 import ./report { Report }
@@ -65,7 +64,7 @@ fn best_of(ideas: [Idea], purpose: Purpose, most: Int, report: Report) -> List<S
 fn helps(purpose: Purpose, before: Report, after: Report) -> Bool {
   match purpose {
     :mend_colors => after.color_flaw_count() < before.color_flaw_count()
-    :free_slot => after.slots_needed() < before.slots_needed()
+    :free_slot => after.slots_needed < before.slots_needed
       and after.color_flaw_count() <= before.color_flaw_count()
     :mend_all => after.flaws.size < before.flaws.size
   }
@@ -82,28 +81,16 @@ fn color_ideas(report: Report) -> List<Idea> {
 fn slot_ideas(report: Report) -> List<Idea> {
   gallery = Gallery(report.fit.tileset.tiles)
   var ideas = List<Idea>(), swaps = Set<(Size, Size)>()
-  for (slot, cells) in cells_by_tile(report).sorted_by(it => -it.0) {
-    (idea, model) = redraw_without(slot, cells, report.fit, gallery) else continue
+  for use in reverse report.tiles {
+    (idea, model) = redraw_without(use.slot, use.cells, report.fit, gallery) else continue
 
     // Repainting A as B is the same saving as repainting B as A, so only one is offered.
-    if swaps.has((model, slot)) { continue }
-    swaps.add((slot, model))
+    if swaps.has((model, use.slot)) { continue }
+    swaps.add((use.slot, model))
     ideas.push(idea)
   }
 
   ideas.sorted_by(idea => idea.pixel_count)
-}
-
-// The cells that each tile would draw, whether or not it got a slot.
-fn cells_by_tile(report: Report) -> List<(Size, List<Point>)> {
-  roomy = Fit(report.fit.scene, Limits { ..report.fit.limits, slots: max_slots }, report.plan)
-  var cells = Map<Size, List<Point>>()
-  for position, cell in roomy.cells.items {
-    placement = cell else continue
-    cells.get_or_insert(placement.slot, []).push(roomy.cells.point_of(position))
-  }
-
-  cells.into_list()
 }
 
 // Gives the idea, and a slot that it uses in this one's place. A repaint is small if it changes
@@ -140,7 +127,7 @@ fn describe(purpose: Purpose, before: Report, after: Report) -> Suggestion {
     purpose,
     repaint,
     cells,
-    slots_needed: after.slots_needed(),
+    slots_needed: after.slots_needed,
     flaw_count: after.flaws.size,
   }
 }

@@ -52,7 +52,7 @@ test "applying a suggestion does just what it says" (doodle: Doodle) {
     after = Report(scene, doodle.limits())
     expect changed > 0
     expect outline(suggestion)
-      == (suggestion.purpose, changed, after.slots_needed(), after.flaws.size)
-    if suggestion.purpose is :free_slot { expect after.slots_needed() < report.slots_needed() }
+      == (suggestion.purpose, changed, after.slots_needed, after.flaws.size)
+    if suggestion.purpose is :free_slot { expect after.slots_needed < report.slots_needed }
   }
 }

@@ -25,6 +25,7 @@ svg {
 }
 
 .grid-lines { stroke: #fff; stroke-opacity: 0.16; stroke-width: 0.14; }
+.linked { fill: var(--linked); fill-opacity: 0.14; stroke: var(--linked); stroke-width: 0.3; }
 .halo { stroke: #000; stroke-opacity: 0.75; stroke-width: 1.1; }
 .marked { stroke: var(--flaw); stroke-width: 0.55; }
 

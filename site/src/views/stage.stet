@@ -2,6 +2,7 @@
 import extra/zoomable { Zoomable }
 import ../search/report { Report }
 import ../state/analysis
+import ../state/focus
 import ../state/work
 import ./outlines
 import ./pixels { Pixels }
@@ -17,6 +18,7 @@ pub view Stage() {
           class="grid-lines"
           d={outlines.grid_lines(@scene.width, @scene.height, work.project.limits)}
         />
+        <path class="linked" d={outlines.cells(focus.linked_cells, work.project.limits)}/>
         if analysis.latest is some(report) { <Marks report={report}/> }
       </svg>
     </div>

@@ -19,7 +19,7 @@ pub view Verdict(report: Report) {
       <Icon name={if report.flaws.is_empty() { icons.circle_check } else { icons.triangle_alert }}/>
       {headline(report.flaws.size)}
     </h2>
-    <SlotMeter needed={report.slots_needed()} slots={limits.slots}/>
+    <SlotMeter needed={report.slots_needed} slots={limits.slots}/>
     <ul class="reasons">
       if crowded > 0 {
         <li class="for-color">"{crowded} with more than {limits.colors} colors"</li>

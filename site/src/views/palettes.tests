@@ -1,0 +1,30 @@
+import test_tabs { css }
+import ../driving { enter, open_example }
+
+with test_tabs
+
+test "the example's colors are grouped into the eight palettes that it was drawn with" {
+  tab = open_example()
+  expect tab.is_visible("8 of 8 in use")
+  expect tab.count(css(".palettes li")) == 8 and tab.count(css(".palettes .swatch")) == 32
+
+  // The grass and the soil are in one palette, which only the cliff's 50 cells use.
+  grass = ".palettes li:has([aria-label='#9fd356'])"
+  for color in ["#3f8f4f", "#74433a", "#472833"] {
+    expect tab.count(css("{grass} [aria-label='{color}']")) == 1
+  }
+
+  tab.hover(css(grass))
+
+  // Of those, the cave takes ten, and one has no slot.
+  expect (tab.attribute(css("path.linked"), "d") else "").bytes.count(byte => byte == 'M') == 39
+}
+
+test "unused entries and unused palettes are shown as empty" {
+  tab = open_example()
+  enter(tab, "Palettes", "16")
+  enter(tab, "Colors each", "6")
+  expect tab.count(css(".palettes li")) == 16
+  expect tab.count(css(".palettes .swatch")) + tab.count(css(".palettes .unused")) == 96
+  expect tab.count(css(".palettes .unused")) > 0
+}
