@@ -16,7 +16,11 @@ pub type Indexing = List<Size>
 // A block and all its flips. It has several colorings if flipping leaves its shape the same.
 pub data Member { colorings: List<Coloring>, cell_count: Int }
 
-pub data Family { shape: Shape, members: List<Member> }
+// `upright` turns the shape to face the way that its first block was painted.
+pub data Family { shape: Shape, upright: Flip, members: List<Member> = [] }
+
+// One flip of a block, taken apart.
+data Form { flip: Flip, shape: Shape, coloring: Coloring }
 
 // A tile that the scene needs, and how many cells it draws.
 pub data Wanted { tile: Tile, cell_count: Int }
@@ -25,38 +29,40 @@ pub fn families_of(blocks: [Picture]) -> List<Family> {
   var copies = Map<Picture, Int>()
   for block in blocks { copies.increment(block) }
 
-  var by_shape = Map<Shape, Map<List<Coloring>, Int>>()
+  var found = Map<Shape, Family>()
   for block, count in copies {
-    (shape, colorings) = standard_form(block)
-    by_shape.get_or_insert(shape, Map()).get_or_insert(colorings, 0) += count
+    forms = Flip.all.map(flip => form_of(block, flip))
+
+    // The least of the four shapes is the same for every member, so it stands for the family.
+    least = forms.min_by(form => form.shape.items[..]) else panic("there are four flips")
+    var colorings =
+      forms.filter(form => form.shape == least.shape).map(form => form.coloring).sorted()
+    colorings.dedup()
+    edit family =
+      found.get_or_insert(least.shape, Family { shape: least.shape, upright: least.flip })
+    family.add(colorings, count)
   }
 
-  by_shape.map((shape, members) => {
-    Family {
-      shape,
-      members: members.map((colorings, cell_count) => Member { colorings, cell_count }),
-    }
-  })
+  found.values()
 }
 
-// The least of the block's four flipped shapes, with each coloring of it that gives the block.
-fn standard_form(block: Picture) -> (Shape, List<Coloring>) {
-  forms = Flip.all.map(flip => split(block.flipped(flip)))
-  least = forms.min_by(form => form.0.items[..]) else panic("there are four flips")
-  var colorings = forms.filter(form => form.0 == least.0).map(form => form.1).sorted()
-  colorings.dedup()
-  (least.0, colorings)
+fn Family.add(edit self, colorings: List<Coloring>, cell_count: Int) {
+  if edit @members.first_where(member => member.colorings == colorings) is some(member) {
+    member.cell_count += cell_count
+  } else {
+    @members.push(Member { colorings, cell_count })
+  }
 }
 
-fn split(block: Picture) -> (Shape, Coloring) {
+fn form_of(block: Picture, flip: Flip) -> Form {
   var coloring = Coloring(), regions = List<Size>()
-  for color in block.items {
+  for color in block.flipped(flip).items {
     region = coloring.find(color) else coloring.size
     if region == coloring.size { coloring.push(color) }
     regions.push(region)
   }
 
-  (Grid { width: block.width, height: block.height, items: regions }, coloring)
+  Form { flip, shape: Grid { width: block.width, height: block.height, items: regions }, coloring }
 }
 
 pub fn Family.region_count(self) -> Int { (@shape.items.max() else 0) + 1 }
@@ -80,8 +86,9 @@ pub fn Family.indexings(self, palettes: [Palette]) -> List<Indexing> {
 
 pub fn Family.tiles(self, palettes: [Palette]) -> List<Wanted> {
   chosen = @indexings(palettes)
+  shape = @shape.flipped(@upright)
   var wanted =
-    chosen.map(indexing => Wanted { tile: @shape.map(region => indexing[region]), cell_count: 0 })
+    chosen.map(indexing => Wanted { tile: shape.map(region => indexing[region]), cell_count: 0 })
   for member in @members {
     options = member.indexings(palettes)
     position = chosen.find_where(indexing => options.has(indexing)) else continue

@@ -20,6 +20,11 @@ test "all four flips of a tile, in two palettes, take one slot" {
   expect fit.tileset.tiles.size == 1 and fit.sheet()?.rebuild() == scene
 }
 
+test "a tile is stored the way up that it was first painted" {
+  scene = sketch(["bbba aaaa", "baaa aaaa", "aaaa aaab", "aaaa abbb"])
+  expect fitted(scene, budget(1, 2, 1)).cells.items.map(cell => cell?.flip) == [:unflipped, :both]
+}
+
 test "a tile that's turned on its side isn't a flip" {
   scene = sketch(["bbbb baaa", "aaaa baaa", "aaaa baaa", "aaaa baaa"])
   expect plan(scene, budget(1, 2, 9)).tiles.size == 2
