@@ -4,6 +4,7 @@ import ./views/limits_form { LimitsForm }
 import ./views/palettes { Palettes }
 import ./views/stage { Stage }
 import ./views/tile_sheet { TileSheet }
+import ./views/toolbar { Toolbar }
 import ./views/top_bar { TopBar }
 import ./views/verdict { Verdict }
 
@@ -17,7 +18,10 @@ view Page() {
         <TileSheet report={report}/>
       }
     </aside>
-    <main class="workbench"><Stage/></main>
+    <main class="workbench">
+      <Toolbar/>
+      <Stage/>
+    </main>
     <aside class="panel findings" aria-label="Findings">
       if analysis.latest is some(report) { <Verdict report={report}/> }
     </aside>

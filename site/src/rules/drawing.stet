@@ -12,7 +12,12 @@ pub fn Brush.corner(self, point: Point) -> Point {
 pub fn line(edit picture: Picture, from: Point, to: Point, brush: Brush) {
   for point in points_between(from, to) {
     corner = brush.corner(point)
-    box(edit picture, corner, Point { x: corner.x + brush.size - 1, y: corner.y + brush.size - 1 }, brush.color)
+    box(
+      edit picture,
+      corner,
+      Point { x: corner.x + brush.size - 1, y: corner.y + brush.size - 1 },
+      brush.color,
+    )
   }
 }
 
@@ -32,7 +37,9 @@ fn part_way(from: Int, to: Int, step: Int, steps: Int) -> Int {
 // A solid rectangle, between any two opposite corners.
 pub fn box(edit picture: Picture, a: Point, b: Point, color: Color) {
   for y in max(min(a.y, b.y), 0)..min(max(a.y, b.y) + 1, picture.height) {
-    for x in max(min(a.x, b.x), 0)..min(max(a.x, b.x) + 1, picture.width) { picture.put(x, y, color) }
+    for x in max(min(a.x, b.x), 0)..min(max(a.x, b.x) + 1, picture.width) {
+      picture.put(x, y, color)
+    }
   }
 }
 
@@ -45,6 +52,8 @@ pub fn flood(edit picture: Picture, start: Point, color: Color) {
   while waiting.pop() is some(Point { x, y }) {
     if not picture.has(x, y) or picture.at(x, y) != replaced { continue }
     picture.put(x, y, color)
-    for (right, down) in [(1, 0), (-1, 0), (0, 1), (0, -1)] { waiting.push(Point { x: x + right, y: y + down }) }
+    for (right, down) in [(1, 0), (-1, 0), (0, 1), (0, -1)] {
+      waiting.push(Point { x: x + right, y: y + down })
+    }
   }
 }

@@ -1,5 +1,5 @@
 import test_tabs
-import ../driving { enter, open_example, press_button, settle, verdict }
+import ../driving { enter, example_verdict, open_example, press_button, settle, verdict }
 
 with test_tabs
 
@@ -9,7 +9,7 @@ test "more slots leave only the color problems, and Undo and Redo take that back
   expect verdict(tab) == "3 tiles don’t fit, 44 of 50 slots, 6 free"
   press_button(tab, "Undo")
   expect tab.value("Tile slots") == "41" and tab.is_disabled("Undo")
-  expect verdict(tab) == "6 tiles don’t fit, 44 of 41 slots, 3 over"
+  expect verdict(tab) == example_verdict
   press_button(tab, "Redo")
   expect verdict(tab) == "3 tiles don’t fit, 44 of 50 slots, 6 free"
 }
@@ -33,7 +33,7 @@ test "a limit that makes no sense changes nothing" {
     enter(tab, field, text)
   }
 
-  expect tab.is_disabled("Undo") and verdict(tab) == "6 tiles don’t fit, 44 of 41 slots, 3 over"
+  expect tab.is_disabled("Undo") and verdict(tab) == example_verdict
 }
 
 test "a tile size that doesn't divide the scene is explained" {

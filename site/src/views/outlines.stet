@@ -22,6 +22,6 @@ pub fn grid_lines(width: Int, height: Int, limits: Limits) -> Text {
   path
 }
 
-fn box(corner: Point, width: Int, height: Int) -> Text {
+pub fn box(corner: Point, width: Int, height: Int) -> Text {
   "M{corner.x} {corner.y}h{width}v{height}h-{width}z"
 }

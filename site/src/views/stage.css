@@ -7,14 +7,6 @@
 
 .stage :global(.zoomable-frame) { background: none; border: 0; border-radius: 0; }
 
-.easel {
-  position: relative;
-  width: min(100cqw - 2rem, (100cqh - 2rem) * var(--aspect));
-  box-shadow: 0 0 0 1px var(--line), 0 8px 40px #000;
-}
-
-.easel :global(canvas) { width: 100%; }
-
 svg {
   position: absolute;
   inset: 0;
@@ -28,6 +20,9 @@ svg {
 .linked { fill: var(--linked); fill-opacity: 0.14; stroke: var(--linked); stroke-width: 0.3; }
 .halo { stroke: #000; stroke-opacity: 0.75; stroke-width: 1.1; }
 .marked { stroke: var(--flaw); stroke-width: 0.55; }
+
+.cursor-edge { stroke: #000; stroke-width: 0.45; }
+.cursor { stroke: #fff; stroke-width: 0.2; }
 
 .culprits {
   fill: #fff;

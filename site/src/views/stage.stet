@@ -1,17 +1,21 @@
 // The scene, with the marks that are drawn over it.
 import extra/zoomable { Zoomable }
+import ../rules/grid { Point }
 import ../search/report { Report }
 import ../state/analysis
 import ../state/focus
+import ../state/painting
+import ../state/tools
 import ../state/work
+import ./easel { Easel }
 import ./outlines
 import ./pixels { Pixels }
 
 pub view Stage() {
-  live scene = work.project.scene
+  live scene = painting.scene
 
   <Zoomable label="Scene" class="stage" fills={true} wheel_zooms={true} most={16.0}>
-    <div class="easel" style.--aspect={F64(@scene.width) / F64(@scene.height)}>
+    <Easel>
       <Pixels id="scene" picture={@scene} role="img" aria-label="The painted scene"/>
       <svg viewBox="0 0 {@scene.width} {@scene.height}" aria-hidden="true">
         <path
@@ -20,8 +24,9 @@ pub view Stage() {
         />
         <path class="linked" d={outlines.cells(focus.linked_cells, work.project.limits)}/>
         if analysis.latest is some(report) { <Marks report={report}/> }
+        if painting.cursor is some(pixel) { <Cursor pixel={pixel}/> }
       </svg>
-    </div>
+    </Easel>
   </Zoomable>
 }
 
@@ -34,4 +39,18 @@ view Marks(report: Report) {
   <path class="marked for-slot" d={outlines.cells(slot_cells, limits)}/>
   <path class="marked for-color" d={outlines.cells(color_cells, limits)}/>
   <path class="culprits" d={outlines.pixels(report.flaws.flat_map(flaw => flaw.culprits))}/>
+}
+
+// Outlines what a press would touch.
+view Cursor(pixel: Point) {
+  limits = work.project.limits
+  path = match tools.tool {
+    :pencil | :line => outlines.box(tools.brush.corner(pixel), tools.brush_size, tools.brush_size)
+    :box | :fill | :picker => outlines.pixels([pixel])
+    :stamp => outlines.cells([limits.cell_of(pixel)], limits)
+    :pan => ""
+  }
+
+  <path class="cursor-edge" d={path}/>
+  <path class="cursor" d={path}/>
 }

@@ -3,6 +3,7 @@ import ../search/report { Report }
 import ../search/usage { TileUse }
 import ../state/analysis
 import ../state/focus
+import ../state/tools
 import ./pixels { Pixels }
 
 const tiles_in_row = 8
@@ -45,6 +46,7 @@ view TileButton(use: TileUse, has_slot: Bool) {
     class.linked={focus.slot == use.slot}
     aria-label={label}
     data-tip={label}
+    on.click={tools.hold_tile(use.picture)}
     on.pointerenter={focus.point_at(:slot(use.slot))}
     on.focus={focus.point_at(:slot(use.slot))}
     on.blur={focus.look_away()}
