@@ -1,5 +1,7 @@
 import widgets/tooltips { Tooltips }
 import ./state/analysis
+import ./views/color_bar { ColorBar }
+import ./views/inspector { Inspector }
 import ./views/limits_form { LimitsForm }
 import ./views/palettes { Palettes }
 import ./views/stage { Stage }
@@ -21,6 +23,8 @@ view Page() {
     <main class="workbench">
       <Toolbar/>
       <Stage/>
+      <Inspector/>
+      <ColorBar/>
     </main>
     <aside class="panel findings" aria-label="Findings">
       if analysis.latest is some(report) { <Verdict report={report}/> }

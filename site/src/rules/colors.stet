@@ -30,6 +30,24 @@ pub fn distance(a: Color, b: Color) -> Int {
   3 * red * red + 4 * green * green + 2 * blue * blue
 }
 
+// A key that sorts colors into grays and then twelve hues, each from dark to light.
+pub fn rainbow_order(color: Color) -> (Int, Int, Color) {
+  (red, green, blue) = channels(color)
+  brightest = max(red, max(green, blue))
+  spread = Int(brightest) - min(red, min(green, blue))
+  hue = if spread < 16 {
+    -1
+  } else if brightest == red {
+    (2 * (Int(green) - blue)).floor_div(spread).floor_mod(12)
+  } else if brightest == green {
+    (2 * (Int(blue) - red)).floor_div(spread) + 4
+  } else {
+    (2 * (Int(red) - green)).floor_div(spread) + 8
+  }
+
+  (hue, distance(color, 0), color)
+}
+
 // How many of the pixels have each color, in the order that the colors first appear.
 pub fn tally(pixels: [Color]) -> Map<Color, Int> {
   var counts = Map<Color, Int>()
@@ -59,6 +77,10 @@ pub fn differences(a: Picture, b: Picture) -> List<Int> {
 expect to_hex(0x0a0b0c) == "#0a0b0c"
 expect from_hex("#FFa000") == 0xffa000
 expect from_hex("#fff") is none and from_hex("ffa000") is none and from_hex("#+fa000") is none
+
+expect [0x0000ff, 0xff8888, 0x00ff00, 0xffffff, 0x880000].sorted_by(rainbow_order)
+  == [0xffffff, 0x880000, 0xff8888, 0x00ff00, 0x0000ff]
+
 expect by_use([7, 9, 9, 8, 9, 8]) == [9, 8, 7]
 
 test "a color survives being written as text or split into channels" (color: Color) {

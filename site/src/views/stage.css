@@ -7,6 +7,9 @@
 
 .stage :global(.zoomable-frame) { background: none; border: 0; border-radius: 0; }
 
+/* The zoom buttons stand in a column, in the margin beside the scene. */
+.stage :global(div:has(> button)) { flex-direction: column; }
+
 svg {
   position: absolute;
   inset: 0;
@@ -17,7 +20,7 @@ svg {
 }
 
 .grid-lines { stroke: #fff; stroke-opacity: 0.16; stroke-width: 0.14; }
-.linked { fill: var(--linked); fill-opacity: 0.14; stroke: var(--linked); stroke-width: 0.3; }
+.linked { stroke: var(--linked); stroke-width: 0.3; }
 .halo { stroke: #000; stroke-opacity: 0.75; stroke-width: 1.1; }
 .marked { stroke: var(--flaw); stroke-width: 0.55; }
 
