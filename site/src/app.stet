@@ -4,6 +4,7 @@ import ./views/color_bar { ColorBar }
 import ./views/inspector { Inspector }
 import ./views/limits_form { LimitsForm }
 import ./views/palettes { Palettes }
+import ./views/repaints { Repaints }
 import ./views/stage { Stage }
 import ./views/tile_sheet { TileSheet }
 import ./views/toolbar { Toolbar }
@@ -27,7 +28,10 @@ view Page() {
       <ColorBar/>
     </main>
     <aside class="panel findings" aria-label="Findings">
-      if analysis.latest is some(report) { <Verdict report={report}/> }
+      if analysis.latest is some(report) {
+        <Verdict report={report}/>
+        <Repaints report={report}/>
+      }
     </aside>
     <Tooltips/>
   </div>

@@ -22,8 +22,8 @@ pub data Family { shape: Shape, upright: Flip, members: List<Member> = [] }
 // One flip of a block, taken apart.
 data Form { flip: Flip, shape: Shape, coloring: Coloring }
 
-// A tile that the scene needs, and how many cells it draws.
-pub data Wanted { tile: Tile, cell_count: Int }
+// A tile that the scene needs, with one of the blocks that it draws.
+pub data Wanted { tile: Tile, example: Picture, cell_count: Int = 0 }
 
 pub fn families_of(blocks: [Picture]) -> List<Family> {
   var copies = Map<Picture, Int>()
@@ -87,15 +87,19 @@ pub fn Family.indexings(self, palettes: [Palette]) -> List<Indexing> {
 pub fn Family.tiles(self, palettes: [Palette]) -> List<Wanted> {
   chosen = @indexings(palettes)
   shape = @shape.flipped(@upright)
-  var wanted =
-    chosen.map(indexing => Wanted { tile: shape.map(region => indexing[region]), cell_count: 0 })
+  var wanted = Map<Indexing, Wanted>()
   for member in @members {
     options = member.indexings(palettes)
-    position = chosen.find_where(indexing => options.has(indexing)) else continue
-    wanted[position].cell_count += member.cell_count
+    indexing = chosen.first_where(choice => options.has(choice)) else continue
+    edit entry = wanted.get_or_insert_by(indexing, () => Wanted {
+      tile: shape.map(region => indexing[region]),
+      example: shape.map(region => member.colorings[0][region]),
+    })
+
+    entry.cell_count += member.cell_count
   }
 
-  wanted
+  wanted.values()
 }
 
 // Chooses one option from each list, reusing a choice wherever it can.

@@ -3,9 +3,6 @@ import ../rules/colors { Picture }
 import ../rules/grid { Flip }
 import ../rules/tileset { Palette, Placement, Tile, Tileset }
 
-// A block's nearest likeness is almost always in a palette that has most of its colors.
-const palettes_tried = 2
-
 // Stands for a color that a palette lacks. No tile has it.
 const no_position = 16
 
@@ -36,8 +33,7 @@ pub fn Gallery.nearest(
   except: Size? = none,
 ) -> Likeness? {
   var best: Likeness? = none, most = within
-  for tried, (number, positions) in closest_palettes(block, palettes) {
-    if tried >= palettes_tried and best is not none { break }
+  for (number, positions) in closest_palettes(block, palettes) {
     if positions.count(position => position == no_position) > most { break }
     for entry in @entries {
       difference = difference_within(positions, entry.tile.items, most) else continue
@@ -46,19 +42,6 @@ pub fn Gallery.nearest(
       best = Likeness { placement, difference }
       most = difference - 1
     }
-  }
-
-  best
-}
-
-// The slot of the tile that's most like the one in `slot`, and how many pixels they differ by.
-pub fn Gallery.neighbor(self, tile: Tile, slot: Size, within: Int) -> (Size, Int)? {
-  var best: (Size, Int)? = none, most = within
-  for entry in @entries {
-    difference = difference_within(tile.items, entry.tile.items, most) else continue
-    if entry.slot == slot { continue }
-    best = (entry.slot, difference)
-    most = difference - 1
   }
 
   best

@@ -1,5 +1,6 @@
 // Decides where in its palette each color goes. Two blocks that differ only in color can share a
 // tile only if their palettes hold the matching colors at the same positions.
+import random { Rng }
 import ../rules/grid
 import ../rules/limits { Limits }
 import ../rules/tileset { Palette }
@@ -8,6 +9,9 @@ import ./packing { Group }
 
 // The allowance counts how often a member is tried against a palette.
 const ordering_allowance = 600_000
+
+// The search ends after this many rounds in a row that save nothing.
+const patience = 20
 
 // Starts with the groups in any order, and keeps making the moves that save a tile. A move may copy
 // a color into a palette's spare room, but never takes one out.
@@ -23,11 +27,15 @@ pub fn order(groups: [Group], all_families: [Family], limits: Limits) -> List<Pa
     .filter(family => family.members.size > 1)
     .sorted_by(family => -family.region_count())
   var search = Search { families: shared, palettes, tile_count: count_tiles(shared, palettes) }
-  loop {
+  var idle_rounds = 0
+  while idle_rounds < patience {
     before = search.tile_count
+    search.is_stuck = idle_rounds > 0
     for family in shared { search.merge(family) }
-    if search.tile_count == before { return search.palettes }
+    idle_rounds = if search.tile_count < before { 0 } else { idle_rounds + 1 }
   }
+
+  search.palettes
 }
 
 type Search {
@@ -35,6 +43,10 @@ type Search {
   palettes: List<Palette>,
   tile_count: Int,
   allowance: Int = ordering_allowance,
+  is_stuck: Bool = false,
+
+  // The seed is fixed, so that a scene always gets the same palettes.
+  coin: Rng = random.new(1),
 }
 
 // Tries to get each member onto one of the other tiles that its family already needs.
@@ -51,7 +63,7 @@ fn Search.merge(edit self, family: Family) {
   }
 }
 
-// Returns true if some palette was changed to show the coloring by this indexing, to save a tile.
+// Returns true if some palette was changed to show the coloring by this indexing.
 fn Search.try_lining_up(edit self, coloring: Coloring, indexing: Indexing) -> Bool {
   // Spare room is scarce, so start with the palettes that already have the colors.
   candidates = grid.numbers(@palettes.size)
@@ -65,7 +77,8 @@ fn Search.try_lining_up(edit self, coloring: Coloring, indexing: Indexing) -> Bo
     trial[number] = moved
     @allowance -= @families.sum(family => family.members.size) * trial.size
     tile_count = count_tiles(@families, trial)
-    if tile_count < @tile_count {
+    is_tie = tile_count == @tile_count and coloring.all(color => @palettes[number].has(color))
+    if tile_count < @tile_count or (is_tie and @takes_tie()) {
       @palettes = trial
       @tile_count = tile_count
       return true
@@ -74,6 +87,10 @@ fn Search.try_lining_up(edit self, coloring: Coloring, indexing: Indexing) -> Bo
 
   false
 }
+
+// A saving may take two moves, of which the first only trades one merge for another. So when
+// nothing else works, some of the moves that cost no tile and no room are made too.
+fn Search.takes_tie(edit self) -> Bool { @is_stuck and @coin.below(2) == 0 }
 
 // The palette with each of the colors at its given position, or none if there's no room for them.
 fn lined_up(palette: Palette, coloring: Coloring, indexing: Indexing) -> Palette? {

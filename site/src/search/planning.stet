@@ -15,6 +15,6 @@ pub fn plan(scene: Picture, limits: Limits) -> Tileset {
   housed = blocks.filter(block => groups.any(group => block.items.all(color => group.has(color))))
   all_families = families.families_of(housed)
   palettes = ordering.order(groups, all_families, limits)
-  tiles = ranking.rank(all_families.flat_map(family => family.tiles(palettes)), limits)
+  tiles = ranking.rank(all_families.flat_map(family => family.tiles(palettes)), palettes, limits)
   Tileset { palettes, tiles }
 }

@@ -1,6 +1,7 @@
 // The stroke that's being painted. It reaches the project only when it's finished.
 import ../rules/grid { Point }
 import ../rules/stroke { Stroke }
+import ./advice
 import ./focus
 import ./tools
 import ./work
@@ -20,7 +21,11 @@ pub live scene = match @stroke {
 
 pub fn press(pixel: Point) {
   if @stroke is not none { return }
-  if tools.action is some(action) {
+
+  // What's on show during a preview isn't the scene, so a press only closes that.
+  if advice.previewed is not none {
+    advice.dismiss()
+  } else if tools.action is some(action) {
     @stroke = Stroke(work.project.scene, action, pixel)
   } else if tools.tool is not :pan {
     tools.pick_up(pixel)

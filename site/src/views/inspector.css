@@ -23,3 +23,4 @@ code {
 }
 
 .flaw { color: var(--flaw); }
+.previewing { color: var(--good); }

@@ -4,13 +4,19 @@ import ../rules/limits { Limits }
 import ../rules/tileset { Placement }
 import ../search/flaws { Flaw }
 import ../search/report { Report }
+import ../state/advice
 import ../state/analysis
 import ../state/painting
 import ../state/tools
 
 pub view Inspector() {
   <p class="inspector">
-    if painting.cursor is some(pixel) {
+    if advice.previewed is some(suggestion) {
+      <span class="previewing">
+        "Previewing {suggestion.repaint.pixel_count().with_noun("changed pixel", "changed pixels")}. "
+        "Nothing is painted until you apply it."
+      </span>
+    } else if painting.cursor is some(pixel) {
       <code>"{pixel.x}, {pixel.y}"</code>
       if analysis.latest is some(report) {
         <CellNote report={report} cell={report.fit.limits.cell_of(pixel)}/>

@@ -24,6 +24,9 @@ svg {
 .halo { stroke: #000; stroke-opacity: 0.75; stroke-width: 1.1; }
 .marked { stroke: var(--flaw); stroke-width: 0.55; }
 
+.repainted { stroke: var(--good); stroke-width: 0.55; }
+.changed { stroke: var(--good); stroke-width: 0.16; }
+
 .cursor-edge { stroke: #000; stroke-width: 0.45; }
 .cursor { stroke: #fff; stroke-width: 0.2; }
 

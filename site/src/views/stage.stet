@@ -2,6 +2,8 @@
 import extra/zoomable { Zoomable }
 import ../rules/grid { Point }
 import ../search/report { Report }
+import ../search/suggestions { Suggestion }
+import ../state/advice
 import ../state/analysis
 import ../state/focus
 import ../state/painting
@@ -11,8 +13,13 @@ import ./easel { Easel }
 import ./outlines
 import ./pixels { Pixels }
 
+const most_outlined_changes = 1000
+
 pub view Stage() {
-  live scene = painting.scene
+  live scene = match advice.previewed {
+    some(suggestion) if not advice.shows_before => suggestion.repaint.after
+    else => painting.scene
+  }
 
   <Zoomable label="Scene" class="stage" fills={true} wheel_zooms={true} most={16.0}>
     <Easel>
@@ -23,7 +30,11 @@ pub view Stage() {
           d={outlines.grid_lines(@scene.width, @scene.height, work.project.limits)}
         />
         <path class="linked" d={outlines.cells(focus.linked_cells, work.project.limits)}/>
-        if analysis.latest is some(report) { <Marks report={report}/> }
+        if advice.previewed is some(suggestion) {
+          <Changes suggestion={suggestion}/>
+        } else if analysis.latest is some(report) {
+          <Marks report={report}/>
+        }
         if painting.cursor is some(pixel) { <Cursor pixel={pixel}/> }
       </svg>
     </Easel>
@@ -39,6 +50,21 @@ view Marks(report: Report) {
   <path class="marked for-slot" d={outlines.cells(slot_cells, limits)}/>
   <path class="marked for-color" d={outlines.cells(color_cells, limits)}/>
   <path class="culprits" d={outlines.pixels(report.flaws.flat_map(flaw => flaw.culprits))}/>
+}
+
+view Changes(suggestion: Suggestion) {
+  repaint = suggestion.repaint
+  cells = outlines.cells(suggestion.cells, work.project.limits)
+
+  // Outlines would hide the result of a repaint that changes much of the scene.
+  if repaint.pixel_count() <= most_outlined_changes {
+    <path class="halo" d={cells}/>
+    <path class="repainted" d={cells}/>
+    <path
+      class="changed"
+      d={outlines.pixels(repaint.changed.map(i => repaint.before.point_of(i)))}
+    />
+  }
 }
 
 // Outlines what a press would touch.

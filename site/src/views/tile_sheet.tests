@@ -18,12 +18,12 @@ test "the tiles that got no slot come last, and free slots are shown as empty" {
 test "pointing at a tile picks out every cell that it draws" {
   tab = open_example()
 
-  // The sky's top two bands of dithering are one tile, and the towers hide 8 of their 40 cells.
-  // The third has the second's palette, so it can't share their tile.
+  // The sky's top band of dithering shares a tile with one of the other two, which have the same
+  // palette and so can't both. The towers hide 8 of that pair's 40 cells.
   tab.hover(css(".tile[aria-label$='used 32 times']"))
   path = tab.attribute(css("path.linked"), "d") else ""
-  expect ["M0 32h", "M0 56h", "M152 56h"].all(cell => path.contains(cell))
-  expect not path.contains("M0 72h")
+  expect path.starts_with("M0 32h") and path.bytes.count(byte => byte == 'M') == 32
+  expect path.contains("M0 56h") != path.contains("M0 72h")
   tab.hover(css("h1"))
   expect tab.attribute(css("path.linked"), "d") == ""
 }

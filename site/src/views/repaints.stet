@@ -1,0 +1,109 @@
+// The suggested repaints. Choosing one previews it, and only then can it be applied.
+import icons { Icon }
+import ../rules/colors { Picture }
+import ../search/report { Report }
+import ../search/suggestions { Suggestion }
+import ../state/advice { Choice }
+import ./pixels { Pixels }
+
+pub view Repaints(report: Report) {
+  <section id="repaints" tabindex="-1">
+    <h2>"Repaints" <small>"Choose one to preview it"</small></h2>
+    <ul class="offers">
+      if advice.full is some(suggestion) {
+        <Offer choice={:full} suggestion={suggestion} report={report}/>
+      }
+      for position, suggestion in advice.small key position {
+        <Offer choice={:small(position)} suggestion={suggestion} report={report}/>
+      }
+    </ul>
+    if advice.is_searching {
+      <p class="note">"Looking for repaints…"</p>
+    } else if advice.small.is_empty() and advice.full is none {
+      <p class="note">
+        if report.flaws.is_empty() {
+          "No small repaint was found that frees a slot."
+        } else {
+          "No repaint was found that helps. Try painting over the blinking pixels, or raising a limit."
+        }
+      </p>
+    }
+  </section>
+}
+
+view Offer(choice: Choice, suggestion: Suggestion, report: Report) {
+  is_open = advice.is_previewing(choice)
+
+  <li class="offer" class.open={is_open} class.full={choice is :full}>
+    <button
+      class="plain"
+      aria-expanded={is_open}
+      on.click={if is_open { advice.dismiss() } else { advice.preview(choice) }}
+    >
+      <span class="change" aria-hidden="true">
+        <Pixels picture={thumbnail(suggestion.repaint.before, suggestion, report)}/>
+        <Icon name={icons.chevron_right}/>
+        <Pixels picture={thumbnail(suggestion.repaint.after, suggestion, report)}/>
+      </span>
+      <span class="words">
+        <strong>{title(suggestion, report)}</strong>
+        <small>{extent(suggestion)}</small>
+      </span>
+    </button>
+    if is_open { <Decision suggestion={suggestion} report={report}/> }
+  </li>
+}
+
+view Decision(suggestion: Suggestion, report: Report) {
+  fn close(applies: Bool) {
+    if applies { advice.apply_previewed() } else { advice.dismiss() }
+    Window.focus("repaints")
+  }
+
+  <div class="decision">
+    <dl>
+      <dt>"Slots needed"</dt>
+      <dd>"{report.slots_needed} → {suggestion.slots_needed}"</dd>
+      <dt>"Tiles that don’t fit"</dt>
+      <dd>"{report.flaws.size} → {suggestion.flaw_count}"</dd>
+    </dl>
+    <div class="row">
+      <button class="primary small" on.click={close(true)}>"Apply"</button>
+      <button class="ghost small" on.click={close(false)}>"Cancel"</button>
+      <div class="segmented end" role="group" aria-label="Compare">
+        <button class="small" aria-pressed={advice.shows_before} on.click={advice.compare(true)}>
+          "Before"
+        </button>
+        <button
+          class="small"
+          aria-pressed={not advice.shows_before}
+          on.click={advice.compare(false)}
+        >
+          "After"
+        </button>
+      </div>
+    </div>
+  </div>
+}
+
+// The whole scene for a full repaint, and otherwise the first cell that changes.
+fn thumbnail(scene: Picture, suggestion: Suggestion, report: Report) -> Picture {
+  if suggestion.purpose is :mend_all { return scene }
+  cell = suggestion.cells.first() else return scene
+  report.fit.limits.block(scene, cell.x, cell.y)
+}
+
+fn title(suggestion: Suggestion, report: Report) -> Text {
+  match suggestion.purpose {
+    :mend_colors => "Mend a tile’s colors"
+    :free_slot =>
+      "Free {(report.slots_needed - suggestion.slots_needed).with_noun("slot", "slots")}"
+    :mend_all if suggestion.flaw_count == 0 => "Make everything fit"
+    :mend_all => "Make more of it fit"
+  }
+}
+
+fn extent(suggestion: Suggestion) -> Text {
+  pixels = suggestion.repaint.pixel_count().with_noun("pixel", "pixels")
+  "{pixels} in {suggestion.cells.size.with_noun("tile", "tiles")}"
+}

@@ -1,0 +1,82 @@
+import test_tabs { BrowserTab, css }
+import ../driving {
+  color_at, enter, example_verdict, open_example, paint, press_button, settle, verdict,
+}
+
+with test_tabs
+
+// The boat's pennant, which no palette has room for.
+const pennant = 0xf2766b
+
+fn offers(tab: BrowserTab) -> List<Text> {
+  tab.texts(css(".offer .words > *")).chunks(2).list().map(words => words.join(": "))
+}
+
+fn choose(tab: BrowserTab, position: Int) {
+  press_button(tab, css(".offer:nth-child({position + 1}) > button"))
+}
+
+test "the example's blemishes are offered, each with the pixels that it takes" {
+  tab = open_example()
+
+  // The six blemishes have 15 pixels. The mended sail then needs a slot, which costs a crater of 5.
+  expect offers(tab)[..7] == [
+    "Make everything fit: 20 pixels in 7 tiles",
+    "Mend a tile’s colors: 2 pixels in 1 tile",
+    "Mend a tile’s colors: 3 pixels in 1 tile",
+    "Mend a tile’s colors: 5 pixels in 1 tile",
+    "Free 1 slot: 1 pixel in 1 tile",
+    "Free 1 slot: 1 pixel in 1 tile",
+    "Free 1 slot: 3 pixels in 1 tile",
+  ]
+}
+
+test "a preview shows the change, and canceling it leaves the scene alone" {
+  tab = open_example()
+  expect not tab.is_visible("Apply")
+  choose(tab, 1)
+  expect tab.attribute(css(".changed"), "d") == "M57 112h1v1h-1zM58 112h1v1h-1z"
+  expect tab.has_text(css(".inspector"), "Previewing 2 changed pixels.")
+  expect color_at(tab, 57, 112) != pennant
+  press_button(tab, "Before")
+  expect color_at(tab, 57, 112) == pennant
+  press_button(tab, "Cancel")
+  expect tab.is_disabled("Undo") and verdict(tab) == example_verdict and not tab.is_visible("Apply")
+}
+
+test "applying a repaint gives the figures that it promised, and can be undone" {
+  tab = open_example()
+  choose(tab, 4)
+  expect tab.texts(css(".decision dd")) == ["44 → 43", "6 → 5"]
+  press_button(tab, "Apply")
+  expect verdict(tab) == "5 tiles don’t fit, 43 of 41 slots, 2 over" and not tab.is_visible("Apply")
+  press_button(tab, "Undo")
+  expect verdict(tab) == example_verdict and not tab.is_visible("Apply")
+}
+
+test "the full repaint makes the scene fit" {
+  tab = open_example()
+  choose(tab, 0)
+  press_button(tab, "Apply")
+  expect verdict(tab) == "The scene fits, 41 of 41 slots, 0 free"
+  expect tab.attribute(css(".culprits"), "d") == ""
+}
+
+test "a double click on Apply applies one repaint" {
+  tab = open_example()
+  choose(tab, 4)
+  tab.double_click("Apply")
+  settle()
+  press_button(tab, "Undo")
+  expect tab.is_disabled("Undo")
+}
+
+test "a preview closes when the limits change or the canvas is pressed, and paints nothing" {
+  tab = open_example()
+  choose(tab, 1)
+  paint(tab, [(66, 2)])
+  expect not tab.is_visible("Apply") and tab.is_disabled("Undo")
+  choose(tab, 1)
+  enter(tab, "Tile slots", "60")
+  expect not tab.is_visible("Apply") and color_at(tab, 57, 112) == pennant
+}
