@@ -20,7 +20,7 @@
   --linked: #6fe0ff;
 }
 
-.studio :is(h1, h2, h3, p) { margin: 0; }
+:is(.top, .panel, .workbench, .rebuilt) :is(h1, h2, p) { margin: 0; }
 
 .studio {
   display: grid;

@@ -1,6 +1,8 @@
 import widgets/tooltips { Tooltips }
 import ./state/analysis
+import ./state/dialogs
 import ./views/color_bar { ColorBar }
+import ./views/export_dialog { ExportDialog }
 import ./views/inspector { Inspector }
 import ./views/limits_form { LimitsForm }
 import ./views/palettes { Palettes }
@@ -33,6 +35,7 @@ view Page() {
         <Repaints report={report}/>
       }
     </aside>
+    if dialogs.showing == :exporting { <ExportDialog on.close={dialogs.close()}/> }
     <Tooltips/>
   </div>
 }

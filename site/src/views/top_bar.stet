@@ -1,4 +1,5 @@
 import icons { Icon }
+import ../state/dialogs
 import ../state/work
 
 pub view TopBar() {
@@ -24,6 +25,7 @@ pub view TopBar() {
       >
         <Icon name={icons.redo_2}/>
       </button>
+      <button class="primary" on.click={dialogs.show(:exporting)}>"Export"</button>
     </div>
   </header>
 }
