@@ -1,11 +1,16 @@
-// The project that's open. Every change to it goes through here, and is one step for Undo.
+// The project that's open, which is saved in the browser. Every change to it goes through here, and
+// is one step for Undo.
+import storage
 import extra/undo { History }
 import ../rules/limits { Limits }
 import ../rules/project { Project }
 import ../rules/repaint { Repaint }
 import ./example
 
-pub var project = example.castle()
+// Once another tab has changed the project, an Undo here would erase that tab's work.
+live saved = storage.slot("project", example.castle(), on.outside_change: @history.clear())
+
+pub live project = @saved.value
 
 var history = History<Project>.new(max_steps: 100)
 
@@ -24,9 +29,16 @@ pub fn apply(repaint: Repaint) -> Bool {
 
 pub fn open(next: Project) {
   if next == @project { return }
-  @history.record(replace(edit @project, next))
+  @history.record(@project)
+  @saved.set(next)
 }
 
-pub fn undo() { @history.undo(edit @project) }
+pub fn undo() {
+  var earlier = copy @project
+  if @history.undo(edit earlier) { @saved.set(earlier) }
+}
 
-pub fn redo() { @history.redo(edit @project) }
+pub fn redo() {
+  var later = copy @project
+  if @history.redo(edit later) { @saved.set(later) }
+}
