@@ -1,8 +1,10 @@
+import uploads { DropZone }
+import widgets/toasts { ToastList }
 import widgets/tooltips { Tooltips }
 import ./state/analysis
-import ./state/dialogs
+import ./state/files
 import ./views/color_bar { ColorBar }
-import ./views/export_dialog { ExportDialog }
+import ./views/dialog_host { DialogHost }
 import ./views/inspector { Inspector }
 import ./views/limits_form { LimitsForm }
 import ./views/palettes { Palettes }
@@ -14,7 +16,7 @@ import ./views/top_bar { TopBar }
 import ./views/verdict { Verdict }
 
 view Page() {
-  <div class="studio dark">
+  <DropZone class="studio dark" on.files={files.open_first(value)}>
     <TopBar/>
     <aside class="panel hardware" aria-label="Console memory">
       <LimitsForm/>
@@ -35,7 +37,8 @@ view Page() {
         <Repaints report={report}/>
       }
     </aside>
-    if dialogs.showing == :exporting { <ExportDialog on.close={dialogs.close()}/> }
+    <DialogHost/>
+    <ToastList/>
     <Tooltips/>
-  </div>
+  </DropZone>
 }

@@ -1,5 +1,5 @@
 // Colors, and pictures that are made of them.
-import ./grid { Grid }
+import ./grid { Grid, Side }
 
 // A color is 0xRRGGBB. Two are the same only if every bit is.
 pub type Color = Int where 0 <= it <= 0xffffff
@@ -20,6 +20,21 @@ pub fn from_hex(text: Str) -> Color? {
   digits = try text.strip_prefix("#")
   if digits.size != 6 { return none }
   Color.of(try digits.parse_digits(16))
+}
+
+// Four bytes for each pixel, as a canvas has them.
+pub fn to_rgba(picture: Picture) -> List<u8> {
+  var bytes = List<u8>()
+  for color in picture.items { bytes.put_be32(u32(color) << 8 | 0xff) }
+  bytes
+}
+
+pub fn from_rgba(width: Side, height: Side, bytes: [u8]) -> Picture {
+  Grid {
+    width,
+    height,
+    items: bytes.chunks(4).list().map(it => from_channels(it[0], it[1], it[2])),
+  }
 }
 
 // How unlike two colors look. The eye notices green most, and blue least.

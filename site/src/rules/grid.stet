@@ -3,7 +3,7 @@
 // No grid is wider or taller than this. It's the width of the widest common console screen.
 pub const max_side = 320
 
-pub type Side = Int where 1 <= it <= max_side
+pub type Side = Int where 1 <= it <= max_side, "Enter from 1 to 320 pixels."
 
 // The items are in reading order.
 pub data Grid<T> { width: Side, height: Side, items: List<T> } where items.size == width * height

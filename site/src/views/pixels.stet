@@ -11,7 +11,7 @@ pub view Pixels(picture: Picture, ...canvas) {
     // A new size wipes the canvas, so that has to reach it first.
     await next_draw()
     pen = @surface?.get_context("2d") else return
-    image = ImageData(Uint8ClampedArray(to_rgba(picture)), picture.width, picture.height)
+    image = ImageData(Uint8ClampedArray(colors.to_rgba(picture)), picture.width, picture.height)
     pen.put_image_data(image, 0, 0)
   }
 
@@ -22,10 +22,4 @@ pub view Pixels(picture: Picture, ...canvas) {
     on.mount={@surface = element}
     ...
   ></canvas>
-}
-
-fn to_rgba(picture: Picture) -> List<u8> {
-  var bytes = List<u8>()
-  for color in picture.items { bytes.put_be32(u32(color) << 8 | 0xff) }
-  bytes
 }

@@ -1,5 +1,9 @@
 import icons { Icon }
+import uploads { FileButton }
+import widgets/menus { Menu, MenuItem }
 import ../state/dialogs
+import ../state/example
+import ../state/files
 import ../state/work
 
 pub view TopBar() {
@@ -25,7 +29,28 @@ pub view TopBar() {
       >
         <Icon name={icons.redo_2}/>
       </button>
+      <SceneMenu/>
+      <FileButton
+        class="ghost"
+        accept="image/*,.txt"
+        multiple={false}
+        on.files={files.open_first(value)}
+      >
+        "Open"
+      </FileButton>
       <button class="primary" on.click={dialogs.show(:exporting)}>"Export"</button>
     </div>
   </header>
+}
+
+view SceneMenu() {
+  <Menu class="ghost">
+    view label() { "Scene" <Icon name={icons.chevron_down}/> }
+    <MenuItem on.click={dialogs.show(:new_scene)}>"New…"</MenuItem>
+    <MenuItem on.click={dialogs.show(:resizing)}>"Resize…"</MenuItem>
+    <MenuItem on.click={files.save_picture()}>"Save as PNG"</MenuItem>
+    <MenuItem on.click={files.replace_with(example.castle(), "Opened the example.")}>
+      "Open the example"
+    </MenuItem>
+  </Menu>
 }

@@ -1,0 +1,86 @@
+// Opens pictures and exports, and saves the scene as a picture.
+import browser
+import widgets/toasts
+import ../rules/colors { Picture }
+import ../rules/grid { Grid, Side, max_side }
+import ../rules/project { Project }
+import ../rules/reading
+import ./work
+
+// The largest export is well under this.
+const most_text_bytes = 5_000_000
+
+data Refusal { reason: Text }
+
+// Each of these is one step for Undo, so nothing has to be confirmed.
+pub fn replace_with(project: Project, news: Str) {
+  if project == work.project { return }
+  work.open(project)
+  toasts.show("{news} Undo brings back what you had.")
+}
+
+// There's only one scene, so of several files the rest are left.
+pub fn open_first(chosen: [File]) {
+  if chosen.first() is some(file) { open(file) }
+}
+
+action open(file: File) {
+  restart if running
+
+  name = Files.name(file)
+  project = await read(file) catch Refusal(refusal) {
+    return toasts.show("{name} wasn’t opened. {refusal.reason}", kind: :error, duration: 10s)
+  }
+
+  replace_with(project, "Opened {name}.")
+}
+
+fn read(file: File) -> Project fails Refusal {
+  if not Files.content_type(file).starts_with("image/") { return await read_export(file) }
+  scene = await read_picture(file)
+  Project { scene, limits: work.project.limits }
+}
+
+fn read_export(file: File) -> Project fails Refusal {
+  not_text = Refusal { reason: "It isn’t a picture or an export." }
+  if Files.size(file) > most_text_bytes { fail not_text }
+  text = await Files.read_text(file) else fail not_text
+  sheet = reading.read_sheet(text) catch problem { fail Refusal { reason: problem.explanation() } }
+  scene = sheet.rebuild() else fail Refusal {
+    reason: "It breaks its own limits, or uses a tile, a palette or a color that it doesn’t have.",
+  }
+
+  Project { scene, limits: sheet.limits }
+}
+
+fn read_picture(file: File) -> Picture fails Refusal {
+  // A color profile would shift the colors away from the numbers that the artist chose.
+  bitmap = await window.create_image_bitmap(file, color_space_conversion: :none_value) catch _ {
+    fail Refusal { reason: "This browser can’t read that picture." }
+  }
+
+  (some(width), some(height)) = (Side.of(bitmap.width), Side.of(bitmap.height)) else fail Refusal {
+    reason: "It’s {bitmap.width} by {bitmap.height}, and a scene can be up to {max_side} pixels a side.",
+  }
+
+  // The black shows through wherever the picture is transparent.
+  pen = OffscreenCanvas(width, height).get_context("2d") else panic("a new canvas has a 2D context")
+  pen.fill_rect(0, 0, width, height)
+  pen.draw_image(bitmap, 0, 0)
+  colors.from_rgba(width, height, pen.get_image_data(0, 0, width, height).data.list())
+}
+
+pub action save_picture() {
+  skip if running
+
+  scene = work.project.scene
+  canvas = OffscreenCanvas(scene.width, scene.height)
+  pen = canvas.get_context("2d") else panic("a new canvas has a 2D context")
+  pen.put_image_data(
+    ImageData(Uint8ClampedArray(colors.to_rgba(scene)), scene.width, scene.height),
+    0,
+    0,
+  )
+  png = await canvas.convert_to_blob(type: "image/png")
+  Files.download(Files.from_bytes("scene.png", "image/png", (await png.array_buffer()).list()))
+}

@@ -1,0 +1,103 @@
+import json
+import test_tabs { BrowserTab, css }
+import ../driving {
+  color_at, enter, example_verdict, open_example, press_button, scene, settle, verdict,
+}
+import ./example
+
+with test_tabs
+
+const two_cells = """
+  palette-fitter 1
+  scene 8 4
+  tile-size 4 4
+  limits 2 2 3
+  palette 0 #000000 #ff0000
+  palette 1 #0000ff #ffffff
+  tile 0 1100 1100 0000 0000
+  map 0:0 0:1hv
+  """
+
+fn drop(tab: BrowserTab, name: Str, content_type: Str, bytes: [u8]) {
+  tab.add_file(name, content_type, bytes)
+  tab.drop_files(css(".studio"), [name])
+  settle()
+}
+
+fn choose(tab: BrowserTab, item: Str) {
+  tab.click("Scene")
+  press_button(tab, item)
+}
+
+fn scene_size(tab: BrowserTab) -> (Text?, Text?) {
+  (tab.attribute(scene, "width"), tab.attribute(scene, "height"))
+}
+
+test "an export opens with its own limits, and Undo brings back what was there" {
+  tab = open_example()
+  drop(tab, "two.txt", "text/plain", two_cells)
+  expect verdict(tab) == "The scene fits, 1 of 3 slots, 2 free"
+  expect [(1, 1), (2, 2), (5, 1), (6, 2)].map(((x, y)) => color_at(tab, x, y))
+    == [0xff0000, 0, 0x0000ff, 0xffffff]
+  press_button(tab, "Undo")
+  expect verdict(tab) == example_verdict
+}
+
+test "a file that can't be opened is explained, and changes nothing" {
+  tab = open_example()
+  drop(tab, "short.txt", "text/plain", two_cells.replace(" 0:1hv", ""))
+  expect tab.is_visible("short.txt wasn’t opened. Line 8 should have a map row of 2 cells.")
+  drop(tab, "greedy.txt", "text/plain", two_cells.replace("2 2 3", "1 2 3"))
+  expect tab.screen().contains("greedy.txt wasn’t opened. It breaks its own limits")
+  drop(tab, "fake.png", "image/png", "not a picture")
+  expect tab.is_visible("fake.png wasn’t opened. This browser can’t read that picture.")
+  expect tab.is_disabled("Undo")
+}
+
+test "a scene that's saved as a PNG opens again with the same pixels" {
+  tab = open_example()
+  choose(tab, "Save as PNG")
+  png = tab.downloads()[0].body
+  drop(tab, "two.txt", "text/plain", two_cells)
+  drop(tab, "scene.png", "image/png", png)
+  saved = json.decode<Project>(tab.stored(:local, "project") else "")
+  expect saved.scene == example.castle().scene and saved.limits.slots == 3
+}
+
+test "a picture that's too large is refused, and transparency becomes black" {
+  tab = open_example()
+  drop(tab, "wide.png", "image/png", wide_png)
+  expect tab.is_visible(
+    "wide.png wasn’t opened. It’s 321 by 1, and a scene can be up to 320 pixels a side."
+  )
+  drop(tab, "sprite.png", "image/png", sprite_png)
+  expect (color_at(tab, 0, 0), color_at(tab, 1, 0)) == (0x123456, 0)
+}
+
+const wide_png: [u8] = embed "samples/wide.png"
+
+// Two pixels, of which the second is a transparent red.
+const sprite_png: [u8] = embed "samples/sprite.png"
+
+test "a new scene is blank, and a size that's left empty or too large starts none" {
+  tab = open_example()
+  choose(tab, "New…")
+  enter(tab, "Width", "")
+  enter(tab, "Width", "999")
+  expect scene_size(tab) == ("160", "144")
+  tab.type("Width", "32")
+  enter(tab, "Height", "16")
+  expect scene_size(tab) == ("32", "16")
+    and verdict(tab) == "The scene fits, 1 of 41 slots, 40 free"
+  choose(tab, "Open the example")
+  expect verdict(tab) == example_verdict
+}
+
+test "resizing keeps the top left of the art" {
+  tab = open_example()
+  choose(tab, "Resize…")
+  tab.type("Width", "48")
+  enter(tab, "Height", "160")
+  expect scene_size(tab) == ("48", "160")
+  expect color_at(tab, 32, 14) == 0xfff1c9 and color_at(tab, 4, 156) == 0x1b1740
+}

@@ -1,0 +1,12 @@
+import ../state/dialogs
+import ./export_dialog { ExportDialog }
+import ./size_dialog { SizeDialog }
+
+pub view DialogHost() {
+  match dialogs.showing {
+    some(:exporting) => <ExportDialog on.close={dialogs.close()}/>
+    some(:new_scene) => <SizeDialog keeps_art={false} on.close={dialogs.close()}/>
+    some(:resizing) => <SizeDialog keeps_art={true} on.close={dialogs.close()}/>
+    none => {}
+  }
+}
