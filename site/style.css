@@ -14,6 +14,14 @@
   --raised: #222135;
   --line: #302e47;
 
+  --background: var(--panel);
+  --card: var(--panel);
+  --popover: var(--raised);
+  --muted: var(--raised);
+  --secondary: var(--line);
+  --accent: var(--line);
+  --border: var(--line);
+
   --color-flaw: #ff5fa8;
   --slot-flaw: #ffd23f;
   --good: #6fe3a5;
@@ -30,6 +38,8 @@
   height: 100dvh;
   background: var(--well);
 }
+
+.studio.dropping { outline: 3px dashed var(--primary); outline-offset: -3px; }
 
 .top {
   grid-area: top;
@@ -108,3 +118,27 @@
 
 /* Most fits take a blink, so only one that's slow dims the old figures. */
 .stale { opacity: 0.45; transition: opacity 0.2s 0.25s; }
+
+/* On a smaller screen the scene comes first, and the panels go beneath it. */
+@media (max-width: 1100px) {
+  .studio {
+    grid-template:
+      "top top" auto
+      "workbench workbench" auto
+      "hardware findings" auto / 1fr 1fr;
+    height: auto;
+    min-height: 100dvh;
+  }
+
+  .workbench { height: min(88dvh, 100vw + 20rem); min-height: 24rem; }
+  .panel { border-top: 1px solid var(--line); }
+  .tagline { display: none; }
+}
+
+@media (max-width: 640px) {
+  .studio { grid-template: "top" "workbench" "findings" "hardware" / minmax(0, 1fr); }
+  .top { flex-wrap: wrap; }
+  .actions { flex: 1 0 100%; }
+  .actions .primary { margin-left: auto; }
+  .panel { border-inline: 0; }
+}

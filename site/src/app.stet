@@ -2,6 +2,7 @@ import uploads { DropZone }
 import widgets/toasts { ToastList }
 import widgets/tooltips { Tooltips }
 import ./state/analysis
+import ./state/commands
 import ./state/files
 import ./views/color_bar { ColorBar }
 import ./views/dialog_host { DialogHost }
@@ -16,7 +17,11 @@ import ./views/top_bar { TopBar }
 import ./views/verdict { Verdict }
 
 view Page() {
-  <DropZone class="studio dark" on.files={files.open_first(value)}>
+  <DropZone
+    class="studio dark"
+    on.files={files.open_first(value)}
+    on.keydown={commands.press(event)}
+  >
     <TopBar/>
     <aside class="panel hardware" aria-label="Console memory">
       <LimitsForm/>

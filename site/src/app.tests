@@ -19,3 +19,12 @@ test "a first visit shows the example, and why it doesn't fit" {
   expect tab.attribute(css(".marked.for-slot"), "d")
     == "M136 88h8v8h-8zM104 96h8v8h-8zM88 120h8v8h-8z"
 }
+
+test "the page fits a phone, a tablet and a laptop" {
+  tab = open_example()
+  for width in [360, 820, 1120] {
+    tab.resize(width, 800)
+    expect not tab.overflows_horizontally(css("html"))
+    expect tab.bounding_box(css("#scene")).width >= 300.0
+  }
+}

@@ -1,6 +1,6 @@
 // Which dialog is open.
 
-pub type Kind = exporting | new_scene | resizing
+pub type Kind = exporting | new_scene | resizing | help
 
 pub var showing: Kind? = none
 

@@ -5,14 +5,14 @@ import ../rules/grid { Flip, Point }
 import ../rules/stroke { Action }
 import ./work
 
-pub table Tool | label: Str     | hint: Str {
-  pencil       | "Pencil"       | "Drag to paint. Right-click to pick up a color."
-  line         | "Line"         | "Drag from one end of the line to the other."
-  box          | "Box"          | "Drag from one corner of the box to the other."
-  fill         | "Fill"         | "Click a patch of color to replace it."
-  picker       | "Color picker" | "Click a pixel to paint with its color."
-  stamp        | "Tile stamp"   | "Click a tile to pick it up, and then stamp it. Copies and flips take no new slot."
-  pan          | "Pan"          | "Drag to move around, and scroll or pinch to zoom."
+pub table Tool | label: Str     | shortcut: Str | hint: Str {
+  pencil       | "Pencil"       | "p"           | "Drag to paint. Right-click to pick up a color."
+  line         | "Line"         | "l"           | "Drag from one end of the line to the other."
+  box          | "Box"          | "b"           | "Drag from one corner of the box to the other."
+  fill         | "Fill"         | "f"           | "Click a patch of color to replace it."
+  picker       | "Color picker" | "i"           | "Click a pixel to paint with its color."
+  stamp        | "Tile stamp"   | "s"           | "Click a tile to pick it up, then stamp it."
+  pan          | "Pan"          | "h"           | "Drag to move, and scroll or pinch to zoom."
 }
 
 pub const largest_brush = 4

@@ -27,3 +27,8 @@
 
 button { display: flex; min-height: 0; padding: 0; border-radius: 2px; }
 button[aria-pressed="true"] { outline: 2px solid #fff; outline-offset: 1px; }
+
+@media (max-width: 640px) {
+  .color-bar { gap: 0.75rem; }
+  .stock { max-width: 30%; }
+}

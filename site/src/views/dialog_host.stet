@@ -1,5 +1,6 @@
 import ../state/dialogs
 import ./export_dialog { ExportDialog }
+import ./help_dialog { HelpDialog }
 import ./size_dialog { SizeDialog }
 
 pub view DialogHost() {
@@ -7,6 +8,7 @@ pub view DialogHost() {
     some(:exporting) => <ExportDialog on.close={dialogs.close()}/>
     some(:new_scene) => <SizeDialog keeps_art={false} on.close={dialogs.close()}/>
     some(:resizing) => <SizeDialog keeps_art={true} on.close={dialogs.close()}/>
+    some(:help) => <HelpDialog on.close={dialogs.close()}/>
     none => {}
   }
 }

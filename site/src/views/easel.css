@@ -9,3 +9,7 @@
 
 .easel.panning { cursor: grab; }
 .easel :global(canvas) { width: 100%; }
+
+@media (max-width: 640px) {
+  .easel { width: min(100cqw - 1rem, (100cqh - 1rem) * var(--aspect)); }
+}

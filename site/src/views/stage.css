@@ -8,7 +8,9 @@
 .stage :global(.zoomable-frame) { background: none; border: 0; border-radius: 0; }
 
 /* The zoom buttons stand in a column, in the margin beside the scene. */
-.stage :global(div:has(> button)) { flex-direction: column; }
+@media (min-width: 641px) {
+  .stage :global(div:has(> button)) { flex-direction: column; }
+}
 
 svg {
   position: absolute;
@@ -19,21 +21,21 @@ svg {
   pointer-events: none;
 }
 
-.grid-lines { stroke: #fff; stroke-opacity: 0.16; stroke-width: 0.14; }
-.linked { stroke: var(--linked); stroke-width: 0.3; }
-.halo { stroke: #000; stroke-opacity: 0.75; stroke-width: 1.1; }
-.marked { stroke: var(--flaw); stroke-width: 0.55; }
+.grid-lines { stroke: #fff; stroke-opacity: 0.16; stroke-width: calc(0.7 * var(--hair)); }
+.linked { stroke: var(--linked); stroke-width: calc(1.25 * var(--hair)); }
+.halo { stroke: #000; stroke-opacity: 0.75; stroke-width: calc(4.5 * var(--hair)); }
+.marked { stroke: var(--flaw); stroke-width: calc(2.25 * var(--hair)); }
 
-.repainted { stroke: var(--good); stroke-width: 0.55; }
-.changed { stroke: var(--good); stroke-width: 0.16; }
+.repainted { stroke: var(--good); stroke-width: calc(2.25 * var(--hair)); }
+.changed { stroke: var(--good); stroke-width: var(--hair); }
 
-.cursor-edge { stroke: #000; stroke-width: 0.45; }
-.cursor { stroke: #fff; stroke-width: 0.2; }
+.cursor-edge { stroke: #000; stroke-width: calc(3 * var(--hair)); }
+.cursor { stroke: #fff; stroke-width: var(--hair); }
 
 .culprits {
   fill: #fff;
   stroke: #fff;
-  stroke-width: 0.18;
+  stroke-width: var(--hair);
   animation: blink 1.4s steps(1) infinite;
 }
 

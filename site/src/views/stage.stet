@@ -1,11 +1,12 @@
 // The scene, with the marks that are drawn over it.
-import extra/zoomable { Zoomable }
+import extra/zoomable { Zoom, Zoomable }
 import ../rules/grid { Point }
 import ../search/report { Report }
 import ../search/suggestions { Suggestion }
 import ../state/advice
 import ../state/analysis
 import ../state/focus
+import ../state/overlays
 import ../state/painting
 import ../state/tools
 import ../state/work
@@ -16,29 +17,50 @@ import ./pixels { Pixels }
 const most_outlined_changes = 1000
 
 pub view Stage() {
+  var zoom = Zoom.new()
+
   live scene = match advice.previewed {
     some(suggestion) if not advice.shows_before => suggestion.repaint.after
     else => painting.scene
   }
 
-  <Zoomable label="Scene" class="stage" fills={true} wheel_zooms={true} most={16.0}>
+  <Zoomable
+    label="Scene"
+    class="stage"
+    fills={true}
+    wheel_zooms={true}
+    most={16.0}
+    zoom={edit @zoom}
+  >
     <Easel>
       <Pixels id="scene" picture={@scene} role="img" aria-label="The painted scene"/>
-      <svg viewBox="0 0 {@scene.width} {@scene.height}" aria-hidden="true">
-        <path
-          class="grid-lines"
-          d={outlines.grid_lines(@scene.width, @scene.height, work.project.limits)}
-        />
-        <path class="linked" d={outlines.cells(focus.linked_cells, work.project.limits)}/>
-        if advice.previewed is some(suggestion) {
-          <Changes suggestion={suggestion}/>
-        } else if analysis.latest is some(report) {
-          <Marks report={report}/>
-        }
-        if painting.cursor is some(pixel) { <Cursor pixel={pixel}/> }
-      </svg>
+      <Overlay scale={@zoom.scale}/>
     </Easel>
   </Zoomable>
+}
+
+view Overlay(scale: F64) {
+  live limits = work.project.limits
+  live width = work.project.scene.width
+  live height = work.project.scene.height
+
+  // This is about one pixel of the screen, so that lines stay fine at any size and zoom.
+  live hair = F64(max(@width, @height)) / 600.0 / scale
+
+  <svg viewBox="0 0 {@width} {@height}" style.--hair="{@hair}px" aria-hidden="true">
+    if overlays.shows_grid {
+      <path class="grid-lines" d={outlines.grid_lines(@width, @height, @limits)}/>
+    }
+    <path class="linked" d={outlines.cells(focus.linked_cells, @limits)}/>
+    if overlays.shows_marks {
+      if advice.previewed is some(suggestion) {
+        <Changes suggestion={suggestion}/>
+      } else if analysis.latest is some(report) {
+        <Marks report={report}/>
+      }
+    }
+    if painting.cursor is some(pixel) { <Cursor pixel={pixel}/> }
+  </svg>
 }
 
 view Marks(report: Report) {

@@ -15,3 +15,7 @@
 .tile.over { outline: 2px solid var(--slot-flaw); }
 .tile.linked { z-index: 1; outline: 2px solid var(--linked); outline-offset: 0; }
 .free { background: var(--well); }
+
+@media (max-width: 1100px) {
+  .rows { max-height: 22rem; }
+}

@@ -16,3 +16,6 @@
 
 .held { display: flex; align-items: center; gap: 0.25rem; }
 .held :global(canvas) { height: 2rem; max-width: 4rem; outline: 1px solid var(--line); }
+
+.switches { display: flex; gap: 0.9rem; margin-left: auto; }
+.switches label { margin: 0; font-weight: 400; }

@@ -1,6 +1,7 @@
 // The tools, and the settings of the one that's in hand.
 import icons { Icon }
 import ../rules/colors { Picture }
+import ../state/overlays
 import ../state/tools { Tool }
 import ./pixels { Pixels }
 
@@ -11,6 +12,7 @@ pub view Toolbar() {
         <button
           aria-label={tool.label}
           data-tip={tool.label}
+          data-tip-keys={tool.shortcut.upper_ascii()}
           aria-pressed={tools.tool == tool}
           on.click={tools.choose(tool)}
         >
@@ -20,6 +22,7 @@ pub view Toolbar() {
     </div>
     if tools.tool is :pencil | :line { <BrushSizes/> }
     if tools.tool is :stamp and tools.held_tile is some(tile) { <HeldTile tile={tile}/> }
+    <OverlaySwitches/>
   </div>
 }
 
@@ -59,7 +62,7 @@ view HeldTile(tile: Picture) {
       data-tip="Flip across"
       on.click={tools.flip_tile(:across)}
     >
-      <Icon name={icons.flip_horizontal_2}/>
+      <Icon name={icons.flip_vertical_2}/>
     </button>
     <button
       class="ghost icon"
@@ -67,8 +70,21 @@ view HeldTile(tile: Picture) {
       data-tip="Flip down"
       on.click={tools.flip_tile(:down)}
     >
-      <Icon name={icons.flip_vertical_2}/>
+      <Icon name={icons.flip_horizontal_2}/>
     </button>
     <button class="ghost small" on.click={tools.drop_tile()}>"Pick another"</button>
+  </div>
+}
+
+view OverlaySwitches() {
+  <div class="switches">
+    <label>
+      <input type="checkbox" checked={overlays.shows_grid} on.change={overlays.toggle_grid()}/>
+      "Grid"
+    </label>
+    <label>
+      <input type="checkbox" checked={overlays.shows_marks} on.change={overlays.toggle_marks()}/>
+      "Marks"
+    </label>
   </div>
 }

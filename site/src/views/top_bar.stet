@@ -29,6 +29,9 @@ pub view TopBar() {
       >
         <Icon name={icons.redo_2}/>
       </button>
+      <button class="ghost icon" aria-label="Help" data-tip="Help" on.click={dialogs.show(:help)}>
+        <Icon name={icons.circle_question_mark}/>
+      </button>
       <SceneMenu/>
       <FileButton
         class="ghost"
