@@ -63,9 +63,9 @@ view Decision(suggestion: Suggestion, report: Report) {
   <div class="decision">
     <dl>
       <dt>"Slots needed"</dt>
-      <dd>"{report.slots_needed} → {suggestion.slots_needed}"</dd>
+      <dd>"{report.slots_needed.with_commas()} → {suggestion.slots_needed.with_commas()}"</dd>
       <dt>"Tiles that don’t fit"</dt>
-      <dd>"{report.flaws.size} → {suggestion.flaw_count}"</dd>
+      <dd>"{report.flaws.size.with_commas()} → {suggestion.flaw_count.with_commas()}"</dd>
     </dl>
     <div class="row">
       <button class="primary small" on.click={close(true)}>"Apply"</button>

@@ -22,7 +22,7 @@ svg {
 }
 
 .grid-lines { stroke: #fff; stroke-opacity: 0.16; stroke-width: calc(0.7 * var(--hair)); }
-.linked { stroke: var(--linked); stroke-width: calc(1.25 * var(--hair)); }
+.linked { stroke: var(--linked); stroke-opacity: 0.7; stroke-width: calc(1.25 * var(--hair)); }
 .halo { stroke: #000; stroke-opacity: 0.75; stroke-width: calc(4.5 * var(--hair)); }
 .marked { stroke: var(--flaw); stroke-width: calc(2.25 * var(--hair)); }
 
@@ -32,15 +32,12 @@ svg {
 .cursor-edge { stroke: #000; stroke-width: calc(3 * var(--hair)); }
 .cursor { stroke: #fff; stroke-width: var(--hair); }
 
-.culprits {
-  fill: #fff;
-  stroke: #fff;
-  stroke-width: var(--hair);
-  animation: blink 1.4s steps(1) infinite;
-}
+.culprits { fill: #fff; animation: blink 1.4s steps(1) infinite; }
+.culprits.crowded { fill-opacity: 0.45; }
+.culprit-edges { stroke: #fff; stroke-width: var(--hair); }
 
-@keyframes blink { 50% { fill-opacity: 0; } }
+@keyframes blink { 50% { opacity: 0; } }
 
 @media (prefers-reduced-motion: reduce) {
-  .culprits { animation: none; fill-opacity: 0.6; }
+  .culprits { animation: none; opacity: 0.6; }
 }

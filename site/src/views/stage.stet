@@ -14,7 +14,8 @@ import ./easel { Easel }
 import ./outlines
 import ./pixels { Pixels }
 
-const most_outlined_changes = 1000
+// Outlining more pixels than this would hide the picture.
+const most_outlined_pixels = 1000
 
 pub view Stage() {
   var zoom = Zoom.new()
@@ -51,12 +52,14 @@ view Overlay(scale: F64) {
     if overlays.shows_grid {
       <path class="grid-lines" d={outlines.grid_lines(@width, @height, @limits)}/>
     }
-    <path class="linked" d={outlines.cells(focus.linked_cells, @limits)}/>
+    if not painting.is_painting {
+      <path class="linked" d={outlines.cells(focus.linked_cells, @limits)}/>
+    }
     if overlays.shows_marks {
       if advice.previewed is some(suggestion) {
         <Changes suggestion={suggestion}/>
       } else if analysis.latest is some(report) {
-        <Marks report={report}/>
+        <g class.stale={not analysis.is_current}><Marks report={report}/></g>
       }
     }
     if painting.cursor is some(pixel) { <Cursor pixel={pixel}/> }
@@ -67,19 +70,23 @@ view Marks(report: Report) {
   limits = report.fit.limits
   color_cells = report.flaws.filter(flaw => flaw.problem.is_about_color()).map(flaw => flaw.cell)
   slot_cells = report.flaws.filter(flaw => not flaw.problem.is_about_color()).map(flaw => flaw.cell)
+  culprits = report.flaws.flat_map(flaw => flaw.culprits)
+  is_crowded = culprits.size > most_outlined_pixels
 
   <path class="halo" d={outlines.cells(color_cells + slot_cells, limits)}/>
   <path class="marked for-slot" d={outlines.cells(slot_cells, limits)}/>
   <path class="marked for-color" d={outlines.cells(color_cells, limits)}/>
-  <path class="culprits" d={outlines.pixels(report.flaws.flat_map(flaw => flaw.culprits))}/>
+  <path class="culprits" class.crowded={is_crowded} d={outlines.pixels(culprits)}/>
+  if not is_crowded {
+    <path class="culprit-edges" d={outlines.pixels(culprits)}/>
+  }
 }
 
 view Changes(suggestion: Suggestion) {
   repaint = suggestion.repaint
   cells = outlines.cells(suggestion.cells, work.project.limits)
 
-  // Outlines would hide the result of a repaint that changes much of the scene.
-  if repaint.pixel_count() <= most_outlined_changes {
+  if repaint.pixel_count() <= most_outlined_pixels {
     <path class="halo" d={cells}/>
     <path class="repainted" d={cells}/>
     <path

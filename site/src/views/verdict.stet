@@ -22,12 +22,16 @@ pub view Verdict(report: Report) {
     <SlotMeter needed={report.slots_needed} slots={limits.slots}/>
     <ul class="reasons">
       if crowded > 0 {
-        <li class="for-color">"{crowded} with more than {limits.colors} colors"</li>
+        <li class="for-color">"{crowded.with_commas()} with more than {limits.colors} colors"</li>
       }
       if homeless > 0 {
-        <li class="for-color">"{homeless} with colors that no palette has room for"</li>
+        <li class="for-color">
+          "{homeless.with_commas()} with colors that no palette has room for"
+        </li>
       }
-      if slotless > 0 { <li class="for-slot">"{slotless} with no slot left"</li> }
+      if slotless > 0 {
+        <li class="for-slot">"{slotless.with_commas()} with no slot left"</li>
+      }
     </ul>
   </section>
 }
