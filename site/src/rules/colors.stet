@@ -45,6 +45,10 @@ pub fn distance(a: Color, b: Color) -> Int {
   3 * red * red + 4 * green * green + 2 * blue * blue
 }
 
+pub fn nearest(color: Color, among: [Color]) -> Color {
+  among.min_by(other => distance(color, other)) else panic("there's a color to choose")
+}
+
 // A key that sorts colors into grays and then twelve hues, each from dark to light.
 pub fn rainbow_order(color: Color) -> (Int, Int, Color) {
   (red, green, blue) = channels(color)

@@ -56,10 +56,16 @@ fn nearest_drawing(block: Picture, within: Int, fit: Fit, gallery: Gallery) -> P
 fn recolor(block: Picture, palettes: [Palette]) -> Picture {
   used = colors.by_use(block.items)
   choices = palettes.map(palette => filled_from(palette, used))
-  allowed = choices.max_by(choice => block.items.count(color => choice.has(color)))
-    else panic("a plan has at least one palette")
+  allowed =
+    choices.min_by(choice => harm(block, choice)) else panic("a plan has at least one palette")
 
-  block.map(color => allowed.min_by(other => colors.distance(color, other)) else color)
+  block.map(color => colors.nearest(color, allowed))
+}
+
+// How many pixels would change if only these colors were allowed, and then by how much.
+fn harm(block: Picture, allowed: [Color]) -> (Int, Int) {
+  strays = block.items.filter(color => not allowed.has(color))
+  (strays.size, strays.sum(color => colors.distance(color, colors.nearest(color, allowed))))
 }
 
 // The palette's colors, and as many more from `extra` as it has room for.

@@ -5,6 +5,7 @@ import ../rules/fit { Fit }
 import ../rules/grid { Point }
 import ../rules/repaint { Repaint }
 import ./likeness { Gallery }
+import ./photos
 import ./report { Report }
 
 const most_color_mends = 3
@@ -39,7 +40,13 @@ pub fn small_repaints(report: Report) -> List<Suggestion> {
 
 // One repaint that mends every marked cell, or as many as it can.
 pub fn full_repaint(report: Report) -> Suggestion? {
-  var latest = copy report
+  (scene, limits) = (report.fit.scene, report.fit.limits)
+  var latest = if photos.is_photo(scene) {
+    Report(photos.reduce_colors(scene, limits), limits)
+  } else {
+    copy report
+  }
+
   for _ in 0..most_mending_rounds {
     if latest.flaws.is_empty() { break }
     latest = patched(latest, latest.flaws.map(flaw => (flaw.cell, flaw.remedy)))

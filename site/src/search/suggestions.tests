@@ -41,6 +41,16 @@ test "a full repaint mends colors, and then the slots that the mended cells need
   expect full_repaint(report).map(outline) == (:mend_all, 2, 1, 0)
 }
 
+test "a photo is made to fit without losing its look" {
+  photo: Picture = grid.filled_by(32, 32, (x, y) => colors.from_channels(u8(8 * x), u8(8 * y), 99))
+  full = full_repaint(Report(photo, budget(4, 8, 64))) else panic("it has no repaint")
+  expect full.flaw_count == 0
+  for i, color in full.repaint.after.items {
+    (was, now) = (colors.channels(photo.items[i]), colors.channels(color))
+    expect (Int(was.0) - now.0).abs() <= 48 and (Int(was.1) - now.1).abs() <= 48 and now.2 == 99
+  }
+}
+
 test "applying a suggestion does just what it says" (doodle: Doodle) {
   report = Report(doodle.scene(), doodle.limits())
   var offered = small_repaints(report)
