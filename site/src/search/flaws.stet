@@ -42,9 +42,12 @@ fn remedy_for(block: Picture, problem: Problem, fit: Fit, gallery: Gallery) -> P
       else panic("a tile that has a slot can be drawn in some palette")
   }
 
-  // A tile that already has a slot is the better remedy, if it changes no more pixels.
+  // For a few stray pixels, a tile that already has a slot is the better remedy if it changes no
+  // more. Where there are many they're a shape, which recoloring keeps.
   recolored = recolor(block, fit.tileset.palettes)
-  nearest_drawing(block, colors.differences(block, recolored).size, fit, gallery) else recolored
+  stray_count = colors.differences(block, recolored).size
+  if stray_count > block.items.size / 8 { return recolored }
+  nearest_drawing(block, stray_count, fit, gallery) else recolored
 }
 
 fn nearest_drawing(block: Picture, within: Int, fit: Fit, gallery: Gallery) -> Picture? {

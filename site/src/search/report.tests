@@ -28,6 +28,16 @@ test "a stray dot's remedy is the tile that it was put on, and not the nearest c
   expect Report(scene, budget(1, 2, 9)).flaws[0].remedy == sketch(["aabb", "aabb", "aabb", "aabb"])
 }
 
+test "a shape in a color that has no palette is recolored, and not wiped out" {
+  scene = sketch([
+    "aaaa aaaa aacc aacc aacc",
+    "aaaa adda aacc aacc aacc",
+    "aaaa adda aacc aacc aacc",
+    "aaaa aaaa aacc aacc aacc",
+  ])
+  expect Report(scene, budget(1, 2, 9)).flaws[0].remedy == sketch(["aaaa", "acca", "acca", "aaaa"])
+}
+
 // Tries every placement, and works out each pixel without the code that's being tested.
 fn can_be_drawn(fit: Fit, cell: Point) -> Bool {
   (width, height) = (fit.limits.tile_width, fit.limits.tile_height)

@@ -52,7 +52,7 @@ view Overlay(scale: F64) {
     if overlays.shows_grid {
       <path class="grid-lines" d={outlines.grid_lines(@width, @height, @limits)}/>
     }
-    if not painting.is_painting {
+    if not painting.is_painting and advice.previewed is none {
       <path class="linked" d={outlines.cells(focus.linked_cells, @limits)}/>
     }
     if overlays.shows_marks {
