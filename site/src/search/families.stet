@@ -14,7 +14,7 @@ pub type Coloring = List<Color>
 pub type Indexing = List<Size>
 
 // A block and all its flips. It has several colorings if flipping leaves its shape the same.
-pub data Member { colorings: List<Coloring>, cell_count: Int }
+pub data Member { colorings: List<Coloring>, weight: Int }
 
 // `upright` turns the shape to face the way that its first block was painted.
 pub data Family { shape: Shape, upright: Flip, members: List<Member> = [] }
@@ -23,14 +23,12 @@ pub data Family { shape: Shape, upright: Flip, members: List<Member> = [] }
 data Form { flip: Flip, shape: Shape, coloring: Coloring }
 
 // A tile that the scene needs, with one of the blocks that it draws.
-pub data Wanted { tile: Tile, example: Picture, cell_count: Int = 0 }
+pub data Wanted { tile: Tile, example: Picture, weight: Int = 0 }
 
-pub fn families_of(blocks: [Picture]) -> List<Family> {
-  var copies = Map<Picture, Int>()
-  for block in blocks { copies.increment(block) }
-
+// Each block comes with a weight, which says how much it matters that it gets a slot.
+pub fn families_of(blocks: Map<Picture, Int>) -> List<Family> {
   var found = Map<Shape, Family>()
-  for block, count in copies {
+  for block, weight in blocks {
     forms = Flip.all.map(flip => form_of(block, flip))
 
     // The least of the four shapes is the same for every member, so it stands for the family.
@@ -40,17 +38,17 @@ pub fn families_of(blocks: [Picture]) -> List<Family> {
     colorings.dedup()
     edit family =
       found.get_or_insert(least.shape, Family { shape: least.shape, upright: least.flip })
-    family.add(colorings, count)
+    family.add(colorings, weight)
   }
 
   found.values()
 }
 
-fn Family.add(edit self, colorings: List<Coloring>, cell_count: Int) {
+fn Family.add(edit self, colorings: List<Coloring>, weight: Int) {
   if edit @members.first_where(member => member.colorings == colorings) is some(member) {
-    member.cell_count += cell_count
+    member.weight += weight
   } else {
-    @members.push(Member { colorings, cell_count })
+    @members.push(Member { colorings, weight })
   }
 }
 
@@ -96,7 +94,7 @@ pub fn Family.tiles(self, palettes: [Palette]) -> List<Wanted> {
       example: shape.map(region => member.colorings[0][region]),
     })
 
-    entry.cell_count += member.cell_count
+    entry.weight += member.weight
   }
 
   wanted.values()

@@ -3,7 +3,7 @@ import ../rules/sketches { budget, inks, palette, sketch }
 
 // Orders the groups for a scene, and gives the palettes and how many tiles they need.
 fn ordered(scene: Picture, groups: [Str], limits: Limits) -> (List<Palette>, Int) {
-  all_families = families.families_of(limits.blocks(scene).items)
+  all_families = families.families_of(Map.of(limits.blocks(scene).items, block => (block, 1)))
   palettes = order(groups.map(inks), all_families, limits)
   (palettes, count_tiles(all_families, palettes))
 }

@@ -1,7 +1,7 @@
 import random
 import ../rules/colors { Color }
 import ../rules/fit { Fit }
-import ../rules/grid { Flip, Grid }
+import ../rules/grid { Flip }
 import ../rules/sketches { budget, sketch }
 
 fn fitted(scene: Picture, limits: Limits) -> Fit { Fit(scene, limits, plan(scene, limits)) }

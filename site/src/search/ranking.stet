@@ -5,22 +5,22 @@ import ../rules/tileset { Palette, Tile }
 import ./families { Wanted }
 import ./likeness { Gallery, Likeness }
 
-// Puts the tiles in order for the slots, with the most used first. If there are too many, those at
+// Puts the tiles in order for the slots, with the weightiest first. If there are too many, those at
 // the end are the ones that would take the fewest pixels to repaint as one of the others.
 pub fn rank(wanted: [Wanted], palettes: [Palette], limits: Limits) -> List<Tile> {
-  by_use = wanted.sorted_by(it => -it.cell_count)
-  tiles = by_use.map(it => it.tile)
+  by_weight = wanted.sorted_by(it => -it.weight)
+  tiles = by_weight.map(it => it.tile)
   if tiles.size <= limits.slots { return tiles }
 
   // Beyond a quarter of their pixels, two tiles aren't alike, and it doesn't matter by how much.
   gallery = Gallery(tiles)
   slots = grid.numbers(tiles.size)
   neighbors = slots.map(slot => {
-    gallery.nearest(by_use[slot].example, palettes, limits.tile_area() / 4, except: Size(slot))
+    gallery.nearest(by_weight[slot].example, palettes, limits.tile_area() / 4, except: Size(slot))
   })
 
   cheapest_first = slots.sorted_by(slot => {
-    (by_use[slot].cell_count * (neighbors[slot]?.difference else limits.tile_area()), -slot)
+    (by_weight[slot].weight * (neighbors[slot]?.difference else limits.tile_area()), -slot)
   })
 
   losers = choose_losers(cheapest_first, neighbors, tiles.size - limits.slots)

@@ -41,6 +41,13 @@ test "a full repaint mends colors, and then the slots that the mended cells need
   expect full_repaint(report).map(outline) == (:mend_all, 2, 1, 0)
 }
 
+test "a full repaint leaves alone a cell that hangs over the edge and can't be another tile" {
+  scene =
+    sketch(["abab abab bbbb bb", "baba baba bbbb bb", "abab abab aaaa aa", "baba baba baaa aa"])
+  full = full_repaint(Report(scene, budget(1, 2, 2))) else panic("it has no repaint")
+  expect full.flaw_count == 0 and full.cells == [Point { x: 2, y: 0 }]
+}
+
 test "a photo is made to fit without losing its look" {
   photo: Picture = grid.filled_by(32, 32, (x, y) => colors.from_channels(u8(8 * x), u8(8 * y), 99))
   full = full_repaint(Report(photo, budget(4, 8, 64))) else panic("it has no repaint")
