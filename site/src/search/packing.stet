@@ -45,7 +45,7 @@ fn pack_most(needs: [Group], limits: Limits) -> List<Group> {
   for need in needs {
     kept.push(need)
     if homes_for(need, groups, limits.colors).first() is some(home) {
-      add_to(edit groups[home], need)
+      add_to(edit groups[home.number], need)
     } else if regroup(kept, limits, edit total_allowance) is some(regrouped) {
       groups = regrouped
     } else {
@@ -56,7 +56,7 @@ fn pack_most(needs: [Group], limits: Limits) -> List<Group> {
   // A regrouping may have made room for a need that was turned away before it.
   for need in needs {
     if homes_for(need, groups, limits.colors).first() is some(home) {
-      add_to(edit groups[home], need)
+      add_to(edit groups[home.number], need)
     }
   }
 
@@ -71,36 +71,47 @@ fn regroup(needs: [Group], limits: Limits, edit total_allowance: Int) -> List<Gr
   groups
 }
 
-// Backtracks over where each need goes. It always settles the need that has the fewest homes left,
-// so that a dead end shows early.
+// Backtracks over where each need goes. The allowance only limits the going back, so a scene that's
+// packed by the first guesses is never refused for being large.
 fn search(groups: [Group], needs: [Group], capacity: Int, edit allowance: Int) -> List<Group>? {
   allowance -= 2 * groups.size * needs.sum(need => need.size)
   unmet = needs.filter(need => not groups.any(group => missing(need, group) == 0))
-  hardest = unmet.min_by(need => (homes_for(need, groups, capacity).size, -need.size))
-    else return groups.list()
-
-  for home in homes_for(hardest, groups, capacity) {
-    if allowance <= 0 { break }
+  next = unmet.min_by(need => urgency(need, groups, capacity)) else return groups.list()
+  for home in homes_for(next, groups, capacity) {
     var grown = groups.list()
-    add_to(edit grown[home], hardest)
+    add_to(edit grown[home.number], next)
     if search(grown, unmet, capacity, edit allowance) is some(packed) { return packed }
+    if allowance <= 0 { break }
   }
 
   none
 }
 
-// The groups that have room for a need, starting with those that it adds the least to. The empty
-// ones are all alike, so only one of them is worth trying.
-fn homes_for(need: Group, groups: [Group], capacity: Int) -> List<Int> {
+// The least is settled first. That's a need that has no choice, so that a dead end shows early, and
+// otherwise the one that most clearly belongs in some group, so that a palette is gathered whole.
+fn urgency(need: Group, groups: [Group], capacity: Int) -> (Int, Int, Int) {
+  homes = homes_for(need, groups, capacity)
+  (min(homes.size, 2), -(homes.first()?.affinity else 0), -need.size)
+}
+
+// `affinity` is how many of a need's colors the group has, less how many it would gain.
+data Home { number: Int, affinity: Int }
+
+// The groups that have room for a need, with the likeliest first. The empty ones are all alike, so
+// only one is worth trying, and it comes before any group that has only half of the need.
+fn homes_for(need: Group, groups: [Group], capacity: Int) -> List<Home> {
   first_empty = groups.find_where(group => group.is_empty())
-  var homes = List<(Int, Int, Int)>()
+  var homes = List<Home>()
   for number, group in groups {
-    if group.is_empty() and first_empty != number { continue }
     added = missing(need, group)
-    if group.size + added <= capacity { homes.push((added, group.size, number)) }
+    if number == first_empty {
+      homes.push(Home { number, affinity: 0 })
+    } else if not group.is_empty() and group.size + added <= capacity {
+      homes.push(Home { number, affinity: need.size - 2 * added })
+    }
   }
 
-  homes.sorted().map(home => home.2)
+  homes.sorted_by(home => (-home.affinity, groups[home.number].size))
 }
 
 fn missing(need: Group, group: Group) -> Int { need.count(color => not group.has(color)) }

@@ -49,3 +49,18 @@ test "art that was drawn from eight palettes is packed into eight again" (seed: 
   expect groups.size == 8 and groups.all(group => group.size <= 4)
   expect blocks.all(block => groups.any(group => block.items.all(color => group.has(color))))
 }
+
+test "a busy scene from eight large palettes with one backdrop is packed into eight again" (
+  seed: u8,
+) {
+  var rng = random.new(seed), blocks = List<Picture>()
+  for _ in 0..400 {
+    palette = rng.below(8)
+    var own = List.filled_by(15, i => Color(if i == 0 { 0 } else { 20 * palette + i }))
+    rng.shuffle(edit own)
+    blocks.push(block_of(own[..1 + rng.below(7)]))
+  }
+
+  groups = pack(blocks, budget(8, 15, 9))
+  expect blocks.all(block => groups.any(group => block.items.all(color => group.has(color))))
+}
