@@ -28,3 +28,8 @@ test "the page fits a phone, a tablet and a laptop" {
     expect tab.bounding_box(css("#scene")).width >= 300.0
   }
 }
+
+test "clicking and typing at random never breaks the page" {
+  set_time_limit(180s)
+  open_example().run_random_steps(60)
+}

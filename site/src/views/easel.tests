@@ -1,6 +1,6 @@
 import test_tabs { css, open_blank_tab }
 import ../driving {
-  color_at, example_verdict, gold, night, open_example, paint, point_at, press_button, scene,
+  color_at, enter, example_verdict, gold, night, open_example, paint, point_at, press_button, scene,
   settle, spot, verdict,
 }
 
@@ -67,6 +67,27 @@ test "stamping a flipped tile takes no new slot" {
   paint(tab, [(66, 2)])
   expect color_at(tab, 71, 6) == 0x14112b and color_at(tab, 64, 6) == night
   expect verdict(tab) == example_verdict
+}
+
+test "a line is drawn from the press to the release" {
+  tab = open_example()
+  tab.click("Line")
+  paint(tab, [(64, 8), (90, 20), (67, 11)])
+  expect (tab.attribute(css(".culprits"), "d") else "").starts_with(
+    "M64 8h1v1h-1zM65 9h1v1h-1zM66 10h1v1h-1zM67 11h1v1h-1zM1"
+  )
+}
+
+test "a tile from the sheet can be stamped, until the tile size changes" {
+  tab = open_example()
+  tab.click("Tile 14, used 6 times")
+  tab.click("Flip down")
+  paint(tab, [(66, 2)])
+
+  // The roof's dark eave is now along the top.
+  expect color_at(tab, 64, 0) == 0x14112b and color_at(tab, 64, 7) == night
+  enter(tab, "Tile width", "16")
+  expect not tab.is_visible("Flip down")
 }
 
 test "the keys can paint" {

@@ -19,6 +19,7 @@ test "the download rebuilds to exactly what was painted" {
   paint(tab, [(66, 2), (68, 2)])
   press_button(tab, "Export")
   expect tab.is_visible("All 23,040 pixels match")
+  expect tab.color_at(css(".rebuilt canvas"), 67.5, 2.5).g == 0xd2
   tab.click("Download")
   settle()
 

@@ -1,5 +1,5 @@
 import test_tabs { css }
-import ../driving { enter, open_example }
+import ../driving { enter, open_example, press_button }
 
 with test_tabs
 
@@ -18,6 +18,15 @@ test "the example's colors are grouped into the eight palettes that it was drawn
 
   // Of those, the cave takes ten, and one has no slot.
   expect (tab.attribute(css("path.linked"), "d") else "").bytes.count(byte => byte == 'M') == 39
+}
+
+test "a blank scene uses one palette" {
+  tab = open_example()
+  tab.click("Scene")
+  tab.click("New…")
+  press_button(tab, "Start")
+  expect tab.is_visible("1 of 8 in use") and tab.count(css(".palettes .swatch")) == 1
+  expect tab.is_visible("No small repaint was found that frees a slot.")
 }
 
 test "unused entries and unused palettes are shown as empty" {
