@@ -84,7 +84,19 @@ pub fn Fit.unfitted_cells(self) -> List<Point> {
   spec unfitted = range_list(0, @cells.items.size).filter(i => @cells.items[i] is none)
   claim result == unfitted.map(i => @cells.point_of(i))
 
-  numbers(@cells.items.size).filter(i => @cells.items[i] is none).map(i => @cells.point_of(i))
+  // No cell that the console can't draw goes unnoticed.
+  claim every y in 0..@cells.height {
+    every x in 0..@cells.width { @cells.at(x, y) is not none or result.has(Point { x, y }) }
+  }
+
+  found =
+    numbers(@cells.items.size).filter(i => @cells.items[i] is none).map(i => @cells.point_of(i))
+  prove every i, cell in @cells.items { cell is not none or found.has(@cells.point_of(i)) }
+  prove every y in 0..@cells.height {
+    every x in 0..@cells.width { @cells.point_of(y * @cells.width + x) == Point { x, y } }
+  }
+
+  found
 }
 
 // It's none for a cell that's unfitted, or outside the scene.

@@ -17,12 +17,14 @@ pub type Id =
   | close_preview
   | show(dialogs.Kind)
 
-pub live all: List<Command<Id>> = Tool.all.map(tool => Command {
-  id: Id.tool(tool),
-  label: tool.label,
-  keys: tool.shortcut,
-})
-  + [
+pub live all = Tool.all.map(command_for) + other_commands()
+
+fn command_for(tool: Tool) -> Command<Id> {
+  Command { id: Id.tool(tool), label: tool.label, keys: tool.shortcut }
+}
+
+fn other_commands() -> List<Command<Id>> {
+  [
     Command { id: Id.flip(:across), label: "Flip the stamp across", keys: "x" },
     Command { id: Id.flip(:down), label: "Flip the stamp down", keys: "y" },
     Command { id: Id.toggle_grid, label: "Show or hide the grid", keys: "g" },
@@ -33,6 +35,7 @@ pub live all: List<Command<Id>> = Tool.all.map(tool => Command {
     Command { id: Id.show(:exporting), label: "Export", keys: "e" },
     Command { id: Id.show(:help), label: "Help", keys: "?" },
   ]
+}
 
 var listener = Listener()
 
