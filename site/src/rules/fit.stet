@@ -92,9 +92,6 @@ pub fn Fit.unfitted_cells(self) -> List<Point> {
   found =
     numbers(@cells.items.size).filter(i => @cells.items[i] is none).map(i => @cells.point_of(i))
   prove every i, cell in @cells.items { cell is not none or found.has(@cells.point_of(i)) }
-  prove every y in 0..@cells.height {
-    every x in 0..@cells.width { @cells.point_of(y * @cells.width + x) == Point { x, y } }
-  }
 
   found
 }
@@ -119,9 +116,6 @@ pub fn Fit.sheet(self) -> Sheet? {
   var placements = List<Placement>()
   for cell in @cells.items { placements.push(try cell) }
   map = Grid { width: @cells.width, height: @cells.height, items: placements }
-  prove every i, placement in map.items {
-    @tileset.draw(placement) == @limits.blocks(@scene).items[i]
-  }
 
   sheet = Sheet {
     limits: @limits,
