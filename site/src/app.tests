@@ -1,5 +1,5 @@
-import test_tabs { css }
-import ./driving { open_example }
+import test_tabs { css, wait }
+import ./driving { enter, open_example }
 
 with test_tabs
 
@@ -18,6 +18,17 @@ test "a first visit shows the example, and why it doesn't fit" {
     == "M112 40h8v8h-8zM88 96h8v8h-8zM56 112h8v8h-8z"
   expect tab.attribute(css(".marked.for-slot"), "d")
     == "M136 88h8v8h-8zM104 96h8v8h-8zM88 120h8v8h-8z"
+}
+
+test "the meter's bar is divided between the tiles that have a slot and those that don't" {
+  tab = open_example()
+  enter(tab, "Tile slots", "33")
+  wait(1s)
+  whole = tab.bounding_box(css(".bar")).width
+  shares = [".bar .used", ".bar .over"].map(
+    part => (100.0 * tab.bounding_box(css(part)).width / whole).round()
+  )
+  expect shares == [75.0, 25.0]
 }
 
 test "the page fits a phone, a tablet and a laptop" {

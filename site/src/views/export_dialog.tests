@@ -37,3 +37,14 @@ test "the export says what it holds" {
   press_button(tab, "Export")
   expect tab.has_text(css(".rebuilt"), "which has 8 palettes, 41 tiles and a map of 20 by 18.")
 }
+
+test "an export waits for the fit, and never gives out the one from before a change" {
+  tab = open_example()
+  tab.type("Console", "Super NES")
+  settle()
+  tab.click("Undo")
+  tab.click("Export")
+  expect tab.is_visible("Fitting the scene…") and not tab.is_visible("Download")
+  settle()
+  expect tab.has_text(css("dialog"), "can’t draw 6 marked tiles")
+}

@@ -80,3 +80,12 @@ test "a preview closes when the limits change or the canvas is pressed, and pain
   enter(tab, "Tile slots", "60")
   expect not tab.is_visible("Apply") and color_at(tab, 57, 112) == pennant
 }
+
+test "the old repaints are withdrawn at once when the limits change" {
+  tab = open_example()
+  choose(tab, 0)
+  tab.type("Console", "Super NES")
+  expect offers(tab).is_empty() and tab.is_visible("Looking for repaints…")
+  settle()
+  expect not offers(tab).is_empty() and not tab.is_visible("Looking for repaints…")
+}
