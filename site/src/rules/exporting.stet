@@ -1,5 +1,6 @@
 // The one way that a scene leaves the page as text.
 import ./fit { Fit }
+import ./format
 import ./reading
 import ./writing
 
@@ -10,6 +11,8 @@ pub fn text_of(fit: Fit) -> Text? {
     reading.read_sheet(text) returns sheet
       and sheet.limits == fit.limits
       and sheet.rebuild() == fit.scene
+      and format.keeps_limits(sheet)
+      and format.shows(sheet, fit.scene)
   }
 
   sheet = try fit.sheet()

@@ -1,5 +1,6 @@
 // Reads the text that writing.stet writes, which someone may have edited since.
 import ./colors { Color }
+import ./format
 import ./grid { Flip, Grid, Side, max_side }
 import ./limits { ColorCount, Limits, PaletteCount, SlotCount, TileSide }
 import ./sheet { Sheet }
@@ -134,6 +135,10 @@ fn parse_tile(words: [Text], slot: Int, limits: Limits) -> Tile? {
 }
 
 fn parse_row(words: [Text], columns: Side) -> List<Placement>? {
+  claim if result is some(row) {
+    row.size == words.size and every i, word in words { format.has_flip(word, row[i].flip) }
+  }
+
   if words.size != columns { return none }
   var row = List<Placement>()
   for word in words {
@@ -144,6 +149,8 @@ fn parse_row(words: [Text], columns: Side) -> List<Placement>? {
 }
 
 fn parse_placement(word: Str, flip: Flip) -> Placement? {
+  claim if result is some(placement) { format.has_flip(word, placement.flip) }
+
   (slot, some(palette)) =
     (try word.strip_suffix(writing.flip_suffix(flip))).cut(':') else return none
   Placement {

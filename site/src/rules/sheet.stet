@@ -1,5 +1,6 @@
 // What's exported: the palettes, the tiles and the map. It has none of the painted pixels.
 import ./colors { Color, Picture }
+import ./format
 import ./grid { Grid, Side }
 import ./limits { Limits }
 import ./tileset { Placement, Tileset }
@@ -9,10 +10,30 @@ pub data Sheet { limits: Limits, width: Side, height: Side, tileset: Tileset, ma
 // Draws the scene as a console would. It's none if the sheet breaks its own limits, if its map is
 // the wrong size, or if the map names a tile, a palette or a color that isn't there.
 pub fn Sheet.rebuild(self) -> Picture? {
+  claim if result is some(picture) { format.keeps_limits(self) and format.shows(self, picture) }
+
   if not @tileset.obeys(@limits) { return none }
   if @map.width != @limits.columns(@width) or @map.height != @limits.rows(@height) { return none }
 
-  @limits.join(try @blocks(), @width, @height)
+  blocks = try @blocks()
+  picture = @limits.join(blocks, @width, @height)
+  prove every y in 0..@height {
+    every x in 0..@width { format.scene_color(self, x, y) == picture.at(x, y) }
+  } by {
+    spec cell = @map.at(x / @limits.tile_width, y / @limits.tile_height)
+    spec block = blocks.at(x / @limits.tile_width, y / @limits.tile_height)
+    prove @tileset.draw(cell) == block
+    prove picture.at(x, y) == block.at(x % @limits.tile_width, y % @limits.tile_height)
+    prove format.cell_color(
+      @tileset.tiles[cell.slot],
+      @tileset.palettes[cell.palette],
+      cell.flip,
+      x % @limits.tile_width,
+      y % @limits.tile_height,
+    ) == picture.at(x, y)
+  }
+
+  picture
 }
 
 pub fn Sheet.blocks(self) -> Grid<Picture>? {

@@ -1,5 +1,6 @@
 // Palettes and tiles, and what a console shows when it draws one with the other.
 import ./colors { Color, Picture }
+import ./format
 import ./grid { Flip, Grid }
 import ./limits { Limits }
 
@@ -57,6 +58,17 @@ pub fn Tileset.obeys(self, limits: Limits) -> Bool {
 
 // What the console shows for a placement, or none if that names something that isn't there.
 pub fn Tileset.draw(self, placement: Placement) -> Picture? {
+  claim if result is some(block) {
+    placement.slot < @tiles.size
+      and placement.palette < @palettes.size
+      and format.cell_shows(
+        @tiles[placement.slot],
+        @palettes[placement.palette],
+        placement.flip,
+        block,
+      )
+  }
+
   tile = try @tiles.get(placement.slot)
   palette = try @palettes.get(placement.palette)
   palette.decode(tile.flipped(placement.flip))

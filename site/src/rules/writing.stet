@@ -1,5 +1,6 @@
 // Writes a sheet as text. reading.stet reads it back.
 import ./colors
+import ./format
 import ./grid { Flip }
 import ./sheet { Sheet }
 import ./tileset { Palette, Placement, Tile }
@@ -50,5 +51,7 @@ fn tile_text(tile: Tile) -> Text {
 }
 
 fn placement_text(placement: Placement) -> Text {
+  claim result == format.cell_word(placement)
+
   "{placement.slot}:{placement.palette}{flip_suffix(placement.flip)}"
 }

@@ -1,0 +1,45 @@
+// Scenes that a console drew, so that each is known to fit the limits that it was drawn in.
+import random { Rng }
+import ./colors { Color, Picture }
+import ./grid { Flip, Grid, Side }
+import ./limits { Limits }
+
+// The palettes take their colors from a stock of `stock_size`, so a small stock makes them overlap.
+pub data Screen { width: Side, height: Side, limits: Limits, stock_size: Size }
+
+// A handheld's whole screen, whose palettes have many colors in common.
+pub const handheld = Screen {
+  width: 160,
+  height: 144,
+  limits: Limits { tile_width: 8, tile_height: 8, palettes: 8, colors: 4, slots: 30 },
+  stock_size: 14,
+}
+
+// Fills every palette and slot at random, and gives each cell any tile, flip and palette.
+pub fn Screen.draw(self, seed: Int) -> Picture {
+  var rng = random.new(seed), stock = List.filled_by(@stock_size, i => Color(0x010307 * i))
+  var palettes = List<List<Color>>(), tiles = List<Grid<Int>>()
+  for _ in 0..@limits.palettes {
+    rng.shuffle(edit stock)
+    palettes.push(stock[..@limits.colors])
+  }
+
+  for _ in 0..@limits.slots { tiles.push(random_tile(@limits, edit rng)) }
+
+  var scene: Picture = grid.filled_by(@width, @height, (_, _) => Color(0))
+  for top in 0..@height by @limits.tile_height {
+    for left in 0..@width by @limits.tile_width {
+      tile = tiles[rng.below(tiles.size)].flipped(Flip.all[rng.below(4)])
+      palette = palettes[rng.below(palettes.size)]
+      scene.paste(tile.map(position => palette[position]), left, top)
+    }
+  }
+
+  scene
+}
+
+fn random_tile(limits: Limits, edit rng: Rng) -> Grid<Int> {
+  var items = List<Int>()
+  for _ in 0..limits.tile_area() { items.push(rng.below(limits.colors)) }
+  Grid { width: limits.tile_width, height: limits.tile_height, items }
+}
