@@ -24,8 +24,19 @@ pub type Fit {
     if cell is some(placement) { @tileset.draw(placement) == @limits.blocks(@scene).items[i] }
   }
 
+  // A cell is unfitted only if no slot, palette and flip would draw it.
+  claim every i, cell in @cells.items {
+    if cell is none { not @tileset.can_draw(@limits.blocks(@scene).items[i]) }
+  }
+
 pub fn Fit.new(scene: Picture, limits: Limits, proposed: Tileset) -> Fit {
   claim result.scene == scene and result.limits == limits
+
+  // Of a sound proposal, all that's left out is the tiles that come after the last slot.
+  claim if is_sound(proposed, limits) {
+    result.tileset.palettes == proposed.palettes
+      and result.tileset.tiles == proposed.tiles[..min(proposed.tiles.size, limits.slots)]
+  }
 
   tileset = within_limits(proposed, limits)
   views = views_of(tileset.tiles)
@@ -33,9 +44,22 @@ pub fn Fit.new(scene: Picture, limits: Limits, proposed: Tileset) -> Fit {
   Fit { scene, limits, tileset, cells }
 }
 
-// Leaves out whatever the console has no room for. The cells that needed it will be unfitted.
+pub spec fn is_sound(proposed: Tileset, limits: Limits) -> Bool {
+  proposed.palettes.size <= limits.palettes
+    and proposed.palettes.all(
+      palette => palette.entries.size <= limits.colors and not palette.repeats_a_color()
+    )
+    and proposed.tiles.all(
+      tile => tile.width == limits.tile_width and tile.height == limits.tile_height
+    )
+}
+
+// Leaves out whatever the console has no room for, and the cells that needed it will be unfitted. A
+// palette that repeats a color goes too, since `place` tries only one position for each color.
 fn within_limits(proposed: Tileset, limits: Limits) -> Tileset {
-  palettes = proposed.palettes.filter(palette => palette.entries.size <= limits.colors)
+  palettes = proposed.palettes.filter(
+    palette => palette.entries.size <= limits.colors and not palette.repeats_a_color()
+  )
   tiles = proposed.tiles.filter(tile => {
     tile.width == limits.tile_width and tile.height == limits.tile_height
   })
@@ -48,11 +72,16 @@ fn within_limits(proposed: Tileset, limits: Limits) -> Tileset {
 
 // Every way that one of the tiles can look once it's flipped, with the slot and flip that give it.
 fn views_of(tiles: [Tile]) -> Map<Tile, (Size, Flip)> {
-  claim are_views_of(result, tiles)
+  claim are_views_of(result, tiles, tiles.size)
 
   var views = Map<Tile, (Size, Flip)>()
   for slot, tile in tiles {
-    for flip in Flip.all {
+    invariant are_views_of(views, tiles, slot)
+
+    for tried, flip in Flip.all {
+      invariant are_views_of(views, tiles, slot)
+      invariant every earlier in 0..tried { views.has(tile.flipped(Flip.all[earlier])) }
+
       flipped = tile.flipped(flip)
       if not views.has(flipped) { views[flipped] = (slot, flip) }
     }
@@ -61,15 +90,22 @@ fn views_of(tiles: [Tile]) -> Map<Tile, (Size, Flip)> {
   views
 }
 
-spec fn are_views_of(views: Map<Tile, (Size, Flip)>, tiles: [Tile]) -> Bool {
-  every flipped, source in views {
+// Each view is right, and none is missing for the first `count` tiles.
+spec fn are_views_of(views: Map<Tile, (Size, Flip)>, tiles: [Tile], count: Int) -> Bool {
+  are_right = every flipped, source in views {
     source.0 < tiles.size and tiles[source.0].flipped(source.1) == flipped
+  }
+
+  are_right and every slot, tile in tiles {
+    slot >= count or every flip: Flip { views.has(tile.flipped(flip)) }
   }
 }
 
 fn place(block: Picture, tileset: Tileset, views: Map<Tile, (Size, Flip)>) -> Placement? {
-  proved require are_views_of(views, tileset.tiles)
+  proved require are_views_of(views, tileset.tiles, tileset.tiles.size)
+  proved require every palette in tileset.palettes { not palette.repeats_a_color() }
   claim if result is some(placement) { tileset.draw(placement) == block }
+  claim if result is none { not tileset.can_draw(block) }
 
   for number, palette in tileset.palettes {
     tile = palette.encode(block) else continue

@@ -39,3 +39,8 @@ test "a proposed palette with too many colors isn't used" {
   fit = Fit(scene(), budget(2, 2, 1), Tileset { palettes: [palette("abc")], tiles: [corner()] })
   expect fit.tileset.palettes.is_empty() and fit.unfitted_cells().size == 3
 }
+
+test "a proposed palette that repeats a color isn't used, but unused entries may repeat" {
+  proposed = Tileset { palettes: [palette("aba"), palette("cd__")], tiles: [corner()] }
+  expect Fit(scene(), budget(2, 4, 1), proposed).tileset.palettes == [palette("cd__")]
+}

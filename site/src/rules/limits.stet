@@ -39,6 +39,16 @@ pub fn Limits.corner_of(self, cell: Point) -> Point {
 
 // What's painted in one cell.
 pub fn Limits.block(self, scene: Picture, column: Size, row: Size) -> Picture {
+  claim result.width == @tile_width and result.height == @tile_height
+  claim every y in 0..@tile_height {
+    every x in 0..@tile_width {
+      result.at(x, y) == scene.at(
+        min(column * @tile_width + x, scene.width - 1),
+        min(row * @tile_height + y, scene.height - 1),
+      )
+    }
+  }
+
   scene.cut(column * @tile_width, row * @tile_height, @tile_width, @tile_height)
 }
 

@@ -20,6 +20,18 @@ pub fn Palette.has(self, color: Color) -> Bool { @entries.has(some(color)) }
 
 pub fn Palette.colors(self) -> List<Color> { @entries.filter_map(entry => entry) }
 
+pub fn Palette.repeats_a_color(self) -> Bool {
+  claim result == any later in 0..@entries.size {
+    @entries[later] is not none and @entries[..later].has(@entries[later])
+  }
+
+  for later, entry in @entries {
+    if entry is not none and @entries[..later].has(entry) { return true }
+  }
+
+  false
+}
+
 pub fn Palette.color(self, index: Size) -> Color? {
   if index < @entries.size { @entries[index] } else { none }
 }
@@ -27,6 +39,11 @@ pub fn Palette.color(self, index: Size) -> Color? {
 // The tile that shows `block` in this palette, or none if the palette lacks one of its colors.
 pub fn Palette.encode(self, block: Picture) -> Tile? {
   claim if result is some(tile) { @decode(tile) == block }
+  claim if not @repeats_a_color() {
+    every tile: Tile {
+      if @decode(tile) == block { result == tile }
+    }
+  }
 
   Grid { width: block.width, height: block.height, items: try @positions_of(block.items) }
 }
@@ -72,6 +89,10 @@ pub fn Tileset.draw(self, placement: Placement) -> Picture? {
   tile = try @tiles.get(placement.slot)
   palette = try @palettes.get(placement.palette)
   palette.decode(tile.flipped(placement.flip))
+}
+
+pub spec fn Tileset.can_draw(self, block: Picture) -> Bool {
+  any placement: Placement { @draw(placement) == block }
 }
 
 test "a placement is drawn with its own palette and flip" {

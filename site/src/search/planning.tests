@@ -2,7 +2,7 @@ import random
 import ../rules/colors { Color }
 import ../rules/fit { Fit }
 import ../rules/grid { Flip }
-import ../rules/sketches { budget, sketch }
+import ../rules/sketches { Doodle, budget, sketch }
 
 fn fitted(scene: Picture, limits: Limits) -> Fit { Fit(scene, limits, plan(scene, limits)) }
 
@@ -72,4 +72,12 @@ test "a scene that a console drew from 12 tiles and 4 palettes fits them again" 
   }
 
   expect fitted(scene, budget(4, 4, 12)).sheet()?.rebuild() == scene
+}
+
+test "a plan is sound, so its fit keeps every palette and as many tiles as have slots" (
+  doodle: Doodle,
+) {
+  (planned, limits) = (plan(doodle.scene(), doodle.limits()), doodle.limits())
+  expect Fit(doodle.scene(), limits, planned).tileset
+    == Tileset { ..planned, tiles: planned.tiles.first_items(limits.slots) }
 }
