@@ -46,6 +46,8 @@ pub fn distance(a: Color, b: Color) -> Int {
 }
 
 pub fn nearest(color: Color, among: [Color]) -> Color {
+  claim among.has(result)
+
   among.min_by(other => distance(color, other)) else panic("there's a color to choose")
 }
 
@@ -69,6 +71,8 @@ pub fn rainbow_order(color: Color) -> (Int, Int, Color) {
 
 // How many of the pixels have each color, in the order that the colors first appear.
 pub fn tally(pixels: [Color]) -> Map<Color, Int> {
+  claim every color: Color { result.has(color) == pixels.has(color) }
+
   var counts = Map<Color, Int>()
   for color in pixels { counts.increment(color) }
   counts
@@ -76,6 +80,8 @@ pub fn tally(pixels: [Color]) -> Map<Color, Int> {
 
 // The different colors among the pixels, with the most used first.
 pub fn by_use(pixels: [Color]) -> List<Color> {
+  claim every color: Color { result.has(color) == pixels.has(color) }
+
   counts = tally(pixels)
   counts.keys().sorted_by(color => -counts[color])
 }

@@ -18,6 +18,8 @@ pub data Tileset { palettes: List<Palette>, tiles: List<Tile> }
 
 pub fn Palette.has(self, color: Color) -> Bool { @entries.has(some(color)) }
 
+pub fn Palette.has_all(self, wanted: [Color]) -> Bool { wanted.all(color => @has(color)) }
+
 pub fn Palette.colors(self) -> List<Color> { @entries.filter_map(entry => entry) }
 
 pub fn Palette.repeats_a_color(self) -> Bool {

@@ -20,8 +20,50 @@ pub data Flaw {
 
 pub fn Problem.is_about_color(self) -> Bool { self is not :no_slot }
 
+// Whether a flaw is a true account of a cell of this fit.
+pub spec fn Flaw.is_true_of(self, fit: Fit) -> Bool {
+  if not fit.cells.has(@cell.x, @cell.y) { return false }
+  block = fit.limits.block(fit.scene, @cell.x, @cell.y)
+  @problem.is_true_of(block, fit)
+    and @remedy.width == block.width
+    and @remedy.height == block.height
+    and (@problem is not :no_slot or fit.tileset.can_draw(@remedy))
+    and not @culprits.is_empty()
+    and are_culprits(@culprits, block, @remedy, @cell, fit)
+}
+
+spec fn Problem.is_true_of(self, block: Picture, fit: Fit) -> Bool {
+  has_palette = any palette in fit.tileset.palettes { palette.has_all(block.items) }
+  color_count = Set.of(block.items).size
+  match self {
+    :too_many_colors(count) => not has_palette and count == color_count > fit.limits.colors
+    :no_palette => not has_palette and color_count <= fit.limits.colors
+    :no_slot => has_palette
+  }
+}
+
+// The culprits are just the pixels that the remedy changes, and are inside the scene and the cell.
+spec fn are_culprits(
+  culprits: [Point],
+  block: Picture,
+  remedy: Picture,
+  cell: Point,
+  fit: Fit,
+) -> Bool {
+  changed = range_list(0, block.items.size).filter(i => block.items.get(i) != remedy.items.get(i))
+  none_is_missed = every i in changed { culprits.has(source_of(block.point_of(i), cell, fit)) }
+  none_is_missed and every pixel in culprits {
+    fit.scene.has(pixel.x, pixel.y)
+      and fit.limits.cell_of(pixel) == cell
+      and any i in changed { pixel == source_of(block.point_of(i), cell, fit) }
+  }
+}
+
 pub fn diagnose(fit: Fit, gallery: Gallery, cell: Point) -> Flaw {
   claim result.cell == cell
+  claim if fit.cells.has(cell.x, cell.y) and fit.cells.at(cell.x, cell.y) is none {
+    result.is_true_of(fit)
+  }
 
   block = fit.limits.block(fit.scene, cell.x, cell.y)
   problem = problem_of(block, fit)
@@ -30,13 +72,20 @@ pub fn diagnose(fit: Fit, gallery: Gallery, cell: Point) -> Flaw {
 }
 
 fn problem_of(block: Picture, fit: Fit) -> Problem {
-  color_count = colors.tally(block.items).size
-  if color_count > fit.limits.colors { return :too_many_colors(color_count) }
-  has_palette = fit.tileset.palettes.any(palette => palette.encode(block) is not none)
-  if has_palette { :no_slot } else { :no_palette }
+  claim result.is_true_of(block, fit)
+
+  if fit.tileset.palettes.any(palette => palette.has_all(block.items)) { return :no_slot }
+  color_count = Set.of(block.items).size
+  if color_count > fit.limits.colors { :too_many_colors(color_count) } else { :no_palette }
 }
 
 fn remedy_for(block: Picture, problem: Problem, fit: Fit, gallery: Gallery) -> Picture {
+  proved require problem.is_true_of(block, fit)
+  proved require block.width == fit.limits.tile_width and block.height == fit.limits.tile_height
+  claim result.width == block.width and result.height == block.height
+  claim result != block or fit.tileset.can_draw(block)
+  claim if problem is :no_slot { fit.tileset.can_draw(result) }
+
   if problem is :no_slot {
     return nearest_drawing(block, block.items.size, fit, gallery)
       else panic("a tile that has a slot can be drawn in some palette")
@@ -51,18 +100,32 @@ fn remedy_for(block: Picture, problem: Problem, fit: Fit, gallery: Gallery) -> P
 }
 
 fn nearest_drawing(block: Picture, within: Int, fit: Fit, gallery: Gallery) -> Picture? {
+  claim if result is some(drawing) {
+    fit.tileset.can_draw(drawing)
+      and drawing.width == fit.limits.tile_width
+      and drawing.height == fit.limits.tile_height
+  }
+
   nearest = try gallery.nearest(block, fit.tileset.palettes, within)
   fit.tileset.draw(nearest.placement)
 }
 
 // Takes the palette that can keep the most pixels, and gives each of the rest its nearest color.
 fn recolor(block: Picture, palettes: [Palette]) -> Picture {
+  claim result.width == block.width and result.height == block.height
+  claim result != block or any palette in palettes { palette.has_all(block.items) }
+
   used = colors.by_use(block.items)
   choices = palettes.map(palette => filled_from(palette, used))
   allowed =
     choices.min_by(choice => harm(block, choice)) else panic("a plan has at least one palette")
 
-  block.map(color => colors.nearest(color, allowed))
+  prove every palette in palettes { palette.has_all(block.items) or not palette.has_all(used) }
+  prove (any palette in palettes { palette.has_all(used) })
+    or any color in used { not allowed.has(color) }
+  recolored = block.map(color => colors.nearest(color, allowed))
+  prove every color in recolored.items { allowed.has(color) }
+  recolored
 }
 
 // How many pixels would change if only these colors were allowed, and then by how much.
@@ -71,27 +134,37 @@ fn harm(block: Picture, allowed: [Color]) -> (Int, Int) {
   (strays.size, strays.sum(color => colors.distance(color, colors.nearest(color, allowed))))
 }
 
-// The palette's colors, and as many more from `extra` as it has room for.
+// The palette's colors, and as many more from `extra` as it has room for. It never takes them all,
+// so there are pixels to blame even if the search left room unused.
 fn filled_from(palette: Palette, extra: [Color]) -> List<Color> {
+  claim palette.has_all(extra) or any color in extra { not result.has(color) }
+
   var filled = palette.colors()
+  left_out = extra.last_where(color => not palette.has(color))
   for color in extra {
-    if filled.size < palette.entries.size { filled.push_unique(color) }
+    invariant if left_out is some(missing) { not filled.has(missing) }
+
+    if filled.size < palette.entries.size and color != left_out { filled.push_unique(color) }
   }
 
   filled
 }
 
-// A pixel that hangs over the scene's edge is a copy of the edge, so that's what is blamed.
 fn culprits_of(block: Picture, remedy: Picture, cell: Point, fit: Fit) -> List<Point> {
-  corner = fit.limits.corner_of(cell)
-  var culprits = Set<Point>()
-  for position in colors.differences(block, remedy) {
-    offset = block.point_of(position)
-    culprits.add(Point {
-      x: min(corner.x + offset.x, fit.scene.width - 1),
-      y: min(corner.y + offset.y, fit.scene.height - 1),
-    })
+  claim if fit.cells.has(cell.x, cell.y)
+      and block.width == fit.limits.tile_width
+      and block.height == fit.limits.tile_height {
+    are_culprits(result, block, remedy, cell, fit)
   }
 
-  culprits.keys()
+  Set.of(colors.differences(block, remedy).map(i => source_of(block.point_of(i), cell, fit))).keys()
+}
+
+// The scene's pixel at a point of a cell. One that hangs over the edge is a copy of the edge.
+fn source_of(offset: Point, cell: Point, fit: Fit) -> Point {
+  corner = fit.limits.corner_of(cell)
+  Point {
+    x: min(corner.x + offset.x, fit.scene.width - 1),
+    y: min(corner.y + offset.y, fit.scene.height - 1),
+  }
 }

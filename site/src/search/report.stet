@@ -20,6 +20,9 @@ pub type Report {
   // The cells that are marked are exactly those that are unfitted.
   claim @flaws.map(flaw => flaw.cell) == @fit.unfitted_cells()
 
+  // Each has the right reason, and some pixels to blame.
+  claim every flaw in @flaws { flaw.is_true_of(@fit) }
+
 pub fn Report.new(scene: Picture, limits: Limits) -> Report {
   claim result.fit.scene == scene and result.fit.limits == limits
 

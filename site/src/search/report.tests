@@ -1,5 +1,6 @@
 import ../rules/grid { Flip }
-import ../rules/sketches { Doodle, budget, sketch }
+import ../rules/sketches { Doodle, budget, palette, sketch }
+import ../rules/tileset { Tileset }
 
 fn summary(report: Report) -> List<(flaws.Problem, List<Point>)> {
   report.flaws.map(flaw => (flaw.problem, flaw.culprits))
@@ -38,11 +39,20 @@ test "a shape in a color that has no palette is recolored, and not wiped out" {
   expect Report(scene, budget(1, 2, 9)).flaws[0].remedy == sketch(["aaaa", "acca", "acca", "aaaa"])
 }
 
-// Tries every placement, and works out each pixel without the code that's being tested.
-fn can_be_drawn(fit: Fit, cell: Point) -> Bool {
+test "a cell has pixels to blame even if the search left room for its colors unused" {
+  proposed = Tileset { palettes: [palette("a__")], tiles: [] }
+  fit = Fit(sketch(["aaaa", "abba", "aaca", "aaaa"]), budget(1, 3, 9), proposed)
+  flaw = flaws.diagnose(fit, Gallery([]), Point { x: 0, y: 0 })
+  expect (flaw.problem, flaw.culprits) == (:no_palette, [Point { x: 2, y: 2 }])
+}
+
+// How many of a cell's pixels each placement would get wrong. It works out each pixel without the
+// code that's being tested.
+fn misses_by_placement(fit: Fit, cell: Point) -> List<Int> {
   (width, height) = (fit.limits.tile_width, fit.limits.tile_height)
-  fit.tileset.tiles.any(tile => fit.tileset.palettes.any(palette => Flip.all.any(flip => {
-    List.filled_by(width * height, i => i).all(i => {
+  fit.tileset.tiles.flat_map(tile => fit.tileset.palettes.flat_map(palette => {
+    if tile.items.any(position => palette.entries[position] is none) { return List<Int>() }
+    Flip.all.map(flip => List.filled_by(width * height, i => i).count(i => {
       (x, y) = (i % width, i / width)
       from_x = if flip is :across | :both { width - 1 - x } else { x }
       from_y = if flip is :down | :both { height - 1 - y } else { y }
@@ -51,16 +61,25 @@ fn can_be_drawn(fit: Fit, cell: Point) -> Bool {
         min(cell.y * height + y, fit.scene.height - 1),
       )
 
-      palette.entries[tile.items[from_y * width + from_x]] == painted
-    })
-  })))
+      palette.entries[tile.items[from_y * width + from_x]] != painted
+    }))
+  }))
 }
 
 test "a cell is marked just when nothing in the tileset can draw it" (doodle: Doodle) {
   report = Report(doodle.scene(), doodle.limits())
   for position in 0..report.fit.cells.items.size {
     cell = report.fit.cells.point_of(position)
-    expect (report.flaw_at(cell) is none) == can_be_drawn(report.fit, cell)
+    expect (report.flaw_at(cell) is none) == misses_by_placement(report.fit, cell).has(0)
+  }
+}
+
+test "where there's no slot, no tile is nearer than the remedy" (doodle: Doodle) {
+  report = Report(doodle.scene(), doodle.limits())
+  for flaw in report.flaws.filter(flaw => flaw.problem is :no_slot) {
+    block = doodle.limits().block(doodle.scene(), flaw.cell.x, flaw.cell.y)
+    expect colors.differences(block, flaw.remedy).size
+      == misses_by_placement(report.fit, flaw.cell).min()
   }
 }
 
