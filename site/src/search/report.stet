@@ -33,7 +33,10 @@ pub fn Report.new(scene: Picture, limits: Limits) -> Report {
   Report { fit, flaws: found, tiles: usage.tile_uses(fit, plan), slots_needed: plan.tiles.size }
 }
 
-pub fn Report.color_flaw_count(self) -> Int { @flaws.count(flaw => flaw.problem.is_about_color()) }
+// The cells whose colors have no palette.
+pub fn Report.miscolored_cells(self) -> List<Point> {
+  @flaws.filter(flaw => flaw.problem.is_about_color()).map(flaw => flaw.cell)
+}
 
 pub fn Report.flaw_at(self, cell: Point) -> read Flaw? {
   @flaws.first_where(flaw => flaw.cell == cell)

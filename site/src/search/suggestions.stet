@@ -67,14 +67,20 @@ fn best_of(ideas: [Idea], purpose: Purpose, most: Int, report: Report) -> List<S
   found
 }
 
-// A cell with wrong colors needs no slot, so spoiling one mustn't count as freeing a slot.
+// A cell with wrong colors needs no slot, so spoiling one mustn't count as freeing a slot, even if
+// another is mended.
 fn helps(purpose: Purpose, before: Report, after: Report) -> Bool {
   match purpose {
-    :mend_colors => after.color_flaw_count() < before.color_flaw_count()
+    :mend_colors => after.miscolored_cells().size < before.miscolored_cells().size
     :free_slot => after.slots_needed < before.slots_needed
-      and after.color_flaw_count() <= before.color_flaw_count()
+      and are_among(after.miscolored_cells(), before.miscolored_cells())
     :mend_all => after.flaws.size < before.flaws.size
   }
+}
+
+fn are_among(cells: [Point], others: [Point]) -> Bool {
+  allowed = Set.of(others)
+  cells.all(cell => allowed.has(cell))
 }
 
 fn color_ideas(report: Report) -> List<Idea> {

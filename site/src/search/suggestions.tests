@@ -1,3 +1,5 @@
+import ../rules/limits { Limits }
+import ../rules/screens { Screen }
 import ../rules/sketches { Doodle, budget, sketch }
 
 fn outline(suggestion: Suggestion) -> (Purpose, Int, Int, Int) {
@@ -72,4 +74,23 @@ test "applying a suggestion does just what it says" (doodle: Doodle) {
       == (suggestion.purpose, changed, after.slots_needed, after.flaws.size)
     if suggestion.purpose is :free_slot { expect after.slots_needed < report.slots_needed }
   }
+}
+
+// Whether a repaint that's said to free a slot takes the palette from a cell that had one.
+fn spoils_a_cell(seed: Int) -> Bool {
+  limits = Limits { tile_width: 4, tile_height: 4, palettes: 4, colors: 3, slots: 8 }
+  scene = Screen { width: 24, height: 16, limits, stock_size: 6 }.draw(seed)
+  report = Report(scene, Limits { ..limits, palettes: 2 })
+  small_repaints(report).filter(it => it.purpose is :free_slot).any(suggestion => {
+    Report(suggestion.repaint.after, report.fit.limits).flaws.any(flaw => {
+      flaw.problem.is_about_color() and report.flaw_at(flaw.cell)?.problem.is_about_color() != true
+    })
+  })
+}
+
+// Here a repaint changed which cells get a palette, and those happened to need fewer tiles.
+expect not spoils_a_cell(17)
+
+test "a slot is never freed by taking a palette away from another cell" (seed: u8) {
+  expect not spoils_a_cell(seed)
 }
