@@ -59,7 +59,15 @@ spec fn are_culprits(
   }
 }
 
-pub fn diagnose(fit: Fit, gallery: Gallery, cell: Point) -> Flaw {
+pub fn flaws_of(fit: Fit) -> List<Flaw> {
+  claim result.map(flaw => flaw.cell) == fit.unfitted_cells()
+  claim every flaw in result { flaw.is_true_of(fit) }
+
+  gallery = Gallery(fit.tileset.tiles)
+  fit.unfitted_cells().map(cell => diagnose(fit, gallery, cell))
+}
+
+fn diagnose(fit: Fit, gallery: Gallery, cell: Point) -> Flaw {
   claim result.cell == cell
   claim if fit.cells.has(cell.x, cell.y) and fit.cells.at(cell.x, cell.y) is none {
     result.is_true_of(fit)

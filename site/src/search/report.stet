@@ -4,7 +4,6 @@ import ../rules/fit { Fit }
 import ../rules/grid { Point }
 import ../rules/limits { Limits }
 import ./flaws { Flaw }
-import ./likeness { Gallery }
 import ./planning
 import ./usage { TileUse }
 
@@ -23,19 +22,45 @@ pub type Report {
   // Each has the right reason, and some pixels to blame.
   claim every flaw in @flaws { flaw.is_true_of(@fit) }
 
+  // The same scene and limits always get the same fit, marks and count.
+  claim @fit == Fit(@fit.scene, @fit.limits, planning.plan(@fit.scene, @fit.limits))
+  claim @flaws == flaws.flaws_of(@fit)
+  claim @slots_needed == planning.plan(@fit.scene, @fit.limits).tiles.size
+
+// How a scene stands. `miscolored` has the marked cells whose colors have no palette.
+pub data Figures { slots_needed: Int, slots_used: Int, flaw_count: Int, miscolored: List<Point> }
+
+// Whether these are what the page will say of this scene, whenever it comes to be fitted.
+pub spec fn Figures.are_of(self, scene: Picture, limits: Limits) -> Bool {
+  every report: Report {
+    if report.fit.scene == scene and report.fit.limits == limits { report.figures() == self }
+  }
+}
+
 pub fn Report.new(scene: Picture, limits: Limits) -> Report {
   claim result.fit.scene == scene and result.fit.limits == limits
 
   plan = planning.plan(scene, limits)
   fit = Fit(scene, limits, plan)
-  gallery = Gallery(fit.tileset.tiles)
-  found = fit.unfitted_cells().map(cell => flaws.diagnose(fit, gallery, cell))
-  Report { fit, flaws: found, tiles: usage.tile_uses(fit, plan), slots_needed: plan.tiles.size }
+  Report {
+    fit,
+    flaws: flaws.flaws_of(fit),
+    tiles: usage.tile_uses(fit, plan),
+    slots_needed: plan.tiles.size,
+  }
 }
 
-// The cells whose colors have no palette.
-pub fn Report.miscolored_cells(self) -> List<Point> {
-  @flaws.filter(flaw => flaw.problem.is_about_color()).map(flaw => flaw.cell)
+pub fn Report.figures(self) -> Figures {
+  Figures {
+    slots_needed: @slots_needed,
+    slots_used: @fit.tileset.tiles.size,
+    flaw_count: @flaws.size,
+    miscolored: @flaws.filter(flaw => flaw.problem.is_about_color()).map(flaw => flaw.cell),
+  }
+}
+
+pub proof fn Report.figures_are_repeatable(self) {
+  claim @figures().are_of(@fit.scene, @fit.limits)
 }
 
 pub fn Report.flaw_at(self, cell: Point) -> read Flaw? {

@@ -42,7 +42,7 @@ test "a shape in a color that has no palette is recolored, and not wiped out" {
 test "a cell has pixels to blame even if the search left room for its colors unused" {
   proposed = Tileset { palettes: [palette("a__")], tiles: [] }
   fit = Fit(sketch(["aaaa", "abba", "aaca", "aaaa"]), budget(1, 3, 9), proposed)
-  flaw = flaws.diagnose(fit, Gallery([]), Point { x: 0, y: 0 })
+  flaw = flaws.flaws_of(fit)[0]
   expect (flaw.problem, flaw.culprits) == (:no_palette, [Point { x: 2, y: 2 }])
 }
 

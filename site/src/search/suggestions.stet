@@ -1,12 +1,12 @@
 // Looks for repaints that would help. Each one is tried on a copy of the scene, which is then
-// fitted again, so the figures that come with it are just what applying it will give.
+// fitted again, and suggestion.stet decides whether it can be offered.
 import ../rules/colors { Picture }
 import ../rules/fit { Fit }
 import ../rules/grid { Point }
-import ../rules/repaint { Repaint }
 import ./likeness { Gallery }
 import ./photos
 import ./report { Report }
+import ./suggestion { Purpose, Suggestion }
 
 const most_color_mends = 3
 const most_slot_savers = 5
@@ -14,20 +14,6 @@ const most_slot_savers = 5
 // Each trial fits the whole scene again, so only so many that don't help are put up with.
 const spare_trials = 4
 const most_mending_rounds = 10
-
-pub type Purpose = mend_colors | free_slot | mend_all
-
-pub data Suggestion {
-  purpose: Purpose,
-  repaint: Repaint,
-
-  // The cells that it changes.
-  cells: List<Point>,
-
-  // How the scene stands afterward.
-  slots_needed: Int,
-  flaw_count: Int,
-}
 
 // New pixels for some cells, which haven't been tried yet.
 data Idea { patches: List<(Point, Picture)>, pixel_count: Int }
@@ -52,35 +38,17 @@ pub fn full_repaint(report: Report) -> Suggestion? {
     latest = patched(latest, latest.flaws.map(flaw => (flaw.cell, flaw.remedy)))
   }
 
-  if not helps(:mend_all, report, latest) { return none }
-  describe(:mend_all, report, latest)
+  suggestion.between(report, latest, :mend_all)
 }
 
 fn best_of(ideas: [Idea], purpose: Purpose, most: Int, report: Report) -> List<Suggestion> {
   var found = List<Suggestion>()
   for idea in ideas.first_items(most + spare_trials) {
     if found.size == most { break }
-    after = patched(report, idea.patches)
-    if helps(purpose, report, after) { found.push(describe(purpose, report, after)) }
+    found.push(suggestion.between(report, patched(report, idea.patches), purpose) else continue)
   }
 
   found
-}
-
-// A cell with wrong colors needs no slot, so spoiling one mustn't count as freeing a slot, even if
-// another is mended.
-fn helps(purpose: Purpose, before: Report, after: Report) -> Bool {
-  match purpose {
-    :mend_colors => after.miscolored_cells().size < before.miscolored_cells().size
-    :free_slot => after.slots_needed < before.slots_needed
-      and are_among(after.miscolored_cells(), before.miscolored_cells())
-    :mend_all => after.flaws.size < before.flaws.size
-  }
-}
-
-fn are_among(cells: [Point], others: [Point]) -> Bool {
-  allowed = Set.of(others)
-  cells.all(cell => allowed.has(cell))
 }
 
 fn color_ideas(report: Report) -> List<Idea> {
@@ -130,17 +98,4 @@ fn patched(report: Report, patches: [(Point, Picture)]) -> Report {
   }
 
   Report(scene, report.fit.limits)
-}
-
-fn describe(purpose: Purpose, before: Report, after: Report) -> Suggestion {
-  repaint = Repaint(before.fit.scene, after.fit.scene)
-  cells =
-    Set.of(repaint.changed.map(i => before.fit.limits.cell_of(repaint.before.point_of(i)))).keys()
-  Suggestion {
-    purpose,
-    repaint,
-    cells,
-    slots_needed: after.slots_needed,
-    flaw_count: after.flaws.size,
-  }
 }

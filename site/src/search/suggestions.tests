@@ -6,8 +6,8 @@ fn outline(suggestion: Suggestion) -> (Purpose, Int, Int, Int) {
   (
     suggestion.purpose,
     suggestion.repaint.pixel_count(),
-    suggestion.slots_needed,
-    suggestion.flaw_count,
+    suggestion.after.slots_needed,
+    suggestion.after.flaw_count,
   )
 }
 
@@ -47,13 +47,13 @@ test "a full repaint leaves alone a cell that hangs over the edge and can't be a
   scene =
     sketch(["abab abab bbbb bb", "baba baba bbbb bb", "abab abab aaaa aa", "baba baba baaa aa"])
   full = full_repaint(Report(scene, budget(1, 2, 2))) else panic("it has no repaint")
-  expect full.flaw_count == 0 and full.cells == [Point { x: 2, y: 0 }]
+  expect full.after.flaw_count == 0 and full.cells == [Point { x: 2, y: 0 }]
 }
 
 test "a photo is made to fit without losing its look" {
   photo: Picture = grid.filled_by(32, 32, (x, y) => colors.from_channels(u8(8 * x), u8(8 * y), 99))
   full = full_repaint(Report(photo, budget(4, 8, 64))) else panic("it has no repaint")
-  expect full.flaw_count == 0
+  expect full.after.flaw_count == 0
   for i, color in full.repaint.after.items {
     (was, now) = (colors.channels(photo.items[i]), colors.channels(color))
     expect (Int(was.0) - now.0).abs() <= 48 and (Int(was.1) - now.1).abs() <= 48 and now.2 == 99

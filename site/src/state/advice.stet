@@ -1,7 +1,8 @@
 // The repaints that are on offer, and the one that's being previewed.
 import worker
 import ../rules/project { Project }
-import ../search/suggestions { Suggestion }
+import ../search/suggestion { Suggestion }
+import ../search/suggestions
 import ./analysis
 import ./work
 

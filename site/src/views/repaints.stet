@@ -2,7 +2,7 @@
 import icons { Icon }
 import ../rules/colors { Picture }
 import ../search/report { Report }
-import ../search/suggestions { Suggestion }
+import ../search/suggestion { Suggestion }
 import ../state/advice { Choice }
 import ./pixels { Pixels }
 
@@ -11,10 +11,10 @@ pub view Repaints(report: Report) {
     <h2>"Repaints" <small>"Choose one to preview it"</small></h2>
     <ul class="offers">
       if advice.full is some(suggestion) {
-        <Offer choice={:full} suggestion={suggestion} report={report}/>
+        <Offer choice={:full} suggestion={suggestion}/>
       }
       for position, suggestion in advice.small key position {
-        <Offer choice={:small(position)} suggestion={suggestion} report={report}/>
+        <Offer choice={:small(position)} suggestion={suggestion}/>
       }
     </ul>
     if advice.is_searching {
@@ -31,7 +31,7 @@ pub view Repaints(report: Report) {
   </section>
 }
 
-view Offer(choice: Choice, suggestion: Suggestion, report: Report) {
+view Offer(choice: Choice, suggestion: Suggestion) {
   is_open = advice.is_previewing(choice)
 
   <li class="offer" class.open={is_open} class.full={choice is :full}>
@@ -41,20 +41,22 @@ view Offer(choice: Choice, suggestion: Suggestion, report: Report) {
       on.click={if is_open { advice.dismiss() } else { advice.preview(choice) }}
     >
       <span class="change" aria-hidden="true">
-        <Pixels picture={thumbnail(suggestion.repaint.before, suggestion, report)}/>
+        <Pixels picture={thumbnail(suggestion.repaint.before, suggestion)}/>
         <Icon name={icons.chevron_right}/>
-        <Pixels picture={thumbnail(suggestion.repaint.after, suggestion, report)}/>
+        <Pixels picture={thumbnail(suggestion.repaint.after, suggestion)}/>
       </span>
       <span class="words">
-        <strong>{title(suggestion, report)}</strong>
+        <strong>{title(suggestion)}</strong>
         <small>{extent(suggestion)}</small>
       </span>
     </button>
-    if is_open { <Decision suggestion={suggestion} report={report}/> }
+    if is_open { <Decision suggestion={suggestion}/> }
   </li>
 }
 
-view Decision(suggestion: Suggestion, report: Report) {
+view Decision(suggestion: Suggestion) {
+  (before, after) = (suggestion.before, suggestion.after)
+
   fn close(applies: Bool) {
     if applies { advice.apply_previewed() } else { advice.dismiss() }
     Window.focus("repaints")
@@ -63,9 +65,9 @@ view Decision(suggestion: Suggestion, report: Report) {
   <div class="decision">
     <dl>
       <dt>"Slots needed"</dt>
-      <dd>"{report.slots_needed.with_commas()} → {suggestion.slots_needed.with_commas()}"</dd>
+      <dd>"{before.slots_needed.with_commas()} → {after.slots_needed.with_commas()}"</dd>
       <dt>"Tiles that don’t fit"</dt>
-      <dd>"{report.flaws.size.with_commas()} → {suggestion.flaw_count.with_commas()}"</dd>
+      <dd>"{before.flaw_count.with_commas()} → {after.flaw_count.with_commas()}"</dd>
     </dl>
     <div class="row">
       <button class="primary small" on.click={close(true)}>"Apply"</button>
@@ -87,18 +89,18 @@ view Decision(suggestion: Suggestion, report: Report) {
 }
 
 // The whole scene for a full repaint, and otherwise the first cell that changes.
-fn thumbnail(scene: Picture, suggestion: Suggestion, report: Report) -> Picture {
+fn thumbnail(scene: Picture, suggestion: Suggestion) -> Picture {
   if suggestion.purpose is :mend_all { return scene }
   cell = suggestion.cells.first() else return scene
-  report.fit.limits.block(scene, cell.x, cell.y)
+  suggestion.limits.block(scene, cell.x, cell.y)
 }
 
-fn title(suggestion: Suggestion, report: Report) -> Text {
+fn title(suggestion: Suggestion) -> Text {
+  (before, after) = (suggestion.before, suggestion.after)
   match suggestion.purpose {
     :mend_colors => "Mend a tile’s colors"
-    :free_slot =>
-      "Free {(report.slots_needed - suggestion.slots_needed).with_noun("slot", "slots")}"
-    :mend_all if suggestion.flaw_count == 0 => "Make everything fit"
+    :free_slot => "Free {(before.slots_needed - after.slots_needed).with_noun("slot", "slots")}"
+    :mend_all if after.flaw_count == 0 => "Make everything fit"
     :mend_all => "Make more of it fit"
   }
 }

@@ -1,4 +1,4 @@
-import test_tabs { BrowserTab, css }
+import test_tabs { BrowserTab, becomes_true, css }
 import ../driving {
   color_at, enter, example_verdict, open_example, paint, press_button, settle, verdict,
 }
@@ -88,4 +88,16 @@ test "the old repaints are withdrawn at once when the limits change" {
   expect offers(tab).is_empty() and tab.is_visible("Looking for repaints…")
   settle()
   expect not offers(tab).is_empty() and not tab.is_visible("Looking for repaints…")
+}
+
+test "offers that come back with Undo have their own scene's figures" {
+  tab = open_example()
+  choose(tab, 4)
+  tab.click("Apply")
+
+  // The repainted scene has been fitted, but its own offers haven't arrived.
+  expect becomes_true(1s, () => verdict(tab) != example_verdict)
+  expect offers(tab).is_empty()
+  tab.click("Undo")
+  expect offers(tab)[4] == "Free 1 slot: 1 pixel in 1 tile"
 }

@@ -2,7 +2,7 @@
 import extra/zoomable { Zoom, Zoomable }
 import ../rules/grid { Point }
 import ../search/report { Report }
-import ../search/suggestions { Suggestion }
+import ../search/suggestion { Suggestion }
 import ../state/advice
 import ../state/analysis
 import ../state/focus
@@ -84,7 +84,7 @@ view Marks(report: Report) {
 
 view Changes(suggestion: Suggestion) {
   repaint = suggestion.repaint
-  cells = outlines.cells(suggestion.cells, work.project.limits)
+  cells = outlines.cells(suggestion.cells, suggestion.limits)
 
   if repaint.pixel_count() <= most_outlined_pixels {
     <path class="halo" d={cells}/>

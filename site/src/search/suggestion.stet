@@ -1,0 +1,80 @@
+// A repaint that's fit to be offered. suggestions.stet looks for them, and isn't trusted: whatever
+// it comes up with, a Suggestion has true figures and does what it's offered for.
+import ../rules/grid { Point }
+import ../rules/limits { Limits }
+import ../rules/repaint { Repaint }
+import ./report { Figures, Report }
+
+pub type Purpose = mend_colors | free_slot | mend_all
+
+pub type Suggestion {
+  pub readonly purpose: Purpose,
+  pub readonly repaint: Repaint,
+  pub readonly limits: Limits,
+
+  // The cells that it changes.
+  pub readonly cells: List<Point>,
+
+  // How the scene stands now, and how it would stand afterward.
+  pub readonly before: Figures,
+  pub readonly after: Figures,
+}
+  // Its figures are those that fitting each of its two scenes afresh would give.
+  claim @before.are_of(@repaint.before, @limits)
+  claim @after.are_of(@repaint.after, @limits)
+
+  claim @repaint.pixel_count() > 0
+  claim @cells
+    == Set.of(@repaint.changed.map(i => @limits.cell_of(@repaint.before.point_of(i)))).keys()
+
+  // It does what it's offered for.
+  claim match @purpose {
+    :mend_colors => @after.miscolored.size < @before.miscolored.size
+    :free_slot => @after.slots_needed < @before.slots_needed
+    :mend_all => @after.flaw_count < @before.flaw_count
+  }
+
+  // A cell that has no palette needs no slot, but spoiling one never passes for a saving.
+  claim if @purpose is :free_slot {
+    every cell in @after.miscolored { @before.miscolored.has(cell) }
+  }
+
+  // Freeing a slot never stops a scene from being exported, and takes a tile out of its export.
+  claim if @purpose is :free_slot and @before.flaw_count == 0 {
+    @after.flaw_count == 0 and @after.slots_used < @before.slots_used
+  }
+
+// The repaint from one report's scene to the other's, or none if that doesn't serve the purpose.
+pub fn between(before: Report, after: Report, purpose: Purpose) -> Suggestion? {
+  require after.fit.limits == before.fit.limits
+  claim (result is not none) == helps(purpose, before.figures(), after.figures())
+  claim if result is some(found) {
+    found.purpose == purpose
+      and found.limits == before.fit.limits
+      and found.repaint.before == before.fit.scene
+      and found.repaint.after == after.fit.scene
+  }
+
+  proof before.figures_are_repeatable()
+  proof after.figures_are_repeatable()
+  (now, then) = (before.figures(), after.figures())
+  if not helps(purpose, now, then) { return none }
+  (repaint, limits) = (Repaint(before.fit.scene, after.fit.scene), before.fit.limits)
+  cells = Set.of(repaint.changed.map(i => limits.cell_of(repaint.before.point_of(i)))).keys()
+  Suggestion { purpose, repaint, limits, cells, before: now, after: then }
+}
+
+fn helps(purpose: Purpose, before: Figures, after: Figures) -> Bool {
+  match purpose {
+    :mend_colors => after.miscolored.size < before.miscolored.size
+    :free_slot => frees_a_slot(before, after)
+    :mend_all => after.flaw_count < before.flaw_count
+  }
+}
+
+fn frees_a_slot(before: Figures, after: Figures) -> Bool {
+  already_miscolored = Set.of(before.miscolored)
+  after.slots_needed < before.slots_needed
+    and after.miscolored.all(cell => already_miscolored.has(cell))
+    and (before.flaw_count > 0 or (after.flaw_count == 0 and after.slots_used < before.slots_used))
+}
