@@ -1,11 +1,15 @@
 import uploads { DropZone }
 import widgets/toasts { ToastList }
 import widgets/tooltips { Tooltips }
+import ./state/advice
 import ./state/analysis
 import ./state/commands
 import ./state/files
+import ./state/painting
+import ./state/work
 import ./views/color_bar { ColorBar }
 import ./views/dialog_host { DialogHost }
+import ./views/easel
 import ./views/inspector { Inspector }
 import ./views/limits_form { LimitsForm }
 import ./views/palettes { Palettes }
@@ -15,6 +19,15 @@ import ./views/tile_sheet { TileSheet }
 import ./views/toolbar { Toolbar }
 import ./views/top_bar { TopBar }
 import ./views/verdict { Verdict }
+
+// A suggested repaint is applied only by the Apply button, which applies the one that's previewed.
+claim never uses advice.apply_previewed except [repaints.ApplyButton]
+claim never uses work.apply except [advice.apply_previewed, painting.release]
+
+// The project changes in no other way than these, and none of them can be handed a repaint.
+claim never uses painting.press except [easel.Easel]
+claim never uses work.open except [files.open, files.open_castle, files.start_scene]
+claim never uses Storage.set except [work.apply, work.open, work.set_limits, work.undo, work.redo]
 
 view Page() {
   <DropZone

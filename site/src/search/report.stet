@@ -32,9 +32,7 @@ pub data Figures { slots_needed: Int, slots_used: Int, flaw_count: Int, miscolor
 
 // Whether these are what the page will say of this scene, whenever it comes to be fitted.
 pub spec fn Figures.are_of(self, scene: Picture, limits: Limits) -> Bool {
-  every report: Report {
-    if report.fit.scene == scene and report.fit.limits == limits { report.figures() == self }
-  }
+  if Report(scene, limits) returns report { report.figures() == self }
 }
 
 pub fn Report.new(scene: Picture, limits: Limits) -> Report {

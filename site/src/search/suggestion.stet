@@ -2,6 +2,7 @@
 // it comes up with, a Suggestion has true figures and does what it's offered for.
 import ../rules/grid { Point }
 import ../rules/limits { Limits }
+import ../rules/project { Project }
 import ../rules/repaint { Repaint }
 import ./report { Figures, Report }
 
@@ -43,6 +44,10 @@ pub type Suggestion {
   claim if @purpose is :free_slot and @before.flaw_count == 0 {
     @after.flaw_count == 0 and @after.slots_used < @before.slots_used
   }
+
+pub fn Suggestion.is_for(self, project: Project) -> Bool {
+  @limits == project.limits and @repaint.before == project.scene
+}
 
 // The repaint from one report's scene to the other's, or none if that doesn't serve the purpose.
 pub fn between(before: Report, after: Report, purpose: Purpose) -> Suggestion? {

@@ -29,10 +29,16 @@ pub live small: List<Suggestion> = @current?.small else []
 pub live full: Suggestion? = @current?.full
 pub live is_searching = @current?.is_complete != true
 
-pub live previewed: Suggestion? = match @chosen {
-  some(:small(position)) => @small.get(position).map(suggestion => suggestion)
-  some(:full) => @full
-  none => none
+live picked: Suggestion? = match (@current, @chosen) {
+  (some(advice), some(:small(position))) if position < advice.small.size => advice.small[position]
+  (some(advice), some(:full)) => advice.full
+  else => none
+}
+
+// The suggestion is tested itself, since a proof can't follow what comes back from a worker.
+pub live previewed: Suggestion? = match @picked {
+  some(suggestion) if suggestion.is_for(work.project) => suggestion
+  else => none
 }
 
 task search {
@@ -66,6 +72,14 @@ pub fn dismiss() { @chosen = none }
 
 // Only what's being previewed can be applied.
 pub fn apply_previewed() {
+  claim before work.apply(repaint) { (old @previewed) is some(shown) and repaint == shown.repaint }
+  claim work.apply.calls.size == if (old @previewed) is none { 0 } else { 1 }
+
+  // What's previewed is always for the present scene and limits, so it's never refused.
+  claim if (old @previewed) is some(shown) {
+    work.apply returned true and shown.limits == (old work.project).limits
+  }
+
   suggestion = @previewed else return
   _ = work.apply(suggestion.repaint)
   dismiss()

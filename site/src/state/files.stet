@@ -5,7 +5,10 @@ import ../rules/colors { Picture }
 import ../rules/grid { Grid, Side, max_side }
 import ../rules/project { Project }
 import ../rules/reading
+import ./example
 import ./work
+
+const blank_color = 0x1b1740
 
 // The largest export is well under this.
 const most_text_bytes = 5_000_000
@@ -13,10 +16,20 @@ const most_text_bytes = 5_000_000
 data Refusal { reason: Text }
 
 // Each of these is one step for Undo, so nothing has to be confirmed.
-pub fn replace_with(project: Project, news: Str) {
+fn replace_with(project: Project, news: Str) {
   if project == work.project { return }
   work.open(project)
   toasts.show("{news} Undo brings back what you had.")
+}
+
+pub fn open_castle() { replace_with(example.castle(), "Opened the example.") }
+
+// Starts a blank scene of this size, with the present one in its top left corner if that's kept.
+pub fn start_scene(width: Side, height: Side, keeps_art: Bool) {
+  var scene: Picture = grid.filled_by(width, height, (_, _) => colors.Color(blank_color))
+  if keeps_art { scene.paste(work.project.scene, 0, 0) }
+  news = if keeps_art { "Resized the scene." } else { "Started a new scene." }
+  replace_with(Project { scene, limits: work.project.limits }, news)
 }
 
 // There's only one scene, so of several files the rest are left.

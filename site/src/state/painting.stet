@@ -43,6 +43,10 @@ pub fn move_to(pixel: Point) {
 }
 
 pub fn release() {
+  claim before work.apply(repaint) {
+    (old @stroke) is some(painted) and repaint.after == painted.picture
+  }
+
   finished = @stroke.take() else return
   _ = work.apply(finished.finish())
 }

@@ -17,17 +17,31 @@ var history = History<Project>.new(max_steps: 100)
 pub live can_undo = @history.can_undo()
 pub live can_redo = @history.can_redo()
 
-pub fn set_limits(limits: Limits) { open(Project { scene: @project.scene, limits }) }
+pub fn set_limits(limits: Limits) {
+  claim before change_to(next) { next.scene == (old @project).scene }
+
+  change_to(Project { scene: @project.scene, limits })
+}
 
 // Returns false, and changes nothing, if the scene isn't the one that the repaint was made for.
 pub fn apply(repaint: Repaint) -> Bool {
+  spec was = old @project
+  claim result == (was.scene == repaint.before)
+  claim before change_to(next) {
+    was.scene == repaint.before and next == Project { scene: repaint.after, limits: was.limits }
+  }
+
+  claim if result { change_to called }
+
   var next = copy @project
   is_applied = repaint.apply(edit next.scene)
-  open(next)
+  if is_applied { change_to(next) }
   is_applied
 }
 
-pub fn open(next: Project) {
+pub fn open(next: Project) { change_to(next) }
+
+fn change_to(next: Project) {
   if next == @project { return }
   @history.record(@project)
   @saved.set(next)

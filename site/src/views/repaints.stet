@@ -57,8 +57,8 @@ view Offer(choice: Choice, suggestion: Suggestion) {
 view Decision(suggestion: Suggestion) {
   (before, after) = (suggestion.before, suggestion.after)
 
-  fn close(applies: Bool) {
-    if applies { advice.apply_previewed() } else { advice.dismiss() }
+  fn cancel() {
+    advice.dismiss()
     Window.focus("repaints")
   }
 
@@ -70,8 +70,8 @@ view Decision(suggestion: Suggestion) {
       <dd>"{before.flaw_count.with_commas()} → {after.flaw_count.with_commas()}"</dd>
     </dl>
     <div class="row">
-      <button class="primary small" on.click={close(true)}>"Apply"</button>
-      <button class="ghost small" on.click={close(false)}>"Cancel"</button>
+      <ApplyButton/>
+      <button class="ghost small" on.click={cancel()}>"Cancel"</button>
       <div class="segmented end" role="group" aria-label="Compare">
         <button class="small" aria-pressed={advice.shows_before} on.click={advice.compare(true)}>
           "Before"
@@ -86,6 +86,16 @@ view Decision(suggestion: Suggestion) {
       </div>
     </div>
   </div>
+}
+
+// This is the only code that app.stet allows to apply a suggestion, so keep it to the one button.
+view ApplyButton() {
+  fn apply() {
+    advice.apply_previewed()
+    Window.focus("repaints")
+  }
+
+  <button class="primary small" on.click={apply()}>"Apply"</button>
 }
 
 // The whole scene for a full repaint, and otherwise the first cell that changes.

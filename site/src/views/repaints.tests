@@ -1,7 +1,11 @@
+import json
 import test_tabs { BrowserTab, becomes_true, css }
 import ../driving {
   color_at, enter, example_verdict, open_example, paint, press_button, settle, verdict,
 }
+import ../rules/colors { Color }
+import ../rules/project { Project }
+import ../state/example
 
 with test_tabs
 
@@ -60,6 +64,29 @@ test "the full repaint makes the scene fit" {
   press_button(tab, "Apply")
   expect verdict(tab) == "The scene fits, 41 of 41 slots, 0 free"
   expect tab.attribute(css(".culprits"), "d") == ""
+}
+
+fn saved_scene(tab: BrowserTab) -> Picture {
+  json.decode<Project>(tab.stored(:local, "project") else panic("nothing is saved")).scene
+}
+
+test "Apply changes just the pixels that were outlined, to the colors that were previewed" {
+  set_time_limit(120s)
+  (tab, before) = (open_example(), example.castle().scene)
+  for (position, pixel_count) in [(0, 20), (3, 5), (6, 3)] {
+    choose(tab, position)
+    outlined = tab.attribute(css(".changed"), "d") else ""
+    var previewed = copy before
+    for box in outlined.split('M').list()[1..] {
+      numbers = box.cut('h').0.words().list().filter_map(word => word.to_int())
+      previewed.put(numbers[0], numbers[1], Color(color_at(tab, numbers[0], numbers[1])))
+    }
+
+    expect tab.is_disabled("Undo") and colors.differences(before, previewed).size == pixel_count
+    press_button(tab, "Apply")
+    expect saved_scene(tab) == previewed
+    press_button(tab, "Undo")
+  }
 }
 
 test "a double click on Apply applies one repaint" {

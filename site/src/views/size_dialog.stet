@@ -1,12 +1,8 @@
 // Asks for a size, either for a new scene or for the one that's open.
 import widgets/dialog { Dialog }
-import ../rules/colors { Picture }
 import ../rules/grid { Side, max_side }
-import ../rules/project { Project }
 import ../state/files
 import ../state/work
-
-const blank_color = 0x1b1740
 
 pub view SizeDialog(keeps_art: Bool, on.close) {
   var width: Side? = work.project.scene.width
@@ -14,10 +10,7 @@ pub view SizeDialog(keeps_art: Bool, on.close) {
 
   fn submit() {
     (some(columns), some(rows)) = (@width, @height) else return
-    var scene: Picture = grid.filled_by(columns, rows, (_, _) => colors.Color(blank_color))
-    if keeps_art { scene.paste(work.project.scene, 0, 0) }
-    news = if keeps_art { "Resized the scene." } else { "Started a new scene." }
-    files.replace_with(Project { scene, limits: work.project.limits }, news)
+    files.start_scene(columns, rows, keeps_art)
     on.close()
   }
 

@@ -2,7 +2,6 @@ import icons { Icon }
 import uploads { FileButton }
 import widgets/menus { Menu, MenuItem }
 import ../state/dialogs
-import ../state/example
 import ../state/files
 import ../state/work
 
@@ -52,8 +51,6 @@ view SceneMenu() {
     <MenuItem on.click={dialogs.show(:new_scene)}>"New…"</MenuItem>
     <MenuItem on.click={dialogs.show(:resizing)}>"Resize…"</MenuItem>
     <MenuItem on.click={files.save_picture()}>"Save as PNG"</MenuItem>
-    <MenuItem on.click={files.replace_with(example.castle(), "Opened the example.")}>
-      "Open the example"
-    </MenuItem>
+    <MenuItem on.click={files.open_castle()}>"Open the example"</MenuItem>
   </Menu>
 }
