@@ -1,15 +1,18 @@
 import uploads { DropZone }
 import widgets/toasts { ToastList }
 import widgets/tooltips { Tooltips }
+import ./rules/writing
 import ./state/advice
 import ./state/analysis
 import ./state/commands
+import ./state/exports
 import ./state/files
 import ./state/painting
 import ./state/work
 import ./views/color_bar { ColorBar }
 import ./views/dialog_host { DialogHost }
 import ./views/easel
+import ./views/export_dialog
 import ./views/inspector { Inspector }
 import ./views/limits_form { LimitsForm }
 import ./views/palettes { Palettes }
@@ -28,6 +31,11 @@ claim never uses work.apply except [advice.apply_previewed, painting.release]
 claim never uses painting.press except [easel.Easel]
 claim never uses work.open except [files.open, files.open_castle, files.start_scene]
 claim never uses Storage.set except [work.apply, work.open, work.set_limits, work.undo, work.redo]
+
+// An export is given out in just two ways, and both take it from state/exports.stet.
+claim never uses Files.download except [exports.download, files.save_picture]
+claim never uses Clipboard.write except [export_dialog.Listing]
+claim never uses writing.write except [exports.current_text]
 
 view Page() {
   <DropZone

@@ -1,19 +1,24 @@
 // The one way that a scene leaves the page as text.
+import ./colors { Picture }
 import ./fit { Fit }
 import ./format
+import ./limits { Limits }
 import ./reading
 import ./writing
+
+// The text keeps the limits, and gives exactly the painted pixels, both here and in a game.
+pub spec fn is_export_of(text: Str, scene: Picture, limits: Limits) -> Bool {
+  reading.read_sheet(text) returns sheet
+    and sheet.limits == limits
+    and sheet.rebuild() == scene
+    and format.keeps_limits(sheet)
+    and format.shows(sheet, scene)
+}
 
 // Gives none if any cell is unfitted. The text is read back before anyone gets it.
 pub fn text_of(fit: Fit) -> Text? {
   claim (result is none) == fit.cells.items.any(cell => cell is none)
-  claim if result is some(text) {
-    reading.read_sheet(text) returns sheet
-      and sheet.limits == fit.limits
-      and sheet.rebuild() == fit.scene
-      and format.keeps_limits(sheet)
-      and format.shows(sheet, fit.scene)
-  }
+  claim if result is some(text) { is_export_of(text, fit.scene, fit.limits) }
 
   sheet = try fit.sheet()
   text = writing.write(sheet)

@@ -1,12 +1,11 @@
 // Gives out the palettes, tiles and map, or says why it can't yet.
-import browser
 import icons { Icon }
 import extra/code_view { Code }
 import widgets/dialog { Dialog }
-import ../rules/exporting
 import ../rules/fit { Fit }
 import ../rules/reading
 import ../state/analysis
+import ../state/exports
 import ./pixels { Pixels }
 
 pub view ExportDialog(on.close) {
@@ -21,14 +20,12 @@ pub view ExportDialog(on.close) {
 }
 
 view Outcome(fit: Fit, on.close) {
-  live exported = exporting.text_of(fit)
-
-  if @exported is some(text) {
+  if exports.text is some(text) {
     <Rebuilt text={text}/>
-    <Code text={text} title="scene.txt" line_numbers={false}/>
+    <Listing/>
     <footer>
       <button on.click={on.close()}>"Close"</button>
-      <button class="primary" autofocus on.click={Files.download(File([text], "scene.txt"))}>
+      <button class="primary" autofocus on.click={exports.download()}>
         <Icon name={icons.download}/>"Download"
       </button>
     </footer>
@@ -41,6 +38,13 @@ view Outcome(fit: Fit, on.close) {
     <footer>
       <button class="primary" autofocus on.click={on.close()}>"Back to the scene"</button>
     </footer>
+  }
+}
+
+// This is the only code that app.stet allows to copy to the clipboard, so it takes no text.
+view Listing() {
+  if exports.text is some(text) {
+    <Code text={text} title="scene.txt" line_numbers={false}/>
   }
 }
 

@@ -48,3 +48,20 @@ test "an export waits for the fit, and never gives out the one from before a cha
   settle()
   expect tab.has_text(css("dialog"), "can’t draw 6 marked tiles")
 }
+
+test "an export that's open follows another tab's painting, both to copy and to download" {
+  set_time_limit(120s)
+  (first, second) = (open_example(), open_example())
+  first.type("Console", "Super NES")
+  settle()
+  press_button(first, "Export")
+  paint(second, [(66, 2)])
+  press_button(first, "Copy code")
+  press_button(first, "Download")
+
+  var painted = example.castle().scene
+  painted.put(66, 2, gold)
+  expect reading.read_sheet(first.copied() else "").rebuild() == painted
+  expect first.downloads().map(file => (file.name, some(file.text())))
+    == [("scene.txt", first.copied())]
+}

@@ -1,0 +1,38 @@
+// The export that's on offer, which is always of the scene and the limits as they are now.
+import ../rules/exporting { is_export_of }
+import ./analysis
+import ./work
+
+// It's none while the scene is being fitted, or if it has a marked tile.
+pub live text: Text? = current_text()
+
+fn current_text() -> Text? {
+  spec project = old work.project
+  claim if result is some(found) { is_export_of(found, project.scene, project.limits) }
+
+  // A scene that has been fitted, with nothing marked, is never refused.
+  claim if (old analysis.latest) is some(report)
+      and report.fit.scene == project.scene
+      and report.fit.limits == project.limits
+      and report.flaws.is_empty() {
+    result is not none
+  }
+
+  report = analysis.latest else return none
+  if analysis.is_current { exporting.text_of(report.fit) } else { none }
+}
+
+pub fn download() {
+  spec project = old work.project
+  claim before Files.from_bytes(_, _, bytes) {
+    (old @text) is some(offered)
+      and bytes == offered.bytes
+      and is_export_of(offered, project.scene, project.limits)
+  }
+
+  claim before Files.download(file) { last Files.from_bytes returned file }
+  claim if (old @text) is not none { Files.download called }
+
+  offered = @text else return
+  Files.download(Files.from_bytes("scene.txt", "text/plain", offered))
+}
