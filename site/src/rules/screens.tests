@@ -5,7 +5,8 @@ import ./grid { Flip, Grid, Side }
 import ./limits { Limits }
 
 // The palettes take their colors from a stock of `stock_size`, so a small stock makes them overlap.
-pub data Screen { width: Side, height: Side, limits: Limits, stock_size: Size }
+// With a backdrop they all start with the same color. A tile uses at least `fewest_colors`, or all.
+pub data Screen { width: Side, height: Side, limits: Limits, stock_size: Size, fewest_colors: Size = 16, has_backdrop: Bool = false }
 
 // A handheld's whole screen, whose palettes have many colors in common.
 pub const handheld = Screen {
@@ -20,11 +21,11 @@ pub fn Screen.draw(self, seed: Int) -> Picture {
   var rng = random.new(seed), stock = List.filled_by(@stock_size, i => Color(0x010307 * i))
   var palettes = List<List<Color>>(), tiles = List<Grid<Int>>()
   for _ in 0..@limits.palettes {
-    rng.shuffle(edit stock)
+    rng.shuffle(edit stock[if @has_backdrop { 1 } else { 0 }..])
     palettes.push(stock[..@limits.colors])
   }
 
-  for _ in 0..@limits.slots { tiles.push(random_tile(@limits, edit rng)) }
+  for _ in 0..@limits.slots { tiles.push(@random_tile(edit rng)) }
 
   var scene: Picture = grid.filled_by(@width, @height, (_, _) => Color(0))
   for top in 0..@height by @limits.tile_height {
@@ -38,8 +39,13 @@ pub fn Screen.draw(self, seed: Int) -> Picture {
   scene
 }
 
-fn random_tile(limits: Limits, edit rng: Rng) -> Grid<Int> {
-  var items = List<Int>()
-  for _ in 0..limits.tile_area() { items.push(rng.below(limits.colors)) }
-  Grid { width: limits.tile_width, height: limits.tile_height, items }
+fn Screen.random_tile(self, edit rng: Rng) -> Grid<Int> {
+  var positions = grid.numbers(@limits.colors), items = List<Int>()
+  if @fewest_colors < positions.size {
+    rng.shuffle(edit positions)
+    positions.truncate(@fewest_colors + rng.below(positions.size - @fewest_colors + 1))
+  }
+
+  for _ in 0..@limits.tile_area() { items.push(positions[rng.below(positions.size)]) }
+  Grid { width: @limits.tile_width, height: @limits.tile_height, items }
 }

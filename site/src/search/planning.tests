@@ -2,6 +2,7 @@ import random
 import ../rules/colors { Color }
 import ../rules/fit { Fit }
 import ../rules/grid { Flip }
+import ../rules/screens { Screen, handheld }
 import ../rules/sketches { Doodle, budget, sketch }
 
 fn fitted(scene: Picture, limits: Limits) -> Fit { Fit(scene, limits, plan(scene, limits)) }
@@ -80,4 +81,39 @@ test "a plan is sound, so its fit keeps every palette and as many tiles as have 
   (planned, limits) = (plan(doodle.scene(), doodle.limits()), doodle.limits())
   expect Fit(doodle.scene(), limits, planned).tileset
     == Tileset { ..planned, tiles: planned.tiles.first_items(limits.slots) }
+}
+
+// How many of a screen's first scenes are refused at the limits that they were drawn in. Each of
+// them does fit, so each is a miss. The search is repeatable, and the tests below allow just the
+// misses that it makes today. Lower a bound when it gets better, and never raise one.
+fn misses(screen: Screen, scene_count: Size) -> Int {
+  grid.numbers(scene_count).count(seed => fitted(screen.draw(seed), screen.limits).sheet() is none)
+}
+
+test "merging a full screen whose palettes overlap" {
+  set_time_limit(180s)
+  expect misses(handheld, 200) <= 5
+}
+
+test "merging when the palettes share a backdrop too, and tiles use only some of their colors" {
+  set_time_limit(180s)
+  expect misses(Screen { ..handheld, has_backdrop: true, fewest_colors: 2 }, 200) <= 10
+}
+
+test "merging when there are so few colors that two palettes often have the same ones" {
+  set_time_limit(180s)
+  expect misses(Screen { ..handheld, stock_size: 8, fewest_colors: 2 }, 50) <= 11
+}
+
+test "merging small tiles, where there are more cells for the same allowance of work" {
+  set_time_limit(180s)
+  limits = Limits { ..handheld.limits, tile_width: 4, tile_height: 4 }
+  expect misses(Screen { ..handheld, limits, fewest_colors: 2 }, 50) <= 23
+}
+
+test "merging the largest scene, with sixteen palettes" {
+  set_time_limit(180s)
+  limits = Limits { ..handheld.limits, palettes: 16, slots: 60 }
+  expect misses(Screen { width: 320, height: 320, limits, stock_size: 30, fewest_colors: 2 }, 10)
+    <= 3
 }
