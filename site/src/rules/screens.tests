@@ -6,7 +6,14 @@ import ./limits { Limits }
 
 // The palettes take their colors from a stock of `stock_size`, so a small stock makes them overlap.
 // With a backdrop they all start with the same color. A tile uses at least `fewest_colors`, or all.
-pub data Screen { width: Side, height: Side, limits: Limits, stock_size: Size, fewest_colors: Size = 16, has_backdrop: Bool = false }
+pub data Screen {
+  width: Side,
+  height: Side,
+  limits: Limits,
+  stock_size: Size,
+  fewest_colors: Size = 16,
+  has_backdrop: Bool = false,
+}
 
 // A handheld's whole screen, whose palettes have many colors in common.
 pub const handheld = Screen {

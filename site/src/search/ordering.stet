@@ -31,7 +31,15 @@ pub fn order(groups: [Group], all_families: [Family], limits: Limits) -> List<Pa
   while idle_rounds < patience {
     before = search.tile_count
     search.is_stuck = idle_rounds > 0
-    for family in shared { search.merge(family) }
+    if not search.is_stuck {
+      for family in shared { search.merge_tiles(family) }
+    }
+
+    // These moves may spend spare room, so they wait until the others save nothing.
+    if search.tile_count == before {
+      for family in shared { search.merge(family) }
+    }
+
     idle_rounds = if search.tile_count < before { 0 } else { idle_rounds + 1 }
   }
 
@@ -60,6 +68,26 @@ fn Search.merge(edit self, family: Family) {
       if own.has(indexing) { continue }
       if member.colorings.any(coloring => @try_lining_up(coloring, indexing)) { break }
     }
+  }
+}
+
+// Two sets of palettes may each be lined up, but not with each other, and then moving any one
+// palette saves nothing. So this moves all those that draw one tile, to make them draw another.
+fn Search.merge_tiles(edit self, family: Family) {
+  if @allowance <= 0 { return }
+  @allowance -= family.members.size * @palettes.size
+  [dropped, .., kept] = family.indexings(@palettes) else return
+  colorings = family.members.flat_map(member => member.colorings)
+  trial = @palettes.map(palette => {
+    coloring = colorings.first_where(it => palette.positions_of(it) == dropped) else return palette
+    lined_up(palette, coloring, kept) else palette
+  })
+
+  @allowance -= @families.sum(it => it.members.size) * trial.size
+  tile_count = count_tiles(@families, trial)
+  if tile_count < @tile_count {
+    @palettes = trial
+    @tile_count = tile_count
   }
 }
 

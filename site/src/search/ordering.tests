@@ -42,6 +42,24 @@ test "a symmetrical shape can be lined up either way round" {
   expect ordered(scene, ["ab", "xy"], budget(2, 2, 9)).1 == 2
 }
 
+test "palettes that agree in two pairs are lined up in one move" {
+  scene = sketch([
+    "abbb cddd efff ghhh",
+    "bbbb dddd ffff hhhh",
+    "bbbb dddd ffff hhhh",
+    "bbbb dddd ffff hhhh",
+  ])
+  found = families.families_of(Map.of(budget(4, 2, 9).blocks(scene).items, block => (block, 1)))
+  var search = Search {
+    families: found,
+    palettes: ["ab", "cd", "fe", "hg"].map(palette),
+    tile_count: 2,
+  }
+
+  search.merge_tiles(found[0])
+  expect search.tile_count == 1 and search.palettes == ["ba", "dc", "fe", "hg"].map(palette)
+}
+
 test "lining up keeps every color, and needs room for the new ones" {
   expect lined_up(palette("ab_"), inks("cb"), [0, 2]) == palette("cab")
   expect lined_up(palette("ab"), inks("c"), [0]) is none

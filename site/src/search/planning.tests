@@ -92,28 +92,28 @@ fn misses(screen: Screen, scene_count: Size) -> Int {
 
 test "merging a full screen whose palettes overlap" {
   set_time_limit(180s)
-  expect misses(handheld, 200) <= 5
+  expect misses(handheld, 200) == 0
 }
 
 test "merging when the palettes share a backdrop too, and tiles use only some of their colors" {
   set_time_limit(180s)
-  expect misses(Screen { ..handheld, has_backdrop: true, fewest_colors: 2 }, 200) <= 10
+  expect misses(Screen { ..handheld, has_backdrop: true, fewest_colors: 2 }, 200) <= 3
 }
 
 test "merging when there are so few colors that two palettes often have the same ones" {
   set_time_limit(180s)
-  expect misses(Screen { ..handheld, stock_size: 8, fewest_colors: 2 }, 50) <= 11
+  expect misses(Screen { ..handheld, stock_size: 8, fewest_colors: 2 }, 50) <= 1
 }
 
 test "merging small tiles, where there are more cells for the same allowance of work" {
   set_time_limit(180s)
   limits = Limits { ..handheld.limits, tile_width: 4, tile_height: 4 }
-  expect misses(Screen { ..handheld, limits, fewest_colors: 2 }, 50) <= 23
+  expect misses(Screen { ..handheld, limits, fewest_colors: 2 }, 50) == 0
 }
 
 test "merging the largest scene, with sixteen palettes" {
   set_time_limit(180s)
   limits = Limits { ..handheld.limits, palettes: 16, slots: 60 }
   expect misses(Screen { width: 320, height: 320, limits, stock_size: 30, fewest_colors: 2 }, 10)
-    <= 3
+    == 0
 }
