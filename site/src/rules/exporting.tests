@@ -2,6 +2,7 @@ import ../search/planning
 import ./colors { Color, Picture }
 import ./grid { Grid }
 import ./limits { Limits }
+import ./screens { Screen }
 import ./sketches { Doodle, budget, palette, sketch }
 import ./tileset { Tileset }
 
@@ -62,6 +63,23 @@ test "all sixteen positions of a palette are written as one digit each" {
   rainbow: Picture = grid.filled_by(4, 4, (x, y) => Color(4 * y + x))
   text = text_of(Fit(rainbow, budget(1, 16, 1), planning.plan(rainbow, budget(1, 16, 1))))
   expect (text else "").contains("tile 0 0123 4567 89ab cdef")
+}
+
+test "the largest scenes are exported, in the smallest tiles and the largest" {
+  set_time_limit(120s)
+  for side in [4, 32] {
+    limits = Limits { tile_width: side, tile_height: side, palettes: 16, colors: 16, slots: 2048 }
+    scene = Screen {
+      width: 320,
+      height: 320,
+      limits: Limits { ..limits, palettes: 1 },
+      stock_size: 16,
+    }.draw(1)
+
+    text = text_of(Fit(scene, limits, planning.plan(scene, limits))) else panic("it didn't fit")
+    expect text.contains(if side == 4 { "tile 1900 " } else { "tile 90 " })
+    expect reading.read_sheet(text).rebuild() == scene
+  }
 }
 
 fn complaint(text: Str) -> Text {

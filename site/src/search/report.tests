@@ -1,4 +1,5 @@
 import ../rules/grid { Flip }
+import ../rules/screens { Screen }
 import ../rules/sketches { Doodle, budget, palette, sketch }
 import ../rules/tileset { Tileset }
 
@@ -98,4 +99,35 @@ test "no slot is wasted, and none is refused while one is free" (doodle: Doodle)
   expect used.size == report.fit.tileset.tiles.size
   is_short = report.flaws.any(flaw => flaw.problem is :no_slot)
   expect is_short == (report.slots_needed > doodle.limits().slots)
+}
+
+// No claim sees this, since it's about how well the search used its room.
+fn wastes_room(report: Report) -> Bool {
+  (scene, limits, palettes) = (report.fit.scene, report.fit.limits, report.fit.tileset.palettes)
+  report.flaws.filter(flaw => flaw.problem is :no_palette).any(flaw => {
+    painted = limits.block(scene, flaw.cell.x, flaw.cell.y).items
+    palettes.size < limits.palettes
+      or palettes.any(palette => Set.of(palette.colors() + painted).size <= limits.colors)
+  })
+}
+
+test "no cell is refused a palette while one has room for it" (doodle: Doodle, seed: u8) {
+  expect not wastes_room(Report(doodle.scene(), doodle.limits()))
+
+  busy = Screen {
+    width: 24,
+    height: 24,
+    limits: budget(8, 4, 12),
+    stock_size: 12,
+    fewest_colors: 1,
+  }
+
+  expect not wastes_room(Report(busy.draw(seed), budget(3, 5, 12)))
+}
+
+test "with as many slots as it says it needs, no cell goes without one" (doodle: Doodle) {
+  needed = Report(doodle.scene(), doodle.limits()).slots_needed
+  report = Report(doodle.scene(), Limits { ..doodle.limits(), slots: max(needed, 1) })
+  expect report.fit.tileset.tiles.size == needed
+  expect report.flaws.all(flaw => flaw.problem.is_about_color())
 }
