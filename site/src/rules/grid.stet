@@ -42,6 +42,10 @@ pub fn Grid.at(self, x: Int, y: Int) -> read T {
 }
 
 pub fn Grid.point_of(self, position: Int) -> Point {
+  claim if 0 <= position < @items.size {
+    @has(result.x, result.y) and result.y * @width + result.x == position
+  }
+
   Point { x: position % @width, y: position / @width }
 }
 

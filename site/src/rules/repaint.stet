@@ -17,6 +17,8 @@ spec fn changed_positions(a: Picture, b: Picture) -> [Int] {
 
 pub fn Repaint.new(take before: Picture, take after: Picture) -> Repaint {
   require after.width == before.width and after.height == before.height
+  claim result.before == before and result.after == after
+  claim (result.pixel_count() == 0) == (before == after)
 
   changed = colors.differences(before, after)
   Repaint { before, after, changed }

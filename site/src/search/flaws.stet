@@ -170,6 +170,9 @@ fn culprits_of(block: Picture, remedy: Picture, cell: Point, fit: Fit) -> List<P
 
 // The scene's pixel at a point of a cell. One that hangs over the edge is a copy of the edge.
 fn source_of(offset: Point, cell: Point, fit: Fit) -> Point {
+  claim result.x == min(cell.x * fit.limits.tile_width + offset.x, fit.scene.width - 1)
+  claim result.y == min(cell.y * fit.limits.tile_height + offset.y, fit.scene.height - 1)
+
   corner = fit.limits.corner_of(cell)
   Point {
     x: min(corner.x + offset.x, fit.scene.width - 1),

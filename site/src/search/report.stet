@@ -49,6 +49,13 @@ pub fn Report.new(scene: Picture, limits: Limits) -> Report {
 }
 
 pub fn Report.figures(self) -> Figures {
+  claim result.slots_needed == @slots_needed and result.slots_used == @fit.tileset.tiles.size
+  claim result.flaw_count == @fit.cells.items.count(cell => cell is none)
+  claim every cell: Point {
+    result.miscolored.has(cell)
+      == any flaw in @flaws { flaw.cell == cell and flaw.problem is not :no_slot }
+  }
+
   Figures {
     slots_needed: @slots_needed,
     slots_used: @fit.tileset.tiles.size,

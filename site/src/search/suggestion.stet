@@ -64,6 +64,10 @@ pub fn between(before: Report, after: Report, purpose: Purpose) -> Suggestion? {
   proof after.figures_are_repeatable()
   (now, then) = (before.figures(), after.figures())
   if not helps(purpose, now, then) { return none }
+
+  // The figures differ, so the scenes have to.
+  prove before.fit.scene != after.fit.scene
+
   (repaint, limits) = (Repaint(before.fit.scene, after.fit.scene), before.fit.limits)
   cells = Set.of(repaint.changed.map(i => limits.cell_of(repaint.before.point_of(i)))).keys()
   Suggestion { purpose, repaint, limits, cells, before: now, after: then }
