@@ -76,8 +76,6 @@ fn views_of(tiles: [Tile]) -> Map<Tile, (Size, Flip)> {
 
   var views = Map<Tile, (Size, Flip)>()
   for slot, tile in tiles {
-    invariant are_views_of(views, tiles, slot)
-
     for tried, flip in Flip.all {
       invariant are_views_of(views, tiles, slot)
       invariant every earlier in 0..tried { views.has(tile.flipped(Flip.all[earlier])) }

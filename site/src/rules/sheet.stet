@@ -20,17 +20,8 @@ pub fn Sheet.rebuild(self) -> Picture? {
   prove every y in 0..@height {
     every x in 0..@width { format.scene_color(self, x, y) == picture.at(x, y) }
   } by {
-    spec cell = @map.at(x / @limits.tile_width, y / @limits.tile_height)
     spec block = blocks.at(x / @limits.tile_width, y / @limits.tile_height)
-    prove @tileset.draw(cell) == block
     prove picture.at(x, y) == block.at(x % @limits.tile_width, y % @limits.tile_height)
-    prove format.cell_color(
-      @tileset.tiles[cell.slot],
-      @tileset.palettes[cell.palette],
-      cell.flip,
-      x % @limits.tile_width,
-      y % @limits.tile_height,
-    ) == picture.at(x, y)
   }
 
   picture

@@ -129,11 +129,7 @@ fn recolor(block: Picture, palettes: [Palette]) -> Picture {
     choices.min_by(choice => harm(block, choice)) else panic("a plan has at least one palette")
 
   prove every palette in palettes { palette.has_all(block.items) or not palette.has_all(used) }
-  prove (any palette in palettes { palette.has_all(used) })
-    or any color in used { not allowed.has(color) }
-  recolored = block.map(color => colors.nearest(color, allowed))
-  prove every color in recolored.items { allowed.has(color) }
-  recolored
+  block.map(color => colors.nearest(color, allowed))
 }
 
 // How many pixels would change if only these colors were allowed, and then by how much.

@@ -60,8 +60,12 @@ pub fn between(before: Report, after: Report, purpose: Purpose) -> Suggestion? {
       and found.repaint.after == after.fit.scene
   }
 
-  proof before.figures_are_repeatable()
-  proof after.figures_are_repeatable()
+  // Fitting either scene again would give the figures that its report has.
+  proof {
+    before.figures_are_repeatable()
+    after.figures_are_repeatable()
+  }
+
   (now, then) = (before.figures(), after.figures())
   if not helps(purpose, now, then) { return none }
 
