@@ -1,5 +1,5 @@
 import ../rules/grid { Flip }
-import ../rules/screens { Screen }
+import ../rules/screens { Screen, television }
 import ../rules/sketches { Doodle, budget, palette, sketch }
 import ../rules/tileset { Tileset }
 
@@ -38,6 +38,20 @@ test "a shape in a color that has no palette is recolored, and not wiped out" {
     "aaaa aaaa aacc aacc aacc",
   ])
   expect Report(scene, budget(1, 2, 9)).flaws[0].remedy == sketch(["aaaa", "acca", "acca", "aaaa"])
+}
+
+test "a Mega Drive screen whose tiles use three colors of their fifteen fits" {
+  screen = television(:mega_drive, 3)
+  expect Report(screen.draw(0), screen.limits).flaws.size == 0
+}
+
+test "on a busy screen that fits, a stray pixel is all that's blamed" {
+  screen = television(:mega_drive, 6)
+  var scene = screen.draw(1)
+  expect Report(scene, screen.limits).flaws.size == 0
+  scene.put(10, 100, 0xfefefe)
+  culprits = Report(scene, screen.limits).flaws.flat_map(flaw => flaw.culprits)
+  expect culprits.size == 1 and culprits == [Point { x: 10, y: 100 }]
 }
 
 test "a cell has pixels to blame even if the search left room for its colors unused" {
