@@ -1,5 +1,7 @@
 import random
 import ../rules/grid { Grid }
+import ../rules/presets { Preset }
+import ../rules/screens { Screen, television }
 import ../rules/sketches { budget, inks }
 
 // A block in which the colors take turns.
@@ -63,4 +65,38 @@ test "a busy scene from eight large palettes with one backdrop is packed into ei
 
   groups = pack(blocks, budget(8, 15, 9))
   expect blocks.all(block => groups.any(group => block.items.all(color => group.has(color))))
+}
+
+// How many of the scene's cells get no palette.
+fn refused(scene: Picture, limits: Limits) -> Int {
+  blocks = limits.blocks(scene).items
+  groups = pack(blocks, limits)
+  blocks.count(block => not groups.any(group => block.items.all(color => group.has(color))))
+}
+
+// Screens whose tiles use few colors or many, from palettes that overlap much or little.
+fn screens_of(preset: Preset) -> List<Screen> {
+  [3, 6, 16].flat_map(most_colors => {
+    screen = television(preset, Size(most_colors))
+    [screen.stock_size, 250].map(stock_size => Screen { ..screen, stock_size })
+  })
+}
+
+test "every cell of a screen that a console drew gets a palette" {
+  set_time_limit(180s)
+  (preset, seed) = (each(Preset.all), each(0..4))
+  for screen in screens_of(preset) { expect refused(screen.draw(seed), screen.limits) == 0 }
+}
+
+test "stray pixels on such a screen cost no more cells than they're in" {
+  set_time_limit(180s)
+  (preset, strays) = (each(Preset.all), each(1..4))
+  for screen in screens_of(preset) {
+    var scene = screen.draw(strays), rng = random.new(strays)
+    for i in 0..strays {
+      scene.put(rng.below(scene.width), rng.below(scene.height), Color(0xfefe00 + i))
+    }
+
+    expect refused(scene, screen.limits) <= strays
+  }
 }
