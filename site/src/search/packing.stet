@@ -2,6 +2,7 @@
 // search has a fixed allowance of work, and gives the same answer on every machine.
 import ../rules/colors { Color, Picture }
 import ../rules/limits { Limits }
+import ./swapping
 
 // Different colors, in no order that matters yet.
 pub type Group = List<Color>
@@ -14,14 +15,21 @@ const total_regrouping_allowance = 3_000_000
 // Returns a group for each palette, of which some may be empty. If the blocks don't all fit, it
 // gives up on those that would take the fewest pixels to repaint.
 pub fn pack(blocks: [Picture], limits: Limits) -> List<Group> {
-  needs = needs_of(blocks, limits)
+  worth = worth_of_needs(blocks, limits)
+  needs = worth.keys().sorted_by(need => -worth[need])
   var allowance = first_search_allowance
-  pack_all(needs, limits, edit allowance) else pack_most(needs, limits)
+  if pack_all(needs, limits, edit allowance) is some(packed) { return packed }
+
+  var groups = pack_most(needs, limits)
+  fill_spare_room(edit groups, needs, limits)
+  var improved = swapping.improve(groups, worth, limits.colors) else return groups
+  fill_spare_room(edit improved, needs, limits)
+  improved
 }
 
-// The sets of colors that have to share a palette, with those that matter most first. A set can be
-// got rid of by repainting the rarest color in each of its blocks, so that's what it's worth.
-fn needs_of(blocks: [Picture], limits: Limits) -> List<Group> {
+// A need is a set of colors that have to share a palette. It can be got rid of by repainting the
+// rarest color in each of its blocks, so that's what it's worth.
+fn worth_of_needs(blocks: [Picture], limits: Limits) -> Map<Group, Int> {
   var worth = Map<Group, Int>()
   for block in blocks {
     counts = colors.tally(block.items)
@@ -29,7 +37,7 @@ fn needs_of(blocks: [Picture], limits: Limits) -> List<Group> {
     worth.get_or_insert(counts.keys().sorted(), 0) += counts.values().min() else 0
   }
 
-  worth.keys().sorted_by(need => -worth[need])
+  worth
 }
 
 fn pack_all(needs: [Group], limits: Limits, edit allowance: Int) -> List<Group>? {
@@ -53,14 +61,16 @@ fn pack_most(needs: [Group], limits: Limits) -> List<Group> {
     }
   }
 
-  // A regrouping may have made room for a need that was turned away before it.
+  groups
+}
+
+// A regrouping or a swap may have made room for a need that was turned away before it.
+fn fill_spare_room(edit groups: List<Group>, needs: [Group], limits: Limits) {
   for need in needs {
     if homes_for(need, groups, limits.colors).first() is some(home) {
       add_to(edit groups[home.number], need)
     }
   }
-
-  groups
 }
 
 fn regroup(needs: [Group], limits: Limits, edit total_allowance: Int) -> List<Group>? {
@@ -114,8 +124,8 @@ fn homes_for(need: Group, groups: [Group], capacity: Int) -> List<Home> {
   homes.sorted_by(home => (-home.affinity, groups[home.number].size))
 }
 
-fn missing(need: Group, group: Group) -> Int { need.count(color => not group.has(color)) }
+pub fn missing(need: Group, group: Group) -> Int { need.count(color => not group.has(color)) }
 
-fn add_to(edit group: Group, need: Group) {
+pub fn add_to(edit group: Group, need: Group) {
   for color in need { group.push_unique(color) }
 }
