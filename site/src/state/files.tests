@@ -1,7 +1,7 @@
 import json
 import test_tabs { BrowserTab, css }
 import ../driving {
-  color_at, enter, example_verdict, open_example, press_button, scene, settle, verdict,
+  color_at, enter, example_verdict, gold, open_example, paint, press_button, scene, settle, verdict,
 }
 import ./example
 
@@ -100,4 +100,27 @@ test "resizing keeps the top left of the art" {
   enter(tab, "Height", "160")
   expect scene_size(tab) == ("48", "160")
   expect color_at(tab, 32, 14) == 0xfff1c9 and color_at(tab, 4, 156) == 0x1b1740
+}
+
+// Paints a dot on the example, and gives the scene that it makes.
+fn paint_dot(tab: BrowserTab) -> Picture {
+  paint(tab, [(66, 2)])
+  var painted = example.castle().scene
+  painted.put(66, 2, gold)
+  painted
+}
+
+fn is_saved(tab: BrowserTab, picture: Picture) -> Bool {
+  pixels = json.encode(picture.items)
+  tab.stored_keys(:local).any(key => (tab.stored(:local, key) else "").contains(pixels))
+}
+
+test "a painting outlasts a look at the example and a reload" {
+  tab = open_example()
+  painted = paint_dot(tab)
+  expect is_saved(tab, painted)
+  choose(tab, "Open the example")
+  tab.reload()
+  settle()
+  expect is_saved(tab, painted)
 }
