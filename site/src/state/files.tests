@@ -124,3 +124,30 @@ test "a painting outlasts a look at the example and a reload" {
   settle()
   expect is_saved(tab, painted)
 }
+
+type Replacement = example | new_scene | crop | picture | export
+
+fn replace_by(tab: BrowserTab, replacement: Replacement) {
+  match replacement {
+    :example => choose(tab, "Open the example")
+    :new_scene | :crop => {
+      choose(tab, if replacement is :crop { "Resize…" } else { "New…" })
+      enter(tab, "Width", "16")
+    }
+    :picture => drop(tab, "sprite.png", "image/png", sprite_png)
+    :export => drop(tab, "two.txt", "text/plain", two_cells)
+  }
+}
+
+test "however a painting is replaced, it's still saved once Undo has forgotten it" {
+  set_time_limit(180s)
+  tab = open_example()
+  painted = paint_dot(tab)
+  replace_by(tab, each(Replacement.all))
+
+  // What took its place is replaced too, in another tab, which clears this one's history.
+  other = open_example()
+  choose(other, "New…")
+  enter(other, "Width", "24")
+  expect tab.is_disabled("Undo") and is_saved(tab, painted)
+}
