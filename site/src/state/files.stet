@@ -15,7 +15,7 @@ const most_text_bytes = 5_000_000
 
 data Refusal { reason: Text }
 
-// Each of these is one step for Undo, so nothing has to be confirmed.
+// Each of these is one step for Undo, and what it replaces is kept, so nothing has to be confirmed.
 fn replace_with(project: Project, news: Str) {
   if project == work.project { return }
   work.open(project)
@@ -23,6 +23,11 @@ fn replace_with(project: Project, news: Str) {
 }
 
 pub fn open_castle() { replace_with(example.castle(), "Opened the example.") }
+
+pub fn bring_back(position: Int) {
+  project = work.replaced.get(position) else return
+  replace_with(copy project, "Brought back an earlier scene.")
+}
 
 // Starts a blank scene of this size, with the present one in its top left corner if that's kept.
 pub fn start_scene(width: Side, height: Side, keeps_art: Bool) {

@@ -3,6 +3,9 @@ import test_tabs { BrowserTab, css }
 import ../driving {
   color_at, enter, example_verdict, gold, open_example, paint, press_button, scene, settle, verdict,
 }
+import ../rules/colors { Color }
+import ../rules/exporting
+import ../search/report { Report }
 import ./example
 
 with test_tabs
@@ -116,6 +119,7 @@ fn is_saved(tab: BrowserTab, picture: Picture) -> Bool {
 }
 
 test "a painting outlasts a look at the example and a reload" {
+  set_time_limit(120s)
   tab = open_example()
   painted = paint_dot(tab)
   expect is_saved(tab, painted)
@@ -123,6 +127,35 @@ test "a painting outlasts a look at the example and a reload" {
   tab.reload()
   settle()
   expect is_saved(tab, painted)
+  choose(tab, "Bring back earlier scene 1")
+  expect json.decode<Project>(tab.stored(:local, "project") else "").scene == painted
+}
+
+test "the example and blank scenes aren't kept, so they never push a painting out" {
+  set_time_limit(120s)
+  tab = open_example()
+  painted = paint_dot(tab)
+  for width in ["16", "24", "32"] {
+    choose(tab, "Open the example")
+    choose(tab, "New…")
+    enter(tab, "Width", width)
+  }
+
+  tab.click("Scene")
+  expect tab.count(css(".replaced")) == 1 and is_saved(tab, painted)
+}
+
+test "the browser has room for the largest scenes, in the project and all along the shelf" {
+  set_time_limit(180s)
+  tab = open_example()
+  limits = example.castle().limits
+  scenes = List.filled_by(4, n => grid.filled_by(320, 320, (x, _) => Color(0xfffff0 + n + x / 160)))
+  for largest in scenes {
+    text = exporting.text_of(Report(largest, limits).fit) else panic("it fits")
+    drop(tab, "large.txt", "text/plain", text)
+  }
+
+  expect scenes.all(largest => is_saved(tab, largest))
 }
 
 type Replacement = example | new_scene | crop | picture | export

@@ -5,6 +5,7 @@ import extra/undo { History }
 import ../rules/limits { Limits }
 import ../rules/project { Project }
 import ../rules/repaint { Repaint }
+import ../rules/shelf { Shelf }
 import ./example
 
 // Once another tab has changed the project, an Undo here would erase that tab's work.
@@ -13,6 +14,11 @@ live saved = storage.slot("project", example.castle(), on.outside_change: @histo
 pub live project = @saved.value
 
 var history = History<Project>.new(max_steps: 100)
+
+// The history is gone after a reload, so a project that's replaced whole is saved too.
+live saved_shelf = storage.slot("replaced", Shelf {})
+
+pub live replaced = @saved_shelf.value.projects
 
 pub live can_undo = @history.can_undo()
 pub live can_redo = @history.can_redo()
@@ -39,7 +45,17 @@ pub fn apply(repaint: Repaint) -> Bool {
   is_applied
 }
 
-pub fn open(next: Project) { change_to(next) }
+pub fn open(next: Project) {
+  outgoing = copy @project
+  if has_work(outgoing) { @saved_shelf.change(it => it.add(outgoing)) }
+  change_to(next)
+}
+
+// The example and a blank scene can be had again, and would only push a painting off the shelf.
+fn has_work(candidate: Project) -> Bool {
+  scene = candidate.scene
+  scene != example.castle().scene and scene.items.any(color => color != scene.items[0])
+}
 
 fn change_to(next: Project) {
   if next == @project { return }

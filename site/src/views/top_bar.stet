@@ -4,6 +4,7 @@ import widgets/menus { Menu, MenuItem }
 import ../state/dialogs
 import ../state/files
 import ../state/work
+import ./pixels { Pixels }
 
 pub view TopBar() {
   <header class="top">
@@ -52,5 +53,13 @@ view SceneMenu() {
     <MenuItem on.click={dialogs.show(:resizing)}>"Resize…"</MenuItem>
     <MenuItem on.click={files.save_picture()}>"Save as PNG"</MenuItem>
     <MenuItem on.click={files.open_castle()}>"Open the example"</MenuItem>
+    for position, project in work.replaced key position {
+      <MenuItem on.click={files.bring_back(position)}>
+        <span class="replaced">
+          <Pixels picture={project.scene} aria-hidden="true"/>
+          "Bring back earlier scene {position + 1}"
+        </span>
+      </MenuItem>
+    }
   </Menu>
 }

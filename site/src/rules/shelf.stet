@@ -1,0 +1,17 @@
+// The projects that were last replaced, with the newest first.
+import json { Json }
+import ./project { Project }
+
+// The largest scene is saved as almost 1 MB, and a browser keeps about 5 MB for a site.
+const most_projects = 3
+
+pub data Shelf { projects: List<Project> = [] }
+Shelf is Json
+
+pub fn Shelf.add(edit self, project: Project) {
+  claim @projects.size >= 1 and @projects[0] == project
+
+  @projects.retain(other => other.scene != project.scene)
+  @projects.truncate(most_projects - 1)
+  @projects.insert(0, project)
+}
