@@ -77,6 +77,14 @@ test "a picture that's too large is refused, and transparency becomes black" {
   expect (color_at(tab, 0, 0), color_at(tab, 1, 0)) == (0x123456, 0)
 }
 
+test "opening a picture says so if its transparency was lost" {
+  tab = open_example()
+  drop(tab, "sprite.png", "image/png", sprite_png)
+  expect tab.is_visible(
+    "Opened sprite.png, and put black behind 1 transparent pixel. Undo brings back what you had."
+  )
+}
+
 const wide_png: [u8] = embed "samples/wide.png"
 
 // Two pixels, of which the second is a transparent red.
