@@ -1,4 +1,5 @@
 import json
+import random
 import test_tabs { BrowserTab, css }
 import ../driving {
   color_at, enter, example_verdict, gold, open_example, paint, press_button, scene, settle, verdict,
@@ -83,6 +84,44 @@ test "opening a picture says so if its transparency was lost" {
   expect tab.is_visible(
     "Opened sprite.png, and put black behind 1 transparent pixel. Undo brings back what you had."
   )
+}
+
+// A BMP file of one row, whose pixels are 0xAARRGGBB.
+fn bitmap_of(pixels: [u32]) -> List<u8> {
+  (header_size, pixels_at) = (108, 122)
+  var bytes = concat(["BM"])
+  file_header = [pixels_at + 4 * pixels.size, 0, pixels_at]
+
+  // That's one plane of 32 bits, with masks for the channels.
+  format = [header_size, pixels.size, 1, 0x20_0001, 3, 0, 0, 0, 0, 0]
+  masks = [0xff0000, 0xff00, 0xff, 0xff000000]
+  for word in file_header.list() + format.list() + masks.list() { bytes.put_le32(u32(word)) }
+  bytes.grow_by(pixels_at - bytes.size, 0)
+  for pixel in pixels { bytes.put_le32(pixel) }
+  bytes
+}
+
+test "every pixel of a picture either opens as it was, or is counted in the notice" {
+  set_time_limit(120s)
+  tab = open_example()
+  var rng = random.new(1)
+  for alphas in [[255, 255], [255, 0], [255, 254], [1, 128]] {
+    var pixels = List<u32>()
+    for _ in 0..64 {
+      pixels.push(u32(alphas[rng.below(2)] << 24 | rng.below(0x1000000)))
+    }
+
+    name = "{alphas[1]}.bmp"
+    drop(tab, name, "image/bmp", bitmap_of(pixels))
+    opened = json.decode<Project>(tab.stored(:local, "project") else "").scene
+    for i, pixel in pixels {
+      expect pixel >> 24 < 255 or opened.items[i] == pixel & 0xffffff
+    }
+
+    lost = pixels.count(pixel => pixel >> 24 < 255)
+    loss = if lost == 0 { "." } else { ", and put black behind {lost} transparent" }
+    expect tab.screen().contains("Opened {name}{loss}")
+  }
 }
 
 const wide_png: [u8] = embed "samples/wide.png"
