@@ -15,6 +15,9 @@ const most_text_bytes = 5_000_000
 
 data Refusal { reason: Text }
 
+// `transparent_count` includes the pixels that were only partly transparent.
+data Opened { project: Project, transparent_count: Int = 0 }
+
 // Each of these is one step for Undo, and what it replaces is kept, so nothing has to be confirmed.
 fn replace_with(project: Project, news: Str) {
   if project == work.project { return }
@@ -46,17 +49,23 @@ action open(file: File) {
   restart if running
 
   name = Files.name(file)
-  project = await read(file) catch Refusal(refusal) {
+  opened = await read(file) catch Refusal(refusal) {
     return toasts.show("{name} wasn’t opened. {refusal.reason}", kind: :error, duration: 10s)
   }
 
-  replace_with(project, "Opened {name}.")
+  news = if opened.transparent_count == 0 {
+    "Opened {name}."
+  } else {
+    pixels = opened.transparent_count.with_noun("transparent pixel", "transparent pixels")
+    "Opened {name}, and put black behind {pixels}."
+  }
+
+  replace_with(opened.project, news)
 }
 
-fn read(file: File) -> Project fails Refusal {
-  if not Files.content_type(file).starts_with("image/") { return await read_export(file) }
-  scene = await read_picture(file)
-  Project { scene, limits: work.project.limits }
+fn read(file: File) -> Opened fails Refusal {
+  if Files.content_type(file).starts_with("image/") { return await read_picture(file) }
+  Opened { project: await read_export(file) }
 }
 
 fn read_export(file: File) -> Project fails Refusal {
@@ -71,7 +80,7 @@ fn read_export(file: File) -> Project fails Refusal {
   Project { scene, limits: sheet.limits }
 }
 
-fn read_picture(file: File) -> Picture fails Refusal {
+fn read_picture(file: File) -> Opened fails Refusal {
   // A color profile would shift the colors away from the numbers that the artist chose.
   bitmap = await window.create_image_bitmap(file, color_space_conversion: :none_value) catch _ {
     fail Refusal { reason: "This browser can’t read that picture." }
@@ -81,11 +90,16 @@ fn read_picture(file: File) -> Picture fails Refusal {
     reason: "It’s {bitmap.width} by {bitmap.height}, and a scene can be up to {max_side} pixels a side.",
   }
 
-  // The black shows through wherever the picture is transparent.
   pen = OffscreenCanvas(width, height).get_context("2d") else panic("a new canvas has a 2D context")
+  pen.draw_image(bitmap, 0, 0)
+  rgba = pen.get_image_data(0, 0, width, height).data.list()
+  transparent_count = rgba.chunks(4).list().count(pixel => pixel[3] < 0xff)
+
+  // The black shows through wherever the picture is transparent.
   pen.fill_rect(0, 0, width, height)
   pen.draw_image(bitmap, 0, 0)
-  colors.from_rgba(width, height, pen.get_image_data(0, 0, width, height).data.list())
+  scene = colors.from_rgba(width, height, pen.get_image_data(0, 0, width, height).data.list())
+  Opened { project: Project { scene, limits: work.project.limits }, transparent_count }
 }
 
 pub action save_picture() {
