@@ -29,13 +29,15 @@ test "another tab's painting appears, and neither Undo nor a stroke that's under
   expect color_at(first, 68, 4) == gold and color_at(first, 84, 12) == night
 }
 
-test "a saved project that's damaged gives way to the example" {
+test "a saved project that's damaged gives way to the example, and the page says so" {
+  notice = "Your saved scene couldn’t be read, so this is the example."
   tab = open_example()
   enter(tab, "Tile slots", "50")
+  expect not tab.is_visible(notice)
   tab.store(:local, "project", (tab.stored(:local, "project") else "").replace("160", "161"))
   tab.reload()
   settle()
-  expect verdict(tab) == example_verdict
+  expect verdict(tab) == example_verdict and tab.is_visible(notice)
 }
 
 test "painting goes on when the browser's storage is full, and the page says so" {
