@@ -2,6 +2,7 @@
 // is one step for Undo.
 import storage
 import extra/undo { History }
+import widgets/toasts
 import ../rules/limits { Limits }
 import ../rules/project { Project }
 import ../rules/repaint { Repaint }
@@ -12,6 +13,13 @@ import ./example
 live saved = storage.slot("project", example.castle(), on.outside_change: @history.clear())
 
 pub live project = @saved.value
+
+task report_damage {
+  run while @saved.is_unreadable
+
+  notice = "Your saved scene couldn’t be read, so this is the example."
+  toasts.show(notice, kind: :error, duration: 0s)
+}
 
 var history = History<Project>.new(max_steps: 100)
 
