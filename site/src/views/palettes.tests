@@ -37,3 +37,9 @@ test "unused entries and unused palettes are shown as empty" {
   expect tab.count(css(".palettes .swatch")) + tab.count(css(".palettes .unused")) == 96
   expect tab.count(css(".palettes .unused")) > 0
 }
+
+test "Tab goes from the limits to the first palette, and picks out its cells" {
+  tab = open_example()
+  tab.press_in("Tile slots", "tab")
+  expect tab.texts(css(".palettes .linked .number")) == ["0"]
+}
