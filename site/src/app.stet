@@ -29,7 +29,14 @@ claim never uses work.apply except [advice.apply_previewed, painting.release]
 
 // The project changes in no other way than these, and none of them can be handed a repaint.
 claim never uses painting.press except [easel.Easel]
-claim never uses work.open except [files.open, files.open_castle, files.bring_back, files.start_scene]
+
+claim never uses work.open except [
+  files.open,
+  files.open_castle,
+  files.bring_back,
+  files.start_scene,
+]
+
 claim never uses Storage.set except [work.apply, work.open, work.set_limits, work.undo, work.redo]
 
 // An export is given out in just two ways, and both take it from state/exports.stet.

@@ -40,6 +40,25 @@ test "the page fits a phone, a tablet and a laptop" {
   }
 }
 
+test "Tab picks out all that pointing at a palette or a tile does" {
+  set_time_limit(180s)
+  tab = open_example()
+  tab.focus("Tile slots")
+  var by_keys = Set<Text?>()
+  for _ in 0..tab.count(css(".palettes li, .tile")) {
+    tab.press("tab")
+    by_keys.add(tab.attribute(css("path.linked"), "d"))
+  }
+
+  var targets = List.filled_by(8, i => ".palettes li:nth-child({i + 1})")
+  for slot in 0..41 { targets.push(".tile[aria-label^='Tile {slot},']") }
+  for target in targets {
+    tab.hover(css(target))
+    linked = tab.attribute(css("path.linked"), "d")
+    expect linked != "" and by_keys.has(linked)
+  }
+}
+
 test "clicking and typing at random never breaks the page" {
   set_time_limit(180s)
   open_example().run_random_steps(60)
