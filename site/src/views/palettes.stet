@@ -19,7 +19,13 @@ pub view Palettes(fit: Fit) {
 }
 
 view PaletteRow(number: Size, palette: Palette) {
-  <li class.linked={focus.palette == number} on.pointerenter={focus.point_at(:palette(number))}>
+  <li
+    class.linked={focus.palette == number}
+    tabindex="0"
+    on.pointerenter={focus.point_at(:palette(number))}
+    on.focus={focus.point_at(:palette(number))}
+    on.blur={focus.look_away()}
+  >
     <span class="number">"{number}"</span>
     for index, entry in palette.entries key index {
       if entry is some(color) { <Swatch color={color}/> } else { <span class="unused"></span> }
