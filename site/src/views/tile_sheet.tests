@@ -1,5 +1,10 @@
-import test_tabs { css }
-import ../driving { enter, open_example }
+import json
+import test_tabs { BrowserTab, css }
+import ../driving { enter, open_example, settle, verdict }
+import ../rules/colors { Color }
+import ../rules/grid
+import ../rules/limits { Limits }
+import ../rules/project { Project }
 
 with test_tabs
 
@@ -26,4 +31,26 @@ test "pointing at a tile picks out every cell that it draws" {
   expect path.contains("M0 56h") != path.contains("M0 72h")
   tab.hover(css("h1"))
   expect tab.attribute(css("path.linked"), "d") == ""
+}
+
+// A scene of 2,100 cells, which take turns at `tile_count` tiles. Each tile spells out its number
+// in its top half, beside a dot that keeps it from being a flip of another.
+fn open_numbered(tile_count: Int) -> BrowserTab {
+  scene = grid.filled_by(280, 240, (x, y) => {
+    number = (y / 8 * 70 + x / 4) % tile_count
+    Color((0x1000 + number) >> (y % 8 * 4 + x % 4) & 1)
+  })
+
+  limits = Limits { tile_width: 4, tile_height: 8, palettes: 1, colors: 2, slots: 2048 }
+  tab = open_example()
+  tab.store(:local, "project", json.encode(Project { scene, limits }))
+  settle()
+  tab
+}
+
+test "the heading counts tiles beyond the most that the sheet can show" {
+  set_time_limit(180s)
+  tab = open_numbered(2100)
+  expect verdict(tab) == "52 tiles don’t fit, 2,100 of 2,048 slots, 52 over"
+  expect tab.texts(css(".tile-sheet h2 small")) == ["2,100 merged into 2,100"]
 }
