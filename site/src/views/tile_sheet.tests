@@ -3,7 +3,7 @@ import test_tabs { BrowserTab, css }
 import ../driving { enter, open_example, settle, verdict }
 import ../rules/colors { Color }
 import ../rules/grid
-import ../rules/limits { Limits }
+import ../rules/limits { Limits, max_slots }
 import ../rules/project { Project }
 
 with test_tabs
@@ -53,4 +53,11 @@ test "the heading counts tiles beyond the most that the sheet can show" {
   tab = open_numbered(2100)
   expect verdict(tab) == "52 tiles don’t fit, 2,100 of 2,048 slots, 52 over"
   expect tab.texts(css(".tile-sheet h2 small")) == ["2,100 merged into 2,100"]
+}
+
+test "the heading counts every cell and every tile, on either side of the most slots" {
+  set_time_limit(180s)
+  tile_count = each(1, max_slots, max_slots + 1)
+  expect open_numbered(tile_count).texts(css(".tile-sheet h2 small"))
+    == ["2,100 merged into {tile_count.with_commas()}"]
 }
