@@ -11,8 +11,8 @@ pub type Report {
   pub readonly fit: Fit,
   pub readonly flaws: List<Flaw>,
 
-  // These two include the tiles that got no slot. A cell whose colors have no palette has no tile
-  // yet, so mending it may add one.
+  // These two include the tiles that got no slot, though the list stops at the most slots that any
+  // limits have. A cell whose colors have no palette has no tile yet, so mending it may add one.
   pub readonly tiles: List<TileUse>,
   pub readonly slots_needed: Int,
 }

@@ -11,11 +11,14 @@ const tiles_in_row = 8
 pub view TileSheet(report: Report) {
   slots = report.fit.limits.slots
   shown = max(slots, report.tiles.size)
-  drawn = report.tiles.sum(use => use.cells.size)
+
+  // A cell that has no palette has no tile yet.
+  merged = report.fit.cells.items.size - report.figures().miscolored.size
 
   <section class="tile-sheet" class.stale={not analysis.is_current}>
     <h2>
-      "Tiles" <small>"{drawn.with_commas()} merged into {report.tiles.size.with_commas()}"</small>
+      "Tiles"
+      <small>"{merged.with_commas()} merged into {report.slots_needed.with_commas()}"</small>
     </h2>
     <div class="rows" on.pointerleave={focus.look_away()}>
       for row in 0..shown.ceil_div(tiles_in_row) row_height 33 {
