@@ -1,5 +1,5 @@
 import json
-import test_tabs { BrowserTab, becomes_true, css }
+import test_tabs { BrowserTab, becomes_true, css, wait }
 import ../driving {
   color_at, enter, example_verdict, open_example, paint, press_button, settle, verdict,
 }
@@ -87,6 +87,24 @@ test "Apply changes just the pixels that were outlined, to the colors that were 
     expect saved_scene(tab) == previewed
     press_button(tab, "Undo")
   }
+}
+
+// The claims in app.stet let off all of ApplyButton, so only this says which of its events apply.
+test "nothing short of a whole press on Apply applies a repaint" {
+  tab = open_example()
+  choose(tab, 4)
+  tab.focus("Apply")
+  tab.hover("Apply")
+  wait(10m)
+  tab.pointer_down()
+  tab.hover(css("h1"))
+  tab.pointer_up()
+  tab.press_in("Apply", "tab")
+  settle()
+  expect tab.is_disabled("Undo")
+  tab.press_in("Apply", "enter")
+  settle()
+  expect verdict(tab) == "5 tiles don’t fit, 43 of 41 slots, 2 over"
 }
 
 test "a double click on Apply applies one repaint" {
