@@ -3,8 +3,8 @@
 // too late to go back to. A swap can still mend it.
 import random { Rng }
 import ../rules/colors { Color }
-import ./packing { Group }
 import ../rules/grid
+import ./packing { Group }
 
 // The allowance counts how often a need is compared with a group. A small scene gets less.
 const most_allowance = 4_000_000
@@ -90,7 +90,7 @@ fn Search.try_swap(edit self, number: Int) {
   gain = @put(home, added)
   if @groups[home].size <= @capacity { return }
 
-  // The color that has been there longest loses a tie.
+  // The new color is last, and of the others the one that has been there longest loses a tie.
   others = @groups[home][..@capacity]
   @allowance -= others.sum(color => @users[color].size)
   removed = others.min_by(color => @reliance(home, color)) else panic("a palette has room")
