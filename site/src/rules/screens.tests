@@ -6,17 +6,19 @@ import ./limits { Limits }
 import ./presets { Preset }
 
 // The palettes take their colors from a stock of `stock_size`, so a small stock makes them overlap.
-// With a backdrop they all start with the same color. A tile uses from `fewest_colors` to
-// `most_colors`, or all. If it keeps its palette, it's never shown in another.
+// With no stock they have no color in common, but with a backdrop they all start with the same one.
+// A tile uses from `fewest_colors` to `most_colors`, or all. If it keeps its palette, it's never
+// shown in another. If there are `palette_counts`, it draws one, and is shown in just so many.
 pub data Screen {
   width: Side,
   height: Side,
   limits: Limits,
-  stock_size: Size,
+  stock_size: Size? = none,
   fewest_colors: Size = 16,
   most_colors: Size = 16,
   has_backdrop: Bool = false,
   keeps_palettes: Bool = false,
+  palette_counts: List<Size> = [],
 }
 
 // A handheld's whole screen, whose palettes have many colors in common.
@@ -41,29 +43,72 @@ pub fn television(preset: Preset, most_colors: Size) -> Screen {
   }
 }
 
+// As in real art, most tiles are in one palette, and the rest in two or three.
+pub const one_to_three: List<Size> = [1, 1, 1, 2, 3]
+
+// A whole screen that recolors 100 tiles, in palettes that have no color in common.
+pub fn recolored(preset: Preset) -> Screen {
+  Screen {
+    width: 256,
+    height: 224,
+    limits: Limits { ..preset.limits(), slots: 100 },
+    fewest_colors: 2,
+    most_colors: 7,
+    palette_counts: one_to_three,
+  }
+}
+
 // Fills every palette and slot at random, and gives each cell a tile, a flip and a palette.
 pub fn Screen.draw(self, seed: Int) -> Picture {
-  var rng = random.new(seed), stock = List.filled_by(@stock_size, i => Color(0x010307 * i))
-  var palettes = List<List<Color>>(), tiles = List<Grid<Int>>()
-  for _ in 0..@limits.palettes {
-    rng.shuffle(edit stock[if @has_backdrop { 1 } else { 0 }..])
-    palettes.push(stock[..@limits.colors])
-  }
-
+  var rng = random.new(seed), tiles = List<Grid<Int>>()
+  palettes = @random_palettes(edit rng)
   for _ in 0..@limits.slots { tiles.push(@random_tile(edit rng)) }
+  var dealt = @deal(edit rng)
 
   var scene: Picture = grid.filled_by(@width, @height, (_, _) => Color(0))
   for top in 0..@height by @limits.tile_height {
     for left in 0..@width by @limits.tile_width {
-      slot = rng.below(tiles.size)
+      card = dealt.pop()
+      slot = card?.0 else rng.below(tiles.size)
       tile = tiles[slot].flipped(Flip.all[rng.below(4)])
-      palette =
-        palettes[if @keeps_palettes { slot % palettes.size } else { rng.below(palettes.size) }]
-      scene.paste(tile.map(position => palette[position]), left, top)
+      number =
+        card?.1 else if @keeps_palettes { slot % palettes.size } else { rng.below(palettes.size) }
+      scene.paste(tile.map(position => palettes[number][position]), left, top)
     }
   }
 
   scene
+}
+
+fn Screen.random_palettes(self, edit rng: Rng) -> List<List<Color>> {
+  stock_size = @stock_size else @limits.palettes * @limits.colors
+  var stock = List.filled_by(stock_size, i => Color(0x010307 * i)), palettes = List<List<Color>>()
+  first = if @has_backdrop { 1 } else { 0 }
+  for _ in 0..@limits.palettes {
+    rng.shuffle(edit stock[first..])
+    palettes.push(stock[..@limits.colors])
+    if @stock_size is none { stock.remove_range(first, @limits.colors) }
+  }
+
+  palettes
+}
+
+// A slot and a palette for each cell, with each tile in each of its palettes at least once. It's
+// empty if there are no `palette_counts`.
+fn Screen.deal(self, edit rng: Rng) -> List<(Int, Int)> {
+  var uses = List<(Int, Int)>()
+  for slot in 0..@limits.slots {
+    count = rng.choice(@palette_counts) else return []
+    for number in rng.sample(grid.numbers(@limits.palettes), count) { uses.push((slot, number)) }
+  }
+
+  var dealt = copy uses
+  while dealt.size < @limits.columns(@width) * @limits.rows(@height) {
+    dealt.push(uses[rng.below(uses.size)])
+  }
+
+  rng.shuffle(edit dealt)
+  dealt
 }
 
 fn Screen.random_tile(self, edit rng: Rng) -> Grid<Int> {

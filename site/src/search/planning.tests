@@ -2,7 +2,8 @@ import random
 import ../rules/colors { Color }
 import ../rules/fit { Fit }
 import ../rules/grid { Flip }
-import ../rules/screens { Screen, handheld }
+import ../rules/reading
+import ../rules/screens { Screen, handheld, recolored }
 import ../rules/sketches { Doodle, budget, sketch }
 
 fn fitted(scene: Picture, limits: Limits) -> Fit { Fit(scene, limits, plan(scene, limits)) }
@@ -75,6 +76,26 @@ test "a scene that a console drew from 12 tiles and 4 palettes fits them again" 
   expect fitted(scene, budget(4, 4, 12)).sheet()?.rebuild() == scene
 }
 
+test "three tiles that are each in two of three palettes take three slots" {
+  sheet = reading.read_sheet("""
+    palette-fitter 1
+    scene 24 4
+    tile-size 4 4
+    limits 3 4 3
+    palette 0 #400000 #800000 #c00000 #ff0000
+    palette 1 #004000 #008000 #00c000 #00ff00
+    palette 2 #000040 #000080 #0000c0 #0000ff
+    tile 0 1111 1111 1333 3333
+    tile 1 2222 2233 3333 3333
+    tile 2 3333 3000 0000 0000
+    map 0:1 0:2 1:2 1:1 2:0 2:2
+    """)
+
+  scene = sheet.rebuild() else panic("it keeps its limits")
+  expect plan(scene, sheet.limits).tiles.size == 3
+  expect fitted(scene, sheet.limits).sheet()?.rebuild() == scene
+}
+
 test "a plan is sound, so its fit keeps every palette and as many tiles as have slots" (
   doodle: Doodle,
 ) {
@@ -116,4 +137,14 @@ test "merging the largest scene, with sixteen palettes" {
   limits = Limits { ..handheld.limits, palettes: 16, slots: 60 }
   expect misses(Screen { width: 320, height: 320, limits, stock_size: 30, fewest_colors: 2 }, 10)
     == 0
+}
+
+test "merging a Super NES screen whose tiles are each in one to three palettes" {
+  set_time_limit(180s)
+  expect misses(Screen { ..recolored(:super_nes), has_backdrop: each(false, true) }, 40) == 0
+}
+
+test "merging a Mega Drive screen whose tiles are each in two palettes" {
+  set_time_limit(180s)
+  expect misses(Screen { ..recolored(:mega_drive), width: 320, palette_counts: [2] }, 40) == 0
 }
