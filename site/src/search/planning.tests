@@ -3,7 +3,7 @@ import ../rules/colors { Color }
 import ../rules/fit { Fit }
 import ../rules/grid { Flip }
 import ../rules/reading
-import ../rules/screens { Screen, handheld, recolored }
+import ../rules/screens { Screen, handheld, one_to_three, recolored }
 import ../rules/sketches { Doodle, budget, sketch }
 
 fn fitted(scene: Picture, limits: Limits) -> Fit { Fit(scene, limits, plan(scene, limits)) }
@@ -147,4 +147,22 @@ test "merging a Super NES screen whose tiles are each in one to three palettes" 
 test "merging a Mega Drive screen whose tiles are each in two palettes" {
   set_time_limit(180s)
   expect misses(Screen { ..recolored(:mega_drive), width: 320, palette_counts: [2] }, 40) == 0
+}
+
+test "merging recolored tiles, whatever the number of palettes and their size" {
+  set_time_limit(180s)
+  (palettes, colors) = (each(2, 3, 5, 8, 16), each(3, 4, 8, 16))
+  screen = Screen {
+    width: 48,
+    height: 48,
+    limits: budget(palettes, colors, 3 * palettes),
+    fewest_colors: 2,
+    most_colors: 5,
+  }
+
+  for palette_counts in [one_to_three.map(count => Size(min(count, palettes))), [2]] {
+    for has_backdrop in [false, true] {
+      expect misses(Screen { ..screen, palette_counts, has_backdrop }, 5) == 0
+    }
+  }
 }
