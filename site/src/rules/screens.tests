@@ -71,8 +71,8 @@ pub fn Screen.draw(self, seed: Int) -> Picture {
       card = dealt.pop()
       slot = card?.0 else rng.below(tiles.size)
       tile = tiles[slot].flipped(Flip.all[rng.below(4)])
-      number =
-        card?.1 else if @keeps_palettes { slot % palettes.size } else { rng.below(palettes.size) }
+      number = card?.1
+        else if @keeps_palettes { slot % palettes.size } else { rng.below(palettes.size) }
       scene.paste(tile.map(position => palettes[number][position]), left, top)
     }
   }
@@ -82,7 +82,8 @@ pub fn Screen.draw(self, seed: Int) -> Picture {
 
 fn Screen.random_palettes(self, edit rng: Rng) -> List<List<Color>> {
   stock_size = @stock_size else @limits.palettes * @limits.colors
-  var stock = List.filled_by(stock_size, i => Color(0x010307 * i % 0x1000000)), palettes = List<List<Color>>()
+  var stock = List.filled_by(stock_size, i => Color(0x010307 * i % 0x1000000))
+  var palettes = List<List<Color>>()
   first = if @has_backdrop { 1 } else { 0 }
   for _ in 0..@limits.palettes {
     rng.shuffle(edit stock[first..])

@@ -1,0 +1,42 @@
+import ../rules/sketches { inks, palette }
+
+fn Lineup.tie_letters(edit self, home: Int, own: Str, other: Int, theirs: Str) -> Bool {
+  var dice = random.new(1)
+  @tie(home, inks(own), other, inks(theirs), edit dice)
+}
+
+test "a tie moves the colors that are tied to the one that moves" {
+  var lineup = Lineup(["ab", "cd", "ef"].map(palette))
+  expect lineup.tie_letters(0, "a", 1, "c") and lineup.tie_letters(0, "a", 2, "f")
+  expect lineup.palettes == ["ba", "dc", "ef"].map(palette)
+}
+
+test "a ring of ties that two positions can't hold takes a third, if there is one" {
+  has_third = each(false, true)
+  var lineup = Lineup(["ab", "cd", "ef"].map(it => palette(if has_third { "{it}_" } else { it })))
+  expect lineup.tie_letters(0, "b", 1, "c") and lineup.tie_letters(1, "d", 2, "e")
+  expect lineup.tie_letters(2, "f", 0, "a") == has_third
+}
+
+test "two colors of one palette are never tied together, even by way of another's" {
+  var lineup = Lineup(["ab_", "cd_"].map(palette))
+  expect lineup.tie_letters(0, "a", 1, "c") and not lineup.tie_letters(0, "b", 1, "c")
+}
+
+test "every tie that was made still holds, and no color is lost" (seed: u8) {
+  start = ["abcd", "efg_", "aehi", "jk__", "bflm"].map(palette)
+  var lineup = Lineup(start), dice = random.new(seed), ties = List<List<(Int, Color)>>()
+  for _ in 0..12 {
+    ends = dice.sample([0, 1, 2, 3, 4], 2).map(number => {
+      (number, start[number].colors()[dice.below(start[number].colors().size)])
+    })
+
+    if lineup.tie(ends[0].0, [ends[0].1], ends[1].0, [ends[1].1], edit dice) { ties.push(ends) }
+    expect ties.all(
+      tie => lineup.position(tie[0].0, tie[0].1) == lineup.position(tie[1].0, tie[1].1)
+    )
+  }
+
+  expect not ties.is_empty()
+  expect lineup.palettes.map(it => it.colors().sorted()) == start.map(it => it.colors().sorted())
+}
