@@ -14,7 +14,7 @@ pub type Coloring = List<Color>
 pub type Indexing = List<Size>
 
 // A block and all its flips. It has several colorings if flipping leaves its shape the same.
-pub data Member { colorings: List<Coloring>, weight: Int }
+pub data Member { colorings: List<Coloring> }
 
 // `upright` turns the shape to face the way that its first block was painted.
 pub data Family { shape: Shape, upright: Flip, members: List<Member> = [] }
@@ -22,13 +22,9 @@ pub data Family { shape: Shape, upright: Flip, members: List<Member> = [] }
 // One flip of a block, taken apart.
 data Form { flip: Flip, shape: Shape, coloring: Coloring }
 
-// A tile that the scene needs, with one of the blocks that it draws.
-pub data Wanted { tile: Tile, example: Picture, weight: Int = 0 }
-
-// Each block comes with a weight, which says how much it matters that it gets a slot.
-pub fn families_of(blocks: Map<Picture, Int>) -> List<Family> {
+pub fn families_of(blocks: [Picture]) -> List<Family> {
   var found = Map<Shape, Family>()
-  for block, weight in blocks {
+  for block in blocks {
     forms = Flip.all.map(flip => form_of(block, flip))
 
     // The least of the four shapes is the same for every member, so it stands for the family.
@@ -38,18 +34,10 @@ pub fn families_of(blocks: Map<Picture, Int>) -> List<Family> {
     colorings.dedup()
     edit family =
       found.get_or_insert(least.shape, Family { shape: least.shape, upright: least.flip })
-    family.add(colorings, weight)
+    family.members.push_unique(Member { colorings })
   }
 
   found.values()
-}
-
-fn Family.add(edit self, colorings: List<Coloring>, weight: Int) {
-  if edit @members.first_where(member => member.colorings == colorings) is some(member) {
-    member.weight += weight
-  } else {
-    @members.push(Member { colorings, weight })
-  }
 }
 
 fn form_of(block: Picture, flip: Flip) -> Form {
@@ -82,22 +70,9 @@ pub fn Family.indexings(self, palettes: [Palette]) -> List<Indexing> {
   cover(@members.map(member => member.indexings(palettes)))
 }
 
-pub fn Family.tiles(self, palettes: [Palette]) -> List<Wanted> {
-  chosen = @indexings(palettes)
+pub fn Family.tiles(self, palettes: [Palette]) -> List<Tile> {
   shape = @shape.flipped(@upright)
-  var wanted = Map<Indexing, Wanted>()
-  for member in @members {
-    options = member.indexings(palettes)
-    indexing = chosen.first_where(choice => options.has(choice)) else continue
-    edit entry = wanted.get_or_insert_by(indexing, () => Wanted {
-      tile: shape.map(region => indexing[region]),
-      example: shape.map(region => member.colorings[0][region]),
-    })
-
-    entry.weight += member.weight
-  }
-
-  wanted.values()
+  @indexings(palettes).map(indexing => shape.map(region => indexing[region]))
 }
 
 // Chooses one option from each list, reusing a choice wherever it can.

@@ -3,7 +3,7 @@ import ../rules/sketches { budget, inks, palette, sketch }
 
 // Orders the groups for a scene, and gives the palettes and how many tiles they need.
 fn ordered(scene: Picture, groups: [Str], limits: Limits) -> (List<Palette>, Int) {
-  all_families = families.families_of(Map.of(limits.blocks(scene).items, block => (block, 1)))
+  all_families = families.families_of(limits.blocks(scene).items)
   palettes = order(groups.map(inks), all_families, limits)
   (palettes, count_tiles(all_families, palettes))
 }
@@ -49,7 +49,7 @@ test "palettes that agree in two pairs are lined up in one move" {
     "bbbb dddd ffff hhhh",
     "bbbb dddd ffff hhhh",
   ])
-  found = families.families_of(Map.of(budget(4, 2, 9).blocks(scene).items, block => (block, 1)))
+  found = families.families_of(budget(4, 2, 9).blocks(scene).items)
   var search = Search {
     families: found,
     palettes: ["ab", "cd", "fe", "hg"].map(palette),

@@ -3,6 +3,7 @@ import ../rules/colors { Picture }
 import ../rules/grid { Grid }
 import ../rules/limits { Limits }
 import ../rules/tileset { Palette, Tileset }
+import ./demand
 import ./families
 import ./ordering
 import ./packing
@@ -15,10 +16,11 @@ pub fn plan(scene: Picture, limits: Limits) -> Tileset {
   groups = packing.pack(blocks.items, limits)
   housed = weigh(blocks, scene, limits)
     .filter((block, _) => groups.any(group => block.items.all(color => group.has(color))))
-  all_families = families.families_of(housed)
+  all_families = families.families_of(housed.keys())
   palettes = ordering.order(groups, all_families, limits)
-  tiles = ranking.rank(all_families.flat_map(family => family.tiles(palettes)), palettes, limits)
-  Tileset { palettes, tiles }
+  tiles = all_families.flat_map(family => family.tiles(palettes))
+  wanted = demand.wanted(Tileset { palettes, tiles }, housed)
+  Tileset { palettes, tiles: ranking.rank(wanted, palettes, limits) }
 }
 
 // A block weighs one for each cell that has it. But a cell that hangs over the edge can't always be

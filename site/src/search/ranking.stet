@@ -2,7 +2,7 @@
 import ../rules/grid
 import ../rules/limits { Limits }
 import ../rules/tileset { Palette, Tile }
-import ./families { Wanted }
+import ./demand { Wanted }
 import ./likeness { Gallery, Likeness }
 
 // Puts the tiles in order for the slots, with the weightiest first. If there are too many, those at
