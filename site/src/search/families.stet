@@ -5,7 +5,7 @@ import ../rules/grid { Flip, Grid }
 import ../rules/tileset { Palette, Tile }
 
 // A block with its colors taken out. Its regions are numbered in the order that they first appear.
-type Shape = Grid<Size>
+pub type Shape = Grid<Size>
 
 // A color for each of a shape's regions.
 pub type Coloring = List<Color>
@@ -20,7 +20,7 @@ pub data Member { colorings: List<Coloring> }
 pub data Family { shape: Shape, upright: Flip, members: List<Member> = [] }
 
 // One flip of a block, taken apart.
-data Form { flip: Flip, shape: Shape, coloring: Coloring }
+pub data Form { flip: Flip, shape: Shape, coloring: Coloring }
 
 pub fn families_of(blocks: [Picture]) -> List<Family> {
   var found = Map<Shape, Family>()
@@ -40,7 +40,7 @@ pub fn families_of(blocks: [Picture]) -> List<Family> {
   found.values()
 }
 
-fn form_of(block: Picture, flip: Flip) -> Form {
+pub fn form_of(block: Picture, flip: Flip) -> Form {
   var coloring = Coloring(), regions = List<Size>()
   for color in block.flipped(flip).items {
     region = coloring.find(color) else coloring.size

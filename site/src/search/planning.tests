@@ -118,12 +118,12 @@ test "merging a full screen whose palettes overlap" {
 
 test "merging when the palettes share a backdrop too, and tiles use only some of their colors" {
   set_time_limit(180s)
-  expect misses(Screen { ..handheld, has_backdrop: true, fewest_colors: 2 }, 200) <= 3
+  expect misses(Screen { ..handheld, has_backdrop: true, fewest_colors: 2 }, 200) == 0
 }
 
 test "merging when there are so few colors that two palettes often have the same ones" {
   set_time_limit(180s)
-  expect misses(Screen { ..handheld, stock_size: 8, fewest_colors: 2 }, 50) <= 1
+  expect misses(Screen { ..handheld, stock_size: 8, fewest_colors: 2 }, 50) == 0
 }
 
 test "merging small tiles, where there are more cells for the same allowance of work" {
@@ -147,6 +147,11 @@ test "merging a Super NES screen whose tiles are each in one to three palettes" 
 test "merging a Mega Drive screen whose tiles are each in two palettes" {
   set_time_limit(180s)
   expect misses(Screen { ..recolored(:mega_drive), width: 320, palette_counts: [2] }, 40) == 0
+}
+
+test "merging a handheld's screen whose palettes overlap, with each tile in one to three" {
+  set_time_limit(180s)
+  expect misses(Screen { ..handheld, fewest_colors: 2, palette_counts: one_to_three }, 400) == 0
 }
 
 test "merging recolored tiles, whatever the number of palettes and their size" {

@@ -1,0 +1,254 @@
+// Finds merges that take several palettes moving at once, or colors moving to another palette. Each
+// block either has a tile of its own or borrows another's, which ties their colors together. The
+// search keeps unseating some of the blocks and seating them again, as long as that costs no tile.
+import random { Rng }
+import ../rules/colors { Picture }
+import ../rules/grid { Flip }
+import ../rules/tileset { Palette, Tile, Tileset }
+import ./families { Coloring, Shape }
+import ./lineup { Lineup }
+
+// The allowance counts how often a color is looked for in a palette.
+const sharing_allowance = 1_500_000
+
+// The search ends after this many rounds for each piece, in a row, that save nothing.
+const patience = 20
+
+// A block, which stands for its flips too. `shape` is its shape's place in the search's `models`.
+data Piece { block: Picture, coloring: Coloring, shape: Int }
+
+// A piece that has some shape once it's flipped, and its colors that way round.
+data Model { piece: Int, coloring: Coloring }
+
+// A piece borrows the tile of one of its shape's models, or with none it owns a tile.
+data Seat { palette: Int, model: Int? = none }
+
+// A seat for each piece, in palettes where the borrowers' colors are tied to the owners'.
+data Seating { lineup: Lineup, seats: List<Seat?> }
+
+type Search {
+  pieces: List<Piece>,
+  models: List<List<Model>>,
+  allowance: Int = sharing_allowance,
+
+  // The seed is fixed, so that a scene always gets the same palettes.
+  dice: Rng = random.new(1),
+}
+
+// The result draws each block that has one of these palettes, and any other that it has room for.
+pub fn share(blocks: [Picture], palettes: [Palette]) -> Tileset {
+  var housed = List<Picture>(), homeless = List<Picture>()
+  for block in blocks {
+    has_palette = palettes.any(palette => palette.has_all(block.items))
+    if has_palette { housed.push(block) } else { homeless.push(block) }
+  }
+
+  var search = Search(housed)
+  seating = search.run(palettes)
+  var tiles = search.tiles(seating)
+  var lineup = Lineup(search.palettes_for(grid.numbers(search.pieces.size), seating))
+  for block in homeless {
+    coloring = colors.by_use(block.items)
+    home = search.homes_for(coloring, lineup.palettes).first()?.palette else continue
+    lineup.house(home, coloring)
+    tiles.push(lineup.palettes[home].encode(block) else panic("it was just housed"))
+  }
+
+  Tileset { palettes: lineup.palettes, tiles }
+}
+
+fn Search.run(edit self, palettes: [Palette]) -> Seating {
+  empty = Seating { lineup: Lineup(palettes), seats: List.filled(@pieces.size, none) }
+  order = @in_order(grid.numbers(@pieces.size))
+  var seating = @seat_all(empty, order, order.size) else panic("each piece has a palette")
+  var idle_rounds = 0
+  while @allowance > 0 and idle_rounds < patience * @pieces.size {
+    owner = @dice.choice(@rival_owners(seating)) else break
+    idle_rounds += 1
+    next = @reseat(seating, owner) else continue
+    if next.tile_count() < seating.tile_count() { idle_rounds = 0 }
+    seating = next
+  }
+
+  seating
+}
+
+fn Search.new(blocks: [Picture]) -> Search {
+  var pieces = List<Piece>(), found = Map<Shape, Map<Coloring, Int>>()
+  for block in blocks {
+    own = families.form_of(block, :unflipped)
+    shape = found.position_or_insert(own.shape, Map())
+    if found.value_at(shape).has(own.coloring) { continue }
+    for flip in Flip.all {
+      form = families.form_of(block, flip)
+      _ = found.get_or_insert(form.shape, Map()).get_or_insert(form.coloring, pieces.size)
+    }
+
+    pieces.push(Piece { block, coloring: own.coloring, shape })
+  }
+
+  models =
+    found.map((_, colorings) => colorings.map((coloring, piece) => Model { piece, coloring }))
+  Search { pieces, models }
+}
+
+fn Seating.is_owner(self, piece: Int) -> Bool { @seats[piece] is some(Seat { model: none, .. }) }
+
+fn Seating.tile_count(self) -> Int { grid.numbers(@seats.size).count(piece => @is_owner(piece)) }
+
+fn Seating.seat_of(self, piece: Int) -> Seat { @seats[piece] else panic("the piece is seated") }
+
+// The piece whose tile draws this one, which may be itself.
+fn Search.owner_of(self, number: Int, seating: Seating) -> Int {
+  model = seating.seat_of(number).model else return number
+  @models[@pieces[number].shape][model].piece
+}
+
+// The owners that could borrow another's tile, if only the palettes lined up.
+fn Search.rival_owners(self, seating: Seating) -> List<Int> {
+  grid.numbers(@pieces.size).filter(number => {
+    seating.is_owner(number) and @models[@pieces[number].shape].any(model => {
+      model.piece != number and seating.is_owner(model.piece)
+    })
+  })
+}
+
+// Each tile faces the way that its first block was painted.
+fn Search.tiles(self, seating: Seating) -> List<Tile> {
+  var found = Map<Int, Tile>()
+  for number, piece in @pieces {
+    palette = seating.lineup.palettes[seating.seat_of(number).palette]
+    tile = palette.encode(piece.block) else panic("a seat's palette has its colors")
+    _ = found.get_or_insert(@owner_of(number, seating), tile)
+  }
+
+  found.values()
+}
+
+// A piece with many colors says the most about how the palettes should line up, so it goes first.
+fn Search.in_order(edit self, take numbers: List<Int>) -> List<Int> {
+  @dice.shuffle(edit numbers)
+  numbers.sorted_by(number => -@pieces[number].coloring.size)
+}
+
+// Unseats the pieces of this owner's tile and of some others, from a sixteenth to all of them, and
+// seats this one's first. It's none if that takes more tiles, or leaves a piece with no palette.
+fn Search.reseat(edit self, seating: Seating, first: Int) -> Seating? {
+  numbers = grid.numbers(@pieces.size)
+  owners = numbers.map(number => @owner_of(number, seating))
+  odds = 1 << @dice.below(5)
+  is_dropped = numbers.map(number => number == first or @dice.below(odds) == 0)
+  kept = numbers.filter(number => not is_dropped[owners[number]])
+
+  // Half the time their colors go too, which leaves room to group them in another way.
+  housed = if @dice.below(2) == 0 { numbers } else { kept }
+  var next = Seating {
+    lineup: Lineup(@palettes_for(housed, seating)),
+    seats: List.filled(numbers.size, none),
+  }
+
+  for number in kept {
+    (piece, seat) = (@pieces[number], seating.seat_of(number))
+    next.seats[number] = seat
+    model = @models[piece.shape][seat.model else continue]
+    other = seating.seat_of(model.piece).palette
+
+    // These colors are in line already, so nothing moves.
+    _ = next.lineup.tie(seat.palette, piece.coloring, other, model.coloring, edit @dice)
+  }
+
+  @allowance -= @pieces.sum(piece => piece.coloring.size)
+  order = @in_order(numbers.filter(number => is_dropped[owners[number]]))
+  @seat_all(next, order.sorted_by(number => owners[number] != first), seating.tile_count())
+}
+
+// The palettes with only the colors that these pieces use, each where it is.
+fn Search.palettes_for(self, numbers: [Int], seating: Seating) -> List<Palette> {
+  var palettes = seating.lineup.palettes
+  for edit palette in palettes { palette.entries.fill(none) }
+  for number in numbers {
+    home = seating.seat_of(number).palette
+    for color in @pieces[number].coloring {
+      palettes[home].entries[seating.lineup.position(home, color)] = color
+    }
+  }
+
+  palettes
+}
+
+fn Search.seat_all(edit self, take seating: Seating, order: [Int], most_tiles: Int) -> Seating? {
+  var tile_count = seating.tile_count()
+  for number in order {
+    seating.seats[number] = try @find_seat(edit seating, number)
+    if seating.is_owner(number) { tile_count += 1 }
+    if tile_count > most_tiles { return none }
+  }
+
+  seating
+}
+
+// A way to borrow a tile. Its cost is the spare room that it takes, and then the colors to move.
+data Loan { home: Int, model: Int, other: Int, cost: (Int, Int) }
+
+// Borrows a tile if it can, and otherwise owns one. It's none if no palette has room.
+fn Search.find_seat(edit self, edit seating: Seating, number: Int) -> Seat? {
+  (coloring, shape) = (copy @pieces[number].coloring, @pieces[number].shape)
+  homes = @homes_for(coloring, seating.lineup.palettes)
+  for loan in @loans(coloring, shape, homes, seating) {
+    if @allowance <= 0 { break }
+    @allowance -= seating.lineup.palettes.size * coloring.size
+    var trial = copy seating.lineup
+    trial.house(loan.home, coloring)
+    if trial.tie(loan.home, coloring, loan.other, @models[shape][loan.model].coloring, edit @dice) {
+      seating.lineup = trial
+      return Seat { palette: loan.home, model: loan.model }
+    }
+  }
+
+  home = try homes.first()
+  seating.lineup.house(home.palette, coloring)
+  Seat { palette: home.palette }
+}
+
+data Home { palette: Int, lacking: Int }
+
+// The palettes that have room for the colors, starting with those that lack the fewest.
+fn Search.homes_for(edit self, coloring: Coloring, palettes: [Palette]) -> List<Home> {
+  @allowance -= palettes.size * coloring.size
+  var homes = List<Home>()
+  for number, palette in palettes {
+    lacking = coloring.count(color => not palette.has(color))
+    if lacking <= palette.entries.count(entry => entry is none) {
+      homes.push(Home { palette: number, lacking })
+    }
+  }
+
+  @dice.shuffle(edit homes)
+  homes.sorted_by(home => home.lacking)
+}
+
+// The cheapest comes first.
+fn Search.loans(
+  edit self,
+  coloring: Coloring,
+  shape: Int,
+  homes: [Home],
+  seating: Seating,
+) -> List<Loan> {
+  var loans = List<Loan>()
+  for index, model in @models[shape] {
+    if @allowance <= 0 { break }
+    if not seating.is_owner(model.piece) { continue }
+    @allowance -= homes.size * coloring.size
+    other = seating.seat_of(model.piece).palette
+    positions = model.coloring.map(color => seating.lineup.position(other, color))
+    for home in homes {
+      if home.palette == other { continue }
+      entries = seating.lineup.palettes[home.palette].entries
+      moves = grid.numbers(coloring.size).count(i => entries[positions[i]] != coloring[i])
+      loans.push(Loan { home: home.palette, model: index, other, cost: (home.lacking, moves) })
+    }
+  }
+
+  loans.sorted_by(loan => loan.cost)
+}

@@ -1,0 +1,26 @@
+import ../rules/fit { Fit }
+import ../rules/screens { Screen }
+import ../rules/sketches { budget, palette, sketch }
+
+test "colors move to another palette if that saves a tile" {
+  scene = sketch(["abbb cddd eeff", "bbbb dddd eeff", "bbbb dddd eeff", "bbbb dddd eeff"])
+  limits = budget(2, 4, 2)
+  shared = share(limits.blocks(scene).items, [palette("abcd"), palette("efgh")])
+  expect Fit(scene, limits, shared).sheet()?.rebuild() == scene
+}
+
+test "a block that had no palette gets the room that's left over" {
+  scene = sketch(["abbb cddd", "bbbb dddd", "bbbb dddd", "bbbb ddcc"])
+  limits = budget(1, 4, 2)
+  shared = share(limits.blocks(scene).items, [palette("abxy")])
+  expect Fit(scene, limits, shared).sheet()?.rebuild() == scene
+}
+
+test "the result draws every block, even where few of them can be merged" (seed: u8) {
+  drawn = Screen { width: 24, height: 16, limits: budget(6, 3, 3), stock_size: 4, fewest_colors: 1 }
+  scene = drawn.draw(seed)
+  all_colors = Palette { entries: colors.by_use(scene.items).map(color => some(color)) }
+  limits = budget(2, 4, 24)
+  shared = share(limits.blocks(scene).items, [all_colors, all_colors])
+  expect Fit(scene, limits, shared).sheet()?.rebuild() == scene
+}
