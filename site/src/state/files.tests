@@ -152,6 +152,101 @@ test "resizing keeps the top left of the art" {
   expect color_at(tab, 32, 14) == 0xfff1c9 and color_at(tab, 4, 156) == 0x1b1740
 }
 
+fn saved_scene(tab: BrowserTab) -> Picture {
+  json.decode<Project>(tab.stored(:local, "project") else panic("nothing is saved")).scene
+}
+
+fn download_export(tab: BrowserTab) -> Text {
+  press_button(tab, "Export")
+  press_button(tab, "Download")
+  press_button(tab, css("dialog footer button", text: "Close"))
+  tab.downloads().last()?.text() else panic("nothing was downloaded")
+}
+
+test "the example, once it's made to fit, still fits when it's cropped" {
+  set_time_limit(180s)
+  tab = open_example()
+  press_button(tab, css(".offer.full > button"))
+  press_button(tab, "Apply")
+  whole = saved_scene(tab)
+  for (width, height) in [(160, 143), (159, 144), (156, 140)] {
+    choose(tab, "Resize…")
+    tab.type("Width", "{width}")
+    enter(tab, "Height", "{height}")
+    expect verdict(tab).starts_with("The scene fits") and verdict(tab).contains(" of 41 slots")
+    expect reading.read_sheet(download_export(tab)).rebuild() == whole.cut(0, 0, width, height)
+    press_button(tab, "Undo")
+  }
+}
+
+const checkerboard = """
+  palette-fitter 1
+  scene 6 4
+  tile-size 4 4
+  limits 1 2 1
+  palette 0 #000000 #ffffff
+  tile 0 0101 1010 0101 1010
+  map 0:0 0:0
+  """
+
+test "a cell that hangs over the edge shares a whole cell's tile, and can be repainted as it" {
+  set_time_limit(120s)
+  tab = open_example()
+  drop(tab, "checkerboard.txt", "text/plain", checkerboard)
+  expect verdict(tab) == "The scene fits, 1 of 1 slot, 0 free"
+  unspoiled = saved_scene(tab)
+
+  press_button(tab, css(".palettes [aria-label='#000000']"))
+  paint(tab, [(5, 0)])
+  expect verdict(tab) == "1 tile doesn’t fit, 2 of 1 slot, 1 over"
+  expect tab.attribute(css(".culprits"), "d") == "M5 0h1v1h-1z"
+  press_button(tab, "Export")
+  expect tab.has_text(css("dialog"), "can’t draw 1 marked tile") and not tab.is_visible("Download")
+  press_button(tab, "Back to the scene")
+
+  expect tab.texts(css(".offer.full strong")) == ["Make everything fit"]
+  press_button(tab, css(".offer.full > button"))
+  expect tab.has_text(css(".inspector"), "Previewing 1 changed pixel.")
+  press_button(tab, "Apply")
+  expect saved_scene(tab) == unspoiled
+}
+
+// The second cell shows only the tile's last two columns, which don't use entry 0.
+const hidden_gap = """
+  palette-fitter 1
+  scene 6 4
+  tile-size 4 4
+  limits 2 3 1
+  palette 0 #000000 #ffffff #ff0000
+  palette 1 - #00ff00 #0000ff
+  tile 0 0012 0021 0011 0012
+  map 0:0 0:1h
+  """
+
+test "an export opens if only its hidden pixels point at an empty entry" {
+  set_time_limit(120s)
+  (black, white, red, green, blue) = (0, 0xffffff, 0xff0000, 0x00ff00, 0x0000ff)
+  tab = open_example()
+  drop(tab, "visible.txt", "text/plain", hidden_gap.replace("0:1h", "0:1"))
+  expect tab.screen().contains("visible.txt wasn’t opened.") and tab.is_disabled("Undo")
+  expect verdict(tab) == example_verdict
+
+  drop(tab, "hidden.txt", "text/plain", hidden_gap)
+  expect verdict(tab) == "The scene fits, 1 of 1 slot, 0 free"
+  opened = saved_scene(tab)
+  expect opened.items.chunks(6).list().map(row => row.map(color => Int(color))) == [
+    [black, black, white, red, blue, green],
+    [black, black, red, white, green, blue],
+    [black, black, white, white, green, green],
+    [black, black, white, red, blue, green],
+  ]
+
+  text = download_export(tab)
+  choose(tab, "Open the example")
+  drop(tab, "again.txt", "text/plain", text)
+  expect saved_scene(tab) == opened
+}
+
 // Paints a dot on the example, and gives the scene that it makes.
 fn paint_dot(tab: BrowserTab) -> Picture {
   paint(tab, [(66, 2)])
