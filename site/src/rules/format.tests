@@ -67,3 +67,20 @@ test "a game that follows README.md shows exactly the painted pixels" (seed: u8)
   expect ["h ", "v ", "tile 11 "].all(part => text.contains(part))
   expect load(text) == rows_of(scene)
 }
+
+test "an export is refused just when a game would show an empty entry" {
+  (width, height, flip) = (each(1..=4), each(1..=4), each("", "h", "v", "hv"))
+  text = """
+    palette-fitter 1
+    scene {width} {height}
+    tile-size 4 4
+    limits 1 3 1
+    palette 0 #000000 - #ffffff
+    tile 0 0202 2210 0022 2000
+    map 0:0{flip}
+    """
+
+  shown = load(text)
+  expected = if shown.flatten().has("-") { none } else { some(shown) }
+  expect reading.read_sheet(text).rebuild().map(rows_of) == expected
+}

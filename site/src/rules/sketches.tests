@@ -32,6 +32,7 @@ data Dab { x: UpTo15, y: UpTo15, width: UpTo4, height: UpTo4, color: UpTo4 }
 // A small scene and tight limits, for generated tests. Its tiles needn't divide it evenly.
 pub data Doodle {
   dabs: List<Dab>,
+  cropped: (UpTo4, UpTo4),
   tile: (Bool, Bool),
   palettes: UpTo4,
   colors: UpTo4,
@@ -39,7 +40,7 @@ pub data Doodle {
 }
 
 pub fn Doodle.scene(self) -> Picture {
-  var scene: Picture = grid.filled_by(16, 12, (_, _) => Color(0))
+  var scene: Picture = grid.filled_by(16 - @cropped.0, 12 - @cropped.1, (_, _) => Color(0))
   for dab in @dabs {
     color = Color(0x203040 * (dab.color + 1))
     scene.paste(grid.filled_by(dab.width + 1, dab.height + 1, (_, _) => color), dab.x, dab.y)

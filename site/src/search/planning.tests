@@ -149,9 +149,11 @@ test "merging a Mega Drive screen whose tiles are each in two palettes" {
   expect misses(Screen { ..recolored(:mega_drive), width: 320, palette_counts: [2] }, 40) == 0
 }
 
+const recolored_handheld = Screen { ..handheld, fewest_colors: 2, palette_counts: one_to_three }
+
 test "merging a handheld's screen whose palettes overlap, with each tile in one to three" {
   set_time_limit(180s)
-  expect misses(Screen { ..handheld, fewest_colors: 2, palette_counts: one_to_three }, 400) == 0
+  expect misses(recolored_handheld, 400) == 0
 }
 
 test "merging recolored tiles, whatever the number of palettes and their size" {
@@ -169,5 +171,14 @@ test "merging recolored tiles, whatever the number of palettes and their size" {
     for has_backdrop in [false, true] {
       expect misses(Screen { ..screen, palette_counts, has_backdrop }, 5) == 0
     }
+  }
+}
+
+test "a screen still fits when it's cropped, however much of its last tiles is hidden" {
+  set_time_limit(180s)
+  (screen, hidden) = (each(recolored(:super_nes), recolored_handheld), each(1..8))
+  for (right, bottom) in [(hidden, 0), (0, hidden), (hidden, 8 - hidden)] {
+    cropped = Screen { ..screen, width: screen.width - right, height: screen.height - bottom }
+    expect misses(cropped, 2) == 0
   }
 }

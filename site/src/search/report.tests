@@ -1,7 +1,7 @@
 import ../rules/grid { Flip }
 import ../rules/screens { Screen, television }
 import ../rules/sketches { Doodle, budget, palette, sketch }
-import ../rules/tileset { Tileset }
+import ../rules/tileset { Tile, Tileset }
 
 fn summary(report: Report) -> List<(flaws.Problem, List<Point>)> {
   report.flaws.map(flaw => (flaw.problem, flaw.culprits))
@@ -61,31 +61,44 @@ test "a cell has pixels to blame even if the search left room for its colors unu
   expect (flaw.problem, flaw.culprits) == (:no_palette, [Point { x: 2, y: 2 }])
 }
 
-// How many of a cell's pixels each placement would get wrong. It works out each pixel without the
-// code that's being tested.
-fn misses_by_placement(fit: Fit, cell: Point) -> List<Int> {
+// How many of a cell's visible pixels each way of drawing these tiles would get wrong. It works out
+// each pixel without the code that's being tested.
+fn misses_by_placement(fit: Fit, cell: Point, tiles: [Tile]) -> List<Int> {
   (width, height) = (fit.limits.tile_width, fit.limits.tile_height)
-  fit.tileset.tiles.flat_map(tile => fit.tileset.palettes.flat_map(palette => {
-    if tile.items.any(position => palette.entries[position] is none) { return List<Int>() }
-    Flip.all.map(flip => List.filled_by(width * height, i => i).count(i => {
-      (x, y) = (i % width, i / width)
+  visible = List
+    .filled_by(width * height, i => (i % width, i / width))
+    .filter(((x, y)) => fit.scene.has(cell.x * width + x, cell.y * height + y))
+  painted = visible.map(((x, y)) => fit.scene.at(cell.x * width + x, cell.y * height + y))
+  tiles.flat_map(tile => fit.tileset.palettes.flat_map(palette => Flip.all.filter_map(flip => {
+    shown = visible.map(((x, y)) => {
       from_x = if flip is :across | :both { width - 1 - x } else { x }
       from_y = if flip is :down | :both { height - 1 - y } else { y }
-      painted = fit.scene.at(
-        min(cell.x * width + x, fit.scene.width - 1),
-        min(cell.y * height + y, fit.scene.height - 1),
-      )
+      palette.entries[tile.items[from_y * width + from_x]]
+    })
 
-      palette.entries[tile.items[from_y * width + from_x]] != painted
-    }))
-  }))
+    if shown.has(none) { return none }
+    some(grid.numbers(shown.size).count(i => shown[i] != painted[i]))
+  })))
 }
 
 test "a cell is marked just when nothing in the tileset can draw it" (doodle: Doodle) {
   report = Report(doodle.scene(), doodle.limits())
   for position in 0..report.fit.cells.items.size {
     cell = report.fit.cells.point_of(position)
-    expect (report.flaw_at(cell) is none) == misses_by_placement(report.fit, cell).has(0)
+    expect (report.flaw_at(cell) is none)
+      == misses_by_placement(report.fit, cell, report.fit.tileset.tiles).has(0)
+  }
+}
+
+test "every slot draws some cell that the other slots can't" (doodle: Doodle) {
+  fit = Report(doodle.scene(), doodle.limits()).fit
+  for slot in 0..fit.tileset.tiles.size {
+    var others = copy fit.tileset.tiles
+    others.remove(slot)
+    expect grid.numbers(fit.cells.items.size).any(i => {
+      fit.cells.items[i]?.slot == slot
+        and not misses_by_placement(fit, fit.cells.point_of(i), others).has(0)
+    })
   }
 }
 
@@ -93,8 +106,8 @@ test "where there's no slot, no tile is nearer than the remedy" (doodle: Doodle)
   report = Report(doodle.scene(), doodle.limits())
   for flaw in report.flaws.filter(flaw => flaw.problem is :no_slot) {
     block = doodle.limits().block(doodle.scene(), flaw.cell.x, flaw.cell.y)
-    expect colors.differences(block, flaw.remedy).size
-      == misses_by_placement(report.fit, flaw.cell).min()
+    fewest = misses_by_placement(report.fit, flaw.cell, report.fit.tileset.tiles).min()
+    expect colors.differences(block, flaw.remedy).size == fewest and flaw.culprits.size == fewest
   }
 }
 
