@@ -1,7 +1,7 @@
 // Decides how each cell of a scene is drawn. The search for good palettes and tiles is elsewhere,
 // and isn't trusted: whatever it proposes, a Fit keeps the limits and misdraws nothing.
 import ./colors { Picture }
-import ./grid { Flip, Grid, Point, numbers }
+import ./grid { Extent, Flip, Grid, Point, numbers }
 import ./limits { Limits }
 import ./sheet { Sheet }
 import ./tileset { Palette, Placement, Tile, Tileset }
@@ -21,10 +21,11 @@ pub type Fit {
   claim @cells.width == @limits.columns(@scene.width)
     and @cells.height == @limits.rows(@scene.height)
   claim every i, cell in @cells.items {
-    if cell is some(placement) { @tileset.draw(placement) == @limits.blocks(@scene).items[i] }
+    block = @limits.blocks(@scene).items[i]
+    if cell is some(placement) { @tileset.draw(placement, block.extent()) == block }
   }
 
-  // A cell is unfitted only if no slot, palette and flip would draw it.
+  // A cell is unfitted only if no slot, palette and flip would draw the part that's in the scene.
   claim every i, cell in @cells.items {
     if cell is none { not @tileset.can_draw(@limits.blocks(@scene).items[i]) }
   }
@@ -39,8 +40,9 @@ pub fn Fit.new(scene: Picture, limits: Limits, proposed: Tileset) -> Fit {
   }
 
   tileset = within_limits(proposed, limits)
-  views = views_of(tileset.tiles)
-  cells = limits.blocks(scene).map(block => place(block, tileset, views))
+  blocks = limits.blocks(scene)
+  views = Map.of(grid.extents_of(blocks.items), it => (it, views_of(tileset.tiles, it)))
+  cells = blocks.map(block => place(block, tileset, views[block.extent()]))
   Fit { scene, limits, tileset, cells }
 }
 
@@ -70,39 +72,44 @@ fn within_limits(proposed: Tileset, limits: Limits) -> Tileset {
   }
 }
 
-// Every way that one of the tiles can look once it's flipped, with the slot and flip that give it.
-fn views_of(tiles: [Tile]) -> Map<Tile, (Size, Flip)> {
-  claim are_views_of(result, tiles, tiles.size)
+// Every way that the visible part of a tile can look once it's flipped, with the slot and flip that
+// give it.
+fn views_of(tiles: [Tile], visible: Extent) -> Views {
+  claim are_views_of(result, tiles, visible, tiles.size)
 
-  var views = Map<Tile, (Size, Flip)>()
+  var views = Views()
   for slot, tile in tiles {
     for tried, flip in Flip.all {
-      invariant are_views_of(views, tiles, slot)
-      invariant every earlier in 0..tried { views.has(tile.flipped(Flip.all[earlier])) }
+      invariant are_views_of(views, tiles, visible, slot)
+      invariant every earlier in 0..tried {
+        views.has(tile.flipped(Flip.all[earlier]).trimmed(visible))
+      }
 
-      flipped = tile.flipped(flip)
-      if not views.has(flipped) { views[flipped] = (slot, flip) }
+      seen = tile.flipped(flip).trimmed(visible)
+      if not views.has(seen) { views[seen] = (slot, flip) }
     }
   }
 
   views
 }
 
+type Views = Map<Tile, (Size, Flip)>
+
 // Each view is right, and none is missing for the first `count` tiles.
-spec fn are_views_of(views: Map<Tile, (Size, Flip)>, tiles: [Tile], count: Int) -> Bool {
-  are_right = every flipped, source in views {
-    source.0 < tiles.size and tiles[source.0].flipped(source.1) == flipped
+spec fn are_views_of(views: Views, tiles: [Tile], visible: Extent, count: Int) -> Bool {
+  are_right = every seen, source in views {
+    source.0 < tiles.size and tiles[source.0].flipped(source.1).trimmed(visible) == seen
   }
 
   are_right and every slot, tile in tiles {
-    slot >= count or every flip: Flip { views.has(tile.flipped(flip)) }
+    slot >= count or every flip: Flip { views.has(tile.flipped(flip).trimmed(visible)) }
   }
 }
 
-fn place(block: Picture, tileset: Tileset, views: Map<Tile, (Size, Flip)>) -> Placement? {
-  proved require are_views_of(views, tileset.tiles, tileset.tiles.size)
+fn place(block: Picture, tileset: Tileset, views: Views) -> Placement? {
+  proved require are_views_of(views, tileset.tiles, block.extent(), tileset.tiles.size)
   proved require every palette in tileset.palettes { not palette.repeats_a_color() }
-  claim if result is some(placement) { tileset.draw(placement) == block }
+  claim if result is some(placement) { tileset.draw(placement, block.extent()) == block }
   claim if result is none { not tileset.can_draw(block) }
 
   for number, palette in tileset.palettes {
@@ -134,6 +141,9 @@ pub fn Fit.unfitted_cells(self) -> List<Point> {
 pub fn Fit.placement_at(self, cell: Point) -> Placement? {
   if @cells.has(cell.x, cell.y) { @cells.at(cell.x, cell.y) } else { none }
 }
+
+// The sizes that the scene's blocks come in.
+pub fn Fit.extents(self) -> List<Extent> { grid.extents_of(@limits.blocks(@scene).items) }
 
 pub fn Fit.cells_in_palette(self, palette: Size) -> List<Point> {
   numbers(@cells.items.size)

@@ -30,8 +30,9 @@ pub spec fn cell_color(tile: Tile, palette: Palette, flip: Flip, x: Int, y: Int)
   try palette.entries.get(position)
 }
 
+// A block is the part of a cell that's in the scene, which is its top left.
 pub spec fn cell_shows(tile: Tile, palette: Palette, flip: Flip, block: Picture) -> Bool {
-  block.width == tile.width and block.height == tile.height and every y in 0..block.height {
+  block.width <= tile.width and block.height <= tile.height and every y in 0..block.height {
     every x in 0..block.width {
       cell_color(tile, palette, flip, x, y) == block.items[y * block.width + x]
     }

@@ -59,7 +59,7 @@ test "the example in README.md is a red square at the top left and a white one a
 
 test "a game that follows README.md shows exactly the painted pixels" (seed: u8) {
   // The tiles aren't square and hang over both edges, and some numbers take two digits.
-  limits = Limits { tile_width: 5, tile_height: 4, palettes: 12, colors: 16, slots: 12 }
+  limits = Limits { tile_width: 5, tile_height: 4, palettes: 12, colors: 16, slots: 16 }
   scene = Screen { width: 43, height: 30, limits, stock_size: 200 }.draw(seed)
   roomy = Limits { ..limits, palettes: 16, slots: 99 }
   text =

@@ -10,6 +10,8 @@ pub data Grid<T> { width: Side, height: Side, items: List<T> } where items.size 
 
 pub data Point { x: Int, y: Int }
 
+pub data Extent { width: Side, height: Side }
+
 pub table Flip | is_across: Bool | is_down: Bool {
   unflipped    | false           | false
   across       | true            | false
@@ -32,6 +34,13 @@ pub fn filled_by<T>(width: Side, height: Side, item_at: pure fn(Int, Int) -> T) 
 
   Grid { width, height, items: List.filled_by(width * height, i => item_at(i % width, i / width)) }
 }
+
+// The different extents among the grids.
+pub fn extents_of<T>(grids: [Grid<T>]) -> List<Extent> {
+  Set.of(grids.map(grid => grid.extent())).keys()
+}
+
+pub fn Grid.extent(self) -> Extent { Extent { width: @width, height: @height } }
 
 pub fn Grid.has(self, x: Int, y: Int) -> Bool { 0 <= x < @width and 0 <= y < @height }
 
@@ -72,6 +81,11 @@ pub fn Grid.flipped<T: Copy>(self, flip: Flip) -> Grid<T> {
 // never has a value that the grid doesn't.
 pub fn Grid.cut<T: Copy>(self, left: Size, top: Size, width: Side, height: Side) -> Grid<T> {
   filled_by(width, height, (x, y) => @at(min(left + x, @width - 1), min(top + y, @height - 1)))
+}
+
+// As much of the top left of the grid as is within the extent.
+pub fn Grid.trimmed<T: Copy>(self, extent: Extent) -> Grid<T> {
+  filled_by(min(extent.width, @width), min(extent.height, @height), (x, y) => @at(x, y))
 }
 
 // Copies `piece` onto the grid, apart from whatever hangs over an edge.

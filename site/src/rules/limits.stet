@@ -1,6 +1,6 @@
 // What a console can show, and how that divides a scene into cells.
 import ./colors { Color, Picture }
-import ./grid { Grid, Point, Side }
+import ./grid { Extent, Grid, Point, Side }
 
 pub const max_slots = 2048
 
@@ -27,6 +27,8 @@ pub fn Limits.rows(self, scene_height: Side) -> Side { (scene_height - 1) / @til
 
 pub fn Limits.tile_area(self) -> Int { @tile_width * @tile_height }
 
+pub fn Limits.tile_extent(self) -> Extent { Extent { width: @tile_width, height: @tile_height } }
+
 // The cell that a pixel is in.
 pub fn Limits.cell_of(self, pixel: Point) -> Point {
   Point { x: pixel.x.floor_div(@tile_width), y: pixel.y.floor_div(@tile_height) }
@@ -37,19 +39,26 @@ pub fn Limits.corner_of(self, cell: Point) -> Point {
   Point { x: cell.x * @tile_width, y: cell.y * @tile_height }
 }
 
-// What's painted in one cell.
+// How much of a cell is inside a scene of this size.
+pub fn Limits.visible(self, width: Side, height: Side, column: Int, row: Int) -> Extent {
+  Extent {
+    width: min(@tile_width, width - column * @tile_width),
+    height: min(@tile_height, height - row * @tile_height),
+  }
+}
+
+// What's painted in one cell. If that hangs over the edge, its block is smaller than a tile.
 pub fn Limits.block(self, scene: Picture, column: Size, row: Size) -> Picture {
-  claim result.width == @tile_width and result.height == @tile_height
-  claim every y in 0..@tile_height {
-    every x in 0..@tile_width {
-      result.at(x, y) == scene.at(
-        min(column * @tile_width + x, scene.width - 1),
-        min(row * @tile_height + y, scene.height - 1),
-      )
+  claim result.width == min(@tile_width, scene.width - column * @tile_width)
+  claim result.height == min(@tile_height, scene.height - row * @tile_height)
+  claim every y in 0..result.height {
+    every x in 0..result.width {
+      result.at(x, y) == scene.at(column * @tile_width + x, row * @tile_height + y)
     }
   }
 
-  scene.cut(column * @tile_width, row * @tile_height, @tile_width, @tile_height)
+  extent = @visible(scene.width, scene.height, column, row)
+  scene.cut(column * @tile_width, row * @tile_height, extent.width, extent.height)
 }
 
 // What's painted in every cell.
@@ -59,7 +68,7 @@ pub fn Limits.blocks(self, scene: Picture) -> Grid<Picture> {
   })
 }
 
-// Puts the cells' blocks back together, and trims what hangs over the edges.
+// Puts the cells' blocks back together.
 pub fn Limits.join(self, blocks: Grid<Picture>, width: Side, height: Side) -> Picture {
   require @covers(blocks, width, height)
   claim never panics
@@ -71,7 +80,10 @@ pub fn Limits.join(self, blocks: Grid<Picture>, width: Side, height: Side) -> Pi
 fn Limits.covers(self, blocks: Grid<Picture>, width: Side, height: Side) -> Bool {
   blocks.width == @columns(width)
     and blocks.height == @rows(height)
-    and blocks.items.all(block => block.width == @tile_width and block.height == @tile_height)
+    and grid.numbers(blocks.items.size).all(i => {
+      cell = blocks.point_of(i)
+      blocks.items[i].extent() == @visible(width, height, cell.x, cell.y)
+    })
 }
 
 fn Limits.pixel(self, blocks: Grid<Picture>, x: Int, y: Int) -> Color {
@@ -99,12 +111,12 @@ proof fn Limits.pixel_is_in_its_block(self, scene: Picture, x: Size, y: Size) {
   prove block == @block(scene, x / @tile_width, y / @tile_height)
 }
 
-test "a scene that isn't a whole number of tiles gets cells that hang over its edges" {
+test "a scene that isn't a whole number of tiles gets smaller blocks at its edges" {
   limits = Limits { tile_width: 4, tile_height: 8, palettes: 1, colors: 4, slots: 9 }
   scene: Picture = grid.filled_by(9, 8, (x, y) => Color(x + 10 * y))
   blocks = limits.blocks(scene)
   expect (blocks.width, blocks.height) == (3, 1)
   expect blocks.at(1, 0).items[..5] == [4, 5, 6, 7, 14]
-  expect blocks.at(2, 0).items[..5] == [8, 8, 8, 8, 18]
+  expect blocks.at(2, 0).items == [8, 18, 28, 38, 48, 58, 68, 78]
   expect limits.join(blocks, 9, 8) == scene
 }

@@ -1,7 +1,7 @@
 // Palettes and tiles, and what a console shows when it draws one with the other.
 import ./colors { Color, Picture }
 import ./format
-import ./grid { Flip, Grid }
+import ./grid { Extent, Flip, Grid }
 import ./limits { Limits }
 
 // An entry may be unused, since the colors after it may have to line up with another palette's.
@@ -75,11 +75,14 @@ pub fn Tileset.obeys(self, limits: Limits) -> Bool {
     and @tiles.all(tile => tile.width == limits.tile_width and tile.height == limits.tile_height)
 }
 
-// What the console shows for a placement, or none if that names something that isn't there.
-pub fn Tileset.draw(self, placement: Placement) -> Picture? {
+// What the console shows for a placement, in a cell of which just so much is visible. It's none if
+// that takes a tile, a palette or a color that isn't there.
+pub fn Tileset.draw(self, placement: Placement, visible: Extent) -> Picture? {
   claim if result is some(block) {
     placement.slot < @tiles.size
       and placement.palette < @palettes.size
+      and block.width == min(visible.width, @tiles[placement.slot].width)
+      and block.height == min(visible.height, @tiles[placement.slot].height)
       and format.cell_shows(
         @tiles[placement.slot],
         @palettes[placement.palette],
@@ -90,11 +93,11 @@ pub fn Tileset.draw(self, placement: Placement) -> Picture? {
 
   tile = try @tiles.get(placement.slot)
   palette = try @palettes.get(placement.palette)
-  palette.decode(tile.flipped(placement.flip))
+  palette.decode(tile.flipped(placement.flip).trimmed(visible))
 }
 
 pub spec fn Tileset.can_draw(self, block: Picture) -> Bool {
-  any placement: Placement { @draw(placement) == block }
+  any placement: Placement { @draw(placement, block.extent()) == block }
 }
 
 test "a placement is drawn with its own palette and flip" {
@@ -107,9 +110,12 @@ test "a placement is drawn with its own palette and flip" {
     tiles: [Grid { width: 2, height: 2, items: [1, 0, 0, 0] }],
   }
 
-  expect tileset.draw(Placement { slot: 0, palette: 0, flip: :unflipped })?.items
+  (whole, left) = (Extent { width: 2, height: 2 }, Extent { width: 1, height: 2 })
+  expect tileset.draw(Placement { slot: 0, palette: 0, flip: :unflipped }, whole)?.items
     == [11, 10, 10, 10]
-  expect tileset.draw(Placement { slot: 0, palette: 1, flip: :down })?.items == [20, 20, 21, 20]
-  expect tileset.draw(Placement { slot: 0, palette: 2, flip: :down }) is none
-  expect tileset.draw(Placement { slot: 1, palette: 0, flip: :down }) is none
+  expect tileset.draw(Placement { slot: 0, palette: 1, flip: :down }, whole)?.items
+    == [20, 20, 21, 20]
+  expect tileset.draw(Placement { slot: 0, palette: 2, flip: :down }, whole) is none
+  expect tileset.draw(Placement { slot: 1, palette: 0, flip: :down }, whole) is none
+  expect tileset.draw(Placement { slot: 0, palette: 2, flip: :across }, left)?.items == [30, 30]
 }

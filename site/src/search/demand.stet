@@ -3,7 +3,7 @@ import ../rules/colors { Picture }
 import ../rules/grid { Flip }
 import ../rules/tileset { Tile, Tileset }
 
-// A tile that the scene needs, with one of the blocks that it draws, and their total weight.
+// A tile that the scene needs, with the first of the blocks that it draws, and their total weight.
 pub data Wanted { tile: Tile, example: Picture, weight: Int = 0 }
 
 // Leaves out each tile whose blocks the other tiles can all draw, starting from the last.
@@ -33,10 +33,14 @@ pub fn wanted(tileset: Tileset, blocks: Map<Picture, Int>) -> List<Wanted> {
 }
 
 // For each block, the slots that draw it in some palette and flip.
-fn slots_that_draw(blocks: [Picture], tileset: Tileset) -> List<Set<Int>> {
+pub fn slots_that_draw(blocks: [Picture], tileset: Tileset) -> List<Set<Int>> {
   var views = Map<Tile, List<Int>>()
-  for slot, tile in tileset.tiles {
-    for flip in Flip.all { views.get_or_insert(tile.flipped(flip), []).push(slot) }
+  for visible in grid.extents_of(blocks) {
+    for slot, tile in tileset.tiles {
+      for flip in Flip.all {
+        views.get_or_insert(tile.flipped(flip).trimmed(visible), []).push(slot)
+      }
+    }
   }
 
   blocks.map(block => {

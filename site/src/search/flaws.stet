@@ -63,7 +63,7 @@ pub fn flaws_of(fit: Fit) -> List<Flaw> {
   claim result.map(flaw => flaw.cell) == fit.unfitted_cells()
   claim every flaw in result { flaw.is_true_of(fit) }
 
-  gallery = Gallery(fit.tileset.tiles)
+  gallery = Gallery(fit.tileset.tiles, fit.extents())
   fit.unfitted_cells().map(cell => diagnose(fit, gallery, cell))
 }
 
@@ -89,7 +89,7 @@ fn problem_of(block: Picture, fit: Fit) -> Problem {
 
 fn remedy_for(block: Picture, problem: Problem, fit: Fit, gallery: Gallery) -> Picture {
   proved require problem.is_true_of(block, fit)
-  proved require block.width == fit.limits.tile_width and block.height == fit.limits.tile_height
+  proved require block.width <= fit.limits.tile_width and block.height <= fit.limits.tile_height
   claim result.width == block.width and result.height == block.height
   claim result != block or fit.tileset.can_draw(block)
   claim if problem is :no_slot { fit.tileset.can_draw(result) }
@@ -108,14 +108,13 @@ fn remedy_for(block: Picture, problem: Problem, fit: Fit, gallery: Gallery) -> P
 }
 
 fn nearest_drawing(block: Picture, within: Int, fit: Fit, gallery: Gallery) -> Picture? {
+  proved require block.width <= fit.limits.tile_width and block.height <= fit.limits.tile_height
   claim if result is some(drawing) {
-    fit.tileset.can_draw(drawing)
-      and drawing.width == fit.limits.tile_width
-      and drawing.height == fit.limits.tile_height
+    fit.tileset.can_draw(drawing) and drawing.extent() == block.extent()
   }
 
   nearest = try gallery.nearest(block, fit.tileset.palettes, within)
-  fit.tileset.draw(nearest.placement)
+  fit.tileset.draw(nearest.placement, block.extent())
 }
 
 // Takes the palette that can keep the most pixels, and gives each of the rest its nearest color.
@@ -156,22 +155,18 @@ fn filled_from(palette: Palette, extra: [Color]) -> List<Color> {
 
 fn culprits_of(block: Picture, remedy: Picture, cell: Point, fit: Fit) -> List<Point> {
   claim if fit.cells.has(cell.x, cell.y)
-      and block.width == fit.limits.tile_width
-      and block.height == fit.limits.tile_height {
+      and block.extent() == fit.limits.visible(fit.scene.width, fit.scene.height, cell.x, cell.y) {
     are_culprits(result, block, remedy, cell, fit)
   }
 
-  Set.of(colors.differences(block, remedy).map(i => source_of(block.point_of(i), cell, fit))).keys()
+  colors.differences(block, remedy).map(i => source_of(block.point_of(i), cell, fit))
 }
 
-// The scene's pixel at a point of a cell. One that hangs over the edge is a copy of the edge.
+// The scene's pixel at a point of a cell.
 fn source_of(offset: Point, cell: Point, fit: Fit) -> Point {
-  claim result.x == min(cell.x * fit.limits.tile_width + offset.x, fit.scene.width - 1)
-  claim result.y == min(cell.y * fit.limits.tile_height + offset.y, fit.scene.height - 1)
+  claim result.x == cell.x * fit.limits.tile_width + offset.x
+  claim result.y == cell.y * fit.limits.tile_height + offset.y
 
   corner = fit.limits.corner_of(cell)
-  Point {
-    x: min(corner.x + offset.x, fit.scene.width - 1),
-    y: min(corner.y + offset.y, fit.scene.height - 1),
-  }
+  Point { x: corner.x + offset.x, y: corner.y + offset.y }
 }

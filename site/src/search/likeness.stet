@@ -1,26 +1,33 @@
 // Finds what the console can already draw that's most like a given block.
 import ../rules/colors { Picture }
-import ../rules/grid { Flip }
+import ../rules/grid { Extent, Flip }
 import ../rules/tileset { Palette, Placement, Tile, Tileset }
 
 // Stands for a color that a palette lacks. No tile has it.
 const no_position = 16
 
-// Every tile in each of its four flips.
-pub type Gallery { entries: List<Entry> }
+// For each size of block, what's visible of every tile in each of its four flips.
+pub type Gallery { entries: Map<Extent, List<Entry>> }
 
 data Entry { slot: Size, flip: Flip, tile: Tile }
 
 // `difference` counts the pixels that would have to change.
 pub data Likeness { placement: Placement, difference: Int }
 
-pub fn Gallery.new(tiles: [Tile]) -> Gallery {
+// It can only be asked about blocks of these sizes.
+pub fn Gallery.new(tiles: [Tile], extents: [Extent]) -> Gallery {
+  Gallery { entries: Map.of(extents, visible => (visible, entries_of(tiles, visible))) }
+}
+
+fn entries_of(tiles: [Tile], visible: Extent) -> List<Entry> {
   var entries = List<Entry>()
   for slot, tile in tiles {
-    for flip in Flip.all { entries.push(Entry { slot, flip, tile: tile.flipped(flip) }) }
+    for flip in Flip.all {
+      entries.push(Entry { slot, flip, tile: tile.flipped(flip).trimmed(visible) })
+    }
   }
 
-  Gallery { entries }
+  entries
 }
 
 // The nearest drawing of `block` that doesn't use the slot `except`, if it differs by no more than
@@ -35,7 +42,7 @@ pub fn Gallery.nearest(
   var best: Likeness? = none, most = within
   for (number, positions) in closest_palettes(block, palettes) {
     if positions.count(position => position == no_position) > most { break }
-    for entry in @entries {
+    for entry in @entries[block.extent()] {
       difference = difference_within(positions, entry.tile.items, most) else continue
       if entry.slot == except or palettes[number].decode(entry.tile) is none { continue }
       placement = Placement { slot: entry.slot, palette: number, flip: entry.flip }

@@ -1,7 +1,7 @@
 import random
 import ../rules/colors { Color }
 import ../rules/fit { Fit }
-import ../rules/grid { Flip }
+import ../rules/grid { Flip, Grid }
 import ../rules/reading
 import ../rules/screens { Screen, handheld, one_to_three, recolored }
 import ../rules/sketches { Doodle, budget, sketch }

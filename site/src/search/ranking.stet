@@ -13,14 +13,15 @@ pub fn rank(wanted: [Wanted], palettes: [Palette], limits: Limits) -> List<Tile>
   if tiles.size <= limits.slots { return tiles }
 
   // Beyond a quarter of their pixels, two tiles aren't alike, and it doesn't matter by how much.
-  gallery = Gallery(tiles)
+  gallery = Gallery(tiles, grid.extents_of(wanted.map(it => it.example)))
   slots = grid.numbers(tiles.size)
   neighbors = slots.map(slot => {
     gallery.nearest(by_weight[slot].example, palettes, limits.tile_area() / 4, except: Size(slot))
   })
 
   cheapest_first = slots.sorted_by(slot => {
-    (by_weight[slot].weight * (neighbors[slot]?.difference else limits.tile_area()), -slot)
+    pixel_count = neighbors[slot]?.difference else by_weight[slot].example.items.size
+    (by_weight[slot].weight * pixel_count, -slot)
   })
 
   losers = choose_losers(cheapest_first, neighbors, tiles.size - limits.slots)

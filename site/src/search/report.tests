@@ -40,6 +40,14 @@ test "a shape in a color that has no palette is recolored, and not wiped out" {
   expect Report(scene, budget(1, 2, 9)).flaws[0].remedy == sketch(["aaaa", "acca", "acca", "aaaa"])
 }
 
+test "a tile is pictured in a whole cell's palette, even if an edge cell uses it first" {
+  scene =
+    sketch(["aaaa yx", "aaaa xy", "aaaa xx", "aaaa yx", "aabc aa", "aacb aa", "aabb aa", "aabc aa"])
+  report = Report(scene, budget(2, 3, 2))
+  shared = report.tiles.first_where(use => use.cells.has(Point { x: 1, y: 0 }))
+  expect report.flaws.is_empty() and shared?.picture == sketch(["aabc", "aacb", "aabb", "aabc"])
+}
+
 test "a Mega Drive screen whose tiles use three colors of their fifteen fits" {
   screen = television(:mega_drive, 3)
   expect Report(screen.draw(0), screen.limits).flaws.size == 0

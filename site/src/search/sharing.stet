@@ -4,6 +4,7 @@
 import random { Rng }
 import ../rules/colors { Picture }
 import ../rules/grid { Flip }
+import ../rules/limits { Limits }
 import ../rules/tileset { Palette, Tile, Tileset }
 import ./families { Coloring, Shape }
 import ./lineup { Lineup }
@@ -14,10 +15,11 @@ const sharing_allowance = 1_500_000
 // The search ends after this many rounds for each piece, in a row, that save nothing.
 const patience = 20
 
-// A block, which stands for its flips too. `shape` is its shape's place in the search's `models`.
+// A block. A whole one stands for its flips and their visible parts too. `shape` is its shape's
+// place in the search's `models`.
 data Piece { block: Picture, coloring: Coloring, shape: Int }
 
-// A piece that has some shape once it's flipped, and its colors that way round.
+// A piece that has some shape once it's flipped and trimmed, and its colors that way round.
 data Model { piece: Int, coloring: Coloring }
 
 // A piece borrows the tile of one of its shape's models, or with none it owns a tile.
@@ -35,15 +37,16 @@ type Search {
   dice: Rng = random.new(1),
 }
 
-// The result draws each block that has one of these palettes, and any other that it has room for.
-pub fn share(blocks: [Picture], palettes: [Palette]) -> Tileset {
+// The result has a palette for each block that had one, and for any other that there's room for. It
+// has tiles for the whole ones. The blocks have to start with the largest.
+pub fn share(blocks: [Picture], palettes: [Palette], limits: Limits) -> Tileset {
   var housed = List<Picture>(), homeless = List<Picture>()
   for block in blocks {
     has_palette = palettes.any(palette => palette.has_all(block.items))
     if has_palette { housed.push(block) } else { homeless.push(block) }
   }
 
-  var search = Search(housed)
+  var search = Search(housed, limits)
   seating = search.run(palettes)
   var tiles = search.tiles(seating)
   var lineup = Lineup(search.palettes_for(grid.numbers(search.pieces.size), seating))
@@ -54,7 +57,10 @@ pub fn share(blocks: [Picture], palettes: [Palette]) -> Tileset {
     tiles.push(lineup.palettes[home].encode(block) else panic("it was just housed"))
   }
 
-  Tileset { palettes: lineup.palettes, tiles }
+  Tileset {
+    palettes: lineup.palettes,
+    tiles: tiles.filter(tile => tile.extent() == limits.tile_extent()),
+  }
 }
 
 fn Search.run(edit self, palettes: [Palette]) -> Seating {
@@ -73,15 +79,22 @@ fn Search.run(edit self, palettes: [Palette]) -> Seating {
   seating
 }
 
-fn Search.new(blocks: [Picture]) -> Search {
+fn Search.new(blocks: [Picture], limits: Limits) -> Search {
+  extents = grid.extents_of(blocks)
   var pieces = List<Piece>(), found = Map<Shape, Map<Coloring, Int>>()
   for block in blocks {
     own = families.form_of(block, :unflipped)
     shape = found.position_or_insert(own.shape, Map())
-    if found.value_at(shape).has(own.coloring) { continue }
-    for flip in Flip.all {
-      form = families.form_of(block, flip)
-      _ = found.get_or_insert(form.shape, Map()).get_or_insert(form.coloring, pieces.size)
+    earlier = found.value_at(shape).get(own.coloring).map(number => pieces[number].block.extent())
+    if earlier == limits.tile_extent() { continue }
+
+    // A block at the edge may hide anything, so it lends a tile that repeats its last pixels.
+    whole = block.cut(0, 0, limits.tile_width, limits.tile_height)
+    for visible in extents {
+      for flip in Flip.all {
+        form = families.form_of(whole.flipped(flip).trimmed(visible), :unflipped)
+        _ = found.get_or_insert(form.shape, Map()).get_or_insert(form.coloring, pieces.size)
+      }
     }
 
     pieces.push(Piece { block, coloring: own.coloring, shape })
@@ -126,9 +139,10 @@ fn Search.tiles(self, seating: Seating) -> List<Tile> {
 }
 
 // A piece with many colors says the most about how the palettes should line up, so it goes first.
+// Of two with as many, the larger has more to lend.
 fn Search.in_order(edit self, take numbers: List<Int>) -> List<Int> {
   @dice.shuffle(edit numbers)
-  numbers.sorted_by(number => -@pieces[number].coloring.size)
+  numbers.sorted_by(number => (-@pieces[number].coloring.size, -@pieces[number].block.items.size))
 }
 
 // Unseats the pieces of this owner's tile and of some others, from a sixteenth to all of them, and
@@ -243,7 +257,7 @@ fn Search.loans(
     other = seating.seat_of(model.piece).palette
     positions = model.coloring.map(color => seating.lineup.position(other, color))
     for home in homes {
-      if home.palette == other { continue }
+      if home.palette == other and model.coloring != coloring { continue }
       entries = seating.lineup.palettes[home.palette].entries
       moves = grid.numbers(coloring.size).count(i => entries[positions[i]] != coloring[i])
       loans.push(Loan { home: home.palette, model: index, other, cost: (home.lacking, moves) })

@@ -5,14 +5,14 @@ import ../rules/sketches { budget, palette, sketch }
 test "colors move to another palette if that saves a tile" {
   scene = sketch(["abbb cddd eeff", "bbbb dddd eeff", "bbbb dddd eeff", "bbbb dddd eeff"])
   limits = budget(2, 4, 2)
-  shared = share(limits.blocks(scene).items, [palette("abcd"), palette("efgh")])
+  shared = share(limits.blocks(scene).items, [palette("abcd"), palette("efgh")], limits)
   expect Fit(scene, limits, shared).sheet()?.rebuild() == scene
 }
 
 test "a block that had no palette gets the room that's left over" {
   scene = sketch(["abbb cddd", "bbbb dddd", "bbbb dddd", "bbbb ddcc"])
   limits = budget(1, 4, 2)
-  shared = share(limits.blocks(scene).items, [palette("abxy")])
+  shared = share(limits.blocks(scene).items, [palette("abxy")], limits)
   expect Fit(scene, limits, shared).sheet()?.rebuild() == scene
 }
 
@@ -21,6 +21,6 @@ test "the result draws every block, even where few of them can be merged" (seed:
   scene = drawn.draw(seed)
   all_colors = Palette { entries: colors.by_use(scene.items).map(color => some(color)) }
   limits = budget(2, 4, 24)
-  shared = share(limits.blocks(scene).items, [all_colors, all_colors])
+  shared = share(limits.blocks(scene).items, [all_colors, all_colors], limits)
   expect Fit(scene, limits, shared).sheet()?.rebuild() == scene
 }

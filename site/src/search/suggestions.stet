@@ -60,7 +60,7 @@ fn color_ideas(report: Report) -> List<Idea> {
 
 // For each tile, tries drawing all its cells with other tiles. The smallest repaints come first.
 fn slot_ideas(report: Report) -> List<Idea> {
-  gallery = Gallery(report.fit.tileset.tiles)
+  gallery = Gallery(report.fit.tileset.tiles, report.fit.extents())
   var ideas = List<Idea>(), swaps = Set<(Size, Size)>()
   for use in reverse report.tiles {
     (idea, model) = redraw_without(use.slot, use.cells, report.fit, gallery) else continue
@@ -82,7 +82,7 @@ fn redraw_without(slot: Size, cells: [Point], fit: Fit, gallery: Gallery) -> (Id
     block = fit.limits.block(fit.scene, cell.x, cell.y)
     pixels_left = fit.limits.tile_area() / 2 - idea.pixel_count
     nearest = try gallery.nearest(block, fit.tileset.palettes, pixels_left, except: slot)
-    idea.patches.push((cell, try fit.tileset.draw(nearest.placement)))
+    idea.patches.push((cell, try fit.tileset.draw(nearest.placement, block.extent())))
     idea.pixel_count += nearest.difference
     model = nearest.placement.slot
   }

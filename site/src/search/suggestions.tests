@@ -43,11 +43,17 @@ test "a full repaint mends colors, and then the slots that the mended cells need
   expect full_repaint(report).map(outline) == (:mend_all, 2, 1, 0)
 }
 
-test "a full repaint leaves alone a cell that hangs over the edge and can't be another tile" {
-  scene =
-    sketch(["abab abab bbbb bb", "baba baba bbbb bb", "abab abab aaaa aa", "baba baba baaa aa"])
-  full = full_repaint(Report(scene, budget(1, 2, 2))) else panic("it has no repaint")
-  expect full.after.flaw_count == 0 and full.cells == [Point { x: 2, y: 0 }]
+test "a cell that hangs over the edge is repainted as another tile, by its visible pixels" {
+  scene = sketch(["abab bbbb abb", "baba bbbb bab", "abab aaaa aba", "baba baaa bab"])
+  report = Report(scene, budget(1, 2, 2))
+  full = full_repaint(report) else panic("it has no repaint")
+  expect outline(full) == (:mend_all, 1, 2, 0) and full.cells == [Point { x: 2, y: 0 }]
+  expect small_repaints(report).first()?.repaint == full.repaint
+}
+
+test "a full repaint makes any doodle fit, wherever its edges fall" (doodle: Doodle) {
+  report = Report(doodle.scene(), doodle.limits())
+  expect report.flaws.is_empty() or full_repaint(report)?.after.flaw_count == 0
 }
 
 test "a photo is made to fit without losing its look" {

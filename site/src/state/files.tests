@@ -196,7 +196,7 @@ test "a cell that hangs over the edge shares a whole cell's tile, and can be rep
   expect verdict(tab) == "The scene fits, 1 of 1 slot, 0 free"
   unspoiled = saved_scene(tab)
 
-  press_button(tab, css(".palettes [aria-label='#000000']"))
+  tab.type("Paint color", "#000000")
   paint(tab, [(5, 0)])
   expect verdict(tab) == "1 tile doesn’t fit, 2 of 1 slot, 1 over"
   expect tab.attribute(css(".culprits"), "d") == "M5 0h1v1h-1z"

@@ -66,9 +66,10 @@ pub fn flip_tile(flip: Flip) { @picked_tile = @held_tile?.flipped(flip) }
 pub fn pick_up(pixel: Point) {
   (scene, limits) = (work.project.scene, work.project.limits)
   if not scene.has(pixel.x, pixel.y) { return }
-  cell = limits.cell_of(pixel)
+  corner = limits.corner_of(limits.cell_of(pixel))
   if @tool is :stamp {
-    hold_tile(limits.block(scene, cell.x, cell.y))
+    // A stamp is always a whole tile, even one from the scene's edge.
+    hold_tile(scene.cut(corner.x, corner.y, limits.tile_width, limits.tile_height))
   } else {
     set_color(scene.at(pixel.x, pixel.y))
   }

@@ -69,6 +69,16 @@ test "stamping a flipped tile takes no new slot" {
   expect verdict(tab) == example_verdict
 }
 
+test "a tile that's picked up at the scene's edge is stamped whole, with its last pixels repeated" {
+  tab = open_example()
+  enter(tab, "Tile width", "12")
+  paint(tab, [(159, 2)])
+  tab.click("Tile stamp")
+  paint(tab, [(157, 2)])
+  paint(tab, [(66, 2)])
+  expect [62, 63, 71].map(x => color_at(tab, x, 2)) == [night, gold, gold]
+}
+
 test "a line is drawn from the press to the release" {
   tab = open_example()
   tab.click("Line")

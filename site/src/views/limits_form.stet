@@ -71,7 +71,9 @@ pub view LimitsForm() {
     </div>
     if work.project.scene.width % @now.tile_width != 0
         or work.project.scene.height % @now.tile_height != 0 {
-      <p class="note">"The last tiles hang over the scene’s edge, and repeat its last pixels."</p>
+      <p class="note">
+        "The last tiles hang over the scene’s edge. Only the pixels inside it count."
+      </p>
     }
   </section>
 }

@@ -37,7 +37,7 @@ test "a limit that makes no sense changes nothing" {
 }
 
 test "a tile size that doesn't divide the scene is explained" {
-  note = "The last tiles hang over the scene’s edge, and repeat its last pixels."
+  note = "The last tiles hang over the scene’s edge. Only the pixels inside it count."
   tab = open_example()
   enter(tab, "Tile height", "12")
   expect not tab.is_visible(note)
