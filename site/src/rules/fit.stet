@@ -41,7 +41,7 @@ pub fn Fit.new(scene: Picture, limits: Limits, proposed: Tileset) -> Fit {
 
   tileset = within_limits(proposed, limits)
   blocks = limits.blocks(scene)
-  views = Map.of(grid.extents_of(blocks.items), it => (it, views_of(tileset.tiles, it)))
+  views = views_by_extent(tileset.tiles, grid.extents_of(blocks.items))
   cells = blocks.map(block => place(block, tileset, views[block.extent()]))
   Fit { scene, limits, tileset, cells }
 }
@@ -72,6 +72,16 @@ fn within_limits(proposed: Tileset, limits: Limits) -> Tileset {
   }
 }
 
+type Views = Map<Tile, (Size, Flip)>
+
+fn views_by_extent(tiles: [Tile], extents: [Extent]) -> Map<Extent, Views> {
+  claim every visible, views in result { are_views_of(views, tiles, visible, tiles.size) }
+
+  var found = Map<Extent, Views>()
+  for visible in extents { found[visible] = views_of(tiles, visible) }
+  found
+}
+
 // Every way that the visible part of a tile can look once it's flipped, with the slot and flip that
 // give it.
 fn views_of(tiles: [Tile], visible: Extent) -> Views {
@@ -92,8 +102,6 @@ fn views_of(tiles: [Tile], visible: Extent) -> Views {
 
   views
 }
-
-type Views = Map<Tile, (Size, Flip)>
 
 // Each view is right, and none is missing for the first `count` tiles.
 spec fn are_views_of(views: Views, tiles: [Tile], visible: Extent, count: Int) -> Bool {

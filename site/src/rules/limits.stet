@@ -41,6 +41,9 @@ pub fn Limits.corner_of(self, cell: Point) -> Point {
 
 // How much of a cell is inside a scene of this size.
 pub fn Limits.visible(self, width: Side, height: Side, column: Int, row: Int) -> Extent {
+  require 0 <= column < @columns(width) and 0 <= row < @rows(height)
+  claim never panics
+
   Extent {
     width: min(@tile_width, width - column * @tile_width),
     height: min(@tile_height, height - row * @tile_height),
@@ -49,6 +52,8 @@ pub fn Limits.visible(self, width: Side, height: Side, column: Int, row: Int) ->
 
 // What's painted in one cell. If that hangs over the edge, its block is smaller than a tile.
 pub fn Limits.block(self, scene: Picture, column: Size, row: Size) -> Picture {
+  require column < @columns(scene.width) and row < @rows(scene.height)
+  claim never panics
   claim result.width == min(@tile_width, scene.width - column * @tile_width)
   claim result.height == min(@tile_height, scene.height - row * @tile_height)
   claim every y in 0..result.height {
@@ -106,9 +111,15 @@ proof fn Limits.pixel_is_in_its_block(self, scene: Picture, x: Size, y: Size) {
 
   claim @pixel(@blocks(scene), x, y) == scene.at(x, y)
 
-  spec block = @blocks(scene).at(x / @tile_width, y / @tile_height)
+  spec column = x / @tile_width
+  spec row = y / @tile_height
+  prove column < @columns(scene.width) and row < @rows(scene.height)
+  spec block = @blocks(scene).at(column, row)
 
-  prove block == @block(scene, x / @tile_width, y / @tile_height)
+  prove block == @block(scene, column, row)
+  prove column * @tile_width + x % @tile_width == x and row * @tile_height + y % @tile_height == y
+  prove block.has(x % @tile_width, y % @tile_height)
+  prove block.at(x % @tile_width, y % @tile_height) == scene.at(x, y)
 }
 
 test "a scene that isn't a whole number of tiles gets smaller blocks at its edges" {

@@ -28,6 +28,7 @@ pub fn Sheet.rebuild(self) -> Picture? {
 }
 
 pub fn Sheet.blocks(self) -> Grid<Picture>? {
+  require @map.width == @limits.columns(@width) and @map.height == @limits.rows(@height)
   claim (result is none)
     == any i, placement in @map.items { @tileset.draw(placement, @visible(i)) is none }
   claim if result is some(blocks) {
@@ -45,6 +46,10 @@ pub fn Sheet.blocks(self) -> Grid<Picture>? {
 
 // How much of the cell at this position in the map is inside the scene.
 fn Sheet.visible(self, position: Int) -> Extent {
+  require @map.width == @limits.columns(@width) and @map.height == @limits.rows(@height)
+  require 0 <= position < @map.items.size
+  claim never panics
+
   cell = @map.point_of(position)
   @limits.visible(@width, @height, cell.x, cell.y)
 }

@@ -100,6 +100,31 @@ pub spec fn Tileset.can_draw(self, block: Picture) -> Bool {
   any placement: Placement { @draw(placement, block.extent()) == block }
 }
 
+// Whatever the hidden part of a cell would show, it never stops the visible part from being drawn.
+pub proof fn Tileset.draws_what_a_game_shows(self, placement: Placement, block: Picture) {
+  require placement.slot < @tiles.size and placement.palette < @palettes.size
+  require format.cell_shows(
+    @tiles[placement.slot],
+    @palettes[placement.palette],
+    placement.flip,
+    block,
+  )
+
+  claim @draw(placement, block.extent()) == block
+
+  spec seen = @tiles[placement.slot].flipped(placement.flip).trimmed(block.extent())
+  spec palette = @palettes[placement.palette]
+  prove seen.extent() == block.extent()
+  prove every i in 0..block.items.size { palette.color(seen.items[i]) == block.items[i] } by {
+    spec x = i % block.width
+    spec y = i / block.width
+    prove block.has(x, y) and y * block.width + x == i
+    prove format.cell_color(@tiles[placement.slot], palette, placement.flip, x, y) == block.items[i]
+    prove seen.at(x, y) == @tiles[placement.slot].flipped(placement.flip).at(x, y)
+    prove palette.color(seen.at(x, y)) == block.items[i]
+  }
+}
+
 test "a placement is drawn with its own palette and flip" {
   tileset = Tileset {
     palettes: [
