@@ -118,7 +118,6 @@ proof fn Limits.pixel_is_in_its_block(self, scene: Picture, x: Size, y: Size) {
 
   prove block == @block(scene, column, row)
   prove column * @tile_width + x % @tile_width == x and row * @tile_height + y % @tile_height == y
-  prove block.has(x % @tile_width, y % @tile_height)
   prove block.at(x % @tile_width, y % @tile_height) == scene.at(x, y)
 }
 

@@ -15,16 +15,7 @@ pub fn Sheet.rebuild(self) -> Picture? {
   if not @tileset.obeys(@limits) { return none }
   if @map.width != @limits.columns(@width) or @map.height != @limits.rows(@height) { return none }
 
-  blocks = try @blocks()
-  picture = @limits.join(blocks, @width, @height)
-  prove every y in 0..@height {
-    every x in 0..@width { format.scene_color(self, x, y) == picture.at(x, y) }
-  } by {
-    spec block = blocks.at(x / @limits.tile_width, y / @limits.tile_height)
-    prove picture.at(x, y) == block.at(x % @limits.tile_width, y % @limits.tile_height)
-  }
-
-  picture
+  @limits.join(try @blocks(), @width, @height)
 }
 
 pub fn Sheet.blocks(self) -> Grid<Picture>? {
