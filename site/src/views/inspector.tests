@@ -11,7 +11,7 @@ fn note_at(tab: BrowserTab, x: Int, y: Int) -> Text {
 test "each kind of mark is explained" {
   tab = open_example()
   expect note_at(tab, 113, 41)
-    == "113, 41: This tile has 5 colors, and a palette holds 4. 3 pixels are to blame."
+    == "113, 41: This tile has 5 colors, and a palette holds only 4 colors. 3 pixels are to blame."
   expect note_at(tab, 60, 113)
     == "60, 113: No palette has room for this tile’s colors. 2 pixels are to blame."
   expect note_at(tab, 137, 90)

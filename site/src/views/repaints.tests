@@ -26,12 +26,12 @@ test "the example's blemishes are offered, each with the pixels that it takes" {
   // The six blemishes have 15 pixels. The mended sail then needs a slot, which costs a crater of 5.
   expect offers(tab)[..7] == [
     "Make everything fit: 20 pixels in 7 tiles",
-    "Mend a tile’s colors: 2 pixels in 1 tile",
-    "Mend a tile’s colors: 3 pixels in 1 tile",
-    "Mend a tile’s colors: 5 pixels in 1 tile",
-    "Free 1 slot: 1 pixel in 1 tile",
-    "Free 1 slot: 1 pixel in 1 tile",
-    "Free 1 slot: 3 pixels in 1 tile",
+    "Mend a tile’s colors: 2 pixels in 1 tile at 56, 112",
+    "Mend a tile’s colors: 3 pixels in 1 tile at 112, 40",
+    "Mend a tile’s colors: 5 pixels in 1 tile at 88, 96",
+    "Free 1 slot: 1 pixel in 1 tile at 88, 120",
+    "Free 1 slot: 1 pixel in 1 tile at 104, 96",
+    "Free 1 slot: 3 pixels in 1 tile at 136, 88",
   ]
 }
 
@@ -144,5 +144,5 @@ test "offers that come back with Undo have their own scene's figures" {
   expect becomes_true(1s, () => verdict(tab) != example_verdict)
   expect offers(tab).is_empty()
   tab.click("Undo")
-  expect offers(tab)[4] == "Free 1 slot: 1 pixel in 1 tile"
+  expect offers(tab)[4] == "Free 1 slot: 1 pixel in 1 tile at 88, 120"
 }
