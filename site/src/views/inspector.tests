@@ -18,6 +18,17 @@ test "each kind of mark is explained" {
     == "137, 90: No slot is left for this tile. 3 pixels are different from the nearest one."
 }
 
+test "no note runs two numbers together across a period" {
+  tab = open_example()
+
+  // These have each kind of mark, and none.
+  for (x, y) in [(113, 41), (60, 113), (137, 90), (113, 25)] {
+    sentences = note_at(tab, x, y).split_text(". ").list()
+    expect sentences.size == 2
+    expect not (sentences[0][sentences[0].size - 1].is_digit() and sentences[1][0].is_digit())
+  }
+}
+
 test "the red and the teal roofs are one tile, in two palettes and two flips" {
   tab = open_example()
   expect note_at(tab, 113, 25) == "113, 25: Tile 14 in palette 3. It’s used 6 times."

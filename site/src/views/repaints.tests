@@ -35,6 +35,19 @@ test "the example's blemishes are offered, each with the pixels that it takes" {
   ]
 }
 
+test "each repaint of one tile says where the tile that its preview outlines is" {
+  set_time_limit(120s)
+  tab = open_example()
+  listed = offers(tab)
+  expect listed.count(offer => offer.contains(" in 1 tile")) >= 6
+  for position, offer in listed {
+    choose(tab, position)
+    outlined = (tab.attribute(css(".repainted"), "d") else "").split('M').list()[1..].list()
+    corner = outlined[0].cut('h').0.replace(" ", ", ")
+    expect offer.ends_with(" at {corner}") == (outlined.size == 1)
+  }
+}
+
 test "a preview shows the change, and canceling it leaves the scene alone" {
   tab = open_example()
   expect not tab.is_visible("Apply")
