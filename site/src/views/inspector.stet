@@ -40,8 +40,7 @@ view CellNote(report: Report, cell: Point) {
 fn explain(flaw: Flaw, limits: Limits) -> Text {
   pixels = flaw.culprits.size.with_noun("pixel is", "pixels are")
   match flaw.problem {
-    :too_many_colors(count) =>
-      "This tile has {count} colors, and a palette holds {limits.colors}. {pixels} to blame."
+    :too_many_colors(count) => "This tile has {count} colors, and a palette holds only {limits.colors} colors. {pixels} to blame."
     :no_palette => "No palette has room for this tile’s colors. {pixels} to blame."
     :no_slot => "No slot is left for this tile. {pixels} different from the nearest one."
   }

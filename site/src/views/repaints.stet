@@ -115,7 +115,10 @@ fn title(suggestion: Suggestion) -> Text {
   }
 }
 
+// A tile is given by its top left pixel, as the line under the canvas counts them.
 fn extent(suggestion: Suggestion) -> Text {
   pixels = suggestion.repaint.pixel_count().with_noun("pixel", "pixels")
-  "{pixels} in {suggestion.cells.size.with_noun("tile", "tiles")}"
+  [cell] = suggestion.cells else return "{pixels} in {suggestion.cells.size.with_commas()} tiles"
+  corner = suggestion.limits.corner_of(cell)
+  "{pixels} in 1 tile at {corner.x}, {corner.y}"
 }
