@@ -10,7 +10,7 @@ import ./families { Coloring, Shape }
 import ./lineup { Lineup }
 
 // The allowance counts how often a color is looked for in a palette.
-const sharing_allowance = 1_000_000
+const sharing_allowance = 1_500_000
 
 // The search ends after this many rounds for each piece, in a row, that save nothing.
 const patience = 20
