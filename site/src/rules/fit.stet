@@ -48,20 +48,15 @@ pub fn Fit.new(scene: Picture, limits: Limits, proposed: Tileset) -> Fit {
 
 pub spec fn is_sound(proposed: Tileset, limits: Limits) -> Bool {
   proposed.palettes.size <= limits.palettes
-    and proposed.palettes.all(
-      palette => palette.entries.size <= limits.colors and not palette.repeats_a_color()
-    )
+    and proposed.palettes.all(palette => palette.entries.size <= limits.colors)
     and proposed.tiles.all(
       tile => tile.width == limits.tile_width and tile.height == limits.tile_height
     )
 }
 
-// Leaves out whatever the console has no room for, and the cells that needed it will be unfitted. A
-// palette that repeats a color goes too, since `place` tries only one position for each color.
+// Leaves out whatever the console has no room for, and the cells that needed it will be unfitted.
 fn within_limits(proposed: Tileset, limits: Limits) -> Tileset {
-  palettes = proposed.palettes.filter(
-    palette => palette.entries.size <= limits.colors and not palette.repeats_a_color()
-  )
+  palettes = proposed.palettes.filter(palette => palette.entries.size <= limits.colors)
   tiles = proposed.tiles.filter(tile => {
     tile.width == limits.tile_width and tile.height == limits.tile_height
   })
@@ -116,14 +111,30 @@ spec fn are_views_of(views: Views, tiles: [Tile], visible: Extent, count: Int) -
 
 fn place(block: Picture, tileset: Tileset, views: Views) -> Placement? {
   proved require are_views_of(views, tileset.tiles, block.extent(), tileset.tiles.size)
-  proved require every palette in tileset.palettes { not palette.repeats_a_color() }
   claim if result is some(placement) { tileset.draw(placement, block.extent()) == block }
   claim if result is none { not tileset.can_draw(block) }
 
   for number, palette in tileset.palettes {
-    tile = palette.encode(block) else continue
-    (slot, flip) = views.get(tile) else continue
+    (slot, flip) = view_that_shows(block, palette, views) else continue
     return Placement { slot, palette: number, flip }
+  }
+
+  none
+}
+
+fn view_that_shows(block: Picture, palette: Palette, views: Views) -> (Size, Flip)? {
+  claim if result is some(found) {
+    any seen, source in views { source == found and palette.decode(seen) == block }
+  }
+
+  claim if result is none {
+    every seen, _ in views { palette.decode(seen) != block }
+  }
+
+  tile = try palette.encode(block)
+  if not palette.repeats_a_color() { return try views.get(tile) }
+  for seen, source in views {
+    if palette.shows(seen, block) { return source }
   }
 
   none

@@ -40,7 +40,13 @@ test "a proposed palette with too many colors isn't used" {
   expect fit.tileset.palettes.is_empty() and fit.unfitted_cells().size == 3
 }
 
-test "a proposed palette that repeats a color isn't used, but unused entries may repeat" {
-  proposed = Tileset { palettes: [palette("aba"), palette("cd__")], tiles: [corner()] }
-  expect Fit(scene(), budget(2, 4, 1), proposed).tileset.palettes == [palette("cd__")]
+test "where a palette repeats a color, a tile may use any of its entries" {
+  var tile = corner()
+  tile.put(3, 3, 2)
+  proposed = Tileset { palettes: [palette("aba"), palette("cd__")], tiles: [tile] }
+  expect Fit(scene(), budget(2, 4, 1), proposed).cells.items == [
+    Placement { slot: 0, palette: 0, flip: :unflipped },
+    Placement { slot: 0, palette: 0, flip: :across },
+    none,
+  ]
 }

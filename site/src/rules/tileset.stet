@@ -10,6 +10,9 @@ pub data Palette { entries: List<Color?> }
 // A tile has no colors of its own. Each of its pixels is a position in a palette.
 pub type Tile = Grid<Size>
 
+// A set of positions in a palette, with a bit for each.
+pub type Positions = u16
+
 // How one cell is drawn.
 pub data Placement { slot: Size, palette: Size, flip: Flip }
 
@@ -38,9 +41,34 @@ pub fn Palette.color(self, index: Size) -> Color? {
   if index < @entries.size { @entries[index] } else { none }
 }
 
-// The tile that shows `block` in this palette, or none if the palette lacks one of its colors.
+// Every position that has the color.
+pub fn Palette.positions(self, color: Color) -> Positions {
+  var found = Positions(0)
+  for position, entry in @entries {
+    if entry == color { found |= Positions(1) << position }
+  }
+
+  found
+}
+
+// Whether the tile shows `block` in this palette, by whichever entries. It stops at the first pixel
+// that's wrong, so trying every tile is quick.
+pub fn Palette.shows(self, tile: Tile, block: Picture) -> Bool {
+  claim result == (@decode(tile) == block)
+
+  if tile.width != block.width or tile.height != block.height { return false }
+  for i, index in tile.items {
+    if @color(index) != block.items[i] { return false }
+  }
+
+  true
+}
+
+// A tile that shows `block` in this palette, or none if the palette lacks one of its colors. It's
+// the only one, unless the palette repeats a color.
 pub fn Palette.encode(self, block: Picture) -> Tile? {
   claim if result is some(tile) { @decode(tile) == block }
+  claim if result is none { every tile: Tile { @decode(tile) != block } }
   claim if not @repeats_a_color() {
     every tile: Tile {
       if @decode(tile) == block { result == tile }

@@ -1,7 +1,7 @@
 // Works out which tiles a scene can't do without, and how much each of them is used.
 import ../rules/colors { Picture }
-import ../rules/grid { Flip }
-import ../rules/tileset { Tile, Tileset }
+import ../rules/grid { Extent, Flip }
+import ../rules/tileset { Palette, Tile, Tileset }
 
 // A tile that the scene needs, with the first of the blocks that it draws, and their total weight.
 pub data Wanted { tile: Tile, example: Picture, weight: Int = 0 }
@@ -34,17 +34,33 @@ pub fn wanted(tileset: Tileset, blocks: Map<Picture, Int>) -> List<Wanted> {
 
 // For each block, the slots that draw it in some palette and flip.
 pub fn slots_that_draw(blocks: [Picture], tileset: Tileset) -> List<Set<Int>> {
-  var views = Map<Tile, List<Int>>()
-  for visible in grid.extents_of(blocks) {
-    for slot, tile in tileset.tiles {
-      for flip in Flip.all {
-        views.get_or_insert(tile.flipped(flip).trimmed(visible), []).push(slot)
-      }
+  views = Map.of(grid.extents_of(blocks), visible => (visible, views_of(tileset.tiles, visible)))
+  blocks.map(block => {
+    Set.of(tileset.palettes.flat_map(palette => slots_in(palette, block, views[block.extent()])))
+  })
+}
+
+// The slots whose visible part has each look, in some flip.
+type Views = Map<Tile, List<Int>>
+
+fn views_of(tiles: [Tile], visible: Extent) -> Views {
+  var views = Views()
+  for slot, tile in tiles {
+    for flip in Flip.all {
+      views.get_or_insert(tile.flipped(flip).trimmed(visible), []).push(slot)
     }
   }
 
-  blocks.map(block => {
-    tiles = tileset.palettes.filter_map(palette => palette.encode(block))
-    Set.of(tiles.flat_map(tile => views.get(tile) else []))
-  })
+  views
+}
+
+fn slots_in(palette: Palette, block: Picture, views: Views) -> List<Int> {
+  tile = palette.encode(block) else return []
+  if not palette.repeats_a_color() { return views.get(tile) else [] }
+  var found = List<Int>()
+  for seen, slots in views {
+    if palette.shows(seen, block) { found.extend(slots) }
+  }
+
+  found
 }

@@ -10,3 +10,9 @@ test "a tile is left out if the others draw all its blocks, and they get its wei
     Wanted { tile: tiles[2], example: recolored, weight: 4 },
   ]
 }
+
+test "a tile draws a block by any entry that has its color" {
+  tiles = ["abc", "bbb", "cba"].filter_map(row => palette("abc").encode(sketch([row])))
+  expect slots_that_draw([sketch(["xyx"])], Tileset { palettes: [palette("xyx")], tiles })
+    == [Set.of([0, 2])]
+}

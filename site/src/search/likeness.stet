@@ -1,10 +1,7 @@
 // Finds what the console can already draw that's most like a given block.
 import ../rules/colors { Picture }
 import ../rules/grid { Extent, Flip }
-import ../rules/tileset { Palette, Placement, Tile, Tileset }
-
-// Stands for a color that a palette lacks. No tile has it.
-const no_position = 16
+import ../rules/tileset { Palette, Placement, Positions, Tile }
 
 // For each size of block, what's visible of every tile in each of its four flips.
 pub type Gallery { entries: Map<Extent, List<Entry>> }
@@ -41,7 +38,7 @@ pub fn Gallery.nearest(
 ) -> Likeness? {
   var best: Likeness? = none, most = within
   for (number, positions) in closest_palettes(block, palettes) {
-    if positions.count(position => position == no_position) > most { break }
+    if positions.count(choices => choices == 0) > most { break }
     for entry in @entries[block.extent()] {
       difference = difference_within(positions, entry.tile.items, most) else continue
       if entry.slot == except or palettes[number].decode(entry.tile) is none { continue }
@@ -55,23 +52,21 @@ pub fn Gallery.nearest(
 }
 
 // The block's positions in each palette, starting with the palettes that have most of its pixels.
-fn closest_palettes(block: Picture, palettes: [Palette]) -> List<(Size, List<Size>)> {
-  var found = List<(Size, List<Size>)>()
+fn closest_palettes(block: Picture, palettes: [Palette]) -> List<(Size, List<Positions>)> {
+  var found = List<(Size, List<Positions>)>()
   for number, palette in palettes {
-    found.push(
-      (number, block.items.map(color => Size(palette.entries.find(some(color)) else no_position)))
-    )
+    found.push((number, block.items.map(color => palette.positions(color))))
   }
 
-  found.sort_by(it => it.1.count(position => position == no_position))
+  found.sort_by(it => it.1.count(choices => choices == 0))
   found
 }
 
 // Gives up as soon as there are more than `most` differences, which is what keeps a search quick.
-fn difference_within(a: [Size], b: [Size], most: Int) -> Int? {
+fn difference_within(wanted: [Positions], tile: [Size], most: Int) -> Int? {
   var difference = 0
-  for i, position in a {
-    if position != b[i] { difference += 1 }
+  for i, choices in wanted {
+    if (choices >> tile[i]) & 1 == 0 { difference += 1 }
     if difference > most { return none }
   }
 

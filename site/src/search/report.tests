@@ -69,6 +69,13 @@ test "a cell has pixels to blame even if the search left room for its colors unu
   expect (flaw.problem, flaw.culprits) == (:no_palette, [Point { x: 2, y: 2 }])
 }
 
+test "a pixel isn't blamed for using the second entry that has its color" {
+  tile = palette("abc").encode(sketch(["ccbb", "ccbb", "aabb", "aabb"])) else panic("it has them")
+  proposed = Tileset { palettes: [palette("xyx")], tiles: [tile] }
+  fit = Fit(sketch(["xxyy", "xxyy", "xxyy", "xxyx"]), budget(1, 3, 1), proposed)
+  expect flaws.flaws_of(fit).map(flaw => flaw.culprits) == [[Point { x: 3, y: 3 }]]
+}
+
 // How many of a cell's visible pixels each way of drawing these tiles would get wrong. It works out
 // each pixel without the code that's being tested.
 fn misses_by_placement(fit: Fit, cell: Point, tiles: [Tile]) -> List<Int> {
