@@ -1,14 +1,17 @@
 // Decides how each cell of a scene is drawn. The search for good palettes and tiles is elsewhere,
-// and isn't trusted: whatever it proposes, a Fit keeps the limits and misdraws nothing.
+// and isn't trusted: whatever it proposes, a Fit keeps the limits and locks, and misdraws nothing.
 import ./colors { Picture }
+import ./format
 import ./grid { Extent, Flip, Grid, Point, numbers }
 import ./limits { Limits }
+import ./locks { Locks, unlocked }
 import ./sheet { Sheet }
 import ./tileset { Palette, Placement, Tile, Tileset }
 
 pub type Fit {
   pub readonly scene: Picture,
   pub readonly limits: Limits,
+  pub readonly locks: Locks,
   pub readonly tileset: Tileset,
 
   // A cell that has no placement is unfitted.
@@ -16,6 +19,9 @@ pub type Fit {
 }
   // There are never too many palettes, colors in a palette, or tiles.
   claim @tileset.obeys(@limits)
+
+  // Each locked color and tile is unchanged, and at its own number.
+  claim @locks.tileset.obeys(@limits) and format.keeps_locked(@tileset, @locks.tileset)
 
   // Every cell of the scene is either unfitted, or drawn exactly as it was painted.
   claim @cells.width == @limits.columns(@scene.width)
@@ -30,20 +36,35 @@ pub type Fit {
     if cell is none { not @tileset.can_draw(@limits.blocks(@scene).items[i]) }
   }
 
-pub fn Fit.new(scene: Picture, limits: Limits, proposed: Tileset) -> Fit {
-  claim result.scene == scene and result.limits == limits
+  // A cell that the locked tiles and palettes can draw is fitted, and in a locked slot.
+  claim every i, cell in @cells.items {
+    if @locks.tileset.can_draw(@limits.blocks(@scene).items[i]) {
+      cell is some(placement) and placement.slot < @locks.tileset.tiles.size
+    }
+  }
+
+pub fn Fit.new(scene: Picture, limits: Limits, proposed: Tileset, locks: Locks = unlocked) -> Fit {
+  require locks.tileset.obeys(limits)
+  claim result.scene == scene and result.limits == limits and result.locks == locks
 
   // Of a sound proposal, all that's left out is the tiles that come after the last slot.
-  claim if is_sound(proposed, limits) {
+  claim if is_sound(proposed, limits) and format.keeps_locked(proposed, locks.tileset) {
     result.tileset.palettes == proposed.palettes
       and result.tileset.tiles == proposed.tiles[..min(proposed.tiles.size, limits.slots)]
   }
 
-  tileset = within_limits(proposed, limits)
+  allowed = within_limits(proposed, limits)
+  tileset = if allowed.keeps(locks.tileset) { allowed } else { locks.tileset }
   blocks = limits.blocks(scene)
-  views = views_by_extent(tileset.tiles, grid.extents_of(blocks.items))
-  cells = blocks.map(block => place(block, tileset, views[block.extent()]))
-  Fit { scene, limits, tileset, cells }
+  extents = grid.extents_of(blocks.items)
+  locked_views = views_by_extent(locks.tileset.tiles, extents)
+  views = views_by_extent(tileset.tiles, extents)
+  cells = blocks.map(block => {
+    locked = place(block, locks.tileset, locked_views[block.extent()])
+    if locked is none { place(block, tileset, views[block.extent()]) } else { locked }
+  })
+
+  Fit { scene, limits, locks, tileset, cells }
 }
 
 pub spec fn is_sound(proposed: Tileset, limits: Limits) -> Bool {
@@ -173,7 +194,9 @@ pub fn Fit.cells_in_palette(self, palette: Size) -> List<Point> {
 // The palettes, tiles and map, if every cell is fitted.
 pub fn Fit.sheet(self) -> Sheet? {
   claim (result is none) == @cells.items.any(cell => cell is none)
-  claim if result is some(sheet) { sheet.limits == @limits and sheet.rebuild() == @scene }
+  claim if result is some(sheet) {
+    sheet.limits == @limits and sheet.tileset == @tileset and sheet.rebuild() == @scene
+  }
 
   proof @limits.blocks_join_up(@scene)
   var placements = List<Placement>()
@@ -190,4 +213,24 @@ pub fn Fit.sheet(self) -> Sheet? {
 
   prove sheet.blocks() == @limits.blocks(@scene)
   sheet
+}
+
+pub type Lockable = palettes | palettes_and_tiles
+
+// What there is to lock, if every cell is fitted.
+pub fn Fit.locks_for(self, lockable: Lockable) -> Locks? {
+  claim (result is none) == @cells.items.any(cell => cell is none)
+  claim if result is some(found) { found.tileset.obeys(@limits) }
+
+  if @cells.items.any(cell => cell is none) { return none }
+  last_used = @tileset.palettes.find_last_where(palette => not palette.colors().is_empty())
+  palettes = @tileset.palettes.first_items((last_used else -1) + 1)
+  match lockable {
+    :palettes_and_tiles => locks.of(Tileset { ..@tileset, palettes }, @limits)
+    :palettes => {
+      slots = Set.of(@cells.items.filter_map(cell => cell?.slot)).keys().sorted()
+      former_tiles = slots.map(slot => @tileset.tiles[slot])
+      Locks { ..locks.of(Tileset { palettes, tiles: [] }, @limits), former_tiles }
+    }
+  }
 }

@@ -50,3 +50,42 @@ test "where a palette repeats a color, a tile may use any of its entries" {
     none,
   ]
 }
+
+fn game() -> Locks {
+  Locks { tileset: Tileset { palettes: [palette("ba_")], tiles: [corner()] } }
+}
+
+test "a proposal that moves a locked color or tile gives way to the locks alone" {
+  upside_down = corner().flipped(:down)
+  for proposed in [
+    proposal(),
+    Tileset { palettes: [palette("ba_")], tiles: [upside_down, corner()] },
+    Tileset { palettes: [], tiles: [] },
+  ] {
+    expect Fit(scene(), budget(2, 3, 2), proposed, locks: game()).tileset == game().tileset
+  }
+
+  filled = Tileset { palettes: [palette("bac"), palette("cd")], tiles: [corner(), upside_down] }
+  expect Fit(scene(), budget(2, 3, 2), filled, locks: game()).tileset == filled
+}
+
+test "a cell that the locks draw is in a locked slot, even if an earlier palette has another way" {
+  locked = Tileset { palettes: [palette("ba"), palette("ab")], tiles: [corner()] }
+  proposed = Tileset { ..locked, tiles: [corner(), corner().map(position => Size(1 - position))] }
+  fit = Fit(scene(), budget(2, 2, 2), proposed, locks: Locks { tileset: locked })
+  expect fit.cells.items[0] == Placement { slot: 0, palette: 1, flip: :unflipped }
+}
+
+test "a scene that fits can be locked, apart from the empty palettes at the end" {
+  proposed = Tileset {
+    palettes: ["ab_", "___", "cd_", "___"].map(palette),
+    tiles: [corner().map(_ => Size(0)), corner()],
+  }
+
+  fit = Fit(scene(), budget(4, 3, 2), proposed)
+  palettes = ["ab", "__", "cd"].map(palette)
+  expect fit.locks_for(:palettes_and_tiles) == Locks { tileset: Tileset { ..proposed, palettes } }
+  expect fit.locks_for(:palettes)
+    == Locks { tileset: Tileset { palettes, tiles: [] }, former_tiles: [corner()] }
+  expect Fit(scene(), budget(4, 3, 1), proposed).locks_for(each(Lockable.all)) is none
+}

@@ -3,7 +3,7 @@
 import ./colors { Color, Picture }
 import ./grid { Flip }
 import ./sheet { Sheet }
-import ./tileset { Palette, Placement, Tile }
+import ./tileset { Palette, Placement, Tile, Tileset }
 
 pub spec fn letters(flip: Flip) -> Str {
   match flip {
@@ -62,4 +62,18 @@ pub spec fn keeps_limits(sheet: Sheet) -> Bool {
     and every tile in tiles {
       (tile.width, tile.height) == (limits.tile_width, limits.tile_height)
     }
+}
+
+// Each locked color and tile is unchanged, and at its own number.
+pub spec fn keeps_locked(tileset: Tileset, locked: Tileset) -> Bool {
+  locked.palettes.size <= tileset.palettes.size
+    and locked.tiles.size <= tileset.tiles.size
+    and every number, palette in locked.palettes { keeps_colors(tileset.palettes[number], palette) }
+    and every slot, tile in locked.tiles { tileset.tiles[slot] == tile }
+}
+
+pub spec fn keeps_colors(palette: Palette, locked: Palette) -> Bool {
+  every position, entry in locked.entries {
+    entry is none or (position < palette.entries.size and palette.entries[position] == entry)
+  }
 }

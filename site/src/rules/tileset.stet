@@ -41,6 +41,21 @@ pub fn Palette.color(self, index: Size) -> Color? {
   if index < @entries.size { @entries[index] } else { none }
 }
 
+pub fn Palette.resized(self, size: Size) -> Palette {
+  Palette { entries: List.filled_by(size, index => @color(index)) }
+}
+
+// Whether each of the locked palette's colors is where it was. Its empty entries may be filled.
+pub fn Palette.keeps(self, locked: Palette) -> Bool {
+  claim result == format.keeps_colors(self, locked)
+
+  for index, entry in locked.entries {
+    if entry is not none and @color(index) != entry { return false }
+  }
+
+  true
+}
+
 // Every position that has the color.
 pub fn Palette.positions(self, color: Color) -> Positions {
   var found = Positions(0)
@@ -101,6 +116,23 @@ pub fn Tileset.obeys(self, limits: Limits) -> Bool {
     and @palettes.all(palette => palette.entries.size <= limits.colors)
     and @tiles.size <= limits.slots
     and @tiles.all(tile => tile.width == limits.tile_width and tile.height == limits.tile_height)
+}
+
+pub fn Tileset.keeps(self, locked: Tileset) -> Bool {
+  claim result == format.keeps_locked(self, locked)
+
+  if @palettes.size < locked.palettes.size or @tiles.size < locked.tiles.size { return false }
+  for number, palette in locked.palettes {
+    if not @palettes[number].keeps(palette) { return false }
+  }
+
+  @tiles[..locked.tiles.size] == locked.tiles
+}
+
+// Whatever a game's old map drew with the locked palettes and tiles, it still draws with these.
+pub proof fn Tileset.draws_old_maps(self, locked: Tileset, placement: Placement, visible: Extent) {
+  require format.keeps_locked(self, locked)
+  claim if locked.draw(placement, visible) is some(block) { @draw(placement, visible) == block }
 }
 
 // What the console shows for a placement, in a cell of which just so much is visible. It's none if

@@ -1,5 +1,6 @@
 // The export that's on offer, which is always of the scene and the limits as they are now.
 import ../rules/exporting { is_export_of }
+import ../rules/locks { unlocked }
 import ./analysis
 import ./work
 
@@ -8,7 +9,7 @@ pub live text: Text? = current_text()
 
 fn current_text() -> Text? {
   spec project = old work.project
-  claim if result is some(found) { is_export_of(found, project.scene, project.limits) }
+  claim if result is some(found) { is_export_of(found, project.scene, project.limits, unlocked) }
 
   // A scene that has been fitted, with nothing marked, is never refused.
   claim if (old analysis.latest) is some(report)
@@ -27,7 +28,7 @@ pub fn download() {
   claim before Files.from_bytes(_, _, bytes) {
     (old @text) is some(offered)
       and bytes == offered.bytes
-      and is_export_of(offered, project.scene, project.limits)
+      and is_export_of(offered, project.scene, project.limits, unlocked)
   }
 
   claim before Files.download(file) { last Files.from_bytes returned file }
