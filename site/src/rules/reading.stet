@@ -22,17 +22,28 @@ type Reader { lines: List<Line>, position: Size = 0 }
 // The sheet that's read may still break its limits. Sheet.rebuild tests for that.
 pub fn read_sheet(text: Str) -> Sheet fails Unreadable {
   var reader = Reader { lines: lines_of(text) }
-  reader.line("palette-fitter", "“{writing.heading}”", parse_version)
-  (width, height) = reader.line("scene", "a scene of up to {max_side} pixels a side", parse_size)
-  tile_size = reader.line("tile-size", "a tile size from 4 to 32", parse_tile_size)
-  limits = reader.line("limits", "the three limits", words => parse_limits(words, tile_size))
+  reader.heading()
+  (width, height) = reader.scene_size()
+  limits = reader.limits()
   tileset = reader.tileset(limits)
   map = reader.map(limits.columns(width), limits.rows(height))
-  if reader.lines.get(reader.position) is some(extra) {
-    fail Unreadable { line_number: extra.number, expected: "nothing, since the map is complete" }
+  reader.end("nothing, since the map is complete")
+  Sheet { limits, width, height, tileset, map }
+}
+
+// Reads an export that may have no scene and map lines. Its tileset may still break its limits.
+pub fn read_tileset(text: Str) -> (Tileset, Limits) fails Unreadable {
+  var reader = Reader { lines: lines_of(text) }
+  reader.heading()
+  if reader.is_at("scene") { reader.scene_size() }
+  limits = reader.limits()
+  tileset = reader.tileset(limits)
+  while reader.is_at("map") {
+    reader.line("map", "a map row", words => parse_row(words, try Side.of(words.size)))
   }
 
-  Sheet { limits, width, height, tileset, map }
+  reader.end("the next palette, tile or map row")
+  (tileset, limits)
 }
 
 // Leaves out comments and blank lines.
@@ -61,6 +72,25 @@ fn Reader.line<T: Owned>(
   value = take parsed else fail Unreadable { line_number: line.number, expected }
   @position += 1
   value
+}
+
+fn Reader.heading(edit self) fails Unreadable {
+  @line("palette-fitter", "“{writing.heading}”", parse_version)
+}
+
+fn Reader.scene_size(edit self) -> ignorable (Side, Side) fails Unreadable {
+  @line("scene", "a scene of up to {max_side} pixels a side", parse_size)
+}
+
+fn Reader.limits(edit self) -> Limits fails Unreadable {
+  tile_size = @line("tile-size", "a tile size from 4 to 32", parse_tile_size)
+  @line("limits", "the three limits", words => parse_limits(words, tile_size))
+}
+
+fn Reader.end(self, expected: Str) fails Unreadable {
+  if @lines.get(@position) is some(extra) {
+    fail Unreadable { line_number: extra.number, expected }
+  }
 }
 
 fn Reader.tileset(edit self, limits: Limits) -> Tileset fails Unreadable {

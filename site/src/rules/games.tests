@@ -1,0 +1,46 @@
+// A small game's palettes and tiles, and a scene that they can draw.
+import ./colors { Picture }
+import ./limits { Limits }
+import ./locks { Locks }
+import ./reading
+
+pub const game_text = """
+  palette-fitter 1
+  tile-size 4 4
+  limits 3 3 3
+  palette 0 #000000 #ffffff #ff0000
+  palette 1 #0000ff #00ff00 #0000ff
+  tile 0 1111 1001 1001 1111
+  tile 1 0012 0021 0011 0012
+  """
+
+pub const scene_text = """
+  palette-fitter 1
+  scene 8 4
+  tile-size 4 4
+  limits 2 3 2
+  palette 0 #ff0000 #ffffff #000000
+  palette 1 #00ff00 #0000ff
+  tile 0 2210 2201 2211 2210
+  tile 1 1011 0111 0011 1011
+  map 0:0 1:1
+  """
+
+pub fn without_tiles(text: Str) -> Text {
+  text.lines().filter(line => not line.starts_with("tile ")).join("\n")
+}
+
+pub fn locks_in(text: Str) -> (Locks, Limits) {
+  (tileset, limits) = reading.read_tileset(text) catch _ { panic("it can be read") }
+  (locks.of(tileset, limits), limits)
+}
+
+pub fn scene_in(text: Str) -> Picture {
+  sheet = reading.read_sheet(text) catch _ { panic("it can be read") }
+  sheet.rebuild() else panic("it keeps its limits")
+}
+
+// An export's lines of one kind.
+pub fn lines_of(keyword: Str, text: Str) -> List<Text> {
+  text.lines().filter(line => line.starts_with("{keyword} ")).map(line => Text(line))
+}
