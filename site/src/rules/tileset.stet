@@ -41,6 +41,15 @@ pub fn Palette.color(self, index: Size) -> Color? {
   if index < @entries.size { @entries[index] } else { none }
 }
 
+// Puts the colors in the first empty entries, unless it has them. There has to be room.
+pub fn Palette.house(edit self, wanted: [Color]) {
+  for color in wanted {
+    if @has(color) { continue }
+    position = @entries.find(none) else panic("the palette has room")
+    @entries[position] = color
+  }
+}
+
 pub fn Palette.resized(self, size: Size) -> Palette {
   Palette { entries: List.filled_by(size, index => @color(index)) }
 }

@@ -28,14 +28,7 @@ pub fn Lineup.new(take palettes: List<Palette>) -> Lineup {
 
 fn only(number: Int) -> Circle { Circle(1) << number }
 
-// Puts the colors in a palette's spare room, unless it has them. There has to be room.
-pub fn Lineup.house(edit self, number: Int, wanted: [Color]) {
-  for color in wanted {
-    if @palettes[number].has(color) { continue }
-    position = @palettes[number].entries.find(none) else panic("the palette has room")
-    @palettes[number].entries[position] = color
-  }
-}
+pub fn Lineup.house(edit self, number: Int, wanted: [Color]) { @palettes[number].house(wanted) }
 
 // Ties each of `own`, which palette `home` has, to the matching one of `theirs`, which `other` has.
 // If it returns false, only some of them are tied.

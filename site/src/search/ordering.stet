@@ -14,19 +14,31 @@ const ordering_allowance = 600_000
 const patience = 20
 
 // Starts with the groups in any order, and keeps making the moves that save a tile. A move may copy
-// a color into a palette's spare room, but never takes one out.
-pub fn order(groups: [Group], all_families: [Family], limits: Limits) -> List<Palette> {
-  var palettes = groups.map(group => {
-    Palette {
-      entries: List.filled_by(limits.colors, index => group.get(index).map(color => color)),
-    }
-  })
+// a color into a palette's spare room, but never takes one out or moves a locked one.
+pub fn order(
+  groups: [Group],
+  all_families: [Family],
+  limits: Limits,
+  locked: [Palette] = [],
+) -> List<Palette> {
+  var palettes = List<Palette>()
+  for number, group in groups {
+    var palette = (locked.get(number) else Palette { entries: [] }).resized(limits.colors)
+    palette.house(group)
+    palettes.push(palette)
+  }
 
   // A family with many colors says the most about how the palettes should line up.
   shared = all_families
     .filter(family => family.members.size > 1)
     .sorted_by(family => -family.region_count())
-  var search = Search { families: shared, palettes, tile_count: count_tiles(shared, palettes) }
+  var search = Search {
+    families: shared,
+    palettes,
+    locked,
+    tile_count: count_tiles(shared, palettes),
+  }
+
   var idle_rounds = 0
   while idle_rounds < patience {
     before = search.tile_count
@@ -49,6 +61,7 @@ pub fn order(groups: [Group], all_families: [Family], limits: Limits) -> List<Pa
 type Search {
   families: List<Family>,
   palettes: List<Palette>,
+  locked: List<Palette> = [],
   tile_count: Int,
   allowance: Int = ordering_allowance,
   is_stuck: Bool = false,
@@ -78,10 +91,14 @@ fn Search.merge_tiles(edit self, family: Family) {
   @allowance -= family.members.size * @palettes.size
   [dropped, .., kept] = family.indexings(@palettes) else return
   colorings = family.members.flat_map(member => member.colorings)
-  trial = @palettes.map(palette => {
+  var trial = @palettes.map(palette => {
     coloring = colorings.first_where(it => palette.positions_of(it) == dropped) else return palette
     lined_up(palette, coloring, kept) else palette
   })
+
+  for number, locked in @locked {
+    if not trial[number].keeps(locked) { trial[number] = @palettes[number] }
+  }
 
   @allowance -= @families.sum(it => it.members.size) * trial.size
   tile_count = count_tiles(@families, trial)
@@ -101,6 +118,7 @@ fn Search.try_lining_up(edit self, coloring: Coloring, indexing: Indexing) -> Bo
     if @allowance <= 0 { break }
     @allowance -= 1
     moved = lined_up(@palettes[number], coloring, indexing) else continue
+    if @locked.get(number) is some(locked) and not moved.keeps(locked) { continue }
     var trial = copy @palettes
     trial[number] = moved
     @allowance -= @families.sum(family => family.members.size) * trial.size

@@ -64,3 +64,10 @@ test "lining up keeps every color, and needs room for the new ones" {
   expect lined_up(palette("ab_"), inks("cb"), [0, 2]) == palette("cab")
   expect lined_up(palette("ab"), inks("c"), [0]) is none
 }
+
+test "a locked palette stays as it is, and the other is lined up with it" {
+  limits = budget(2, 3, 9)
+  all_families = families.families_of(limits.blocks(recolored_pair()).items)
+  expect order(["bac", "zxy"].map(inks), all_families, limits, [palette("b_c")])
+    == ["bac", "yxz"].map(palette)
+}

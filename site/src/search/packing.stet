@@ -2,9 +2,11 @@
 // search has a fixed allowance of work, and gives the same answer on every machine.
 import ../rules/colors { Color, Picture }
 import ../rules/limits { Limits }
+import ../rules/tileset { Palette }
 import ./swapping
 
-// Different colors, in no order that matters yet.
+// Different colors, in no order that matters yet. A locked palette's own come first, and one that
+// it repeats is there each time, since it takes that much room.
 pub type Group = List<Color>
 
 // An allowance counts how often a color is looked for in a group.
@@ -14,15 +16,17 @@ const total_regrouping_allowance = 3_000_000
 
 // Returns a group for each palette, of which some may be empty. If the blocks don't all fit, it
 // gives up on those that would take the fewest pixels to repaint.
-pub fn pack(blocks: [Picture], limits: Limits) -> List<Group> {
-  worth = worth_of_needs(blocks, limits)
+pub fn pack(blocks: [Picture], limits: Limits, locked: [Palette] = []) -> List<Group> {
+  start = List.filled_by(limits.palettes, number => locked.get(number)?.colors() else [])
+  var worth = worth_of_needs(blocks, limits)
+  worth.retain((need, _) => start.any(group => has_room(need, group, limits.colors)))
   needs = worth.keys().sorted_by(need => -worth[need])
   var allowance = first_search_allowance
-  if pack_all(needs, limits, edit allowance) is some(packed) { return packed }
+  if pack_all(needs, start, limits, edit allowance) is some(packed) { return packed }
 
-  var groups = pack_most(needs, limits)
+  var groups = pack_most(needs, start, limits)
   fill_spare_room(edit groups, needs, limits)
-  var improved = swapping.improve(groups, worth, limits.colors) else return groups
+  var improved = swapping.improve(groups, worth, limits.colors, start) else return groups
   fill_spare_room(edit improved, needs, limits)
   improved
 }
@@ -40,21 +44,21 @@ fn worth_of_needs(blocks: [Picture], limits: Limits) -> Map<Group, Int> {
   worth
 }
 
-fn pack_all(needs: [Group], limits: Limits, edit allowance: Int) -> List<Group>? {
+fn pack_all(needs: [Group], start: [Group], limits: Limits, edit allowance: Int) -> List<Group>? {
   allowance -= needs.sum(need => need.size)
   if Set.of(needs.flatten()).size > limits.palettes * limits.colors { return none }
-  search(List.filled(limits.palettes, Group()), needs, limits.colors, edit allowance)
+  search(start, needs, limits.colors, edit allowance)
 }
 
 // Takes the needs in order, and keeps each one that can be fitted beside those already kept.
-fn pack_most(needs: [Group], limits: Limits) -> List<Group> {
-  var groups = List.filled(limits.palettes, Group()), kept = List<Group>()
+fn pack_most(needs: [Group], start: [Group], limits: Limits) -> List<Group> {
+  var groups = start.list(), kept = List<Group>()
   var total_allowance = total_regrouping_allowance
   for need in needs {
     kept.push(need)
     if homes_for(need, groups, limits.colors).first() is some(home) {
       add_to(edit groups[home.number], need)
-    } else if regroup(kept, limits, edit total_allowance) is some(regrouped) {
+    } else if regroup(kept, start, limits, edit total_allowance) is some(regrouped) {
       groups = regrouped
     } else {
       kept.pop()
@@ -73,10 +77,15 @@ fn fill_spare_room(edit groups: List<Group>, needs: [Group], limits: Limits) {
   }
 }
 
-fn regroup(needs: [Group], limits: Limits, edit total_allowance: Int) -> List<Group>? {
+fn regroup(
+  needs: [Group],
+  start: [Group],
+  limits: Limits,
+  edit total_allowance: Int,
+) -> List<Group>? {
   if total_allowance <= 0 { return none }
   var allowance = regrouping_allowance
-  groups = pack_all(needs, limits, edit allowance)
+  groups = pack_all(needs, start, limits, edit allowance)
   total_allowance -= regrouping_allowance - allowance
   groups
 }
@@ -125,6 +134,10 @@ fn homes_for(need: Group, groups: [Group], capacity: Int) -> List<Home> {
 }
 
 pub fn missing(need: Group, group: Group) -> Int { need.count(color => not group.has(color)) }
+
+pub fn has_room(need: Group, group: Group, capacity: Int) -> Bool {
+  group.size + missing(need, group) <= capacity
+}
 
 pub fn add_to(edit group: Group, need: Group) {
   for color in need { group.push_unique(color) }

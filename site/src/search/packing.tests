@@ -2,7 +2,7 @@ import random
 import ../rules/grid { Grid }
 import ../rules/presets { Preset }
 import ../rules/screens { Screen, television }
-import ../rules/sketches { budget, inks }
+import ../rules/sketches { budget, inks, palette }
 
 // A block in which the colors take turns.
 fn block_of(used: [Color]) -> Picture {
@@ -99,4 +99,11 @@ test "stray pixels on such a screen cost no more cells than they're in" {
 
     expect refused(scene, screen.limits) <= strays
   }
+}
+
+test "new colors go in the room that locked palettes leave, and a repeated color takes room" {
+  blocks = ["ac", "xz", "bq"].map(letters => block_of(inks(letters)))
+  locked = ["a_b", "xyx"].map(palette)
+  expect pack(blocks[..2], budget(3, 3, 9), locked) == ["abc", "xyx", "xz"].map(inks)
+  expect pack(blocks, budget(2, 3, 9), locked) == ["abc", "xyx"].map(inks)
 }

@@ -11,9 +11,14 @@ const most_allowance = 4_000_000
 const allowance_for_pair_of_needs = 300
 
 // Gives groups that meet needs of a greater total worth, or none if it finds no such groups. They
-// have only the colors that those needs use.
-pub fn improve(groups: [Group], worth: Map<Group, Int>, capacity: Int) -> List<Group>? {
-  var search = Search(groups, worth, capacity)
+// have only the colors that those needs use, after the locked ones that each starts with.
+pub fn improve(
+  groups: [Group],
+  worth: Map<Group, Int>,
+  capacity: Int,
+  locked: [Group],
+) -> List<Group>? {
+  var search = Search(groups, worth, capacity, locked)
   var best: List<Group>? = none, least_lost = search.lost
   while search.lost > 0 and search.allowance > 0 {
     search.allowance -= search.needs.size
@@ -27,7 +32,7 @@ pub fn improve(groups: [Group], worth: Map<Group, Int>, capacity: Int) -> List<G
     }
   }
 
-  best.map(found => without_spare_colors(found, worth.keys()))
+  best.map(found => without_spare_colors(found, worth.keys(), locked))
 }
 
 data Need {
@@ -42,6 +47,7 @@ data Need {
 
 type Search {
   groups: List<Group>,
+  locked: List<Group>,
   capacity: Int,
   needs: List<Need>,
 
@@ -56,11 +62,17 @@ type Search {
   dice: Rng = random.new(1),
 }
 
-fn Search.new(groups: [Group], worths: Map<Group, Int>, capacity: Int) -> Search {
+fn Search.new(groups: [Group], worths: Map<Group, Int>, capacity: Int, locked: [Group]) -> Search {
   var needs = List<Need>(), users = Map<Color, List<Int>>()
   for wanted, worth in worths {
     for color in wanted { users.get_or_insert(color, []).push(needs.size) }
-    lacks = groups.map(group => packing.missing(wanted, group))
+    var lacks = groups.map(group => packing.missing(wanted, group))
+
+    // However little it lacks, a group whose locked colors leave no room is never the nearest.
+    for home, group in locked {
+      if not packing.has_room(wanted, group, capacity) { lacks[home] += capacity }
+    }
+
     var need = Need { colors: wanted, worth, lacks, shortfall: 0, nearest_count: 0 }
     need.recount()
     needs.push(need)
@@ -68,7 +80,7 @@ fn Search.new(groups: [Group], worths: Map<Group, Int>, capacity: Int) -> Search
 
   lost = needs.sum(need => need.lost())
   allowance = min(most_allowance, allowance_for_pair_of_needs * needs.size * needs.size)
-  Search { groups, capacity, needs, users, lost, allowance }
+  Search { groups, locked, capacity, needs, users, lost, allowance }
 }
 
 fn Need.recount(edit self) {
@@ -85,13 +97,18 @@ fn Need.lost(self) -> Int {
 // It's judged by the total shortfall, so a swap that only brings a need nearer counts too.
 fn Search.try_swap(edit self, number: Int) {
   home = @choose_home(number)
+  if not packing.has_room(@needs[number].colors, @locked[home], @capacity) {
+    @allowance -= 1
+    return
+  }
+
   lacking = @needs[number].colors.filter(color => not @groups[home].has(color))
   added = lacking[@dice.below(lacking.size)]
   gain = @put(home, added)
   if @groups[home].size <= @capacity { return }
 
   // The new color is last, and of the others the one that has been there longest loses a tie.
-  others = @groups[home][..@capacity]
+  others = @groups[home][@locked[home].size..@capacity]
   @allowance -= others.sum(color => @users[color].size)
   removed = others.min_by(color => @reliance(home, color)) else panic("a palette has room")
   is_kept = @takes_setback(@reliance(home, removed) - gain)
@@ -143,8 +160,8 @@ fn Search.change_lacks(edit self, home: Int, color: Color, change: Int) {
   }
 }
 
-fn without_spare_colors(groups: [Group], needs: [Group]) -> List<Group> {
-  var used = List.filled(groups.size, Group())
+fn without_spare_colors(groups: [Group], needs: [Group], locked: [Group]) -> List<Group> {
+  var used = locked.list()
   for need in needs {
     home = groups.find_where(group => packing.missing(need, group) == 0) else continue
     packing.add_to(edit used[home], need)
