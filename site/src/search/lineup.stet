@@ -8,23 +8,34 @@ import ../rules/tileset { Palette }
 const most_detours = 16
 
 // A set of palettes, with a bit for each.
-type Circle = u16
+type Circle = u32
 
 pub type Lineup {
   pub readonly palettes: List<Palette>,
 
-  // For each palette and position, the palettes whose colors there are tied together.
+  // For each palette and position, the palettes whose colors there are tied together. After them
+  // comes a row for the ruler, which is like a palette that never moves. To be pinned is to be tied
+  // to it.
   circles: List<List<Circle>>,
 }
 
-// Nothing is tied yet.
-pub fn Lineup.new(take palettes: List<Palette>) -> Lineup {
-  circles = List.filled_by(
-    palettes.size,
-    number => List.filled(palettes[number].entries.size, only(number)),
-  )
-  Lineup { palettes, circles }
+data Entry { palette: Int, position: Int }
+
+// Nothing is tied yet, but each locked color is pinned. The palettes have to keep those.
+pub fn Lineup.new(take palettes: List<Palette>, locked: [Palette] = []) -> Lineup {
+  size = palettes[0].entries.size
+  circles = List.filled_by(palettes.size + 1, number => List.filled(size, only(number)))
+  var lineup = Lineup { palettes, circles }
+  for number, palette in locked {
+    for position, entry in palette.entries {
+      if entry is not none { lineup.join(number, lineup.ruler(), position) }
+    }
+  }
+
+  lineup
 }
+
+fn Lineup.ruler(self) -> Int { @palettes.size }
 
 fn only(number: Int) -> Circle { Circle(1) << number }
 
@@ -41,46 +52,46 @@ pub fn Lineup.tie(
   edit dice: Rng,
 ) -> Bool {
   for region, color in own {
-    if not @tie_pair(home, color, other, theirs[region], edit dice) { return false }
+    first = Entry { palette: home, position: @position(home, color) }
+    second = Entry { palette: other, position: @position(other, theirs[region]) }
+    if not @tie_entries(first, second, edit dice) { return false }
   }
 
   true
 }
 
-fn Lineup.tie_pair(
-  edit self,
-  home: Int,
-  color: Color,
-  other: Int,
-  partner: Color,
-  edit dice: Rng,
-) -> Bool {
+fn Lineup.tie_entries(edit self, first: Entry, second: Entry, edit dice: Rng) -> Bool {
+  var ends = [first, second]
   for _ in 0..=most_detours {
-    (from, to) = (@position(home, color), @position(other, partner))
-    (own, theirs) = (@circles[home][from], @circles[other][to])
+    (from, to) = (ends[0].position, ends[1].position)
+    (own, theirs) = (@circles[first.palette][from], @circles[second.palette][to])
     if from != to {
       // One palette can't have two colors at one position.
       if own & theirs != 0 { return false }
-      moving = @dragged(home, from, to)
+      moving = @dragged(first.palette, from, to)
       if moving & theirs != 0 {
         // The swap would move the partner away too. From a third position, it may not.
-        aside = dice.below(@circles[home].size)
-        (number, position) = if dice.below(2) == 0 { (home, from) } else { (other, to) }
-        @swap(@dragged(number, position, aside), position, aside)
+        aside = dice.below(@circles[first.palette].size)
+        Entry { palette, position } = copy ends[dice.below(2)]
+        @swap(@dragged(palette, position, aside), position, aside, edit ends)
         continue
       }
 
-      @swap(moving, from, to)
+      @swap(moving, from, to, edit ends)
     }
 
-    for number in 0..@circles.size {
-      if (own | theirs) & only(number) != 0 { @circles[number][to] = own | theirs }
-    }
-
+    @join(first.palette, second.palette, ends[0].position)
     return true
   }
 
   false
+}
+
+fn Lineup.join(edit self, first: Int, second: Int, position: Int) {
+  both = @circles[first][position] | @circles[second][position]
+  for number in 0..@circles.size {
+    if both & only(number) != 0 { @circles[number][position] = both }
+  }
 }
 
 pub fn Lineup.position(self, number: Int, color: Color) -> Int {
@@ -100,10 +111,19 @@ fn Lineup.dragged(self, first: Int, a: Int, b: Int) -> Circle {
   }
 }
 
-fn Lineup.swap(edit self, moving: Circle, a: Int, b: Int) {
+// If that would move the ruler, all the others swap instead, which lines them up just the same.
+// Each of `followed` goes on pointing at its color.
+fn Lineup.swap(edit self, circle: Circle, a: Int, b: Int, edit followed: [Entry]) {
+  moving = if circle & only(@ruler()) == 0 { circle } else { ~circle }
   for number in 0..@palettes.size {
     if moving & only(number) == 0 { continue }
     @palettes[number].entries.swap(a, b)
     @circles[number].swap(a, b)
+  }
+
+  for edit entry in followed {
+    if moving & only(entry.palette) != 0 and (entry.position == a or entry.position == b) {
+      entry.position = a + b - entry.position
+    }
   }
 }

@@ -25,7 +25,8 @@ test "two colors of one palette are never tied together, even by way of another'
 
 test "every tie that was made still holds, and no color is lost" (seed: u8) {
   start = ["abcd", "efg_", "aehi", "jk__", "bflm"].map(palette)
-  var lineup = Lineup(start), dice = random.new(seed), ties = List<List<(Int, Color)>>()
+  locked = each(List<Palette>(), ["ab__", "__g_", "_e_i"].map(palette))
+  var lineup = Lineup(start, locked), dice = random.new(seed), ties = List<List<(Int, Color)>>()
   for _ in 0..12 {
     ends = dice.sample([0, 1, 2, 3, 4], 2).map(number => {
       (number, start[number].colors()[dice.below(start[number].colors().size)])
@@ -38,5 +39,14 @@ test "every tie that was made still holds, and no color is lost" (seed: u8) {
   }
 
   expect not ties.is_empty()
+  for number, kept in locked { expect lineup.palettes[number].keeps(kept) }
   expect lineup.palettes.map(it => it.colors().sorted()) == start.map(it => it.colors().sorted())
+}
+
+test "a locked color never moves, and what's tied to it comes to it" {
+  var lineup = Lineup(["abc", "def", "ghi"].map(palette), ["a__", "_e_"].map(palette))
+  expect not lineup.tie_letters(0, "a", 1, "e")
+  expect lineup.tie_letters(0, "a", 2, "i") and lineup.tie_letters(1, "e", 2, "g")
+  expect lineup.palettes[0].color(0) == Color('a') and lineup.palettes[1].color(1) == Color('e')
+  expect lineup.palettes[2] == palette("igh")
 }

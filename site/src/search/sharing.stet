@@ -5,6 +5,7 @@ import random { Rng }
 import ../rules/colors { Picture }
 import ../rules/grid { Flip }
 import ../rules/limits { Limits }
+import ../rules/locks { Locks, unlocked }
 import ../rules/tileset { Palette, Tile, Tileset }
 import ./families { Coloring, Shape }
 import ./lineup { Lineup }
@@ -29,6 +30,7 @@ data Seat { palette: Int, model: Int? = none }
 data Seating { lineup: Lineup, seats: List<Seat?> }
 
 type Search {
+  locked: List<Palette>,
   pieces: List<Piece>,
   models: List<List<Model>>,
   allowance: Int = sharing_allowance,
@@ -39,14 +41,19 @@ type Search {
 
 // The result has a palette for each block that had one, and for any other that there's room for. It
 // has tiles for the whole ones. The blocks have to start with the largest.
-pub fn share(blocks: [Picture], palettes: [Palette], limits: Limits) -> Tileset {
+pub fn share(
+  blocks: [Picture],
+  palettes: [Palette],
+  limits: Limits,
+  locks: Locks = unlocked,
+) -> Tileset {
   var housed = List<Picture>(), homeless = List<Picture>()
   for block in blocks {
     has_palette = palettes.any(palette => palette.has_all(block.items))
     if has_palette { housed.push(block) } else { homeless.push(block) }
   }
 
-  var search = Search(housed, limits)
+  var search = Search(housed, limits, locks.tileset)
   seating = search.run(palettes)
   var tiles = search.tiles(seating)
   var lineup = Lineup(search.palettes_for(grid.numbers(search.pieces.size), seating))
@@ -64,7 +71,7 @@ pub fn share(blocks: [Picture], palettes: [Palette], limits: Limits) -> Tileset 
 }
 
 fn Search.run(edit self, palettes: [Palette]) -> Seating {
-  empty = Seating { lineup: Lineup(palettes), seats: List.filled(@pieces.size, none) }
+  empty = Seating { lineup: Lineup(palettes, @locked), seats: List.filled(@pieces.size, none) }
   order = @in_order(grid.numbers(@pieces.size))
   var seating = @seat_all(empty, order, order.size) else panic("each piece has a palette")
   var idle_rounds = 0
@@ -79,7 +86,7 @@ fn Search.run(edit self, palettes: [Palette]) -> Seating {
   seating
 }
 
-fn Search.new(blocks: [Picture], limits: Limits) -> Search {
+fn Search.new(blocks: [Picture], limits: Limits, locked: Tileset) -> Search {
   extents = grid.extents_of(blocks)
   var pieces = List<Piece>(), found = Map<Shape, Map<Coloring, Int>>()
   for block in blocks {
@@ -102,7 +109,7 @@ fn Search.new(blocks: [Picture], limits: Limits) -> Search {
 
   models =
     found.map((_, colorings) => colorings.map((coloring, piece) => Model { piece, coloring }))
-  Search { pieces, models }
+  Search { locked: locked.palettes, pieces, models }
 }
 
 fn Seating.is_owner(self, piece: Int) -> Bool { @seats[piece] is some(Seat { model: none, .. }) }
@@ -157,7 +164,7 @@ fn Search.reseat(edit self, seating: Seating, first: Int) -> Seating? {
   // Half the time their colors go too, which leaves room to group them in another way.
   housed = if @dice.below(2) == 0 { numbers } else { kept }
   var next = Seating {
-    lineup: Lineup(@palettes_for(housed, seating)),
+    lineup: Lineup(@palettes_for(housed, seating), @locked),
     seats: List.filled(numbers.size, none),
   }
 
@@ -176,10 +183,14 @@ fn Search.reseat(edit self, seating: Seating, first: Int) -> Seating? {
   @seat_all(next, order.sorted_by(number => owners[number] != first), seating.tile_count())
 }
 
-// The palettes with only the colors that these pieces use, each where it is.
+// The palettes with only the locked colors and those that these pieces use, each where it is.
 fn Search.palettes_for(self, numbers: [Int], seating: Seating) -> List<Palette> {
   var palettes = seating.lineup.palettes
   for edit palette in palettes { palette.entries.fill(none) }
+  for number, locked in @locked {
+    palettes[number] = locked.resized(palettes[number].entries.size)
+  }
+
   for number in numbers {
     home = seating.seat_of(number).palette
     for color in @pieces[number].coloring {

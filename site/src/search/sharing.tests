@@ -24,3 +24,11 @@ test "the result draws every block, even where few of them can be merged" (seed:
   shared = share(limits.blocks(scene).items, [all_colors, all_colors], limits)
   expect Fit(scene, limits, shared).sheet()?.rebuild() == scene
 }
+
+test "a new palette is lined up with a locked one, whose unused colors stay" {
+  scene = sketch(["abbb cddd", "bbbb dddd", "bbbb dddd", "bbbb dddd"])
+  limits = budget(2, 3, 1)
+  game = Locks { tileset: Tileset { palettes: [palette("bqa")], tiles: [] } }
+  shared = share(limits.blocks(scene).items, ["bqa", "cd_"].map(palette), limits, game)
+  expect shared.palettes == ["bqa", "d_c"].map(palette) and shared.tiles.size == 1
+}
