@@ -88,6 +88,13 @@ fn within_limits(proposed: Tileset, limits: Limits) -> Tileset {
   }
 }
 
+pub fn left_undrawn(blocks: [Picture], tileset: Tileset) -> List<Picture> {
+  claim every block in result { blocks.has(block) and not tileset.can_draw(block) }
+
+  views = views_by_extent(tileset.tiles, grid.extents_of(blocks))
+  blocks.filter(block => place(block, tileset, views[block.extent()]) is none)
+}
+
 type Views = Map<Tile, (Size, Flip)>
 
 fn views_by_extent(tiles: [Tile], extents: [Extent]) -> Map<Extent, Views> {

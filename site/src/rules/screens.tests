@@ -4,6 +4,7 @@ import ./colors { Color, Picture }
 import ./grid { Flip, Grid, Side }
 import ./limits { Limits }
 import ./presets { Preset }
+import ./tileset { Palette, Tileset }
 
 // The palettes take their colors from a stock of `stock_size`, so a small stock makes them overlap.
 // With no stock they have no color in common, but with a backdrop they all start with the same one.
@@ -19,6 +20,9 @@ pub data Screen {
   has_backdrop: Bool = false,
   keeps_palettes: Bool = false,
   palette_counts: List<Size> = [],
+
+  // Whether each palette has one of its colors in two entries.
+  repeats_a_color: Bool = false,
 }
 
 // A handheld's whole screen, whose palettes have many colors in common.
@@ -59,7 +63,9 @@ pub fn recolored(preset: Preset) -> Screen {
 }
 
 // Fills every palette and slot at random, and gives each cell a tile, a flip and a palette.
-pub fn Screen.draw(self, seed: Int) -> Picture {
+pub fn Screen.draw(self, seed: Int) -> Picture { @draw_with_tileset(seed).0 }
+
+pub fn Screen.draw_with_tileset(self, seed: Int) -> (Picture, Tileset) {
   var rng = random.new(seed), tiles = List<Grid<Int>>()
   palettes = @random_palettes(edit rng)
   for _ in 0..@limits.slots { tiles.push(@random_tile(edit rng)) }
@@ -77,7 +83,12 @@ pub fn Screen.draw(self, seed: Int) -> Picture {
     }
   }
 
-  scene
+  tileset = Tileset {
+    palettes: palettes.map(row => Palette { entries: row.map(color => some(color)) }),
+    tiles: tiles.map(tile => tile.map(position => Size(position))),
+  }
+
+  (scene, tileset)
 }
 
 fn Screen.random_palettes(self, edit rng: Rng) -> List<List<Color>> {
@@ -88,6 +99,11 @@ fn Screen.random_palettes(self, edit rng: Rng) -> List<List<Color>> {
   for _ in 0..@limits.palettes {
     rng.shuffle(edit stock[first..])
     palettes.push(stock[..@limits.colors])
+    if @repeats_a_color {
+      [from, to] = rng.sample(grid.numbers(@limits.colors), 2) else panic("there are two")
+      palettes[palettes.size - 1][to] = stock[from]
+    }
+
     if @stock_size is none { stock.remove_range(first, @limits.colors) }
   }
 

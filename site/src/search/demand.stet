@@ -6,8 +6,9 @@ import ../rules/tileset { Palette, Tile, Tileset }
 // A tile that the scene needs, with the first of the blocks that it draws, and their total weight.
 pub data Wanted { tile: Tile, example: Picture, weight: Int = 0 }
 
-// Leaves out each tile whose blocks the other tiles can all draw, starting from the last.
-pub fn wanted(tileset: Tileset, blocks: Map<Picture, Int>) -> List<Wanted> {
+// Leaves out each tile whose blocks the other tiles can all draw, starting from the last. The locked
+// tiles come first. They cost nothing, so they're always there to draw with, and aren't listed.
+pub fn wanted(tileset: Tileset, blocks: Map<Picture, Int>, locked_count: Int = 0) -> List<Wanted> {
   var choices = slots_that_draw(blocks.keys(), tileset)
   var drawn = List.filled(tileset.tiles.size, List<Int>())
   for number, slots in choices {
@@ -15,13 +16,14 @@ pub fn wanted(tileset: Tileset, blocks: Map<Picture, Int>) -> List<Wanted> {
   }
 
   for slot, numbers in reverse drawn {
-    if numbers.any(number => choices[number].size == 1) { continue }
+    if slot < locked_count or numbers.any(number => choices[number].size == 1) { continue }
     for number in numbers { choices[number].swap_remove(slot) }
   }
 
   var found = Map<Int, Wanted>()
   for number, slots in choices {
     slot = slots.keys().min() else continue
+    if slot < locked_count { continue }
     edit entry = found.get_or_insert_by(slot, () => {
       Wanted { tile: tileset.tiles[slot], example: blocks.key_at(number) }
     })

@@ -1,6 +1,8 @@
 // The whole search, from a painted scene to the palettes and tiles that are proposed for it.
 import ../rules/colors { Picture }
+import ../rules/fit
 import ../rules/limits { Limits }
+import ../rules/locks { Locks, unlocked }
 import ../rules/tileset { Palette, Tileset }
 import ./demand { Wanted }
 import ./edges
@@ -10,13 +12,20 @@ import ./packing { Group }
 import ./ranking
 import ./sharing
 
-// Has every tile that the scene needs, even if there are too few slots. Those that come last are
-// the ones to go without.
-pub fn plan(scene: Picture, limits: Limits) -> Tileset {
-  blocks = limits.blocks(scene)
-  groups = packing.pack(blocks.items, limits)
-  (palettes, wanted) = merge(weigh(blocks.items), groups, limits)
-  Tileset { palettes, tiles: ranking.rank(wanted, palettes, limits) }
+// Has every tile that the scene needs, after the locked ones, even if there are too few slots. Those
+// that come last are the ones to go without.
+pub fn plan(scene: Picture, limits: Limits, locks: Locks = unlocked) -> Tileset {
+  claim result.tiles.size >= locks.tileset.tiles.size
+
+  // The search never hears of a cell that the locks can draw, so that can't cost a slot.
+  locked = locks.tileset
+  blocks = fit.left_undrawn(limits.blocks(scene).items, locked)
+  groups = packing.pack(blocks, limits, locked.palettes)
+  (palettes, wanted) = merge(weigh(blocks), groups, limits, locks)
+  Tileset {
+    palettes: worth_listing(palettes, blocks, locks),
+    tiles: locked.tiles + ranking.rank(wanted, palettes, limits, locked.tiles),
+  }
 }
 
 // The second search goes on from the first one's palettes, and is only taken if it saves a tile.
@@ -24,19 +33,39 @@ fn merge(
   blocks: Map<Picture, Int>,
   groups: [Group],
   limits: Limits,
+  locks: Locks,
 ) -> (List<Palette>, List<Wanted>) {
   housed =
     blocks.keys().filter(block => groups.any(group => block.items.all(color => group.has(color))))
   all_families =
     families.families_of(housed.filter(block => block.extent() == limits.tile_extent()))
-  palettes = ordering.order(groups, all_families, limits)
-  tiles = all_families.flat_map(family => family.tiles(palettes))
-  wanted = demand.wanted(edges.complete(Tileset { palettes, tiles }, blocks.keys(), limits), blocks)
-  if wanted.size == all_families.size { return (palettes, wanted) }
+  palettes = ordering.order(groups, all_families, limits, locks.tileset.palettes)
+  former = locks.former_tiles.filter(tile => tile.extent() == limits.tile_extent())
+  tiles = former + all_families.flat_map(family => family.tiles(palettes))
+  wanted = new_tiles(Tileset { palettes, tiles }, blocks, limits, locks)
+  if wanted.size == all_families.size and locks.is_empty() { return (palettes, wanted) }
 
-  shared = sharing.share(blocks.keys(), palettes, limits)
-  fewer = demand.wanted(edges.complete(shared, blocks.keys(), limits), blocks)
+  shared = sharing.share(blocks.keys(), palettes, limits, locks)
+  fewer = new_tiles(shared, blocks, limits, locks)
   if fewer.size < wanted.size { (shared.palettes, fewer) } else { (palettes, wanted) }
+}
+
+// What the blocks need besides the locked tiles, going by those that a search has found.
+fn new_tiles(found: Tileset, blocks: Map<Picture, Int>, limits: Limits, locks: Locks) -> List<Wanted> {
+  locked = locks.tileset.tiles
+  all = edges.complete(Tileset { ..found, tiles: locked + found.tiles }, blocks.keys(), limits)
+  demand.wanted(all, blocks, locked_count: locked.size)
+}
+
+// An empty palette is no addition to a game's own. But while some block has no palette, it's a place
+// for that block's remedy.
+fn worth_listing(palettes: [Palette], blocks: [Picture], locks: Locks) -> List<Palette> {
+  if locks.is_empty() or blocks.any(block => not palettes.any(it => it.has_all(block.items))) {
+    return palettes
+  }
+
+  locked_count = locks.tileset.palettes.size
+  palettes[..locked_count].list() + palettes[locked_count..].filter(it => not it.colors().is_empty())
 }
 
 // A block weighs one for each cell that has it. The largest come first.

@@ -5,15 +5,16 @@ import ../rules/tileset { Palette, Tile }
 import ./demand { Wanted }
 import ./likeness { Gallery, Likeness }
 
-// Puts the tiles in order for the slots, with the weightiest first. If there are too many, those at
-// the end are the ones that would take the fewest pixels to repaint as one of the others.
-pub fn rank(wanted: [Wanted], palettes: [Palette], limits: Limits) -> List<Tile> {
+// Puts the new tiles in order for the slots, with the weightiest first. If there are too many, those
+// at the end are the ones that would take the fewest pixels to repaint as another or a locked one.
+pub fn rank(wanted: [Wanted], palettes: [Palette], limits: Limits, locked: [Tile]) -> List<Tile> {
   by_weight = wanted.sorted_by(it => -it.weight)
   tiles = by_weight.map(it => it.tile)
-  if tiles.size <= limits.slots { return tiles }
+  room = limits.slots - locked.size
+  if tiles.size <= room or room == 0 { return tiles }
 
   // Beyond a quarter of their pixels, two tiles aren't alike, and it doesn't matter by how much.
-  gallery = Gallery(tiles, grid.extents_of(wanted.map(it => it.example)))
+  gallery = Gallery(tiles + locked, grid.extents_of(wanted.map(it => it.example)))
   slots = grid.numbers(tiles.size)
   neighbors = slots.map(slot => {
     gallery.nearest(by_weight[slot].example, palettes, limits.tile_area() / 4, except: Size(slot))
@@ -24,7 +25,7 @@ pub fn rank(wanted: [Wanted], palettes: [Palette], limits: Limits) -> List<Tile>
     (by_weight[slot].weight * pixel_count, -slot)
   })
 
-  losers = choose_losers(cheapest_first, neighbors, tiles.size - limits.slots)
+  losers = choose_losers(cheapest_first, neighbors, tiles.size - room)
   slots.sorted_by(slot => losers.has(slot)).map(slot => tiles[slot])
 }
 

@@ -2,6 +2,7 @@
 // it comes up with, a Suggestion has true figures and does what it's offered for.
 import ../rules/grid { Point }
 import ../rules/limits { Limits }
+import ../rules/locks { Locks }
 import ../rules/project { Project }
 import ../rules/repaint { Repaint }
 import ./report { Figures, Report }
@@ -12,6 +13,7 @@ pub type Suggestion {
   pub readonly purpose: Purpose,
   pub readonly repaint: Repaint,
   pub readonly limits: Limits,
+  pub readonly locks: Locks,
 
   // The cells that it changes.
   pub readonly cells: List<Point>,
@@ -21,8 +23,8 @@ pub type Suggestion {
   pub readonly after: Figures,
 }
   // Its figures are those that fitting each of its two scenes afresh would give.
-  claim @before.are_of(@repaint.before, @limits)
-  claim @after.are_of(@repaint.after, @limits)
+  claim @before.are_of(@repaint.before, @limits, @locks)
+  claim @after.are_of(@repaint.after, @limits, @locks)
 
   claim @repaint.pixel_count() > 0
   claim @cells
@@ -51,11 +53,12 @@ pub fn Suggestion.is_for(self, project: Project) -> Bool {
 
 // The repaint from one report's scene to the other's, or none if that doesn't serve the purpose.
 pub fn between(before: Report, after: Report, purpose: Purpose) -> Suggestion? {
-  require after.fit.limits == before.fit.limits
+  require after.fit.limits == before.fit.limits and after.fit.locks == before.fit.locks
   claim (result is not none) == helps(purpose, before.figures(), after.figures())
   claim if result is some(found) {
     found.purpose == purpose
       and found.limits == before.fit.limits
+      and found.locks == before.fit.locks
       and found.repaint.before == before.fit.scene
       and found.repaint.after == after.fit.scene
   }
@@ -74,7 +77,7 @@ pub fn between(before: Report, after: Report, purpose: Purpose) -> Suggestion? {
 
   (repaint, limits) = (Repaint(before.fit.scene, after.fit.scene), before.fit.limits)
   cells = Set.of(repaint.changed.map(i => limits.cell_of(repaint.before.point_of(i)))).keys()
-  Suggestion { purpose, repaint, limits, cells, before: now, after: then }
+  Suggestion { purpose, repaint, limits, locks: before.fit.locks, cells, before: now, after: then }
 }
 
 fn helps(purpose: Purpose, before: Figures, after: Figures) -> Bool {

@@ -28,7 +28,7 @@ pub fn small_repaints(report: Report) -> List<Suggestion> {
 pub fn full_repaint(report: Report) -> Suggestion? {
   (scene, limits) = (report.fit.scene, report.fit.limits)
   var latest = if photos.is_photo(scene) {
-    Report(photos.reduce_colors(scene, limits), limits)
+    Report(photos.reduce_colors(scene, limits), limits, report.fit.locks)
   } else {
     copy report
   }
@@ -97,5 +97,5 @@ fn patched(report: Report, patches: [(Point, Picture)]) -> Report {
     scene.paste(block, corner.x, corner.y)
   }
 
-  Report(scene, report.fit.limits)
+  Report(scene, report.fit.limits, report.fit.locks)
 }

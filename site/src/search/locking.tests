@@ -1,0 +1,96 @@
+// Fitting scenes around a game's own palettes and tiles.
+import ../rules/colors { Color, Picture }
+import ../rules/exporting
+import ../rules/fit { Lockable }
+import ../rules/games { game_text, lines_of, locks_in, scene_in, scene_text, without_tiles }
+import ../rules/grid { Point }
+import ../rules/limits { Limits }
+import ../rules/locks { Locks }
+import ../rules/screens { Screen, handheld, one_to_three }
+import ../rules/sketches { Doodle, budget, palette, sketch }
+import ../rules/tileset { Tileset }
+import ./report { Report }
+
+fn fitted(scene: Str, game: Str) -> Report {
+  (locked, limits) = locks_in(game)
+  Report(scene_in(scene), limits, locked)
+}
+
+fn exported(report: Report) -> Text { exporting.text_of(report.fit) else panic("it doesn't fit") }
+
+test "a scene that the game can draw is exported with just the game's palettes and tiles" {
+  report = fitted(scene_text, game_text)
+  expect report.slots_needed == 2 and lines_of("map", exported(report)) == ["map 1:0 1:1h"]
+  for kind in ["palette", "tile"] {
+    expect lines_of(kind, exported(report)) == lines_of(kind, game_text)
+  }
+}
+
+test "a new color fills a locked palette's empty entry" {
+  game = game_text.replace("#ff0000", "-").replace("3 3 3", "2 3 2")
+  text = exported(fitted(scene_text, game))
+  expect lines_of("palette", text) == lines_of("palette", game_text)
+  expect lines_of("map", text) == ["map 1:0 1:1h"]
+}
+
+test "new tiles are drawn in locked palettes" {
+  report = fitted(scene_text, without_tiles(game_text))
+  expect report.slots_needed <= 2
+  expect lines_of("palette", exported(report))[..2] == lines_of("palette", game_text)
+}
+
+test "a tile that's unused is pictured in the first palette that can draw it, or else in grays" {
+  game =
+    game_text.replace("#ff0000", "-").replace("3 3 3", "2 4 4") + "\ntile 2 3000 0000 0000 0000"
+  (locked, limits) = locks_in(game)
+  report = Report(grid.filled_by(4, 4, (_, _) => Color(0)), limits, locked)
+  expect report.tiles.map(use => (use.slot, use.is_gray, use.cells.size))
+    == [(0, false, 0), (1, false, 0), (2, true, 0), (3, false, 1)]
+  expect report.tiles.map(use => use.picture.items[0]) == [0xffffff, 0x0000ff, 0xd0d0d0, 0]
+}
+
+test "a cell with too many new colors is blamed as if it had the free palette" {
+  game = Locks { tileset: Tileset { palettes: [palette("xy")], tiles: [] } }
+  report = Report(sketch(["aaaa", "aacb", "bbbb", "bbbb"]), budget(2, 2, 9), game)
+  expect report.flaws.map(flaw => flaw.culprits) == [[Point { x: 2, y: 1 }]]
+}
+
+test "the new tile that goes without a slot is the one that's nearly a locked one" {
+  ring = palette("ab").encode(sketch(["bbbb", "baab", "baab", "bbbb"])) else panic("it has them")
+  game = Locks { tileset: Tileset { palettes: [palette("ab")], tiles: [ring] } }
+  scene = sketch(["bbbb abab", "baab baba", "babb abab", "bbbb baba"])
+  expect Report(scene, budget(1, 2, 2), game).fit.unfitted_cells() == [Point { x: 0, y: 0 }]
+}
+
+test "a scene still fits once it's locked, in just the slots that it had" (doodle: Doodle) {
+  roomy = Limits { ..doodle.limits(), colors: 6, slots: 12 }
+  limits = Limits { ..roomy, slots: Report(doodle.scene(), roomy).slots_needed }
+  locked = Report(doodle.scene(), limits).fit.locks_for(each(Lockable.all)) else panic("it fits")
+  expect Report(doodle.scene(), limits, locked).flaws.is_empty()
+}
+
+test "a game's screen still fits when its tiles are unlocked, and only its palettes kept" {
+  set_time_limit(120s)
+  screen = Screen { ..handheld, width: 157, stock_size: 6, fewest_colors: 2, repeats_a_color: true }
+  (scene, tileset) = screen.draw_with_tileset(each(0..20))
+  fit = Report(scene, screen.limits, Locks { tileset }).fit
+  locked = fit.locks_for(:palettes) else panic("it fits")
+  expect Report(scene, screen.limits, locked).flaws.is_empty()
+}
+
+const noisy_game = Screen {
+  width: 256,
+  height: 224,
+  limits: Limits { tile_width: 8, tile_height: 8, palettes: 8, colors: 15, slots: 1000 },
+  repeats_a_color: true,
+}
+
+test "screens of 1,000 locked tiles take no new slot, whole or cropped" {
+  set_time_limit(180s)
+  (scene, tileset) = noisy_game.draw_with_tileset(each(0..40))
+  for shown in [scene, scene.cut(0, 0, 251, 220)] {
+    report = Report(shown, noisy_game.limits, Locks { tileset })
+    expect report.slots_needed == 1000 and report.fit.tileset == tileset
+    expect report.fit.sheet()?.rebuild() == shown
+  }
+}
