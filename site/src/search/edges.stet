@@ -1,24 +1,28 @@
 // Makes tiles for the cells at the scene's edge that no whole cell's tile can draw. Such a cell
-// settles only part of a tile, so several may share one: a left half and a right half, say.
+// settles only part of a tile, so several may share one: a left half and a right half, say. So may
+// cells in a palette that repeats a color, since their pixels have a choice of positions.
 import ../rules/colors { Picture }
 import ../rules/grid { Flip, Grid }
 import ../rules/limits { Limits }
-import ../rules/tileset { Palette, Tile, Tileset }
+import ../rules/tileset { Palette, Positions, Tile, Tileset }
 import ./demand
 
-// A tile of which some pixels aren't settled yet.
-type Draft = Grid<Size?>
+// How many pairs of drafts are compared in one round. A scene's edge alone never comes to this.
+const gathering_allowance = 20_000_000
 
-// Adds to tiles that draw the whole blocks, so that every block that has a palette can be drawn.
-// Each new tile can be drawn whole in some palette, as the others can.
+// A tile that isn't settled yet. Each pixel has the positions that would do, or none if it's
+// hidden.
+type Draft = Grid<Positions?>
+
+// Adds tiles, so that each of the blocks that has a palette can be drawn. Each new tile can be
+// drawn whole in some palette.
 pub fn complete(tileset: Tileset, blocks: [Picture], limits: Limits) -> Tileset {
-  partial = blocks.filter(block => block.extent() != limits.tile_extent())
   var choices = List<List<Draft>>()
-  for number, slots in demand.slots_that_draw(partial, tileset) {
-    parts = Set.of(tileset.palettes.filter_map(palette => palette.encode(partial[number]))).keys()
-    if slots.is_empty() and not parts.is_empty() {
-      choices.push(parts.map(it => padded(it, limits)))
-    }
+  for number, slots in demand.slots_that_draw(blocks, tileset) {
+    if not slots.is_empty() { continue }
+    homes = tileset.palettes.filter(palette => palette.has_all(blocks[number].items))
+    drafts = Set.of(homes.map(palette => draft_of(blocks[number], palette, limits))).keys()
+    if not drafts.is_empty() { choices.push(drafts) }
   }
 
   // Parts that overlap are likely to come from one tile, so the others mustn't get in their way.
@@ -26,20 +30,22 @@ pub fn complete(tileset: Tileset, blocks: [Picture], limits: Limits) -> Tileset 
   Tileset { ..tileset, tiles: tileset.tiles + choices.map(drafts => finished(drafts[0])) }
 }
 
-fn padded(part: Tile, limits: Limits) -> Draft {
+fn draft_of(block: Picture, palette: Palette, limits: Limits) -> Draft {
   grid.filled_by(limits.tile_width, limits.tile_height, (x, y) => {
-    if part.has(x, y) { some(part.at(x, y)) } else { none }
+    if block.has(x, y) { some(palette.positions(block.at(x, y))) } else { none }
   })
 }
 
 // Each list has drafts of which any one will do. It's joined to the earlier one that it overlaps
 // most, if there's one that it agrees with.
 fn gather(choices: [List<Draft>], least_overlap: Int, palettes: [Palette]) -> List<List<Draft>> {
-  var gathered = List<List<Draft>>()
+  var gathered = List<List<Draft>>(), allowance = gathering_allowance
   for drafts in choices {
     flips = drafts.flat_map(draft => Flip.all.map(flip => draft.flipped(flip)))
     var best: (Int, Draft)? = none, least = least_overlap
     for number, earlier in gathered {
+      if allowance <= 0 { break }
+      allowance -= earlier.size * flips.size
       for draft in earlier {
         for other in flips {
           overlap = overlap_of(draft, other) else continue
@@ -61,9 +67,10 @@ fn gather(choices: [List<Draft>], least_overlap: Int, palettes: [Palette]) -> Li
 // How many pixels both drafts settle, or none if they disagree about one.
 fn overlap_of(a: Draft, b: Draft) -> Int? {
   var count = 0
-  for i, position in a.items {
-    if position is none or b.items[i] is none { continue }
-    if position != b.items[i] { return none }
+  for i, pixel in a.items {
+    own = pixel else continue
+    theirs = b.items[i] else continue
+    if own & theirs == 0 { return none }
     count += 1
   }
 
@@ -71,10 +78,9 @@ fn overlap_of(a: Draft, b: Draft) -> Int? {
 }
 
 fn joined(a: Draft, b: Draft) -> Draft {
-  grid.filled_by(a.width, a.height, (x, y) => if a.at(x, y) is none {
-    b.at(x, y)
-  } else {
-    a.at(x, y)
+  grid.filled_by(a.width, a.height, (x, y) => {
+    own = a.at(x, y) else return b.at(x, y)
+    some(own & (b.at(x, y) else own))
   })
 }
 
@@ -82,5 +88,5 @@ fn joined(a: Draft, b: Draft) -> Draft {
 // draft settles.
 fn finished(draft: Draft) -> Tile {
   first = draft.at(0, 0) else panic("a cell's top left pixel is visible")
-  draft.map(position => position else first)
+  draft.map(choices => Size((choices else first).trailing_zeros()))
 }

@@ -23,3 +23,8 @@ test "cells that show more than half share a tile only if they agree where they 
 test "two halves stay apart if no palette could show the tile that they'd make" {
   expect made_for(["abab xyyy", "aabb yxxx"], ["ab__", "__xy"]).size == 2
 }
+
+test "whole cells share a tile by way of entries that have the same color" {
+  rows = ["aabb xyyy", "aabb xyyy", "aaab xyxy", "aabb xyyy"]
+  expect made_for(rows, ["aba", "xyy"]).map(tile => tile.items[..4].list()) == [[0, 2, 1, 1]]
+}

@@ -60,6 +60,47 @@ pub fn Lineup.tie(
   true
 }
 
+// Pins each of the colors that's wanted at its position in palette `home`. One that's pinned
+// elsewhere is copied into spare room. If it returns false, only some of them are pinned.
+pub fn Lineup.pin(edit self, home: Int, wanted: Palette, edit dice: Rng) -> Bool {
+  for position, color in wanted.entries {
+    if color is none { continue }
+    from = @source(home, color, position) else return false
+    @palettes[home].entries[from] = color
+    mark = Entry { palette: @ruler(), position }
+    if not @tie_entries(Entry { palette: home, position: from }, mark, edit dice) { return false }
+  }
+
+  true
+}
+
+// Where a color can come from, to be pinned at this position. It may be an empty entry.
+fn Lineup.source(self, home: Int, color: Color?, position: Int) -> Int? {
+  entries = @palettes[home].entries
+  if entries[position] == color { return position }
+  if entries.find(color) is some(found) and not @is_pinned(home, found) { return found }
+  entries.find(none)
+}
+
+// How much spare room `pin` would take, and how many colors it would move. It's none if a pinned
+// color is in the way, or there's too little room.
+pub fn Lineup.cost_of_pinning(self, home: Int, wanted: Palette) -> (Int, Int)? {
+  entries = @palettes[home].entries
+  var room = 0, moves = 0
+  for position, color in wanted.entries {
+    if color is none or entries[position] == color { continue }
+    if @is_pinned(home, position) { return none }
+    moves += 1
+    if entries[try @source(home, color, position)] is none { room += 1 }
+  }
+
+  if room > entries.count(entry => entry is none) { none } else { (room, moves) }
+}
+
+fn Lineup.is_pinned(self, number: Int, position: Int) -> Bool {
+  @circles[number][position] & only(@ruler()) != 0
+}
+
 fn Lineup.tie_entries(edit self, first: Entry, second: Entry, edit dice: Rng) -> Bool {
   var ends = [first, second]
   for _ in 0..=most_detours {

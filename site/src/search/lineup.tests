@@ -50,3 +50,12 @@ test "a locked color never moves, and what's tied to it comes to it" {
   expect lineup.palettes[0].color(0) == Color('a') and lineup.palettes[1].color(1) == Color('e')
   expect lineup.palettes[2] == palette("igh")
 }
+
+test "pinning moves a color and what's tied to it, and copies one that's pinned elsewhere" {
+  var lineup = Lineup(["ab_", "cd_"].map(palette), [palette("a__")]), dice = random.new(1)
+  expect lineup.tie_letters(0, "b", 1, "d")
+  expect lineup.cost_of_pinning(0, palette("b__")) is none
+  expect lineup.cost_of_pinning(0, palette("_ab")) == (1, 2)
+  expect lineup.pin(0, palette("_ab"), edit dice)
+  expect lineup.palettes[0] == palette("aab") and lineup.position(1, Color('d')) == 2
+}

@@ -1,14 +1,15 @@
 // Fitting scenes around a game's own palettes and tiles.
 import ../rules/colors { Color, Picture }
 import ../rules/exporting
-import ../rules/fit { Lockable }
+import ../rules/fit { Fit, Lockable }
 import ../rules/games { game_text, lines_of, locks_in, scene_in, scene_text, without_tiles }
 import ../rules/grid { Point }
 import ../rules/limits { Limits }
 import ../rules/locks { Locks }
-import ../rules/screens { Screen, handheld, one_to_three }
+import ../rules/screens { Screen, handheld, one_to_three, recolored }
 import ../rules/sketches { Doodle, budget, palette, sketch }
 import ../rules/tileset { Tileset }
+import ./planning
 import ./report { Report }
 
 fn fitted(scene: Str, game: Str) -> Report {
@@ -31,6 +32,30 @@ test "a new color fills a locked palette's empty entry" {
   text = exported(fitted(scene_text, game))
   expect lines_of("palette", text) == lines_of("palette", game_text)
   expect lines_of("map", text) == ["map 1:0 1:1h"]
+}
+
+test "a recolored locked tile keeps its slot, unless there's no palette for it" {
+  scene = scene_text.replace("#ff0000 #ffffff #000000", "#400000 #800000 #c00000")
+  report = fitted(scene, game_text)
+  expect report.slots_needed == 2 and lines_of("map", exported(report)) == ["map 1:2 1:1h"]
+  expect lines_of("palette", exported(report))[2] == "palette 2 #c00000 #800000 #400000"
+
+  cramped = fitted(scene, game_text.replace("3 3 3", "2 3 3"))
+  expect cramped.flaws.map(flaw => (flaw.cell, flaw.problem))
+    == [(Point { x: 0, y: 0 }, :no_palette)]
+  expect exporting.text_of(cramped.fit) is none
+}
+
+test "a tile that's recolored from a palette that repeats a color keeps its slot too" {
+  text = exported(fitted(scene_text.replace("#00ff00 #0000ff", "#111111 #222222"), game_text))
+  expect lines_of("palette", text)[2] == "palette 2 #222222 #111111 #222222"
+  expect lines_of("map", text) == ["map 1:0 1:2h"]
+}
+
+test "a flat cell doesn't fill a palette with its color to pass for a locked tile" {
+  (locked, limits) = locks_in(game_text)
+  report = Report(grid.filled_by(4, 4, (_, _) => Color(0x123456)), limits, locked)
+  expect report.slots_needed == 3 and report.fit.tileset.palettes[2].colors() == [0x123456]
 }
 
 test "new tiles are drawn in locked palettes" {
@@ -93,4 +118,46 @@ test "screens of 1,000 locked tiles take no new slot, whole or cropped" {
     expect report.slots_needed == 1000 and report.fit.tileset == tileset
     expect report.fit.sheet()?.rebuild() == shown
   }
+}
+
+// How much of the game that drew a screen is locked.
+type Share = tiles_and_half_the_palettes | a_third_of_entries_empty | half_of_each | only_palettes
+
+fn Share.of(self, game: Tileset) -> Tileset {
+  half = game.palettes.first_items(game.palettes.size / 2)
+  match self {
+    :tiles_and_half_the_palettes => Tileset { ..game, palettes: half }
+    :half_of_each => Tileset { palettes: half, tiles: game.tiles.first_items(game.tiles.size / 2) }
+    :only_palettes => Tileset { ..game, tiles: [] }
+    :a_third_of_entries_empty => {
+      var palettes = game.palettes
+      for number, edit row in palettes {
+        for position, edit entry in row.entries {
+          if (number + position) % 3 == 0 { entry = none }
+        }
+      }
+
+      Tileset { ..game, palettes }
+    }
+  }
+}
+
+// For each of a screen's first scenes that's refused at the limits that it was drawn in, how many
+// slots over it is.
+fn misses(screen: Screen, share: Share, scene_count: Size) -> List<Int> {
+  grid.numbers(scene_count).filter_map(seed => {
+    (scene, game) = screen.draw_with_tileset(seed)
+    locked = Locks { tileset: share.of(game) }
+    plan = planning.plan(scene, screen.limits, locked)
+    fits = Fit(scene, screen.limits, plan, locked).sheet() is not none
+    if fits { none } else { some(plan.tiles.size - screen.limits.slots) }
+  })
+}
+
+const recolored_handheld = Screen { ..handheld, fewest_colors: 2, palette_counts: one_to_three }
+
+test "a screen fits the limits that it was drawn in, however much of its game is locked" {
+  set_time_limit(180s)
+  television = Screen { ..recolored(:super_nes), has_backdrop: true, width: 251, height: 220 }
+  expect misses(each(television, recolored_handheld), each(Share.all), 20).is_empty()
 }

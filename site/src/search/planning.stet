@@ -43,7 +43,8 @@ fn merge(
   former = locks.former_tiles.filter(tile => tile.extent() == limits.tile_extent())
   tiles = former + all_families.flat_map(family => family.tiles(palettes))
   wanted = new_tiles(Tileset { palettes, tiles }, blocks, limits, locks)
-  if wanted.size == all_families.size and locks.is_empty() { return (palettes, wanted) }
+  fewest = if locks.is_empty() { all_families.size } else { 0 }
+  if wanted.size == fewest { return (palettes, wanted) }
 
   shared = sharing.share(blocks.keys(), palettes, limits, locks)
   fewer = new_tiles(shared, blocks, limits, locks)
@@ -53,7 +54,8 @@ fn merge(
 // What the blocks need besides the locked tiles, going by those that a search has found.
 fn new_tiles(found: Tileset, blocks: Map<Picture, Int>, limits: Limits, locks: Locks) -> List<Wanted> {
   locked = locks.tileset.tiles
-  all = edges.complete(Tileset { ..found, tiles: locked + found.tiles }, blocks.keys(), limits)
+  open = blocks.keys().filter(block => block.extent() != limits.tile_extent() or not locks.is_empty())
+  all = edges.complete(Tileset { ..found, tiles: locked + found.tiles }, open, limits)
   demand.wanted(all, blocks, locked_count: locked.size)
 }
 

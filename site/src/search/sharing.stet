@@ -1,6 +1,7 @@
 // Finds merges that take several palettes moving at once, or colors moving to another palette. Each
-// block either has a tile of its own or borrows another's, which ties their colors together. The
-// search keeps unseating some of the blocks and seating them again, as long as that costs no tile.
+// block has a tile of its own, or borrows another's, which ties their colors together, or a locked
+// one, which pins them. The search keeps unseating some of the blocks and seating them again, as
+// long as that costs no tile.
 import random { Rng }
 import ../rules/colors { Picture }
 import ../rules/grid { Flip }
@@ -9,6 +10,7 @@ import ../rules/locks { Locks, unlocked }
 import ../rules/tileset { Palette, Tile, Tileset }
 import ./families { Coloring, Shape }
 import ./lineup { Lineup }
+import ./recolorings
 
 // The allowance counts how often a color is looked for in a palette.
 const sharing_allowance = 1_500_000
@@ -23,8 +25,11 @@ data Piece { block: Picture, coloring: Coloring, shape: Int }
 // A piece that has some shape once it's flipped and trimmed, and its colors that way round.
 data Model { piece: Int, coloring: Coloring }
 
-// A piece borrows the tile of one of its shape's models, or with none it owns a tile.
-data Seat { palette: Int, model: Int? = none }
+// A piece owns a tile, borrows that of one of its shape's models, or has a locked one by one of its
+// recolorings.
+type Source = own | borrowed(model: Int) | locked(recoloring: Int)
+
+data Seat { palette: Int, source: Source }
 
 // A seat for each piece, in palettes where the borrowers' colors are tied to the owners'.
 data Seating { lineup: Lineup, seats: List<Seat?> }
@@ -33,6 +38,9 @@ type Search {
   locked: List<Palette>,
   pieces: List<Piece>,
   models: List<List<Model>>,
+
+  // For each piece, the entries that would let a locked tile draw it.
+  recolorings: List<List<Palette>>,
   allowance: Int = sharing_allowance,
 
   // The seed is fixed, so that a scene always gets the same palettes.
@@ -109,25 +117,32 @@ fn Search.new(blocks: [Picture], limits: Limits, locked: Tileset) -> Search {
 
   models =
     found.map((_, colorings) => colorings.map((coloring, piece) => Model { piece, coloring }))
-  Search { locked: locked.palettes, pieces, models }
+  Search {
+    locked: locked.palettes,
+    pieces,
+    models,
+    recolorings: recolorings.of(pieces.map(piece => piece.block), locked, limits),
+  }
 }
 
-fn Seating.is_owner(self, piece: Int) -> Bool { @seats[piece] is some(Seat { model: none, .. }) }
+fn Seating.is_owner(self, piece: Int) -> Bool { @seats[piece] is some(Seat { source: :own, .. }) }
 
 fn Seating.tile_count(self) -> Int { grid.numbers(@seats.size).count(piece => @is_owner(piece)) }
 
 fn Seating.seat_of(self, piece: Int) -> Seat { @seats[piece] else panic("the piece is seated") }
 
-// The piece whose tile draws this one, which may be itself.
+// The piece whose tile draws this one, which may be itself. One that has a locked tile stands
+// alone.
 fn Search.owner_of(self, number: Int, seating: Seating) -> Int {
-  model = seating.seat_of(number).model else return number
+  :borrowed(model) = seating.seat_of(number).source else return number
   @models[@pieces[number].shape][model].piece
 }
 
-// The owners that could borrow another's tile, if only the palettes lined up.
+// The owners that could borrow another's tile or a locked one, if only the palettes lined up.
 fn Search.rival_owners(self, seating: Seating) -> List<Int> {
   grid.numbers(@pieces.size).filter(number => {
-    seating.is_owner(number) and @models[@pieces[number].shape].any(model => {
+    if not seating.is_owner(number) { return false }
+    not @recolorings[number].is_empty() or @models[@pieces[number].shape].any(model => {
       model.piece != number and seating.is_owner(model.piece)
     })
   })
@@ -137,6 +152,7 @@ fn Search.rival_owners(self, seating: Seating) -> List<Int> {
 fn Search.tiles(self, seating: Seating) -> List<Tile> {
   var found = Map<Int, Tile>()
   for number, piece in @pieces {
+    if seating.seat_of(number).source is :locked(_) { continue }
     palette = seating.lineup.palettes[seating.seat_of(number).palette]
     tile = palette.encode(piece.block) else panic("a seat's palette has its colors")
     _ = found.get_or_insert(@owner_of(number, seating), tile)
@@ -169,13 +185,11 @@ fn Search.reseat(edit self, seating: Seating, first: Int) -> Seating? {
   }
 
   for number in kept {
-    (piece, seat) = (@pieces[number], seating.seat_of(number))
+    seat = seating.seat_of(number)
     next.seats[number] = seat
-    model = @models[piece.shape][seat.model else continue]
-    other = seating.seat_of(model.piece).palette
 
-    // These colors are in line already, so nothing moves.
-    _ = next.lineup.tie(seat.palette, piece.coloring, other, model.coloring, edit @dice)
+    // These colors are in line already, unless one has since been copied to an earlier entry.
+    if not @line_up(edit next.lineup, number, seat, seating) { return none }
   }
 
   @allowance -= @pieces.sum(piece => piece.coloring.size)
@@ -196,6 +210,12 @@ fn Search.palettes_for(self, numbers: [Int], seating: Seating) -> List<Palette> 
     for color in @pieces[number].coloring {
       palettes[home].entries[seating.lineup.position(home, color)] = color
     }
+
+    // A locked tile may take several entries for one color.
+    :locked(recoloring) = seating.seat_of(number).source else continue
+    for position, color in @recolorings[number][recoloring].entries {
+      if color is not none { palettes[home].entries[position] = color }
+    }
   }
 
   palettes
@@ -213,26 +233,47 @@ fn Search.seat_all(edit self, take seating: Seating, order: [Int], most_tiles: I
 }
 
 // A way to borrow a tile. Its cost is the spare room that it takes, and then the colors to move.
-data Loan { home: Int, model: Int, other: Int, cost: (Int, Int) }
+data Loan { seat: Seat, cost: (Int, Int) }
 
 // Borrows a tile if it can, and otherwise owns one. It's none if no palette has room.
 fn Search.find_seat(edit self, edit seating: Seating, number: Int) -> Seat? {
   (coloring, shape) = (copy @pieces[number].coloring, @pieces[number].shape)
   homes = @homes_for(coloring, seating.lineup.palettes)
-  for loan in @loans(coloring, shape, homes, seating) {
+  loans = @locked_loans(number, homes, seating) + @loans(coloring, shape, homes, seating)
+  for loan in loans.sorted_by(loan => loan.cost) {
     if @allowance <= 0 { break }
     @allowance -= seating.lineup.palettes.size * coloring.size
     var trial = copy seating.lineup
-    trial.house(loan.home, coloring)
-    if trial.tie(loan.home, coloring, loan.other, @models[shape][loan.model].coloring, edit @dice) {
+    trial.house(loan.seat.palette, coloring)
+    if @line_up(edit trial, number, loan.seat, seating) {
       seating.lineup = trial
-      return Seat { palette: loan.home, model: loan.model }
+      return loan.seat
     }
   }
 
   home = try homes.first()
   seating.lineup.house(home.palette, coloring)
-  Seat { palette: home.palette }
+  Seat { palette: home.palette, source: :own }
+}
+
+// Ties or pins a piece's colors as this seat needs, and returns false if that can't be done.
+fn Search.line_up(
+  edit self,
+  edit lineup: Lineup,
+  number: Int,
+  seat: Seat,
+  seating: Seating,
+) -> Bool {
+  piece = @pieces[number]
+  match seat.source {
+    :own => true
+    :borrowed(index) => {
+      model = @models[piece.shape][index]
+      other = seating.seat_of(model.piece).palette
+      lineup.tie(seat.palette, piece.coloring, other, model.coloring, edit @dice)
+    }
+    :locked(index) => lineup.pin(seat.palette, @recolorings[number][index], edit @dice)
+  }
 }
 
 data Home { palette: Int, lacking: Int }
@@ -252,7 +293,20 @@ fn Search.homes_for(edit self, coloring: Coloring, palettes: [Palette]) -> List<
   homes.sorted_by(home => home.lacking)
 }
 
-// The cheapest comes first.
+fn Search.locked_loans(edit self, number: Int, homes: [Home], seating: Seating) -> List<Loan> {
+  var loans = List<Loan>()
+  for index, wanted in @recolorings[number] {
+    if @allowance <= 0 { break }
+    @allowance -= homes.size * @pieces[number].coloring.size
+    for home in homes {
+      cost = seating.lineup.cost_of_pinning(home.palette, wanted) else continue
+      loans.push(Loan { seat: Seat { palette: home.palette, source: :locked(index) }, cost })
+    }
+  }
+
+  loans
+}
+
 fn Search.loans(
   edit self,
   coloring: Coloring,
@@ -271,9 +325,10 @@ fn Search.loans(
       if home.palette == other and model.coloring != coloring { continue }
       entries = seating.lineup.palettes[home.palette].entries
       moves = grid.numbers(coloring.size).count(i => entries[positions[i]] != coloring[i])
-      loans.push(Loan { home: home.palette, model: index, other, cost: (home.lacking, moves) })
+      seat = Seat { palette: home.palette, source: :borrowed(index) }
+      loans.push(Loan { seat, cost: (home.lacking, moves) })
     }
   }
 
-  loans.sorted_by(loan => loan.cost)
+  loans
 }
