@@ -92,7 +92,10 @@ pub fn Palette.shows(self, tile: Tile, block: Picture) -> Bool {
 // the only one, unless the palette repeats a color.
 pub fn Palette.encode(self, block: Picture) -> Tile? {
   claim if result is some(tile) { @decode(tile) == block }
-  claim if result is none { every tile: Tile { @decode(tile) != block } }
+  claim if result is none {
+    every tile: Tile { @decode(tile) != block }
+  }
+
   claim if not @repeats_a_color() {
     every tile: Tile {
       if @decode(tile) == block { result == tile }

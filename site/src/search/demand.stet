@@ -6,8 +6,9 @@ import ../rules/tileset { Palette, Tile, Tileset }
 // A tile that the scene needs, with the first of the blocks that it draws, and their total weight.
 pub data Wanted { tile: Tile, example: Picture, weight: Int = 0 }
 
-// Leaves out each tile whose blocks the other tiles can all draw, starting from the last. The locked
-// tiles come first. They cost nothing, so they're always there to draw with, and aren't listed.
+// Leaves out each tile whose blocks the other tiles can all draw, starting from the last. The
+// locked tiles come first. They cost nothing, so they're always there to draw with, and aren't
+// listed.
 pub fn wanted(tileset: Tileset, blocks: Map<Picture, Int>, locked_count: Int = 0) -> List<Wanted> {
   var choices = slots_that_draw(blocks.keys(), tileset)
   var drawn = List.filled(tileset.tiles.size, List<Int>())

@@ -161,3 +161,9 @@ test "a screen fits the limits that it was drawn in, however much of its game is
   television = Screen { ..recolored(:super_nes), has_backdrop: true, width: 251, height: 220 }
   expect misses(each(television, recolored_handheld), each(Share.all), 20).is_empty()
 }
+
+test "new tiles are shared between locked palettes that each repeat a color" {
+  set_time_limit(180s)
+  screen = Screen { ..recolored(:super_nes), repeats_a_color: true }
+  expect misses(screen, :only_palettes, 20).is_empty()
+}

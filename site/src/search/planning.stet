@@ -12,8 +12,8 @@ import ./packing { Group }
 import ./ranking
 import ./sharing
 
-// Has every tile that the scene needs, after the locked ones, even if there are too few slots. Those
-// that come last are the ones to go without.
+// Has every tile that the scene needs, after the locked ones, even if there are too few slots.
+// Those that come last are the ones to go without.
 pub fn plan(scene: Picture, limits: Limits, locks: Locks = unlocked) -> Tileset {
   claim result.tiles.size >= locks.tileset.tiles.size
 
@@ -52,22 +52,54 @@ fn merge(
 }
 
 // What the blocks need besides the locked tiles, going by those that a search has found.
-fn new_tiles(found: Tileset, blocks: Map<Picture, Int>, limits: Limits, locks: Locks) -> List<Wanted> {
+fn new_tiles(
+  found: Tileset,
+  blocks: Map<Picture, Int>,
+  limits: Limits,
+  locks: Locks,
+) -> List<Wanted> {
+  wanted = completed(found, blocks, limits, locks)
+  if not found.palettes.any(palette => palette.repeats_a_color()) { return wanted }
+
+  // The searches take the first entry that has a color, and another might let two tiles be one. So
+  // the tiles that had such a choice are made again.
+  settled = blocks.keys().filter(block => not has_choice(block, found.palettes))
+  kept = demand.wanted(found, Map.of(settled, block => (block, 1))).map(it => it.tile)
+  remade = completed(Tileset { ..found, tiles: kept }, blocks, limits, locks)
+  if remade.size < wanted.size { remade } else { wanted }
+}
+
+fn has_choice(block: Picture, palettes: [Palette]) -> Bool {
+  palettes.any(palette => {
+    palette.has_all(block.items)
+      and block.items.any(color => palette.positions(color).count_ones() > 1)
+  })
+}
+
+fn completed(
+  found: Tileset,
+  blocks: Map<Picture, Int>,
+  limits: Limits,
+  locks: Locks,
+) -> List<Wanted> {
+  // With nothing locked, the searches leave no whole block without a tile.
+  open =
+    blocks.keys().filter(block => block.extent() != limits.tile_extent() or not locks.is_empty())
   locked = locks.tileset.tiles
-  open = blocks.keys().filter(block => block.extent() != limits.tile_extent() or not locks.is_empty())
   all = edges.complete(Tileset { ..found, tiles: locked + found.tiles }, open, limits)
   demand.wanted(all, blocks, locked_count: locked.size)
 }
 
-// An empty palette is no addition to a game's own. But while some block has no palette, it's a place
-// for that block's remedy.
+// An empty palette is no addition to a game's own. But while some block has no palette, it's a
+// place for that block's remedy.
 fn worth_listing(palettes: [Palette], blocks: [Picture], locks: Locks) -> List<Palette> {
   if locks.is_empty() or blocks.any(block => not palettes.any(it => it.has_all(block.items))) {
     return palettes
   }
 
   locked_count = locks.tileset.palettes.size
-  palettes[..locked_count].list() + palettes[locked_count..].filter(it => not it.colors().is_empty())
+  palettes[..locked_count].list()
+    + palettes[locked_count..].filter(it => not it.colors().is_empty())
 }
 
 // A block weighs one for each cell that has it. The largest come first.

@@ -5,8 +5,9 @@ import ../rules/tileset { Palette, Tile }
 import ./demand { Wanted }
 import ./likeness { Gallery, Likeness }
 
-// Puts the new tiles in order for the slots, with the weightiest first. If there are too many, those
-// at the end are the ones that would take the fewest pixels to repaint as another or a locked one.
+// Puts the new tiles in order for the slots, with the weightiest first. If there are too many,
+// those at the end are the ones that would take the fewest pixels to repaint as another or a locked
+// one.
 pub fn rank(wanted: [Wanted], palettes: [Palette], limits: Limits, locked: [Tile]) -> List<Tile> {
   by_weight = wanted.sorted_by(it => -it.weight)
   tiles = by_weight.map(it => it.tile)
