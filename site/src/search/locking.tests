@@ -167,3 +167,10 @@ test "new tiles are shared between locked palettes that each repeat a color" {
   screen = Screen { ..recolored(:super_nes), repeats_a_color: true }
   expect misses(screen, :only_palettes, 20).is_empty()
 }
+
+test "locked tiles keep their slots where the new entries have to repeat a color" {
+  set_time_limit(180s)
+  screen = Screen { ..each(recolored(:super_nes), recolored_handheld), repeats_a_color: true }
+  expect misses(screen, each(:tiles_and_half_the_palettes, :a_third_of_entries_empty), 20)
+    .is_empty()
+}

@@ -121,7 +121,7 @@ fn Search.new(blocks: [Picture], limits: Limits, locked: Tileset) -> Search {
     locked: locked.palettes,
     pieces,
     models,
-    recolorings: recolorings.of(pieces.map(piece => piece.block), locked, limits),
+    recolorings: recolorings.of(pieces.map(piece => piece.block), locked.tiles, limits),
   }
 }
 
