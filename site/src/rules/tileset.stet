@@ -172,6 +172,24 @@ pub spec fn Tileset.can_draw(self, block: Picture) -> Bool {
   any placement: Placement { @draw(placement, block.extent()) == block }
 }
 
+pub spec fn Tileset.can_draw_nothing(self, visible: Extent) -> Bool {
+  every placement: Placement { @draw(placement, visible) is none }
+}
+
+pub fn Tileset.draws_nothing(self, visible: Extent) -> Bool {
+  claim result == @can_draw_nothing(visible)
+
+  for slot in 0..@tiles.size {
+    for palette in 0..@palettes.size {
+      for flip in Flip.all {
+        if @draw(Placement { slot, palette, flip }, visible) is not none { return false }
+      }
+    }
+  }
+
+  true
+}
+
 // Whatever the hidden part of a cell would show, it never stops the visible part from being drawn.
 pub proof fn Tileset.draws_what_a_game_shows(self, placement: Placement, block: Picture) {
   require placement.slot < @tiles.size and placement.palette < @palettes.size

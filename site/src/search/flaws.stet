@@ -1,7 +1,7 @@
 // Explains why a cell is unfitted, and which of its pixels are to blame.
 import ../rules/colors { Color, Picture }
 import ../rules/fit { Fit }
-import ../rules/grid { Point }
+import ../rules/grid { Extent, Point }
 import ../rules/tileset { Palette }
 import ./likeness { Gallery }
 
@@ -27,9 +27,14 @@ pub spec fn Flaw.is_true_of(self, fit: Fit) -> Bool {
   @problem.is_true_of(block, fit)
     and @remedy.width == block.width
     and @remedy.height == block.height
-    and (@problem is not :no_slot or fit.tileset.can_draw(@remedy))
+    and (@problem is not :no_slot or is_drawn_if_any_is(@remedy, fit))
     and not @culprits.is_empty()
     and are_culprits(@culprits, block, @remedy, @cell, fit)
+}
+
+// If every slot is locked, it may be that no palette has the entries that any of the tiles uses.
+spec fn is_drawn_if_any_is(remedy: Picture, fit: Fit) -> Bool {
+  fit.tileset.can_draw(remedy) or fit.tileset.can_draw_nothing(remedy.extent())
 }
 
 spec fn Problem.is_true_of(self, block: Picture, fit: Fit) -> Bool {
@@ -63,11 +68,16 @@ pub fn flaws_of(fit: Fit) -> List<Flaw> {
   claim result.map(flaw => flaw.cell) == fit.unfitted_cells()
   claim every flaw in result { flaw.is_true_of(fit) }
 
-  gallery = Gallery(fit.tileset.tiles, fit.extents())
-  fit.unfitted_cells().map(cell => diagnose(fit, gallery, cell))
+  cells = fit.unfitted_cells()
+  if cells.is_empty() { return [] }
+  extents = fit.extents()
+  gallery = Gallery(fit.tileset.tiles, extents)
+  undrawable = extents.filter(visible => fit.tileset.draws_nothing(visible))
+  cells.map(cell => diagnose(fit, gallery, undrawable, cell))
 }
 
-fn diagnose(fit: Fit, gallery: Gallery, cell: Point) -> Flaw {
+fn diagnose(fit: Fit, gallery: Gallery, undrawable: [Extent], cell: Point) -> Flaw {
+  proved require every visible in undrawable { fit.tileset.can_draw_nothing(visible) }
   claim result.cell == cell
   claim if fit.cells.has(cell.x, cell.y) and fit.cells.at(cell.x, cell.y) is none {
     result.is_true_of(fit)
@@ -75,7 +85,12 @@ fn diagnose(fit: Fit, gallery: Gallery, cell: Point) -> Flaw {
 
   block = fit.limits.block(fit.scene, cell.x, cell.y)
   problem = problem_of(block, fit)
-  remedy = remedy_for(block, problem, fit, gallery)
+  remedy = if problem is :no_slot and undrawable.has(block.extent()) {
+    stand_in(block, fit)
+  } else {
+    remedy_for(block, problem, fit, gallery)
+  }
+
   Flaw { cell, problem, remedy, culprits: culprits_of(block, remedy, cell, fit) }
 }
 
@@ -105,6 +120,20 @@ fn remedy_for(block: Picture, problem: Problem, fit: Fit, gallery: Gallery) -> P
   stray_count = colors.differences(block, recolored).size
   if stray_count > block.items.size / 8 { return recolored }
   nearest_drawing(block, stray_count, fit, gallery) else recolored
+}
+
+// What the first palette would make of the tile that needs least of it, with grays in its empty entries.
+fn stand_in(block: Picture, fit: Fit) -> Picture {
+  proved require block.width <= fit.limits.tile_width and block.height <= fit.limits.tile_height
+  claim result.extent() == block.extent() and result != block
+
+  tile = fit.tileset.tiles.min_by(it => it.items.max() else 0) else panic("every slot is taken")
+  drawn = tile.trimmed(block.extent()).map(position => {
+    fit.tileset.palettes[0].color(position) else Color(0x0d0d0d * (position + 2))
+  })
+
+  // That's the block itself if the tile uses an entry past the limit. Then no pixel can be right.
+  if drawn != block { drawn } else { block.map(color => Color(0xffffff - color)) }
 }
 
 fn nearest_drawing(block: Picture, within: Int, fit: Fit, gallery: Gallery) -> Picture? {

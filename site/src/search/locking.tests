@@ -174,3 +174,25 @@ test "locked tiles keep their slots where the new entries have to repeat a color
   expect misses(screen, each(:tiles_and_half_the_palettes, :a_third_of_entries_empty), 20)
     .is_empty()
 }
+
+test "a cell that has no slot is blamed for how it differs from a locked tile" {
+  (locked, limits) = locks_in(game_text.replace("3 3 3", "3 3 2"))
+  scene =
+    sketch(["wwww", "wkkw", "wkww", "wwww"]).map(it => Color(if it == 'w' { 0xffffff } else { 0 }))
+  report = Report(scene, limits, locked)
+  expect report.slots_needed == 3
+  expect report.flaws.map(flaw => (flaw.problem, flaw.culprits))
+    == [(:no_slot, [Point { x: 2, y: 2 }])]
+}
+
+test "a cell has pixels to blame even if no palette can draw any of the locked tiles" {
+  stripes = grid.filled_by(4, 4, (x, _) => Size(x))
+  game = Locks { tileset: Tileset { palettes: [palette("a")], tiles: [stripes] } }
+  limits = budget(1, each(3, 4), 1)
+  flaw = Report(sketch(["aaaa", "aaaa", "aaaa", "aaaa"]), limits, game).flaws[0]
+  expect flaw.problem is :no_slot and flaw.culprits.size == 12
+
+  // Only with four colors is there room for what the remedy adds.
+  left = Report(flaw.remedy, limits, game).flaws
+  expect left.map(it => it.culprits.is_empty()) == if limits.colors == 4 { [] } else { [false] }
+}
