@@ -1,8 +1,10 @@
 // Small scenes for tests to work on.
+import random
 import ./colors { Color, Picture }
 import ./grid { Grid, Side }
 import ./limits { ColorCount, Limits, PaletteCount, SlotCount }
-import ./tileset { Palette }
+import ./locks { Locks }
+import ./tileset { Palette, Tileset }
 
 // Each letter is a pixel, whose color is the letter's code. Spaces only help the reader.
 pub fn sketch(rows: [Str]) -> Picture {
@@ -57,4 +59,44 @@ pub fn Doodle.limits(self) -> Limits {
     colors: @colors + 2,
     slots: @slots + 1,
   }
+}
+
+// A doodle, with locks that its limits have just a little room beyond, or none. The palettes have the
+// doodle's colors, and may repeat some or have gaps.
+pub data LockedDoodle { doodle: Doodle, seed: u16, spare_palettes: Bool, spare_slots: UpTo4, has_tiles: Bool }
+
+pub fn LockedDoodle.scene(self) -> Picture { @doodle.scene() }
+
+pub fn LockedDoodle.limits(self) -> Limits {
+  limits = @doodle.limits()
+  Limits {
+    ..limits,
+    palettes: limits.palettes + if @spare_palettes { 1 } else { 0 },
+    slots: limits.slots + @spare_slots / 2,
+  }
+}
+
+pub fn LockedDoodle.locks(self) -> Locks {
+  limits = @doodle.limits()
+  var rng = random.new(@seed), palettes = List<Palette>()
+  for _ in 0..limits.palettes {
+    var entries = List<Color?>()
+    for _ in 0..limits.colors {
+      shade = rng.below(8)
+      entries.push(if shade < 6 { Color(0x203040 * shade) } else { none })
+    }
+
+    palettes.push(Palette { entries })
+  }
+
+  // The tiles are the doodle's own shapes, so that they often draw it or nearly do.
+  blocks = limits.blocks(@scene()).items
+  var tiles = List<Grid<Size>>()
+  for _ in 0..if @has_tiles { limits.slots } else { 0 } {
+    block = blocks[rng.below(blocks.size)].cut(0, 0, limits.tile_width, limits.tile_height)
+    shift = rng.below(limits.colors)
+    tiles.push(block.map(color => Size((color / 0x203040 + shift) % limits.colors)))
+  }
+
+  Locks { tileset: Tileset { palettes, tiles } }
 }

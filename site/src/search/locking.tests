@@ -7,7 +7,7 @@ import ../rules/grid { Point }
 import ../rules/limits { Limits }
 import ../rules/locks { Locks }
 import ../rules/screens { Screen, handheld, one_to_three, recolored }
-import ../rules/sketches { Doodle, budget, palette, sketch }
+import ../rules/sketches { Doodle, LockedDoodle, budget, palette, sketch }
 import ../rules/tileset { Tileset }
 import ./planning
 import ./report { Report }
@@ -92,6 +92,12 @@ test "a scene still fits once it's locked, in just the slots that it had" (doodl
   limits = Limits { ..roomy, slots: Report(doodle.scene(), roomy).slots_needed }
   locked = Report(doodle.scene(), limits).fit.locks_for(each(Lockable.all)) else panic("it fits")
   expect Report(doodle.scene(), limits, locked).flaws.is_empty()
+}
+
+test "a scene still fits when its locks are replaced with its own" (doodle: LockedDoodle) {
+  fit = Report(doodle.scene(), doodle.limits(), doodle.locks()).fit
+  locked = fit.locks_for(each(Lockable.all)) else return
+  expect Report(doodle.scene(), doodle.limits(), locked).flaws.is_empty()
 }
 
 test "a game's screen still fits when its tiles are unlocked, and only its palettes kept" {

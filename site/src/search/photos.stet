@@ -3,24 +3,37 @@
 import ../rules/colors { Color, Picture }
 import ../rules/grid { Grid }
 import ../rules/limits { Limits }
+import ../rules/tileset { Palette }
 
 // No limits allow more colors than this.
 const most_pixel_art_colors = 256
 
 pub fn is_photo(scene: Picture) -> Bool { colors.tally(scene.items).size > most_pixel_art_colors }
 
-// Cells that have much the same color overall are given a palette between them.
-pub fn reduce_colors(scene: Picture, limits: Limits) -> Picture {
+// Cells that have much the same color overall are given a palette between them, as far as any are
+// free. Each cell then takes that or a locked one, whichever is truer to it.
+pub fn reduce_colors(scene: Picture, limits: Limits, locked: [Palette]) -> Picture {
   var blocks = limits.blocks(scene)
-  for group in clusters(blocks.items.map(block => average(block.items)), limits.palettes) {
-    pixels = group.flat_map(cell => blocks.items[cell].items)
-    palette = clusters(pixels, limits.colors).map(cluster => average(cluster.map(i => pixels[i])))
-    for cell in group {
-      blocks.items[cell] = blocks.items[cell].map(color => colors.nearest(color, palette))
+  given = locked.map(palette => palette.colors()).filter(palette => not palette.is_empty())
+  free_count = limits.palettes - given.size
+  for group in clusters(blocks.items.map(block => average(block.items)), free_count) {
+    var choices = copy given
+    if free_count > 0 {
+      pixels = group.flat_map(cell => blocks.items[cell].items)
+      choices.push(clusters(pixels, limits.colors).map(cluster => average(cluster.map(i => pixels[i]))))
     }
+
+    for cell in group { blocks.items[cell] = truest(blocks.items[cell], choices) }
   }
 
   limits.join(blocks, scene.width, scene.height)
+}
+
+fn truest(block: Picture, palettes: [List<Color>]) -> Picture {
+  versions = palettes.map(palette => block.map(color => colors.nearest(color, palette)))
+  versions.min_by(version => {
+    grid.numbers(block.items.size).sum(i => colors.distance(block.items[i], version.items[i]))
+  }) else panic("there's a palette")
 }
 
 // Sorts the samples' positions into at most `count` groups of like colors, by splitting the most

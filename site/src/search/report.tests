@@ -1,6 +1,6 @@
 import ../rules/grid { Flip }
 import ../rules/screens { Screen, television }
-import ../rules/sketches { Doodle, budget, palette, sketch }
+import ../rules/sketches { Doodle, LockedDoodle, budget, palette, sketch }
 import ../rules/tileset { Tile, Tileset }
 
 fn summary(report: Report) -> List<(flaws.Problem, List<Point>)> {
@@ -172,4 +172,41 @@ test "with as many slots as it says it needs, no cell goes without one" (doodle:
   report = Report(doodle.scene(), Limits { ..doodle.limits(), slots: max(needed, 1) })
   expect report.fit.tileset.tiles.size == needed
   expect report.flaws.all(flaw => flaw.problem.is_about_color())
+}
+
+test "with locks too, a cell is marked just when nothing can draw it, and no slot is wasted" (
+  doodle: LockedDoodle,
+) {
+  report = Report(doodle.scene(), doodle.limits(), doodle.locks())
+  (fit, locked) = (report.fit, doodle.locks().tileset)
+  cells = grid.numbers(fit.cells.items.size).map(i => fit.cells.point_of(i))
+  for cell in cells {
+    expect (report.flaw_at(cell) is none)
+      == misses_by_placement(fit, cell, fit.tileset.tiles).has(0)
+  }
+
+  for slot in locked.tiles.size..fit.tileset.tiles.size {
+    var others = copy fit.tileset.tiles
+    others.remove(slot)
+    expect cells.any(cell => {
+      fit.placement_at(cell)?.slot == slot and not misses_by_placement(fit, cell, others).has(0)
+    })
+  }
+
+  is_short = report.flaws.any(flaw => flaw.problem is :no_slot)
+  expect is_short == (report.slots_needed > doodle.limits().slots)
+  expect report.tiles.map(use => Int(use.slot)) == grid.numbers(report.slots_needed)
+}
+
+test "with locks too, no cell is refused a palette while one has room for it" (
+  doodle: LockedDoodle,
+) {
+  report = Report(doodle.scene(), doodle.limits(), doodle.locks())
+  for flaw in report.flaws.filter(flaw => flaw.problem is :no_palette) {
+    painted = Set.of(doodle.limits().block(doodle.scene(), flaw.cell.x, flaw.cell.y).items).keys()
+    expect report.fit.tileset.palettes.size == doodle.limits().palettes
+    for row in report.fit.tileset.palettes {
+      expect row.colors().size + painted.count(color => not row.has(color)) > doodle.limits().colors
+    }
+  }
 }

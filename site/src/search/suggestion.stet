@@ -42,6 +42,10 @@ pub type Suggestion {
     every cell in @after.miscolored { @before.miscolored.has(cell) }
   }
 
+  // The slots that it frees are never locked ones.
+  claim @after.slots_needed >= @locks.tileset.tiles.size
+  claim @after.slots_used >= @locks.tileset.tiles.size
+
   // Freeing a slot never stops a scene from being exported, and takes a tile out of its export.
   claim if @purpose is :free_slot and @before.flaw_count == 0 {
     @after.flaw_count == 0 and @after.slots_used < @before.slots_used

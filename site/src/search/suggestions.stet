@@ -26,9 +26,9 @@ pub fn small_repaints(report: Report) -> List<Suggestion> {
 
 // One repaint that mends every marked cell, or as many as it can.
 pub fn full_repaint(report: Report) -> Suggestion? {
-  (scene, limits) = (report.fit.scene, report.fit.limits)
+  (scene, limits, locks) = (report.fit.scene, report.fit.limits, report.fit.locks)
   var latest = if photos.is_photo(scene) {
-    Report(photos.reduce_colors(scene, limits), limits, report.fit.locks)
+    Report(photos.reduce_colors(scene, limits, locks.tileset.palettes), limits, locks)
   } else {
     copy report
   }
@@ -58,11 +58,12 @@ fn color_ideas(report: Report) -> List<Idea> {
     .sorted_by(idea => idea.pixel_count)
 }
 
-// For each tile, tries drawing all its cells with other tiles. The smallest repaints come first.
+// For each new tile, tries drawing all its cells with other tiles. The smallest repaints come
+// first.
 fn slot_ideas(report: Report) -> List<Idea> {
   gallery = Gallery(report.fit.tileset.tiles, report.fit.extents())
   var ideas = List<Idea>(), swaps = Set<(Size, Size)>()
-  for use in reverse report.tiles {
+  for use in reverse report.tiles[report.fit.locks.tileset.tiles.size..] {
     (idea, model) = redraw_without(use.slot, use.cells, report.fit, gallery) else continue
 
     // Repainting A as B is the same saving as repainting B as A, so only one is offered.

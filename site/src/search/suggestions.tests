@@ -1,6 +1,10 @@
+import ../rules/colors { Color }
+import ../rules/games { game_text, locks_in }
 import ../rules/limits { Limits }
+import ../rules/locks { Locks }
 import ../rules/screens { Screen }
-import ../rules/sketches { Doodle, budget, sketch }
+import ../rules/sketches { Doodle, LockedDoodle, budget, palette, sketch }
+import ../rules/tileset { Tileset }
 
 fn outline(suggestion: Suggestion) -> (Purpose, Int, Int, Int) {
   (
@@ -99,4 +103,46 @@ expect not spoils_a_cell(17)
 
 test "a slot is never freed by taking a palette away from another cell" (seed: u8) {
   expect not spoils_a_cell(seed)
+}
+
+test "a cell is repainted as a locked tile that the scene doesn't use, which is then never freed" {
+  (locked, limits) = locks_in(game_text.replace("3 3 3", "3 3 2"))
+  scene =
+    sketch(["wwww", "wkkw", "wkww", "wwww"]).map(it => Color(if it == 'w' { 0xffffff } else { 0 }))
+  report = Report(scene, limits, locked)
+  expect small_repaints(report).map(outline) == [(:free_slot, 1, 2, 0)]
+  full = full_repaint(report) else panic("it has no repaint")
+  expect outline(full) == (:mend_all, 1, 2, 0)
+
+  mended = Report(full.repaint.after, limits, locked)
+  expect mended.fit.cells.items.map(cell => (cell?.slot, cell?.palette)) == [(0, 0)]
+  expect small_repaints(mended).is_empty()
+}
+
+test "a full repaint makes any doodle fit around any locks" (doodle: LockedDoodle) {
+  report = Report(doodle.scene(), doodle.limits(), doodle.locks())
+  expect report.flaws.is_empty() or full_repaint(report)?.after.flaw_count == 0
+}
+
+test "a repaint's figures allow for the locks" (doodle: LockedDoodle) {
+  report = Report(doodle.scene(), doodle.limits(), doodle.locks())
+  for suggestion in small_repaints(report) {
+    expect suggestion.after
+      == Report(suggestion.repaint.after, doodle.limits(), doodle.locks()).figures()
+    if suggestion.purpose is :free_slot {
+      slots = suggestion.cells.filter_map(cell => report.fit.placement_at(cell)?.slot)
+      expect slots.all(slot => slot >= doodle.locks().tileset.tiles.size)
+    }
+  }
+}
+
+test "a photo is made to fit around locked palettes, and a cell that has one is left alone" {
+  var photo: Picture =
+    grid.filled_by(32, 32, (x, y) => colors.from_channels(u8(8 * x), u8(8 * y), 99))
+  kept = sketch(["abab", "baba", "aabb", "abab"])
+  photo.paste(kept, 0, 0)
+  game = Locks { tileset: Tileset { palettes: [palette("abc")], tiles: [] } }
+  full =
+    full_repaint(Report(photo, budget(each(1, 4), 8, 64), game)) else panic("it has no repaint")
+  expect full.after.flaw_count == 0 and full.repaint.after.cut(0, 0, 4, 4) == kept
 }
