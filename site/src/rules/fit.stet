@@ -54,7 +54,7 @@ pub fn Fit.new(scene: Picture, limits: Limits, proposed: Tileset, locks: Locks =
   }
 
   allowed = within_limits(proposed, limits)
-  tileset = if allowed.keeps(locks.tileset) { allowed } else { locks.tileset }
+  tileset = if allowed.keeps(locks.tileset) { allowed } else { copy locks.tileset }
   blocks = limits.blocks(scene)
   extents = grid.extents_of(blocks.items)
   locked_views = views_by_extent(locks.tileset.tiles, extents)
@@ -64,7 +64,7 @@ pub fn Fit.new(scene: Picture, limits: Limits, proposed: Tileset, locks: Locks =
     if locked is none { place(block, tileset, views[block.extent()]) } else { locked }
   })
 
-  Fit { scene, limits, locks, tileset, cells }
+  Fit { scene, limits, locks: copy locks, tileset, cells }
 }
 
 pub spec fn is_sound(proposed: Tileset, limits: Limits) -> Bool {

@@ -61,9 +61,15 @@ pub fn Doodle.limits(self) -> Limits {
   }
 }
 
-// A doodle, with locks that its limits have just a little room beyond, or none. The palettes have the
-// doodle's colors, and may repeat some or have gaps.
-pub data LockedDoodle { doodle: Doodle, seed: u16, spare_palettes: Bool, spare_slots: UpTo4, has_tiles: Bool }
+// A doodle, with locks that its limits have just a little room beyond, or none. The palettes have
+// the doodle's colors, and may repeat some or have gaps.
+pub data LockedDoodle {
+  doodle: Doodle,
+  seed: u16,
+  spare_palettes: Bool,
+  spare_slots: UpTo4,
+  has_tiles: Bool,
+}
 
 pub fn LockedDoodle.scene(self) -> Picture { @doodle.scene() }
 

@@ -122,7 +122,8 @@ fn remedy_for(block: Picture, problem: Problem, fit: Fit, gallery: Gallery) -> P
   nearest_drawing(block, stray_count, fit, gallery) else recolored
 }
 
-// What the first palette would make of the tile that needs least of it, with grays in its empty entries.
+// What the first palette would make of the tile that needs least of it, with grays in its empty
+// entries.
 fn stand_in(block: Picture, fit: Fit) -> Picture {
   proved require block.width <= fit.limits.tile_width and block.height <= fit.limits.tile_height
   claim result.extent() == block.extent() and result != block

@@ -20,7 +20,9 @@ pub fn reduce_colors(scene: Picture, limits: Limits, locked: [Palette]) -> Pictu
     var choices = copy given
     if free_count > 0 {
       pixels = group.flat_map(cell => blocks.items[cell].items)
-      choices.push(clusters(pixels, limits.colors).map(cluster => average(cluster.map(i => pixels[i]))))
+      choices.push(
+        clusters(pixels, limits.colors).map(cluster => average(cluster.map(i => pixels[i])))
+      )
     }
 
     for cell in group { blocks.items[cell] = truest(blocks.items[cell], choices) }

@@ -38,7 +38,28 @@ pub fn full_repaint(report: Report) -> Suggestion? {
     latest = patched(latest, latest.flaws.map(flaw => (flaw.cell, flaw.remedy)))
   }
 
+  // A remedy may count on a locked palette's empty entries being filled just as they were, and the
+  // next fit can miss that every time. A copy of another cell asks nothing new of it.
+  for _ in 0..most_mending_rounds {
+    if latest.flaws.is_empty() or locks.is_empty() { break }
+    latest = patched(latest, copies_of_fitted_cells(latest))
+  }
+
   suggestion.between(report, latest, :mend_all)
+}
+
+// For each marked cell, the fitted one that's most like it.
+fn copies_of_fitted_cells(report: Report) -> List<(Point, Picture)> {
+  fit = report.fit
+  blocks = fit.limits.blocks(fit.scene)
+  positions = grid.numbers(blocks.items.size).filter(i => fit.cells.items[i] is not none)
+  fitted = Set.of(positions.map(i => blocks.items[i])).keys()
+  report.flaws.map(flaw => {
+    block = blocks.at(flaw.cell.x, flaw.cell.y)
+    copies =
+      fitted.map(it => it.trimmed(block.extent())).filter(it => it.extent() == block.extent())
+    (flaw.cell, copies.min_by(it => colors.differences(block, it).size) else flaw.remedy)
+  })
 }
 
 fn best_of(ideas: [Idea], purpose: Purpose, most: Int, report: Report) -> List<Suggestion> {

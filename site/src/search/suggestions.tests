@@ -1,8 +1,9 @@
+import random
 import ../rules/colors { Color }
 import ../rules/games { game_text, locks_in }
 import ../rules/limits { Limits }
 import ../rules/locks { Locks }
-import ../rules/screens { Screen }
+import ../rules/screens { Screen, recolored }
 import ../rules/sketches { Doodle, LockedDoodle, budget, palette, sketch }
 import ../rules/tileset { Tileset }
 
@@ -145,4 +146,53 @@ test "a photo is made to fit around locked palettes, and a cell that has one is 
   full =
     full_repaint(Report(photo, budget(each(1, 4), 8, 64), game)) else panic("it has no repaint")
   expect full.after.flaw_count == 0 and full.repaint.after.cut(0, 0, 4, 4) == kept
+}
+
+// Locks some of a game, with some of its entries emptied and little room to spare, and gives how
+// many marks a full repaint leaves on a screen of that game or another.
+fn marks_left(whole: Screen, seed: Int, is_own_game: Bool) -> Int {
+  var rng = random.new(seed)
+  screen = Screen {
+    ..whole,
+    width: whole.width - rng.below(8),
+    height: whole.height - rng.below(8),
+    repeats_a_color: rng.below(2) == 0,
+  }
+
+  var game = screen.draw_with_tileset(if is_own_game { seed } else { seed + 1 }).1
+  game.palettes.truncate(1 + rng.below(game.palettes.size))
+  game.tiles.truncate(rng.below(game.tiles.size + 1))
+  gaps = rng.below(5)
+  for edit row in game.palettes {
+    for edit entry in row.entries {
+      if rng.below(5) < gaps { entry = none }
+    }
+  }
+
+  limits = Limits {
+    ..screen.limits,
+    palettes: game.palettes.size + rng.below(2) * rng.below(8),
+    slots: max(1, game.tiles.size + rng.below(2) * rng.below(9)),
+  }
+
+  report = Report(screen.draw(seed), limits, locks.of(game, limits))
+  full_repaint(report)?.after.flaw_count else report.flaws.size
+}
+
+test "a full repaint makes a small screen fit, however little room the locks leave" (seed: u16) {
+  screen = Screen {
+    width: 32,
+    height: 24,
+    limits: budget(4, 5, 9),
+    stock_size: 9,
+    fewest_colors: 1,
+  }
+
+  expect marks_left(screen, seed, each(false, true)) == 0
+}
+
+test "a full repaint makes a screen fit where the remedies alone go round in circles" {
+  set_time_limit(180s)
+  (seed, is_own_game) = each((19, true), (17, false), (46, false))
+  expect marks_left(recolored(:super_nes), seed, is_own_game) == 0
 }
