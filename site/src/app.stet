@@ -7,6 +7,7 @@ import ./state/analysis
 import ./state/commands
 import ./state/exports
 import ./state/files
+import ./state/locking
 import ./state/painting
 import ./state/work
 import ./views/color_bar { ColorBar }
@@ -15,6 +16,7 @@ import ./views/easel
 import ./views/export_dialog
 import ./views/inspector { Inspector }
 import ./views/limits_form { LimitsForm }
+import ./views/locks_panel { LocksPanel }
 import ./views/palettes { Palettes }
 import ./views/repaints { Repaints }
 import ./views/stage { Stage }
@@ -37,7 +39,16 @@ claim never uses work.open except [
   files.start_scene,
 ]
 
-claim never uses Storage.set except [work.apply, work.open, work.set_limits, work.undo, work.redo]
+claim never uses work.set_locks except [locking.lock, locking.unlock, files.load_locks]
+
+claim never uses Storage.set except [
+  work.apply,
+  work.open,
+  work.set_limits,
+  work.set_locks,
+  work.undo,
+  work.redo,
+]
 
 // An export is given out in just two ways, and both take it from state/exports.stet.
 claim never uses Files.download except [exports.download, files.save_picture]
@@ -67,6 +78,7 @@ view Page() {
     <aside class="panel findings" aria-label="Findings">
       if analysis.latest is some(report) {
         <Verdict report={report}/>
+        <LocksPanel/>
         <Repaints report={report}/>
       }
     </aside>

@@ -1,5 +1,8 @@
 // Steps and questions that the page tests share.
+import json
 import test_tabs { BrowserTab, css, open_tab, wait }
+import ./rules/colors { Picture }
+import ./rules/project { Project }
 
 pub const scene = css("#scene")
 
@@ -58,4 +61,32 @@ pub fn color_at(tab: BrowserTab, x: Int, y: Int) -> Int {
   (left, top) = spot(tab, x, y)
   seen = tab.color_at(scene, left, top)
   seen.r << 16 | seen.g << 8 | seen.b
+}
+
+pub fn drop(tab: BrowserTab, name: Str, content_type: Str, bytes: [u8]) {
+  tab.add_file(name, content_type, bytes)
+  tab.drop_files(css(".studio"), [name])
+  settle()
+}
+
+pub fn choose(tab: BrowserTab, item: Str) {
+  tab.click("Scene")
+  press_button(tab, item)
+}
+
+pub fn saved_scene(tab: BrowserTab) -> Picture {
+  json.decode<Project>(tab.stored(:local, "project") else panic("nothing is saved")).scene
+}
+
+pub fn download_export(tab: BrowserTab) -> Text {
+  press_button(tab, "Export")
+  press_button(tab, "Download")
+  press_button(tab, css("dialog footer button", text: "Close"))
+  tab.downloads().last()?.text() else panic("nothing was downloaded")
+}
+
+pub fn load_locks(tab: BrowserTab, text: Str) {
+  tab.add_file("game.txt", "text/plain", text)
+  tab.type(css(".locks input[type=file]"), "game.txt")
+  settle()
 }

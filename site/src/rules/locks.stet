@@ -1,5 +1,7 @@
 // The palettes and tiles that a game already has, which scenes are fitted around.
+import json { Json }
 import ./colors { Color }
+import ./grid { Grid, Side }
 import ./limits { Limits }
 import ./tileset { Palette, Tile, Tileset }
 
@@ -24,6 +26,12 @@ fn is_filled(entry: Color?) -> Bool { entry is not none }
 
 pub fn Locks.is_empty(self) -> Bool { @tileset.palettes.is_empty() and @tileset.tiles.is_empty() }
 
+pub fn Locks.summary(self) -> Text {
+  palettes = @tileset.palettes.size.with_noun("palette", "palettes")
+  if @tileset.tiles.is_empty() { return palettes }
+  "{palettes} and {@tileset.tiles.size.with_noun("tile", "tiles")}"
+}
+
 pub fn Locks.first_color(self) -> Color? {
   @tileset.palettes.flat_map(palette => palette.colors()).first()
 }
@@ -44,4 +52,47 @@ pub fn Locks.objection(self, limits: Limits) -> Text? {
 
   if tiles.size > limits.slots { return "{tiles.size.with_commas()} tiles are locked." }
   none
+}
+
+// A browser keeps about 5 MB for a site, so a tile is saved with just one hex digit for each pixel.
+pub data SavedTile is Json { width: Side, digits: Text }
+
+pub data Saved is Json {
+  palettes: List<List<Color?>>,
+  tiles: List<SavedTile>,
+  former_tiles: List<SavedTile>,
+}
+
+pub Locks is StandIn {
+  fn stand_in(self) -> Saved {
+    Saved {
+      palettes: @tileset.palettes.map(palette => palette.entries),
+      tiles: @tileset.tiles.map(save_tile),
+      former_tiles: @former_tiles.map(save_tile),
+    }
+  }
+
+  fn from_stand_in(take value: Saved) -> Locks? {
+    palettes = value.palettes.map(entries => Palette { entries })
+    Locks {
+      tileset: Tileset { palettes, tiles: try load_tiles(value.tiles) },
+      former_tiles: try load_tiles(value.former_tiles),
+    }
+  }
+}
+
+fn save_tile(tile: Tile) -> SavedTile {
+  SavedTile { width: tile.width, digits: tile.items.map(position => position.hex(1)).join("") }
+}
+
+fn load_tiles(saved: [SavedTile]) -> List<Tile>? {
+  var tiles = List<Tile>()
+  for SavedTile { width, digits } in saved {
+    var items = List<Size>()
+    for digit in digits.bytes { items.push(Size(try digit.to_digit(16))) }
+    if items.size % width != 0 { return none }
+    tiles.push(Grid { width, height: try Side.of(items.size / width), items })
+  }
+
+  tiles
 }

@@ -29,3 +29,14 @@ test "the first locked color is past any empty entries" {
   expect locked(["__", "_ba"], []).first_color() == Color('b')
   expect locked(["__"], []).first_color() is none and unlocked.first_color() is none
 }
+
+test "locks are saved with a digit for each pixel, and read back the same" {
+  tall = grid.filled_by(4, 5, (x, y) => Size((4 * y + x) % 16))
+  saved = Locks { ..locked(["a_b", "_"], [flat(15)]), former_tiles: [tall] }
+  expect json.encode(saved).contains(`"0123456789abcdef0123"`)
+  expect json.decode<Locks>(json.encode(saved)) == saved
+  for damaged in ["0123456789abcdef012", "0123456789abcdef012g", ""] {
+    text = json.encode(saved).replace("0123456789abcdef0123", damaged)
+    expect json.try_decode<Locks>(text) is none
+  }
+}

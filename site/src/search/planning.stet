@@ -24,7 +24,7 @@ pub fn plan(scene: Picture, limits: Limits, locks: Locks = unlocked) -> Tileset 
   (palettes, wanted) = merge(weigh(blocks), groups, limits, locks)
   Tileset {
     palettes: worth_listing(palettes, blocks, locks),
-    tiles: locked.tiles + ranking.rank(wanted, palettes, limits, locked.tiles),
+    tiles: copy locked.tiles + ranking.rank(wanted, palettes, limits, locked.tiles),
   }
 }
 
@@ -86,7 +86,7 @@ fn completed(
   open =
     blocks.keys().filter(block => block.extent() != limits.tile_extent() or not locks.is_empty())
   locked = locks.tileset.tiles
-  all = edges.complete(Tileset { ..found, tiles: locked + found.tiles }, open, limits)
+  all = edges.complete(Tileset { ..found, tiles: copy locked + found.tiles }, open, limits)
   demand.wanted(all, blocks, locked_count: locked.size)
 }
 

@@ -118,7 +118,7 @@ fn Search.new(blocks: [Picture], limits: Limits, locked: Tileset) -> Search {
   models =
     found.map((_, colorings) => colorings.map((coloring, piece) => Model { piece, coloring }))
   Search {
-    locked: locked.palettes,
+    locked: copy locked.palettes,
     pieces,
     models,
     recolorings: recolorings.of(pieces.map(piece => piece.block), locked.tiles, limits),

@@ -52,7 +52,7 @@ pub type Suggestion {
   }
 
 pub fn Suggestion.is_for(self, project: Project) -> Bool {
-  @limits == project.limits and @repaint.before == project.scene
+  @limits == project.limits and @locks == project.locks.value and @repaint.before == project.scene
 }
 
 // The repaint from one report's scene to the other's, or none if that doesn't serve the purpose.

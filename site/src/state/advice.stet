@@ -22,7 +22,7 @@ var chosen: Choice? = none
 // The preview can be turned back to the scene as it is, to compare the two.
 pub var shows_before = false
 
-// Advice about an earlier scene, or other limits, is never offered.
+// Advice about an earlier scene, or other limits or locks, is never offered.
 live current: Advice? = if @latest?.project == work.project { @latest } else { none }
 
 pub live small: List<Suggestion> = @current?.small else []
@@ -75,9 +75,11 @@ pub fn apply_previewed() {
   claim before work.apply(repaint) { (old @previewed) is some(shown) and repaint == shown.repaint }
   claim work.apply.calls.size == if (old @previewed) is none { 0 } else { 1 }
 
-  // What's previewed is always for the present scene and limits, so it's never refused.
+  // What's previewed is always for the present scene, limits and locks, so it's never refused.
   claim if (old @previewed) is some(shown) {
-    work.apply returned true and shown.limits == (old work.project).limits
+    work.apply returned true
+      and shown.limits == (old work.project).limits
+      and shown.locks == (old work.project).locks.value
   }
 
   suggestion = @previewed else return

@@ -8,11 +8,12 @@ pub var latest: Report? = none
 
 pub live is_current = @latest is some(found)
   and found.fit.limits == work.project.limits
+  and found.fit.locks == work.locks
   and found.fit.scene == work.project.scene
 
 task refit {
   restart on work.project
 
-  (scene, limits) = (work.project.scene, work.project.limits)
-  @latest = await worker.run(() => Report(scene, limits)) else Report(scene, limits)
+  (scene, limits, locks) = (work.project.scene, work.project.limits, work.locks)
+  @latest = await worker.run(() => Report(scene, limits, locks)) else Report(scene, limits, locks)
 }

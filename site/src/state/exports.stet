@@ -1,6 +1,5 @@
-// The export that's on offer, which is always of the scene and the limits as they are now.
+// The export that's on offer, which is always of the scene, limits and locks as they are now.
 import ../rules/exporting { is_export_of }
-import ../rules/locks { unlocked }
 import ./analysis
 import ./work
 
@@ -9,12 +8,15 @@ pub live text: Text? = current_text()
 
 fn current_text() -> Text? {
   spec project = old work.project
-  claim if result is some(found) { is_export_of(found, project.scene, project.limits, unlocked) }
+  claim if result is some(found) {
+    is_export_of(found, project.scene, project.limits, project.locks.value)
+  }
 
   // A scene that has been fitted, with nothing marked, is never refused.
   claim if (old analysis.latest) is some(report)
       and report.fit.scene == project.scene
       and report.fit.limits == project.limits
+      and report.fit.locks == project.locks.value
       and report.flaws.is_empty() {
     result is not none
   }
@@ -28,7 +30,7 @@ pub fn download() {
   claim before Files.from_bytes(_, _, bytes) {
     (old @text) is some(offered)
       and bytes == offered.bytes
-      and is_export_of(offered, project.scene, project.limits, unlocked)
+      and is_export_of(offered, project.scene, project.limits, project.locks.value)
   }
 
   claim before Files.download(file) { last Files.from_bytes returned file }

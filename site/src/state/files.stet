@@ -1,8 +1,10 @@
-// Opens pictures and exports, and saves the scene as a picture.
+// Opens pictures and exports, loads locks, and saves the scene as a picture.
 import browser
 import widgets/toasts
 import ../rules/colors { Picture }
 import ../rules/grid { Grid, Side, max_side }
+import ../rules/limits { Limits }
+import ../rules/locks { Locks }
 import ../rules/project { Project }
 import ../rules/reading
 import ./example
@@ -21,8 +23,11 @@ data Opened { project: Project, transparent_count: Int = 0 }
 // Each of these is one step for Undo, and what it replaces is kept, so nothing has to be confirmed.
 fn replace_with(project: Project, news: Str) {
   if project == work.project { return }
+  unlocks = project.locks.value.is_empty() and not work.locks.is_empty()
   work.open(project)
-  toasts.show("{news} Undo brings back what you had.")
+  toasts.show(
+    "{news}{if unlocks { " Everything is unlocked." } else { "" }} Undo brings back what you had."
+  )
 }
 
 pub fn open_castle() { replace_with(example.castle(), "Opened the example.") }
@@ -34,10 +39,11 @@ pub fn bring_back(position: Int) {
 
 // Starts a blank scene of this size, with the present one in its top left corner if that's kept.
 pub fn start_scene(width: Side, height: Side, keeps_art: Bool) {
-  var scene: Picture = grid.filled_by(width, height, (_, _) => colors.Color(blank_color))
+  blank = work.locks.first_color() else blank_color
+  var scene: Picture = grid.filled_by(width, height, (_, _) => blank)
   if keeps_art { scene.paste(work.project.scene, 0, 0) }
   news = if keeps_art { "Resized the scene." } else { "Started a new scene." }
-  replace_with(Project { scene, limits: work.project.limits }, news)
+  replace_with(Project { ..work.project, scene }, news)
 }
 
 // There's only one scene, so of several files the rest are left.
@@ -68,10 +74,13 @@ fn read(file: File) -> Opened fails Refusal {
   Opened { project: await read_export(file) }
 }
 
+// It's none if the file isn't text, or is too large to be an export.
+fn read_text(file: File) -> Text? {
+  if Files.size(file) > most_text_bytes { none } else { await Files.read_text(file) }
+}
+
 fn read_export(file: File) -> Project fails Refusal {
-  not_text = Refusal { reason: "It isn’t a picture or an export." }
-  if Files.size(file) > most_text_bytes { fail not_text }
-  text = await Files.read_text(file) else fail not_text
+  text = await read_text(file) else fail Refusal { reason: "It isn’t a picture or an export." }
   sheet = reading.read_sheet(text) catch problem { fail Refusal { reason: problem.explanation() } }
   scene = sheet.rebuild() else fail Refusal {
     reason: "It breaks its own limits, or uses a tile, a palette or a color that it doesn’t have.",
@@ -99,7 +108,33 @@ fn read_picture(file: File) -> Opened fails Refusal {
   pen.fill_rect(0, 0, width, height)
   pen.draw_image(bitmap, 0, 0)
   scene = colors.from_rgba(width, height, pen.get_image_data(0, 0, width, height).data.list())
-  Opened { project: Project { scene, limits: work.project.limits }, transparent_count }
+  Opened { project: Project { ..work.project, scene }, transparent_count }
+}
+
+pub action load_locks(file: File) {
+  restart if running
+
+  name = Files.name(file)
+  (found, limits) = await read_locks(file) catch Refusal(refusal) {
+    return toasts.show("{name} wasn’t locked. {refusal.reason}", kind: :error, duration: 10s)
+  }
+
+  work.set_locks(found, limits)
+  toasts.show("Locked {found.summary()} from {name}.")
+}
+
+fn read_locks(file: File) -> (Locks, Limits) fails Refusal {
+  text = await read_text(file) else fail Refusal { reason: "It isn’t an export." }
+  (tileset, limits) = reading.read_tileset(text) catch problem {
+    fail Refusal { reason: problem.explanation() }
+  }
+
+  if tileset.palettes.is_empty() { fail Refusal { reason: "It has no palette." } }
+  if not tileset.obeys(limits) {
+    fail Refusal { reason: "It has more palettes, colors or tiles than its own limits allow." }
+  }
+
+  (locks.of(tileset, limits), limits)
 }
 
 pub action save_picture() {

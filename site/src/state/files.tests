@@ -2,7 +2,7 @@ import json
 import random
 import test_tabs { BrowserTab, css }
 import ../driving {
-  color_at, enter, example_verdict, gold, open_example, paint, press_button, scene, settle, verdict,
+  choose, color_at, download_export, drop, enter, example_verdict, gold, open_example, paint, press_button, saved_scene, scene, settle, verdict,
 }
 import ../rules/colors { Color }
 import ../rules/exporting
@@ -21,17 +21,6 @@ const two_cells = """
   tile 0 1100 1100 0000 0000
   map 0:0 0:1hv
   """
-
-fn drop(tab: BrowserTab, name: Str, content_type: Str, bytes: [u8]) {
-  tab.add_file(name, content_type, bytes)
-  tab.drop_files(css(".studio"), [name])
-  settle()
-}
-
-fn choose(tab: BrowserTab, item: Str) {
-  tab.click("Scene")
-  press_button(tab, item)
-}
 
 fn scene_size(tab: BrowserTab) -> (Text?, Text?) {
   (tab.attribute(scene, "width"), tab.attribute(scene, "height"))
@@ -150,17 +139,6 @@ test "resizing keeps the top left of the art" {
   enter(tab, "Height", "160")
   expect scene_size(tab) == ("48", "160")
   expect color_at(tab, 32, 14) == 0xfff1c9 and color_at(tab, 4, 156) == 0x1b1740
-}
-
-fn saved_scene(tab: BrowserTab) -> Picture {
-  json.decode<Project>(tab.stored(:local, "project") else panic("nothing is saved")).scene
-}
-
-fn download_export(tab: BrowserTab) -> Text {
-  press_button(tab, "Export")
-  press_button(tab, "Download")
-  press_button(tab, css("dialog footer button", text: "Close"))
-  tab.downloads().last()?.text() else panic("nothing was downloaded")
 }
 
 test "the example, once it's made to fit, still fits when it's cropped" {

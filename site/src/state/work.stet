@@ -4,6 +4,7 @@ import storage
 import extra/undo { History }
 import widgets/toasts
 import ../rules/limits { Limits }
+import ../rules/locks { Locks }
 import ../rules/project { Project }
 import ../rules/repaint { Repaint }
 import ../rules/shelf { Shelf }
@@ -31,10 +32,25 @@ pub live replaced = @saved_shelf.value.projects
 pub live can_undo = @history.can_undo()
 pub live can_redo = @history.can_redo()
 
+pub live locks: Locks = @project.locks.value
+
 pub fn set_limits(limits: Limits) {
+  claim before change_to(next) {
+    next.scene == (old @project).scene and next.locks == (old @project).locks
+  }
+
+  if @project.locks.value.objection(limits) is some(reason) {
+    return toasts.show("The limits weren’t changed. {reason}", kind: :error, duration: 10s)
+  }
+
+  change_to(Project { ..@project, limits })
+}
+
+// Replaces the locks, and the limits with ones that can hold them.
+pub fn set_locks(next_locks: Locks, limits: Limits) {
   claim before change_to(next) { next.scene == (old @project).scene }
 
-  change_to(Project { scene: @project.scene, limits })
+  change_to(Project { ..@project, limits, locks: Frozen.of(next_locks) })
 }
 
 // Returns false, and changes nothing, if the scene isn't the one that the repaint was made for.
@@ -42,7 +58,7 @@ pub fn apply(repaint: Repaint) -> Bool {
   spec was = old @project
   claim result == (was.scene == repaint.before)
   claim before change_to(next) {
-    was.scene == repaint.before and next == Project { scene: repaint.after, limits: was.limits }
+    was.scene == repaint.before and next == Project { ..was, scene: repaint.after }
   }
 
   claim if result { change_to called }
