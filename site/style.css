@@ -26,6 +26,7 @@
   --slot-flaw: #ffd23f;
   --good: #6fe3a5;
   --linked: #6fe0ff;
+  --locked: #b9a8ff;
 }
 
 :is(.top, .panel, .workbench, .rebuilt) :is(h1, h2, p) { margin: 0; }

@@ -18,6 +18,10 @@ pub view HelpDialog(on.close) {
       "blink. Once nothing is marked, you can export."
     </p>
     <p>
+      "To share graphics with a game, lock its palettes and tiles, from a scene that fits or from an "
+      "export. They keep their numbers in every export, and scenes are fitted around them."
+    </p>
+    <p>
       "You can also drop a picture or an earlier export onto the page. On the canvas, the arrow keys "
       "move by a pixel, or by a tile with Shift, and Space paints."
     </p>

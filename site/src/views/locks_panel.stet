@@ -5,6 +5,8 @@ import ../state/locking
 import ../state/work
 
 pub view LocksPanel() {
+  hint = if locking.can_lock { none } else { some("Only a scene that fits can be locked.") }
+
   <section class="locks">
     <h2>
       "Locks"
@@ -13,12 +15,12 @@ pub view LocksPanel() {
       </small>
     </h2>
     <div class="choices">
-      <button class="small" disabled={not locking.can_lock} on.click={locking.lock(:palettes)}>
+      <button class="small" disabled={not locking.can_lock} title={hint} on.click={locking.lock(:palettes)}>
         "Lock palettes"
       </button>
       <button
         class="small"
-        disabled={not locking.can_lock}
+        disabled={not locking.can_lock} title={hint}
         on.click={locking.lock(:palettes_and_tiles)}
       >
         "Lock palettes and tiles"

@@ -50,6 +50,7 @@ test "the locked example keeps its numbers through a stroke, a resize and a relo
 
     expect verdict(tab) == "The scene fits, 42 of 64 slots, 22 free"
     expect status(tab) == "8 palettes and 41 tiles locked"
+    expect tab.texts(css(".slot-counts")) == ["Slots: 41 locked, 1 new, 22 free"]
     text = download_export(tab)
     expect lines_of("palette", text) == lines_of("palette", first)
     expect lines_of("tile", text)[..41] == lines_of("tile", first)
@@ -117,6 +118,7 @@ test "a new scene starts in the first locked color, and is repainted as a locked
   }
 
   expect verdict(tab) == "1 tile doesn’t fit, 3 of 2 slots, 1 over"
+  expect tab.texts(css(".slot-counts")) == ["Slots: 2 locked, 0 new, 0 free"]
   expect tab.attribute(css(".culprits"), "d") == "M2 2h1v1h-1z"
   expect tab.texts(css(".offer.full .words > *"))
     == ["Make everything fit", "1 pixel in 1 tile at 0, 0"]
@@ -184,6 +186,7 @@ test "with only palettes locked, the tile size can change, but not the room for 
   set_time_limit(120s)
   tab = open_locked(scene_text, without_tiles(game_text))
   expect status(tab) == "2 palettes locked" and verdict(tab).starts_with("The scene fits")
+  expect tab.has_text(css(".slot-counts"), "Slots: 0 locked") and tab.count(css(".tile .lock")) == 0
   text = download_export(tab)
   expect lines_of("tile", text).size <= 2
   expect lines_of("palette", text)[..2] == lines_of("palette", game_text)

@@ -25,3 +25,20 @@ li.linked { outline: 2px solid var(--linked); }
 .unused {
   background: repeating-linear-gradient(135deg, var(--line) 0 1px, var(--well) 1px 5px);
 }
+
+.lock { display: flex; flex: none; width: 0.8rem; color: var(--locked); }
+.lock :global(svg) { width: 0.8rem; height: 0.8rem; }
+.has-locks .number:first-child { margin-left: calc(0.8rem + 1px); }
+
+.added { position: relative; display: flex; flex: 1; min-width: 0; }
+
+.added::after {
+  content: "+";
+  position: absolute;
+  top: 0;
+  right: 0;
+  padding: 0 1px;
+  font: 700 0.7rem / 1 var(--mono);
+  color: var(--good);
+  background: var(--well);
+}

@@ -1,5 +1,6 @@
 import test_tabs { css }
-import ../driving { enter, open_example, press_button }
+import ../driving { drop, enter, load_locks, open_example, press_button }
+import ../rules/games { game_text, scene_text }
 
 with test_tabs
 
@@ -42,4 +43,15 @@ test "Tab goes from the limits to the first palette, and picks out its cells" {
   tab = open_example()
   tab.press_in("Tile slots", "tab")
   expect tab.texts(css(".palettes .linked .number")) == ["0"]
+}
+
+test "locked palettes have a lock, and a new color in one is picked out" {
+  tab = open_example()
+  drop(tab, "scene.txt", "text/plain", scene_text)
+  load_locks(tab, game_text.replace("#ff0000", "-").replace("3 3 3", "2 3 3"))
+  expect tab.count(css(".added .swatch")) == 1
+    and tab.count(css(".added [aria-label='#ff0000']")) == 1
+  enter(tab, "Palettes", "3")
+  expect tab.texts(css(".palettes li:has([aria-label='Locked']) .number")) == ["0", "1"]
+  expect tab.count(css(".palettes li")) == 3 and tab.is_visible("2 of 3 in use")
 }

@@ -1,7 +1,8 @@
 import json
 import test_tabs { BrowserTab, css }
-import ../driving { enter, open_example, settle, verdict }
+import ../driving { drop, enter, load_locks, open_example, paint, saved_scene, settle, verdict }
 import ../rules/colors { Color }
+import ../rules/games { game_text, scene_text }
 import ../rules/grid
 import ../rules/limits { Limits, max_slots }
 import ../rules/project { Project }
@@ -60,4 +61,26 @@ test "the heading counts every cell and every tile, on either side of the most s
   tile_count = each(1, max_slots, max_slots + 1)
   expect open_numbered(tile_count).texts(css(".tile-sheet h2 small"))
     == ["2,100 merged into {tile_count.with_commas()}"]
+}
+
+test "a locked tile that isn't used is shown, and can be stamped unless no palette can draw it" {
+  set_time_limit(120s)
+  tab = open_example()
+  drop(tab, "scene.txt", "text/plain", scene_text)
+  load_locks(tab, game_text.replace("3 3 3", "3 4 4") + "\ntile 2 3000 0000 0000 0000")
+  expect (tab.count(css(".tile .lock")), tab.count(css(".free"))) == (3, 1)
+  expect tab.is_visible("2 merged into 1") and tab.is_visible("Locked tile 1, used 2 times")
+
+  gray = "Locked tile 2, used 0 times. No palette can draw it, so it can’t be stamped"
+  seen = tab.color_at(css(".tile[aria-disabled=true] canvas"), 2.0, 2.0)
+  expect tab.is_disabled(gray) and seen.r == seen.g == seen.b and seen.r > 0
+  tab.point_at(gray, 2.0, 2.0)
+  tab.pointer_down()
+  tab.pointer_up()
+  expect tab.attribute("Tile stamp", "aria-pressed") == "false"
+
+  tab.click("Locked tile 0, used 0 times")
+  paint(tab, [(5, 1)])
+  expect saved_scene(tab).cut(4, 1, 4, 1).items == [0xffffff, 0, 0, 0xffffff]
+  expect tab.texts(css(".slot-counts")) == ["Slots: 3 locked, 0 new, 1 free"]
 }

@@ -20,6 +20,7 @@ pub view Verdict(report: Report) {
       {headline(report.flaws.size)}
     </h2>
     <SlotMeter needed={report.slots_needed} slots={limits.slots}/>
+    if not report.fit.locks.is_empty() { <SlotCounts report={report}/> }
     <ul class="reasons">
       if crowded > 0 {
         <li class="for-color">"{crowded.with_commas()} with more than {limits.colors} colors"</li>
@@ -63,4 +64,14 @@ view SlotMeter(needed: Int, slots: Int) {
       <div class="over" style.width="{100.0 * F64(whole - slots) / F64(whole)}%"></div>
     </div>
   </div>
+}
+
+view SlotCounts(report: Report) {
+  locked = report.fit.locks.tileset.tiles.size
+  new = report.fit.tileset.tiles.size - locked
+  free = report.fit.limits.slots - locked - new
+
+  <p class="slot-counts note">
+    "Slots: {locked.with_commas()} locked, {new.with_commas()} new, {free.with_commas()} free"
+  </p>
 }
