@@ -3,6 +3,9 @@ import ../rules/colors { Picture }
 import ../rules/grid { Extent, Flip }
 import ../rules/tileset { Palette, Tile, Tileset }
 
+// Looking up this many tiles is still quicker than trying every slot of a large game.
+const most_encodings = 32
+
 // A tile that the scene needs, with the first of the blocks that it draws, and their total weight.
 pub data Wanted { tile: Tile, example: Picture, weight: Int = 0 }
 
@@ -60,9 +63,33 @@ fn views_of(tiles: [Tile], visible: Extent) -> Views {
 fn slots_in(palette: Palette, block: Picture, views: Views) -> List<Int> {
   tile = palette.encode(block) else return []
   if not palette.repeats_a_color() { return views.get(tile) else [] }
+  if encodings(block, tile, palette) is some(all) {
+    return all.flat_map(it => views.get(it) else [])
+  }
+
   var found = List<Int>()
   for seen, slots in views {
     if palette.shows(seen, block) { found.extend(slots) }
+  }
+
+  found
+}
+
+// Every tile that shows the block in this palette, given one, or none if there are too many to
+// list.
+fn encodings(block: Picture, first: Tile, palette: Palette) -> List<Tile>? {
+  var found: List<Tile> = [first]
+  for i, color in block.items {
+    count = found.size
+    for position, entry in palette.entries {
+      if entry != color or position == first.items[i] { continue }
+      if found.size + count > most_encodings { return none }
+      for number in 0..count {
+        var other = copy found[number]
+        other.items[i] = position
+        found.push(other)
+      }
+    }
   }
 
   found

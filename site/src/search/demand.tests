@@ -12,7 +12,10 @@ test "a tile is left out if the others draw all its blocks, and they get its wei
 }
 
 test "a tile draws a block by any entry that has its color" {
-  tiles = ["abc", "bbb", "cba"].filter_map(row => palette("abc").encode(sketch([row])))
-  expect slots_that_draw([sketch(["xyx"])], Tileset { palettes: [palette("xyx")], tiles })
-    == [Set.of([0, 2])]
+  // The wider block has more ways to be drawn than are listed.
+  count = each(1, 4)
+  tiles =
+    ["abc", "bbb", "cba"].filter_map(row => palette("abc").encode(sketch([row.repeat(count)])))
+  block = sketch(["xyx".repeat(count)])
+  expect slots_that_draw([block], Tileset { palettes: [palette("xyx")], tiles }) == [Set.of([0, 2])]
 }

@@ -3,6 +3,9 @@ import ../rules/colors { Picture }
 import ../rules/grid { Extent, Flip }
 import ../rules/tileset { Palette, Placement, Positions, Tile }
 
+// Stands for a color that a palette lacks. No tile has it.
+const no_position = 16
+
 // For each size of block, what's visible of every tile in each of its four flips.
 pub type Gallery { entries: Map<Extent, List<Entry>> }
 
@@ -38,9 +41,16 @@ pub fn Gallery.nearest(
 ) -> Likeness? {
   var best: Likeness? = none, most = within
   for (number, positions) in closest_palettes(block, palettes) {
-    if positions.count(choices => choices == 0) > most { break }
+    if positions.count(position => position == no_position) > most { break }
+    has_choices = palettes[number].repeats_a_color()
+    choices = if has_choices { block.items.map(color => palettes[number].positions(color)) } else { [] }
     for entry in @entries[block.extent()] {
-      difference = difference_within(positions, entry.tile.items, most) else continue
+      difference = if has_choices {
+        misses_within(choices, entry.tile.items, most) else continue
+      } else {
+        difference_within(positions, entry.tile.items, most) else continue
+      }
+
       if entry.slot == except or palettes[number].decode(entry.tile) is none { continue }
       placement = Placement { slot: entry.slot, palette: number, flip: entry.flip }
       best = Likeness { placement, difference }
@@ -52,23 +62,36 @@ pub fn Gallery.nearest(
 }
 
 // The block's positions in each palette, starting with the palettes that have most of its pixels.
-fn closest_palettes(block: Picture, palettes: [Palette]) -> List<(Size, List<Positions>)> {
-  var found = List<(Size, List<Positions>)>()
+fn closest_palettes(block: Picture, palettes: [Palette]) -> List<(Size, List<Size>)> {
+  var found = List<(Size, List<Size>)>()
   for number, palette in palettes {
-    found.push((number, block.items.map(color => palette.positions(color))))
+    found.push(
+      (number, block.items.map(color => Size(palette.entries.find(some(color)) else no_position)))
+    )
   }
 
-  found.sort_by(it => it.1.count(choices => choices == 0))
+  found.sort_by(it => it.1.count(position => position == no_position))
   found
 }
 
 // Gives up as soon as there are more than `most` differences, which is what keeps a search quick.
-fn difference_within(wanted: [Positions], tile: [Size], most: Int) -> Int? {
+fn difference_within(a: [Size], b: [Size], most: Int) -> Int? {
   var difference = 0
-  for i, choices in wanted {
-    if (choices >> tile[i]) & 1 == 0 { difference += 1 }
+  for i, position in a {
+    if position != b[i] { difference += 1 }
     if difference > most { return none }
   }
 
   difference
+}
+
+// The same, where each pixel has a choice of positions. It takes half as long again.
+fn misses_within(choices: [Positions], tile: [Size], most: Int) -> Int? {
+  var misses = 0
+  for i, allowed in choices {
+    if (allowed >> tile[i]) & 1 == 0 { misses += 1 }
+    if misses > most { return none }
+  }
+
+  misses
 }

@@ -2,7 +2,8 @@ import json
 import random
 import test_tabs { BrowserTab, css }
 import ../driving {
-  choose, color_at, download_export, drop, enter, example_verdict, gold, open_example, paint, press_button, saved_scene, scene, settle, verdict,
+  choose, color_at, download_export, drop, enter, example_verdict, gold, open_example, paint,
+  press_button, saved_scene, scene, settle, verdict,
 }
 import ../rules/colors { Color }
 import ../rules/exporting

@@ -15,12 +15,18 @@ pub view LocksPanel() {
       </small>
     </h2>
     <div class="choices">
-      <button class="small" disabled={not locking.can_lock} title={hint} on.click={locking.lock(:palettes)}>
+      <button
+        class="small"
+        disabled={not locking.can_lock}
+        title={hint}
+        on.click={locking.lock(:palettes)}
+      >
         "Lock palettes"
       </button>
       <button
         class="small"
-        disabled={not locking.can_lock} title={hint}
+        disabled={not locking.can_lock}
+        title={hint}
         on.click={locking.lock(:palettes_and_tiles)}
       >
         "Lock palettes and tiles"
