@@ -60,7 +60,7 @@ pub fn Fit.new(scene: Picture, limits: Limits, proposed: Tileset, locks: Locks =
   locked_views = views_by_extent(locks.tileset.tiles, extents)
   views = views_by_extent(tileset.tiles, extents)
   cells = blocks.map(block => {
-    locked = place(block, locks.tileset, locked_views[block.extent()])
+    locked = place_locked(block, tileset, locks.tileset, locked_views[block.extent()])
     if locked is none { place(block, tileset, views[block.extent()]) } else { locked }
   })
 
@@ -148,6 +148,20 @@ fn place(block: Picture, tileset: Tileset, views: Views) -> Placement? {
   }
 
   none
+}
+
+fn place_locked(block: Picture, tileset: Tileset, locked: Tileset, views: Views) -> Placement? {
+  proved require format.keeps_locked(tileset, locked)
+  proved require are_views_of(views, locked.tiles, block.extent(), locked.tiles.size)
+  claim if result is some(placement) {
+    placement.slot < locked.tiles.size and tileset.draw(placement, block.extent()) == block
+  }
+
+  claim if result is none { not locked.can_draw(block) }
+
+  placement = try place(block, locked, views)
+  proof tileset.draws_old_maps(locked, placement, block.extent())
+  placement
 }
 
 fn view_that_shows(block: Picture, palette: Palette, views: Views) -> (Size, Flip)? {

@@ -9,3 +9,11 @@ pub data Project { scene: Picture, limits: Limits, locks: Frozen<Locks> = Frozen
   where locks.tileset.obeys(limits)
 
 Project is Json
+
+// Proofs about the page have to know that some project meets the condition above.
+pub spec fn smallest() -> Project {
+  Project {
+    scene: Picture { width: 1, height: 1, items: [0] },
+    limits: Limits { tile_width: 4, tile_height: 4, palettes: 1, colors: 2, slots: 1 },
+  }
+}

@@ -145,6 +145,18 @@ pub fn Tileset.keeps(self, locked: Tileset) -> Bool {
 pub proof fn Tileset.draws_old_maps(self, locked: Tileset, placement: Placement, visible: Extent) {
   require format.keeps_locked(self, locked)
   claim if locked.draw(placement, visible) is some(block) { @draw(placement, visible) == block }
+
+  if locked.draw(placement, visible) is some(block) {
+    spec seen = locked.tiles[placement.slot].flipped(placement.flip).trimmed(visible)
+    spec own = @palettes[placement.palette]
+    spec theirs = locked.palettes[placement.palette]
+    prove @tiles[placement.slot] == locked.tiles[placement.slot]
+    prove format.keeps_colors(own, theirs)
+    prove theirs.decode(seen) == block
+    prove every i, index in seen.items { theirs.color(index) == block.items[i] }
+    prove every i, index in seen.items { own.color(index) == block.items[i] }
+    prove own.decode(seen) == block
+  }
 }
 
 // What the console shows for a placement, in a cell of which just so much is visible. It's none if
@@ -180,8 +192,18 @@ pub fn Tileset.draws_nothing(self, visible: Extent) -> Bool {
   claim result == @can_draw_nothing(visible)
 
   for slot in 0..@tiles.size {
+    invariant every earlier: Placement { earlier.slot >= slot or @draw(earlier, visible) is none }
+
     for palette in 0..@palettes.size {
-      for flip in Flip.all {
+      invariant every earlier: Placement {
+        earlier.slot != slot or earlier.palette >= palette or @draw(earlier, visible) is none
+      }
+
+      for tried, flip in Flip.all {
+        invariant every earlier in 0..tried {
+          @draw(Placement { slot, palette, flip: Flip.all[earlier] }, visible) is none
+        }
+
         if @draw(Placement { slot, palette, flip }, visible) is not none { return false }
       }
     }

@@ -43,7 +43,12 @@ pub fn Gallery.nearest(
   for (number, positions) in closest_palettes(block, palettes) {
     if positions.count(position => position == no_position) > most { break }
     has_choices = palettes[number].repeats_a_color()
-    choices = if has_choices { block.items.map(color => palettes[number].positions(color)) } else { [] }
+    choices = if has_choices {
+      block.items.map(color => palettes[number].positions(color))
+    } else {
+      []
+    }
+
     for entry in @entries[block.extent()] {
       difference = if has_choices {
         misses_within(choices, entry.tile.items, most) else continue

@@ -30,6 +30,9 @@ pub type Report {
   claim @flaws == flaws.flaws_of(@fit)
   claim @slots_needed == planning.plan(@fit.scene, @fit.limits, @fit.locks).tiles.size
 
+  // The locked slots are always counted.
+  claim @slots_needed >= @fit.locks.tileset.tiles.size
+
 // How a scene stands. `miscolored` has the marked cells whose colors have no palette.
 pub data Figures { slots_needed: Int, slots_used: Int, flaw_count: Int, miscolored: List<Point> }
 

@@ -58,7 +58,10 @@ pub fn apply(repaint: Repaint) -> Bool {
   spec was = old @project
   claim result == (was.scene == repaint.before)
   claim before change_to(next) {
-    was.scene == repaint.before and next == Project { ..was, scene: repaint.after }
+    was.scene == repaint.before
+      and next.scene == repaint.after
+      and next.limits == was.limits
+      and next.locks == was.locks
   }
 
   claim if result { change_to called }
