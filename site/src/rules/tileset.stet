@@ -192,18 +192,12 @@ pub fn Tileset.draws_nothing(self, visible: Extent) -> Bool {
   claim result == @can_draw_nothing(visible)
 
   for slot in 0..@tiles.size {
-    invariant every earlier: Placement { earlier.slot >= slot or @draw(earlier, visible) is none }
-
     for palette in 0..@palettes.size {
       invariant every earlier: Placement {
         earlier.slot != slot or earlier.palette >= palette or @draw(earlier, visible) is none
       }
 
-      for tried, flip in Flip.all {
-        invariant every earlier in 0..tried {
-          @draw(Placement { slot, palette, flip: Flip.all[earlier] }, visible) is none
-        }
-
+      for flip in Flip.all {
         if @draw(Placement { slot, palette, flip }, visible) is not none { return false }
       }
     }
