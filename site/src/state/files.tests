@@ -7,6 +7,7 @@ import ../driving {
 }
 import ../rules/colors { Color }
 import ../rules/exporting
+import ../rules/screens { Screen }
 import ../search/report { Report }
 import ./example
 
@@ -277,6 +278,14 @@ test "the browser has room for the largest scenes, in the project and all along 
   }
 
   expect scenes.all(largest => is_saved(tab, largest))
+}
+
+test "the browser has room for the largest scenes with 2,048 locked tiles beside each" {
+  limits = Limits { tile_width: 8, tile_height: 8, palettes: 16, colors: 16, slots: 2048 }
+  (_, tileset) = Screen { width: 8, height: 8, limits }.draw_with_tileset(1)
+  largest: Picture = grid.filled_by(320, 320, (_, _) => Color(0xffffff))
+  project = Project { scene: largest, limits, locks: Frozen.of(Locks { tileset }) }
+  expect 4 * json.encode(project).size < 5_000_000
 }
 
 type Replacement = example | new_scene | crop | picture | export
