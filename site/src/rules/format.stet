@@ -77,3 +77,21 @@ pub spec fn keeps_colors(palette: Palette, locked: Palette) -> Bool {
     entry is none or (position < palette.entries.size and palette.entries[position] == entry)
   }
 }
+
+// The lightest color is first and the empty entries last. Of two that are equally light, the one
+// with the greater number is first.
+pub spec fn runs_light_to_dark(palette: Palette) -> Bool {
+  every later, second in palette.entries {
+    every earlier in 0..later { may_precede(palette.entries[earlier], second) }
+  }
+}
+
+spec fn may_precede(first: Color?, second: Color?) -> Bool {
+  darker = second else return true
+  lighter = first else return false
+  luma(lighter) > luma(darker) or (luma(lighter) == luma(darker) and lighter >= darker)
+}
+
+spec fn luma(color: Color) -> Int {
+  299 * (color / 0x10000) + 587 * (color / 0x100 % 0x100) + 114 * (color % 0x100)
+}

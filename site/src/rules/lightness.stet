@@ -1,0 +1,29 @@
+// Puts a palette's colors in order from light to dark, as the older Game Boy shows its digits.
+import ./colors { Color }
+import ./format
+import ./grid
+import ./tileset { Palette }
+
+// The lightest color has the least rank, and an empty entry the greatest.
+fn rank(entry: Color?) -> (Int, Int) {
+  color = entry else return (1, 0)
+  (red, green, blue) = colors.channels(color)
+  (-(299 * Int(red) + 587 * Int(green) + 114 * Int(blue)), -color)
+}
+
+pub fn ordered(palette: Palette) -> Palette {
+  claim format.runs_light_to_dark(result)
+  claim is_permutation(result.entries, palette.entries)
+
+  Palette { entries: palette.entries.sorted_by(rank) }
+}
+
+pub fn is_ordered(palette: Palette) -> Bool { ordered(palette) == palette }
+
+// Where each entry goes when the palette is ordered. Two that have one color keep their order.
+pub fn destinations(palette: Palette) -> List<Size> {
+  sources = grid.numbers(palette.entries.size).sorted_by(source => rank(palette.entries[source]))
+  var found = List.filled(sources.size, Size(0))
+  for destination, source in sources { found[source] = destination }
+  found
+}
