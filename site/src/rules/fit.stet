@@ -3,6 +3,7 @@
 import ./colors { Picture }
 import ./format
 import ./grid { Extent, Flip, Grid, Point, numbers }
+import ./lightness
 import ./limits { Limits }
 import ./locks { Locks, unlocked }
 import ./sheet { Sheet }
@@ -182,6 +183,46 @@ fn view_that_shows(block: Picture, palette: Palette, views: Views) -> (Size, Fli
   none
 }
 
+// The same scene with the proposed palettes and tiles, if each palette is as it was or in order from
+// light to dark, and no cell loses its place. Otherwise it's this fit. A cell keeps its slot,
+// palette and flip if they still draw it.
+pub fn Fit.reordered(self, proposed: Tileset) -> Fit {
+  claim result.is_reordering_of(self)
+
+  next = Fit(@scene, @limits, proposed, @locks)
+  blocks = @limits.blocks(@scene).items
+  items = List.filled_by(blocks.size, i => {
+    was = @cells.items[i] else return next.cells.items[i]
+    still_draws = next.tileset.draw(was, blocks[i].extent()) == blocks[i]
+    if still_draws { some(was) } else { next.cells.items[i] }
+  })
+
+  if not lightness.only_orders(@tileset.palettes, next.tileset.palettes)
+      or next.tileset.tiles.size < @tileset.tiles.size
+      or numbers(items.size).any(i => items[i] is none and @cells.items[i] is not none) {
+    return self
+  }
+
+  Fit { ..next, cells: Grid { ..next.cells, items } }
+}
+
+pub spec fn Fit.is_reordering_of(self, plain: Fit) -> Bool {
+  keeps_numbers = @tileset.tiles.size >= plain.tileset.tiles.size
+    and @tileset.palettes.size == plain.tileset.palettes.size
+    and every number, palette in @tileset.palettes {
+      before = plain.tileset.palettes[number]
+      palette == before
+        or (format.runs_light_to_dark(palette) and is_permutation(palette.entries, before.entries))
+    }
+
+  marks_no_more = @cells.items.size == plain.cells.items.size
+    and every i, cell in @cells.items { cell is not none or plain.cells.items[i] is none }
+
+  (@scene, @limits, @locks) == (plain.scene, plain.limits, plain.locks)
+    and keeps_numbers
+    and marks_no_more
+}
+
 pub fn Fit.unfitted_cells(self) -> List<Point> {
   spec unfitted = range_list(0, @cells.items.size).filter(i => @cells.items[i] is none)
   claim result == unfitted.map(i => @cells.point_of(i))
@@ -196,6 +237,12 @@ pub fn Fit.unfitted_cells(self) -> List<Point> {
   prove every i, cell in @cells.items { cell is not none or found.has(@cells.point_of(i)) }
 
   found
+}
+
+// Whether ordering this palette from light to dark would move a locked color.
+pub fn Fit.is_held_by_locks(self, number: Size) -> Bool {
+  locked = @locks.tileset.palettes.get(number) else return false
+  not lightness.ordered(@tileset.palettes[number]).keeps(locked)
 }
 
 // It's none for a cell that's unfitted, or outside the scene.

@@ -44,3 +44,27 @@ pub fn scene_in(text: Str) -> Picture {
 pub fn lines_of(keyword: Str, text: Str) -> List<Text> {
   text.lines().filter(line => line.starts_with("{keyword} ")).map(line => Text(line))
 }
+
+// One tile, in a palette of black, red, green and blue.
+pub const four_text = """
+  palette-fitter 1
+  scene 4 4
+  tile-size 4 4
+  limits 1 4 1
+  palette 0 #000000 #ff0000 #00ff00 #0000ff
+  tile 0 0000 0011 0122 0123
+  map 0:0
+  """
+
+// Two tiles, of which only the first has a palette that runs from light to dark.
+pub const two_text = """
+  palette-fitter 1
+  scene 8 4
+  tile-size 4 4
+  limits 2 2 2
+  palette 0 #00ff00 #ff0000
+  palette 1 #0000ff #ffff00
+  tile 0 0000 0110 0110 0000
+  tile 1 0000 0000 0001 0011
+  map 0:0 1:1
+  """

@@ -20,6 +20,13 @@ pub fn ordered(palette: Palette) -> Palette {
 
 pub fn is_ordered(palette: Palette) -> Bool { ordered(palette) == palette }
 
+// Whether each palette is as it was, or has been ordered.
+pub fn only_orders(before: [Palette], after: [Palette]) -> Bool {
+  after.size == before.size and grid.numbers(after.size).all(number => {
+    after[number] == before[number] or after[number] == ordered(before[number])
+  })
+}
+
 // Where each entry goes when the palette is ordered. Two that have one color keep their order.
 pub fn destinations(palette: Palette) -> List<Size> {
   sources = grid.numbers(palette.entries.size).sorted_by(source => rank(palette.entries[source]))
