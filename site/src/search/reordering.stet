@@ -66,16 +66,58 @@ fn Search.new(fit: Fit) -> Search {
   }
 }
 
-// Tries all the palettes together, and then adds those that it can, one at a time.
+// Tries all the palettes together. Failing that it tries a guess at the most that would fit, and
+// then adds any others that it can, one at a time.
 fn Search.best(self, singles: [Choice]) -> Tileset {
-  if @tileset_for(Choice(singles.sum())) is some(found) { return found }
+  all = Choice(singles.sum())
+  if @tileset_for(all) is some(found) { return found }
   var chosen = Choice(0), best = copy @fit.tileset
-  for wish in singles {
+  for wish in [@guess(all)] + singles {
+    if wish & ~chosen == 0 { continue }
     best = @tileset_for(chosen | wish) else continue
     chosen |= wish
   }
 
   best
+}
+
+// The palettes that call for a tile if they're ordered, and those that do if they're left.
+data Callers { if_ordered: Choice = 0, if_left: Choice = 0 }
+
+// Palettes that share many tiles may be cheap to order together and dear apart, so this counts the
+// different tiles for every choice. It's only a guess, since it takes each cell to be whole.
+fn Search.guess(self, movable: Choice) -> Choice {
+  var callers = Map<Tile, Callers>()
+  for slot, tile in @fit.tileset.tiles {
+    for Use { palette, .. } in @uses[slot] {
+      callers.get_or_insert(least_flip(tile), Callers {}).if_left |= only(palette)
+      look = least_flip(@follow(tile, palette, movable))
+      callers.get_or_insert(look, Callers {}).if_ordered |= only(palette)
+    }
+  }
+
+  locked = @fit.locks.tileset.tiles
+  for tile in locked { callers.swap_remove(least_flip(tile)) }
+  var tile_counts = Map<Callers, Int>()
+  for _, found in callers { tile_counts.increment(found) }
+
+  var best = Choice(0)
+  for choice in 1..=movable {
+    if choice & ~movable != 0 or choice.count_ones() <= best.count_ones() { continue }
+    var needed = locked.size
+    for Callers { if_ordered, if_left }, count in tile_counts {
+      if (if_ordered & choice) | (if_left & ~choice) != 0 { needed += count }
+    }
+
+    if needed <= @fit.limits.slots { best = choice }
+  }
+
+  best
+}
+
+// It's the same for all the flips of a tile.
+fn least_flip(tile: Tile) -> Tile {
+  Flip.all.map(flip => tile.flipped(flip)).min_by(it => it.items) else panic("there are flips")
 }
 
 // The palettes and tiles if just these palettes are ordered, or none if that takes too many slots.
@@ -99,26 +141,43 @@ fn Search.tileset_for(self, chosen: Choice) -> Tileset? {
   if moved.tiles.size <= @fit.limits.slots { moved } else { none }
 }
 
-// Each tile that isn't locked follows one of its palettes. Those that have the least choice go
-// first, and the rest keep from being the same as another if they can.
+// Each tile that isn't locked follows one of its palettes. Two that came out the same would waste a
+// slot, so as many as can are given a look of their own.
 fn Search.followed_tiles(self, chosen: Choice) -> List<Tile> {
-  locked = @fit.locks.tileset.tiles
-  var tiles = copy @fit.tileset.tiles, taken = Set.of(locked)
-  slots = grid.numbers(tiles.size)[locked.size..]
-  choices = slots.map(slot => (slot, @looks(slot, chosen)))
-  for (slot, looks) in choices.sorted_by(it => it.1.size) {
-    fresh = looks.find_where(look => Flip.all.all(flip => not taken.has(look.flipped(flip))))
-    tiles[slot] = looks[fresh else 0]
-    taken.add(tiles[slot])
+  looks = List.filled_by(@uses.size, slot => @looks(slot, chosen))
+  var matching = Matching { tiles: looks.map(all => all[0]) }
+  for slot in 0..looks.size {
+    matching.tried.clear()
+    _ = matching.settle(slot, looks)
   }
 
-  tiles
+  matching.tiles
+}
+
+// `holders` has the slot that each look is given to, whichever way it's flipped.
+type Matching { tiles: List<Tile>, holders: Map<Tile, Int> = Map(), tried: Set<Tile> = Set() }
+
+// Gives the slot one of its looks that's free, or whose holder can take another.
+fn Matching.settle(edit self, slot: Int, looks: [List<Tile>]) -> Bool {
+  for look in looks[slot] {
+    key = least_flip(look)
+    if @tried.has(key) { continue }
+    @tried.add(key)
+    holder = copy @holders.get(key)
+    if holder is some(other) and not @settle(other, looks) { continue }
+    @holders[key] = slot
+    @tiles[slot] = look
+    return true
+  }
+
+  false
 }
 
 // What a tile becomes in each palette that shows it whole. If only cells at the edge have it, each
 // pixel follows the fullest one that shows it.
 fn Search.looks(self, slot: Int, chosen: Choice) -> List<Tile> {
   (tile, uses) = (@fit.tileset.tiles[slot], @uses[slot])
+  if slot < @fit.locks.tileset.tiles.size { return [tile] }
   whole = uses.filter(use => use.pixels.size == tile.items.size)
   if not whole.is_empty() {
     return Set.of(whole.map(use => @follow(tile, use.palette, chosen))).keys()

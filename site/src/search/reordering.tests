@@ -4,9 +4,13 @@ import ../rules/games { game_text, lines_of, locks_in, scene_in, scene_text }
 import ../rules/limits { Limits }
 import ../rules/locks { Locks, unlocked }
 import ../rules/reading
+import ../rules/screens { Screen, handheld, one_to_three }
 import ../rules/sketches { Doodle, LockedDoodle, budget, palette, sketch }
 import ../rules/tileset { Palette }
+import ../state/example
 import ./planning
+import ./report { Report }
+import ./suggestions
 
 // In a sketch, a later letter is lighter.
 fn tile(rows: [Str]) -> Tile { sketch(rows).map(digit => Size(digit - '0')) }
@@ -160,5 +164,38 @@ test "any scene keeps its pixels and numbers, and with room is all in order" (do
 test "so does any scene with locks, as far as they allow" (doodle: LockedDoodle) {
   for slots in [doodle.limits().slots, 48] {
     check(planned(doodle.scene(), Limits { ..doodle.limits(), slots }, doodle.locks()))
+  }
+}
+
+fn ordered_count(tileset: Tileset) -> Int { tileset.palettes.count(it => it == by_hand(it)) }
+
+test "the mended example has more palettes in order with each free slot" {
+  castle = example.castle()
+  mended = suggestions.full_repaint(Report(castle.scene, castle.limits)) else panic("it's mended")
+  for (slots, palette_count, tile_count) in [(41, 3, 41), (42, 7, 42), (43, 8, 43), (64, 8, 43)] {
+    plain = planned(mended.repaint.after, Limits { ..castle.limits, slots })
+    tileset = light_to_dark(plain).tileset
+    expect ordered_count(plain.tileset) == 0
+    expect (ordered_count(tileset), tileset.tiles.size) == (palette_count, tile_count)
+  }
+}
+
+// The most palettes that can be in order, found by trying every choice of them.
+fn most_by_trial(plain: Fit) -> Int {
+  search = Search(plain)
+  choices = grid.numbers(1 << plain.tileset.palettes.size)
+  choices.filter_map(it => search.tileset_for(Choice(it)).map(ordered_count)).max() else 0
+}
+
+test "when slots are short, a screen gets as many palettes in order as any choice would" {
+  set_time_limit(120s)
+  limits = Limits { ..handheld.limits, tile_width: 4, tile_height: 4, palettes: 5, slots: 12 }
+  screen = Screen { width: 32, height: 24, limits, fewest_colors: 1, palette_counts: one_to_three }
+  for seed in 0..20 {
+    for slots in [12, 14, 16] {
+      plain = planned(screen.draw(seed), Limits { ..limits, slots })
+      check(plain)
+      expect ordered_count(light_to_dark(plain).tileset) == most_by_trial(plain)
+    }
   }
 }
