@@ -183,8 +183,8 @@ fn view_that_shows(block: Picture, palette: Palette, views: Views) -> (Size, Fli
   none
 }
 
-// The same scene with the proposed palettes and tiles, if each palette is as it was or in order from
-// light to dark, and no cell loses its place. Otherwise it's this fit. A cell keeps its slot,
+// The same scene with the proposed palettes and tiles, if each palette is as it was or in order
+// from light to dark, and no cell loses its place. Otherwise it's this fit. A cell keeps its slot,
 // palette and flip if they still draw it.
 pub fn Fit.reordered(self, proposed: Tileset) -> Fit {
   claim result.is_reordering_of(self)

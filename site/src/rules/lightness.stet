@@ -4,6 +4,9 @@ import ./format
 import ./grid
 import ./tileset { Palette }
 
+// How the palettes' colors are listed: wherever the search put them, or with the lightest first.
+pub type Order = as_found | light_to_dark
+
 // The lightest color has the least rank, and an empty entry the greatest.
 fn rank(entry: Color?) -> (Int, Int) {
   color = entry else return (1, 0)

@@ -122,11 +122,12 @@ fn least_flip(tile: Tile) -> Tile {
 
 // The palettes and tiles if just these palettes are ordered, or none if that takes too many slots.
 fn Search.tileset_for(self, chosen: Choice) -> Tileset? {
-  var moved = Tileset { palettes: @fit.tileset.palettes, tiles: @followed_tiles(chosen) }
-  for number, edit palette in moved.palettes {
-    if chosen & only(number) != 0 { palette = lightness.ordered(palette) }
-  }
+  palettes = List.filled_by(@destinations.size, number => {
+    palette = @fit.tileset.palettes[number]
+    if chosen & only(number) == 0 { palette } else { lightness.ordered(palette) }
+  })
 
+  var moved = Tileset { palettes, tiles: @followed_tiles(chosen) }
   var displaced = Map<Picture, Int>()
   for block, placement in @placements {
     if moved.draw(placement, block.extent()) != block { displaced[block] = 1 }

@@ -1,3 +1,4 @@
+import ../rules/fit { Lockable }
 import ../rules/grid { Flip }
 import ../rules/screens { Screen, television }
 import ../rules/sketches { Doodle, LockedDoodle, budget, palette, sketch }
@@ -209,4 +210,67 @@ test "with locks too, no cell is refused a palette while one has room for it" (
       expect row.colors().size + painted.count(color => not row.has(color)) > doodle.limits().colors
     }
   }
+}
+
+// In a sketch, a later letter is lighter, so only the second cell's palette starts out in order.
+test "a copy of a tile counts in the slots, and is listed with its cells" {
+  scene = sketch(["baaa cddd", "aaaa dddd", "aaaa dddd", "aaaa dddd"])
+  (roomy, cramped) = (budget(2, 2, 2), budget(2, 2, 1))
+  expect Report(scene, roomy).slots_needed == 1
+
+  copied = Report(scene, roomy, order: :light_to_dark)
+  expect (copied.slots_needed, copied.reordered_count, copied.copy_count) == (2, 1, 1)
+  expect copied.tiles.map(use => (use.slot, use.cells.size)) == [(0, 1), (1, 1)]
+  expect copied.out_of_order(by_locks: false).is_empty()
+
+  left = Report(scene, cramped, order: :light_to_dark)
+  expect (left.slots_needed, left.reordered_count, left.copy_count) == (1, 0, 0)
+  expect left.flaws.is_empty() and left.out_of_order(by_locks: false).size == 1
+}
+
+test "a cell that had no slot isn't marked or counted if a reordered tile draws it" {
+  scene = sketch(["baaa dccc", "aaaa cccc", "aaaa cccc", "aaaa cccc"])
+  rows = ["1000", "0000", "0000", "0000"]
+  corner = sketch(rows).map(digit => Size(digit - '0'))
+  plan = Tileset {
+    palettes: [palette("ab"), palette("dc")],
+    tiles: [corner, corner.map(digit => Size(1 - digit))],
+  }
+
+  found = Fit(scene, budget(2, 2, 1), plan)
+  fit = arranged(found, :light_to_dark)
+  expect flaws_left(found, found).size == 1 and flaws_left(found, fit).is_empty()
+  (tiles, slots_needed) = supply(plan, found, fit)
+  expect slots_needed == 1 and tiles.map(use => use.cells.size) == [2]
+}
+
+fn compare_orders(scene: Picture, limits: Limits, locks: Locks) {
+  (off, on) = (Report(scene, limits, locks), Report(scene, limits, locks, :light_to_dark))
+  expect on.flaws.all(flaw => off.flaws.has(flaw))
+  expect (on.slots_needed > limits.slots) == on.flaws.any(flaw => flaw.problem is :no_slot)
+  expect on.tiles.size == on.slots_needed
+  if on.flaws == off.flaws { expect on.slots_needed == off.slots_needed + on.copy_count }
+  for i, cell in on.fit.cells.items {
+    if cell is some(placement) {
+      expect on.tiles[placement.slot].cells.has(on.fit.cells.point_of(i))
+    }
+  }
+
+  // What's shown can be locked, and then it fits either way. Unless the tiles are locked too, the
+  // search may go on to add a palette.
+  for lockable in Lockable.all {
+    shown = on.fit.locks_for(lockable) else return
+    expect Report(scene, limits, shown).flaws.is_empty()
+    again = Report(scene, limits, shown, :light_to_dark)
+    expect again.flaws.is_empty() and again.fit.tileset.keeps(shown.tileset)
+    if lockable is :palettes_and_tiles { expect again.reordered_count == 0 }
+  }
+}
+
+test "ordering a doodle adds no mark, and its slots add up" (doodle: Doodle) {
+  compare_orders(doodle.scene(), doodle.limits(), unlocked)
+}
+
+test "ordering a doodle with locks adds no mark, and its slots add up" (doodle: LockedDoodle) {
+  compare_orders(doodle.scene(), doodle.limits(), doodle.locks())
 }

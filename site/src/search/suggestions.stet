@@ -18,17 +18,18 @@ const most_mending_rounds = 10
 // New pixels for some cells, which haven't been tried yet.
 data Idea { patches: List<(Point, Picture)>, pixel_count: Int }
 
-// Small repaints, each of which mends a cell's colors or frees a slot.
+// Small repaints, each of which mends a cell's colors or frees a slot. If a copy of a tile would
+// take that slot at once, the repaint is offered for the palettes that it puts in order.
 pub fn small_repaints(report: Report) -> List<Suggestion> {
-  best_of(color_ideas(report), :mend_colors, most_color_mends, report)
-    + best_of(slot_ideas(report), :free_slot, most_slot_savers, report)
+  best_of(color_ideas(report), [:mend_colors], most_color_mends, report)
+    + best_of(slot_ideas(report), [:free_slot, :order_palettes], most_slot_savers, report)
 }
 
 // One repaint that mends every marked cell, or as many as it can.
 pub fn full_repaint(report: Report) -> Suggestion? {
   (scene, limits, locks) = (report.fit.scene, report.fit.limits, report.fit.locks)
   var latest = if photos.is_photo(scene) {
-    Report(photos.reduce_colors(scene, limits, locks.tileset.palettes), limits, locks)
+    Report(photos.reduce_colors(scene, limits, locks.tileset.palettes), limits, locks, report.order)
   } else {
     copy report
   }
@@ -62,11 +63,13 @@ fn copies_of_fitted_cells(report: Report) -> List<(Point, Picture)> {
   })
 }
 
-fn best_of(ideas: [Idea], purpose: Purpose, most: Int, report: Report) -> List<Suggestion> {
+fn best_of(ideas: [Idea], purposes: [Purpose], most: Int, report: Report) -> List<Suggestion> {
   var found = List<Suggestion>()
   for idea in ideas.first_items(most + spare_trials) {
     if found.size == most { break }
-    found.push(suggestion.between(report, patched(report, idea.patches), purpose) else continue)
+    after = patched(report, idea.patches)
+    served = purposes.filter_map(purpose => suggestion.between(report, after, purpose))
+    found.push(served.first() else continue)
   }
 
   found
@@ -119,5 +122,5 @@ fn patched(report: Report, patches: [(Point, Picture)]) -> Report {
     scene.paste(block, corner.x, corner.y)
   }
 
-  Report(scene, report.fit.limits, report.fit.locks)
+  Report(scene, report.fit.limits, report.fit.locks, report.order)
 }

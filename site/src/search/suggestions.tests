@@ -2,7 +2,7 @@ import random
 import ../rules/colors { Color }
 import ../rules/games { game_text, locks_in }
 import ../rules/limits { Limits }
-import ../rules/locks { Locks }
+import ../rules/locks { Locks, unlocked }
 import ../rules/screens { Screen, recolored }
 import ../rules/sketches { Doodle, LockedDoodle, budget, palette, sketch }
 import ../rules/tileset { Tileset }
@@ -195,4 +195,26 @@ test "a full repaint makes a screen fit where the remedies alone go round in cir
   set_time_limit(180s)
   (seed, is_own_game) = each((19, true), (17, false), (46, false))
   expect marks_left(recolored(:super_nes), seed, is_own_game) == 0
+}
+
+test "a repaint whose slot would go to a copy is offered for the palette that it orders" {
+  scene = sketch(["baaa cddd baaa", "baaa cddd baaa", "aaaa dddd aaaa", "aaaa dddd aaab"])
+  expect small_repaints(Report(scene, budget(2, 2, 2))).map(outline) == [(:free_slot, 1, 1, 0)]
+
+  found = small_repaints(Report(scene, budget(2, 2, 2), order: :light_to_dark))
+  expect found.map(outline) == [(:order_palettes, 1, 2, 0)]
+  expect (found[0].before.unordered_count, found[0].after.unordered_count) == (1, 0)
+}
+
+test "from light to dark, a repaint's figures are true, and a full one fits" (
+  doodle: LockedDoodle,
+) {
+  (limits, locked) = (doodle.limits(), each(unlocked, doodle.locks()))
+  report = Report(doodle.scene(), limits, locked, :light_to_dark)
+  for suggestion in small_repaints(report) {
+    after = Report(suggestion.repaint.after, limits, locked, :light_to_dark)
+    expect suggestion.after == after.figures()
+  }
+
+  expect report.flaws.is_empty() or full_repaint(report)?.after.flaw_count == 0
 }

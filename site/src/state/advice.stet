@@ -37,7 +37,7 @@ live picked: Suggestion? = match (@current, @chosen) {
 
 // The suggestion is tested itself, since a proof can't follow what comes back from a worker.
 pub live previewed: Suggestion? = match @picked {
-  some(suggestion) if suggestion.is_for(work.project) => suggestion
+  some(suggestion) if suggestion.is_for(work.project, :as_found) => suggestion
   else => none
 }
 

@@ -110,6 +110,7 @@ fn title(suggestion: Suggestion) -> Text {
   match suggestion.purpose {
     :mend_colors => "Mend a tile’s colors"
     :free_slot => "Free {(before.slots_needed - after.slots_needed).with_noun("slot", "slots")}"
+    :order_palettes => "Put {(before.unordered_count - after.unordered_count).with_noun("more palette", "more palettes")} in order"
     :mend_all if after.flaw_count == 0 => "Make everything fit"
     :mend_all => "Make more of it fit"
   }
