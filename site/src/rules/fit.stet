@@ -184,17 +184,24 @@ fn view_that_shows(block: Picture, palette: Palette, views: Views) -> (Size, Fli
 }
 
 // The same scene with the proposed palettes and tiles, if each palette is as it was or in order
-// from light to dark, and no cell loses its place. Otherwise it's this fit. A cell keeps its slot,
-// palette and flip if they still draw it.
+// from light to dark, and no cell loses its place. Otherwise it's this fit.
 pub fn Fit.reordered(self, proposed: Tileset) -> Fit {
   claim result.is_reordering_of(self)
 
   next = Fit(@scene, @limits, proposed, @locks)
   blocks = @limits.blocks(@scene).items
+  views = views_by_extent(next.tileset.tiles, grid.extents_of(blocks))
+  locked_count = @locks.tileset.tiles.size
   items = List.filled_by(blocks.size, i => {
-    was = @cells.items[i] else return next.cells.items[i]
-    still_draws = next.tileset.draw(was, blocks[i].extent()) == blocks[i]
-    if still_draws { some(was) } else { next.cells.items[i] }
+    (block, fresh) = (blocks[i], next.cells.items[i])
+    was = @cells.items[i] else return fresh
+    if next.tileset.draw(was, block.extent()) == block { return some(was) }
+
+    // A cell that needs another tile keeps its palette if it can, but a locked tile comes first.
+    if fresh is some(placement) and placement.slot < locked_count { return fresh }
+    palette = next.tileset.palettes.get(was.palette) else return fresh
+    (slot, flip) = view_that_shows(block, palette, views[block.extent()]) else return fresh
+    some(Placement { slot, palette: was.palette, flip })
   })
 
   if not lightness.only_orders(@tileset.palettes, next.tileset.palettes)

@@ -51,6 +51,13 @@ test "with no free slot, only the palette that needs the copy is left as it is" 
   expect map_of(ordered) == ["map 0:0 0:1 1:2"]
 }
 
+test "a cell that gets a copy keeps its palette, even if an earlier one comes out the same" {
+  rows = ["baaa abbb", "aaaa bbbb", "aaaa bbbb", "aaaa bbbb"]
+  ordered = light_to_dark(fit_of(rows, ["ab", "ba"], [corner()], budget(2, 2, 2)))
+  expect ordered.tileset.palettes == ["ba", "ba"].map(palette)
+  expect map_of(ordered) == ["map 0:0 1:1"]
+}
+
 test "no copy is made of a tile that another slot has" {
   rows = [
     "baaa cddd abbb dccc",
