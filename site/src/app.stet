@@ -9,6 +9,7 @@ import ./state/exports
 import ./state/files
 import ./state/locking
 import ./state/painting
+import ./state/settings
 import ./state/work
 import ./views/color_bar { ColorBar }
 import ./views/dialog_host { DialogHost }
@@ -48,6 +49,7 @@ claim never uses Storage.set except [
   work.set_locks,
   work.undo,
   work.redo,
+  settings.set_light_to_dark,
 ]
 
 // An export is given out in just two ways, and both take it from state/exports.stet.
@@ -65,7 +67,7 @@ view Page() {
     <aside class="panel hardware" aria-label="Console memory">
       <LimitsForm/>
       if analysis.latest is some(report) {
-        <Palettes fit={report.fit}/>
+        <Palettes report={report}/>
         <TileSheet report={report}/>
       }
     </aside>

@@ -5,6 +5,7 @@ import ./format
 import ./limits { Limits }
 import ./locks { Locks }
 import ./reading
+import ./tileset { Tileset }
 import ./writing
 
 // The text keeps the limits and locks, and gives exactly the painted pixels, here and in a game.
@@ -17,10 +18,15 @@ pub spec fn is_export_of(text: Str, scene: Picture, limits: Limits, locks: Locks
     and format.shows(sheet, scene)
 }
 
+pub spec fn lists(text: Str, tileset: Tileset) -> Bool {
+  reading.read_sheet(text) returns sheet and sheet.tileset == tileset
+}
+
 // Gives none if any cell is unfitted. The text is read back before anyone gets it.
 pub fn text_of(fit: Fit) -> Text? {
   claim (result is none) == fit.cells.items.any(cell => cell is none)
   claim if result is some(text) { is_export_of(text, fit.scene, fit.limits, fit.locks) }
+  claim if result is some(text) { lists(text, fit.tileset) }
 
   sheet = try fit.sheet()
   text = writing.write(sheet)

@@ -1,13 +1,16 @@
 // The repaints that are on offer, and the one that's being previewed.
 import worker
+import ../rules/lightness { Order }
 import ../rules/project { Project }
 import ../search/suggestion { Suggestion }
 import ../search/suggestions
 import ./analysis
+import ./settings
 import ./work
 
 data Advice {
   project: Project,
+  order: Order,
   small: List<Suggestion>,
   full: Suggestion? = none,
   is_complete: Bool = false,
@@ -22,8 +25,8 @@ var chosen: Choice? = none
 // The preview can be turned back to the scene as it is, to compare the two.
 pub var shows_before = false
 
-// Advice about an earlier scene, or other limits or locks, is never offered.
-live current: Advice? = if @latest?.project == work.project { @latest } else { none }
+// Advice about an earlier scene, or other limits, locks or order, is never offered.
+live current: Advice? = if @latest?.project == work.project and @latest?.order == settings.order { @latest } else { none }
 
 pub live small: List<Suggestion> = @current?.small else []
 pub live full: Suggestion? = @current?.full
@@ -37,7 +40,7 @@ live picked: Suggestion? = match (@current, @chosen) {
 
 // The suggestion is tested itself, since a proof can't follow what comes back from a worker.
 pub live previewed: Suggestion? = match @picked {
-  some(suggestion) if suggestion.is_for(work.project, :as_found) => suggestion
+  some(suggestion) if suggestion.is_for(work.project, settings.order) => suggestion
   else => none
 }
 
@@ -47,7 +50,7 @@ task search {
 
   @chosen = none
   report = analysis.latest else return
-  var advice = Advice { project: work.project, small: [] }
+  var advice = Advice { project: work.project, order: report.order, small: [] }
   advice.small = await worker.run(() => suggestions.small_repaints(report))
     else suggestions.small_repaints(report)
   @latest = advice
@@ -80,6 +83,7 @@ pub fn apply_previewed() {
     work.apply returned true
       and shown.limits == (old work.project).limits
       and shown.locks == (old work.project).locks.value
+      and shown.order == old settings.order
   }
 
   suggestion = @previewed else return

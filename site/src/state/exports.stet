@@ -1,6 +1,7 @@
 // The export that's on offer, which is always of the scene, limits and locks as they are now.
 import ../rules/exporting { is_export_of }
 import ./analysis
+import ./settings
 import ./work
 
 // It's none while the scene is being fitted, or if it has a marked tile.
@@ -12,11 +13,19 @@ fn current_text() -> Text? {
     is_export_of(found, project.scene, project.limits, project.locks.value)
   }
 
+  // It has the palettes and tiles that the page shows, in the order that the box asks for.
+  claim if result is some(found) {
+    (old analysis.latest) is some(report)
+      and report.order == old settings.order
+      and exporting.lists(found, report.fit.tileset)
+  }
+
   // A scene that has been fitted, with nothing marked, is never refused.
   claim if (old analysis.latest) is some(report)
       and report.fit.scene == project.scene
       and report.fit.limits == project.limits
       and report.fit.locks == project.locks.value
+      and report.order == old settings.order
       and report.flaws.is_empty() {
     result is not none
   }

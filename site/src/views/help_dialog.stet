@@ -22,6 +22,12 @@ pub view HelpDialog(on.close) {
       "export. They keep their numbers in every export, and scenes are fitted around them."
     </p>
     <p>
+      "Tick “Light to dark” to put each palette’s lightest color first and its empty entries last, as "
+      "the older Game Boy expects. The tiles’ digits follow, here and in the export. A tile that "
+      "palettes share may be copied into a free slot. A palette is left as it is if there’s no slot "
+      "for that, or if a locked color would move."
+    </p>
+    <p>
       "You can also drop a picture or an earlier export onto the page. On the canvas, the arrow keys "
       "move by a pixel, or by a tile with Shift, and Space paints."
     </p>

@@ -42,3 +42,7 @@ li.linked { outline: 2px solid var(--linked); }
   color: var(--good);
   background: var(--well);
 }
+
+label { margin: 0; font-weight: 400; }
+.reordering { display: grid; gap: 0.25rem; }
+.left { color: var(--foreground); }

@@ -1,12 +1,14 @@
 // The palettes that the scene's colors were grouped into.
 import icons { Icon }
-import ../rules/fit { Fit }
 import ../rules/tileset { Palette }
+import ../search/report { Report }
 import ../state/analysis
 import ../state/focus
+import ../state/settings
 import ./swatch { Swatch }
 
-pub view Palettes(fit: Fit) {
+pub view Palettes(report: Report) {
+  fit = report.fit
   (palettes, locked) = (fit.tileset.palettes, fit.locks.tileset.palettes)
   used = locked.size + palettes[locked.size..].count(palette => not palette.colors().is_empty())
   empty = Palette { entries: List.filled(fit.limits.colors, none) }
@@ -27,7 +29,43 @@ pub view Palettes(fit: Fit) {
         />
       }
     </ol>
+    <label>
+      <input
+        type="checkbox"
+        checked={settings.order is :light_to_dark}
+        on.change={settings.set_light_to_dark(checked)}
+      />
+      "Light to dark"
+    </label>
+    if report.order is :light_to_dark { <Reordering report={report}/> }
   </section>
+}
+
+view Reordering(report: Report) {
+  (locked, cramped) = (report.out_of_order(by_locks: true), report.out_of_order(by_locks: false))
+
+  <div class="reordering note" role="status">
+    <p>"{report.reordered_count.with_noun("palette was", "palettes were")} reordered."</p>
+    if report.copy_count > 0 {
+      <p>
+        "That took {report.copy_count.with_noun("more slot", "more slots")}, to copy shared tiles."
+      </p>
+    }
+    if not locked.is_empty() {
+      <p class="left">"{out_of_order(locked)}, since locked colors can’t move."</p>
+    }
+    if not cramped.is_empty() {
+      <p class="left">
+        "{out_of_order(cramped)}, since too few slots are free to copy shared tiles."
+      </p>
+    }
+  </div>
+}
+
+fn out_of_order(numbers: [Int]) -> Text {
+  (others, last) = (numbers[..numbers.size - 1], numbers[numbers.size - 1])
+  if others.is_empty() { return "Palette {last} is out of order" }
+  "Palettes {others.map(number => "{number}").join(", ")} and {last} are out of order"
 }
 
 view PaletteRow(number: Size, palette: Palette, locked: read Palette?) {
