@@ -64,11 +64,15 @@ spec fn are_culprits(
   }
 }
 
-pub fn flaws_of(fit: Fit) -> List<Flaw> {
-  claim result.map(flaw => flaw.cell) == fit.unfitted_cells()
-  claim every flaw in result { flaw.is_true_of(fit) }
+// `shown` is the fit, perhaps with its palettes reordered. That may happen to draw a cell that had
+// no slot, but the rest are blamed just as they were.
+pub fn flaws_of(fit: Fit, shown: Fit) -> List<Flaw> {
+  claim result.map(flaw => flaw.cell) == shown.unfitted_cells()
+  claim if shown.is_reordering_of(fit) {
+    every flaw in result { flaw.is_true_of(fit) }
+  }
 
-  cells = fit.unfitted_cells()
+  cells = shown.unfitted_cells()
   if cells.is_empty() { return [] }
   extents = fit.extents()
   gallery = Gallery(fit.tileset.tiles, extents)

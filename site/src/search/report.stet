@@ -1,6 +1,7 @@
 // Everything that the page says about a scene.
 import ../rules/colors { Picture }
 import ../rules/fit { Fit }
+import ../rules/format
 import ../rules/grid { Point }
 import ../rules/lightness { Order }
 import ../rules/limits { Limits, max_slots }
@@ -22,35 +23,34 @@ pub type Report {
   pub readonly tiles: List<TileUse>,
   pub readonly slots_needed: Int,
 
-  // How many palettes the order changed, and how many tiles it added.
-  pub readonly reordered_count: Int,
-  pub readonly copy_count: Int,
+  // The fit that the search found, if `fit` is a reordering of it.
+  found: Fit?,
 }
   // The cells that are marked are exactly those that are unfitted.
   claim @flaws.map(flaw => flaw.cell) == @fit.unfitted_cells()
 
   // Each has the right reason, and some pixels to blame.
-  claim every flaw in @flaws { flaw.is_true_of(as_found(@fit)) }
+  claim every flaw in @flaws { flaw.is_true_of(@found else @fit) }
 
   // The order only rearranges what the search found, and adds no mark.
-  claim @fit.is_reordering_of(as_found(@fit))
-  claim if @order is :as_found { @fit == as_found(@fit) }
-  claim @reordered_count == range_list(0, @fit.tileset.palettes.size).count(number => {
-    @fit.tileset.palettes[number] != as_found(@fit).tileset.palettes[number]
-  })
+  claim (@found is none) == (@order is :as_found)
+  claim if @found is some(plain) { @fit.is_reordering_of(plain) }
 
   // The same scene, limits, locks and order always get the same fit, marks and count.
-  claim @fit == arranged(as_found(@fit), @order)
-  claim @flaws == flaws_left(as_found(@fit), @fit)
-  claim @slots_needed == supply(plan_of(@fit), as_found(@fit), @fit).1
+  claim (@found else @fit) == Fit(@fit.scene, @fit.limits, plan_of(@fit), @fit.locks)
+  claim if @found is some(plain) { @fit == reordering.light_to_dark(plain) }
+  claim @flaws == flaws.flaws_of(@found else @fit, @fit)
+  claim @slots_needed
+    == if @found is some(plain) {
+      supply(plan_of(@fit), plain, @fit).1
+    } else {
+      plan_of(@fit).tiles.size
+    }
 
   // The locked slots are always counted.
   claim @slots_needed >= @fit.locks.tileset.tiles.size
 
 spec fn plan_of(fit: Fit) -> Tileset { planning.plan(fit.scene, fit.limits, fit.locks) }
-
-// The fit that the scene has with "Light to dark" off.
-spec fn as_found(fit: Fit) -> Fit { Fit(fit.scene, fit.limits, plan_of(fit), fit.locks) }
 
 // How a scene stands. `miscolored` has the marked cells whose colors have no palette, and
 // `unordered_count` is how many palettes are left out of order for want of slots.
@@ -84,48 +84,56 @@ pub fn Report.new(
 
   plan = planning.plan(scene, limits, locks)
   found = Fit(scene, limits, plan, locks)
-  fit = arranged(found, order)
-  (tiles, slots_needed) = supply(plan, found, fit)
-  (before, after) = (found.tileset, fit.tileset)
-  Report {
-    order,
-    flaws: flaws_left(found, fit),
-    tiles,
-    slots_needed,
-    reordered_count: grid.numbers(after.palettes.size)
-      .count(number => after.palettes[number] != before.palettes[number]),
-    copy_count: after.tiles.size - before.tiles.size,
-    fit,
+  if order is :as_found {
+    return Report {
+      order,
+      flaws: flaws.flaws_of(found, found),
+      tiles: usage.tile_uses(found, plan),
+      slots_needed: plan.tiles.size,
+      fit: found,
+      found: none,
+    }
   }
+
+  fit = reordering.light_to_dark(found)
+  (tiles, slots_needed) = supply(plan, found, fit)
+  Report { order, flaws: flaws.flaws_of(found, fit), tiles, slots_needed, fit, found }
 }
 
-fn arranged(found: Fit, order: Order) -> Fit {
-  if order is :light_to_dark { reordering.light_to_dark(found) } else { found }
-}
-
-// The same pixels are blamed in either order, but a tile with new digits may happen to draw a cell
-// that had no slot.
-fn flaws_left(found: Fit, fit: Fit) -> List<Flaw> {
-  flaws.flaws_of(found).filter(flaw => fit.placement_at(flaw.cell) is none)
-}
-
-// The tiles, and how many slots they need. One that got no slot is needed while a cell waits for
-// it.
+// The tiles of a reordered fit, and how many slots they need. One that got no slot is needed while
+// a cell still waits for it.
 fn supply(plan: Tileset, found: Fit, fit: Fit) -> (List<TileUse>, Int) {
-  uses = usage.tile_uses(found, plan)
-  if fit == found { return (uses, plan.tiles.size) }
+  claim result.1 >= fit.tileset.tiles.size
 
-  slotless = uses.filter(use => use.slot >= found.tileset.tiles.size)
-  waiting = slotless
+  waiting = usage.tile_uses(found, plan)
     .map(use => TileUse { ..use, cells: use.cells.filter(cell => fit.placement_at(cell) is none) })
     .filter(use => not use.cells.is_empty())
-  unlisted_count = plan.tiles[min(plan.tiles.size, max_slots)..].size
+  unlisted_count = max(plan.tiles.size - max_slots, 0)
   tiles = usage.tile_uses(fit, fit.tileset) + waiting
   (tiles, fit.tileset.tiles.size + waiting.size + unlisted_count)
 }
 
+// How many palettes differ from what they'd be as the search found them.
+pub fn Report.reordered_count(self) -> Int {
+  before = @found?.tileset.palettes else return 0
+  grid.numbers(before.size).count(number => @fit.tileset.palettes[number] != before[number])
+}
+
+// How many tiles the order added.
+pub fn Report.copy_count(self) -> Int {
+  found = @found else return 0
+  @fit.tileset.tiles.size - found.tileset.tiles.size
+}
+
 // The palettes that aren't in the order that was asked for, because of locks or else of slots.
 pub fn Report.out_of_order(self, by_locks: Bool) -> List<Int> {
+  // With the box ticked, a palette that's in neither list runs from light to dark.
+  claim every number, palette in @fit.tileset.palettes {
+    if @order is :light_to_dark and @fit.is_held_by_locks(number) == by_locks {
+      result.has(number) or format.runs_light_to_dark(palette)
+    }
+  }
+
   if @order is :as_found { return [] }
   palettes = @fit.tileset.palettes
   grid.numbers(palettes.size).filter(number => {
@@ -152,6 +160,14 @@ pub fn Report.figures(self) -> Figures {
 
 pub proof fn Report.figures_are_repeatable(self) {
   claim @figures().are_of(@fit.scene, @fit.limits, @fit.locks, @order)
+}
+
+// Ticking the box marks no tile that wasn't marked.
+pub proof fn ticking_adds_no_mark(off: Report, on: Report) {
+  require off.order is :as_found and on.order is :light_to_dark
+  require (on.fit.scene, on.fit.limits, on.fit.locks)
+    == (off.fit.scene, off.fit.limits, off.fit.locks)
+  claim every i, cell in on.fit.cells.items { cell is not none or off.fit.cells.items[i] is none }
 }
 
 pub fn Report.flaw_at(self, cell: Point) -> read Flaw? {

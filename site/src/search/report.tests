@@ -66,7 +66,7 @@ test "on a busy screen that fits, a stray pixel is all that's blamed" {
 test "a cell has pixels to blame even if the search left room for its colors unused" {
   proposed = Tileset { palettes: [palette("a__")], tiles: [] }
   fit = Fit(sketch(["aaaa", "abba", "aaca", "aaaa"]), budget(1, 3, 9), proposed)
-  flaw = flaws.flaws_of(fit)[0]
+  flaw = flaws.flaws_of(fit, fit)[0]
   expect (flaw.problem, flaw.culprits) == (:no_palette, [Point { x: 2, y: 2 }])
 }
 
@@ -74,7 +74,7 @@ test "a pixel isn't blamed for using the second entry that has its color" {
   tile = palette("abc").encode(sketch(["ccbb", "ccbb", "aabb", "aabb"])) else panic("it has them")
   proposed = Tileset { palettes: [palette("xyx")], tiles: [tile] }
   fit = Fit(sketch(["xxyy", "xxyy", "xxyy", "xxyx"]), budget(1, 3, 1), proposed)
-  expect flaws.flaws_of(fit).map(flaw => flaw.culprits) == [[Point { x: 3, y: 3 }]]
+  expect flaws.flaws_of(fit, fit).map(flaw => flaw.culprits) == [[Point { x: 3, y: 3 }]]
 }
 
 // How many of a cell's visible pixels each way of drawing these tiles would get wrong. It works out
@@ -219,12 +219,12 @@ test "a copy of a tile counts in the slots, and is listed with its cells" {
   expect Report(scene, roomy).slots_needed == 1
 
   copied = Report(scene, roomy, order: :light_to_dark)
-  expect (copied.slots_needed, copied.reordered_count, copied.copy_count) == (2, 1, 1)
+  expect (copied.slots_needed, copied.reordered_count(), copied.copy_count()) == (2, 1, 1)
   expect copied.tiles.map(use => (use.slot, use.cells.size)) == [(0, 1), (1, 1)]
   expect copied.out_of_order(by_locks: false).is_empty()
 
   left = Report(scene, cramped, order: :light_to_dark)
-  expect (left.slots_needed, left.reordered_count, left.copy_count) == (1, 0, 0)
+  expect (left.slots_needed, left.reordered_count(), left.copy_count()) == (1, 0, 0)
   expect left.flaws.is_empty() and left.out_of_order(by_locks: false).size == 1
 }
 
@@ -238,8 +238,8 @@ test "a cell that had no slot isn't marked or counted if a reordered tile draws 
   }
 
   found = Fit(scene, budget(2, 2, 1), plan)
-  fit = arranged(found, :light_to_dark)
-  expect flaws_left(found, found).size == 1 and flaws_left(found, fit).is_empty()
+  fit = reordering.light_to_dark(found)
+  expect flaws.flaws_of(found, found).size == 1 and flaws.flaws_of(found, fit).is_empty()
   (tiles, slots_needed) = supply(plan, found, fit)
   expect slots_needed == 1 and tiles.map(use => use.cells.size) == [2]
 }
@@ -249,7 +249,7 @@ fn compare_orders(scene: Picture, limits: Limits, locks: Locks) {
   expect on.flaws.all(flaw => off.flaws.has(flaw))
   expect (on.slots_needed > limits.slots) == on.flaws.any(flaw => flaw.problem is :no_slot)
   expect on.tiles.size == on.slots_needed
-  if on.flaws == off.flaws { expect on.slots_needed == off.slots_needed + on.copy_count }
+  if on.flaws == off.flaws { expect on.slots_needed == off.slots_needed + on.copy_count() }
   for i, cell in on.fit.cells.items {
     if cell is some(placement) {
       expect on.tiles[placement.slot].cells.has(on.fit.cells.point_of(i))
@@ -263,7 +263,7 @@ fn compare_orders(scene: Picture, limits: Limits, locks: Locks) {
     expect Report(scene, limits, shown).flaws.is_empty()
     again = Report(scene, limits, shown, :light_to_dark)
     expect again.flaws.is_empty() and again.fit.tileset.keeps(shown.tileset)
-    if lockable is :palettes_and_tiles { expect again.reordered_count == 0 }
+    if lockable is :palettes_and_tiles { expect again.reordered_count() == 0 }
   }
 }
 

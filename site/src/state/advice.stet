@@ -26,7 +26,11 @@ var chosen: Choice? = none
 pub var shows_before = false
 
 // Advice about an earlier scene, or other limits, locks or order, is never offered.
-live current: Advice? = if @latest?.project == work.project and @latest?.order == settings.order { @latest } else { none }
+live current: Advice? = if @latest?.project == work.project and @latest?.order == settings.order {
+  @latest
+} else {
+  none
+}
 
 pub live small: List<Suggestion> = @current?.small else []
 pub live full: Suggestion? = @current?.full

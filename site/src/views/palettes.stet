@@ -45,10 +45,10 @@ view Reordering(report: Report) {
   (locked, cramped) = (report.out_of_order(by_locks: true), report.out_of_order(by_locks: false))
 
   <div class="reordering note" role="status">
-    <p>"{report.reordered_count.with_noun("palette was", "palettes were")} reordered."</p>
-    if report.copy_count > 0 {
+    <p>"{report.reordered_count().with_noun("palette was", "palettes were")} reordered."</p>
+    if report.copy_count() > 0 {
       <p>
-        "That took {report.copy_count.with_noun("more slot", "more slots")}, to copy shared tiles."
+        "That took {report.copy_count().with_noun("more slot", "more slots")}, to copy shared tiles."
       </p>
     }
     if not locked.is_empty() {
