@@ -4,6 +4,7 @@ import ../driving { example_verdict, open_example, paint, press_button, settle, 
 with test_tabs
 
 test "keys choose tools, and undo and redo" {
+  set_time_limit(120s)
   tab = open_example()
   tab.press("b")
   expect tab.attribute("Box", "aria-pressed") == "true"

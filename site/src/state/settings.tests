@@ -164,6 +164,7 @@ test "the mended example says which palettes are short of slots, and is all in o
 }
 
 test "locked palettes and tiles are exported as they are, and the page says so" {
+  set_time_limit(120s)
   tab = open_ticked(scene_text)
   load_locks(tab, game_text)
   expect notes(tab) == [

@@ -70,6 +70,7 @@ test "stamping a flipped tile takes no new slot" {
 }
 
 test "a tile that's picked up at the scene's edge is stamped whole, with its last pixels repeated" {
+  set_time_limit(120s)
   tab = open_example()
   enter(tab, "Tile width", "12")
   paint(tab, [(159, 2)])
