@@ -86,3 +86,50 @@ All four were seen in Chromium. In a file below, ` / ` is a line break, and `pal
 - **A locks file that's cut short at the end of a line loads,** since it needs no map. The notice gives
   the count, and new tiles can then take the numbers of the missing ones.
 - **A sprite's transparent background and its black outline open as one color,** with a notice.
+
+## 2027-01-09, of 9bfef31 (where the review above didn't look)
+
+The code is the same, so the four bugs above still stand.
+
+**Tried in Chromium, on the built site:** some 1,600 random strokes, limits, locks, resizes, repaints, Undos
+and reloads, from which a separate loader rebuilt all 160 copied exports exactly; painting while zoomed,
+off the edge, by keys, by touch and on scenes one pixel wide; refused limits; indexed, gray, 16-bit and cut
+PNGs, and a BMP; saving a PNG and opening it; copying an export of 1,600 tiles; dithered screens on four
+consoles; and the saved scenes. **In a native build:** 12,000 small scenes of known tiles, again with
+higher limits, and again with stray pixels and locks; 300 full screens in which every tile differs; and the
+mended example flipped, doubled, recolored, cropped and given stray pixels. The search refused 20 of the
+12,000, and one more once it had another palette, which is within what README.md admits. I saw no panic,
+no wrong export and no proved rule broken.
+
+### Bugs
+
+**1. With over 256 colors in the scene, "Make everything fit" recolors the tiles that already fit.**
+
+- Input: on the example, apply "Make everything fit" and save it as a PNG. In another editor, put a smooth
+  patch of 16 by 16 at 64, 0, whose pixel x, y has red 16x, green 16y and blue 128. A small logo or portrait
+  would be much the same. Pick Game Boy Color and open that. Just the patch's 4 tiles are marked.
+- Right: a repaint of about those 4 tiles. SPEC.md asks for small repaints, and the other 356 fit as they
+  were painted. Painting the patch's 256 pixels `#1b1740` makes the scene fit, in 41 of 512 slots.
+- Got, in Chromium: "Make everything fit" is "19,991 pixels in 314 tiles", of 23,040 pixels in all. Only 6 of
+  the artist's 23 colors are left. On the Super NES it's 3,934 pixels in 101 tiles.
+- One pixel decides it. With a smaller patch in the same 4 tiles, and 256 colors in the scene, the offer is
+  233 pixels in 4 tiles. With one more pixel of a new color, it's 21,547 pixels in 357 tiles.
+- The preview and its count are true, and Undo takes it back. But no other offer mends more than one tile,
+  and neither README.md nor the page says that a scene's colors may all be replaced.
+
+### Gaps that could hurt, for the owner to decide
+
+All four were seen in Chromium.
+
+- **Looking at one earlier scene deletes another.** Open four pictures, A to D, and reload. The Scene menu
+  has C, B and A. Bring back C, and it has D, C and B, so C is kept twice and A is gone for good. The notice
+  says "Undo brings back what you had", but Undo brings back only D.
+- **A saved scene loses its locks to an unlocked copy of itself.** Mend the example, lock its palettes and
+  tiles, export, and open that export to check it. Start a new scene, and reload. The menu has just one
+  earlier scene, though two were replaced and it has room for three, and that one comes back unlocked.
+- **A pinch paints, and doesn't zoom, unless Pan is in hand.** In an emulated phone, a pinch on the example's
+  sky drew 20 pixels with the pencil, and repainted 5,119 with Fill.
+- **"The scene fits" stays up while a scene that doesn't is being fitted.** It's dimmed, but no words say that
+  it's out of date. Mend the example, set tiles of 4 by 4 and 2,048 slots, and open 319 by 318 pixels of noise
+  in four colors. It stayed for 77 seconds, where README.md's worst case for such noise is 35, and then
+  4,286 tiles didn't fit. Dithered screens took 0.4 to 3 seconds. Export and the Lock buttons do wait.
