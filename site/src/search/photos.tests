@@ -1,5 +1,10 @@
-import ../rules/limits { Limits }
+import random
+import ../rules/limits { ColorCount, Limits, PaletteCount }
+import ../rules/locks { Locks, unlocked }
 import ../rules/presets { Preset }
+import ../rules/screens { Screen }
+import ../rules/sketches { budget }
+import ../rules/tileset { Tileset }
 import ../state/example
 import ./report { Report }
 import ./suggestion { Suggestion }
@@ -49,4 +54,46 @@ test "a photo on white stays true, and the white is untouched" {
   full = made_to_fit(on_white(photo, 0, 0), Preset.game_boy_color.limits())
   expect full.before.flaw_count == 144 and full.cells.all(cell => cell.x < 12 and cell.y < 12)
   expect mean_error(photo, full.repaint.after, 0, 0) <= 6.4
+}
+
+// There's a slot for every cell, so mending one has no cause to mark another.
+test "while at least half of the cells are unmarked, they keep their pixels" (seed: u16) {
+  var rng = random.new(seed)
+  drawn = budget(PaletteCount(rng.between(1, 4)), ColorCount(rng.between(2, 8)), 12)
+  art = Screen { width: 32, height: 24, limits: drawn, fewest_colors: 2, keeps_palettes: true }
+  var (scene, game) = art.draw_with_tileset(seed)
+
+  // From one cell to just half of them are noise, which has up to 384 colors.
+  for cell in rng.sample(grid.numbers(48), Size(each(1 + rng.below(23), 24))) {
+    for i in 0..16 {
+      scene.put(cell % 8 * 4 + i % 4, cell / 8 * 4 + i / 4, Color(rng.below(0x1000000)))
+    }
+  }
+
+  limits = Limits { ..drawn, palettes: drawn.palettes + rng.below(3), slots: 48 }
+  locked = Locks { tileset: Tileset { palettes: game.palettes.first_items(1), tiles: [] } }
+  report = Report(scene, limits, each(unlocked, locked))
+  full = suggestions.full_repaint(report) else panic("it has no repaint")
+  expect 2 * report.flaws.size <= 48 and full.after.flaw_count == 0
+  expect full.cells.all(cell => report.flaw_at(cell) is not none)
+}
+
+// The top third is so dark and even that some of its cells fit as they are.
+fn dusk() -> Picture {
+  grid.filled_by(96, 96, (x, y) => {
+    if y >= 32 { return colors.from_channels(u8(2 * x), u8(2 * y), 128) }
+    colors.from_channels(u8(x / 12 + (x + y) % 2), u8(y / 8), 20)
+  })
+}
+
+// The errors are those of treating the whole scene as a photo, for each console in turn.
+test "a photo on white stays about as true when some of its own cells fit by chance" {
+  (photo, corner, errors) =
+    each((gradient(96, 2), 7, [7.4, 6.3, 7.2, 5.4, 3.3]), (dusk(), 0, [4.1, 3.1, 3.8, 3.3, 2.1]))
+
+  for number, preset in Preset.all {
+    full = made_to_fit(on_white(photo, corner, corner), preset.limits())
+    expect mean_error(photo, full.repaint.after, corner, corner) <= 1.1 * errors[number]
+    expect full.cells.all(cell => cell.x <= 12 and cell.y <= 12)
+  }
 }
