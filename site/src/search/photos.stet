@@ -1,41 +1,84 @@
 // Brings a photo's colors within the limits. A photo has no colors that an artist chose and that
 // ought to be kept, so it gets new ones, which are averages of its own.
 import ../rules/colors { Color, Picture }
-import ../rules/grid { Grid }
-import ../rules/limits { Limits }
-import ../rules/tileset { Palette }
+import ../rules/fit { Fit }
+import ../rules/grid
+import ./packing { Group }
 
 // No limits allow more colors than this.
 const most_pixel_art_colors = 256
 
+// No old console has colors this close in every channel, so no artist would have chosen both.
+const slightest_shade = 4
+
 pub fn is_photo(scene: Picture) -> Bool { colors.tally(scene.items).size > most_pixel_art_colors }
 
-// Cells that have much the same color overall are given a palette between them, as far as any are
-// free. Each cell then takes that or a locked one, whichever is truer to it.
-pub fn reduce_colors(scene: Picture, limits: Limits, locked: [Palette]) -> Picture {
-  var blocks = limits.blocks(scene)
-  given = locked.map(palette => palette.colors()).filter(palette => not palette.is_empty())
-  free_count = limits.palettes - given.size
-  for group in clusters(blocks.items.map(block => average(block.items)), free_count) {
-    var choices = copy given
-    if free_count > 0 {
-      pixels = group.flat_map(cell => blocks.items[cell].items)
-      choices.push(
-        clusters(pixels, limits.colors).map(cluster => average(cluster.map(i => pixels[i])))
-      )
-    }
+// While at least half of the cells are unmarked, the photo is taken to be just those that have no
+// palette. Otherwise it's the whole scene.
+pub fn reduce_colors(fit: Fit) -> Picture {
+  blocks = fit.limits.blocks(fit.scene).items
+  if 2 * fit.unfitted_cells().size > blocks.size { return reduce_around(Map(), fit) }
 
-    for cell in group { blocks.items[cell] = truest(blocks.items[cell], choices) }
+  var homes = Map<Int, Int>()
+  for cell, block in blocks {
+    homes[cell] = fit.cells.items[cell]?.palette
+      else fit.tileset.palettes.find_where(palette => palette.has_all(block.items))
+      else continue
   }
 
-  limits.join(blocks, scene.width, scene.height)
+  // A few cells of a photo fit by chance, and their shades can fill every palette. Those give up
+  // their room, but only if the scene comes out much truer for it.
+  careful = reduce_around(homes, fit)
+  homes.retain((cell, _) => not is_shaded(blocks[cell]))
+  bold = reduce_around(homes, fit)
+  if 3 * error(fit.scene, bold) < 2 * error(fit.scene, careful) { bold } else { careful }
 }
 
-fn truest(block: Picture, palettes: [List<Color>]) -> Picture {
+fn is_shaded(block: Picture) -> Bool {
+  used = colors.by_use(block.items).map(colors.channels)
+  used.any(a => used.any(b => {
+    steps = [Int(a.0) - b.0, Int(a.1) - b.1, Int(a.2) - b.2]
+    a != b and steps.all(step => step.abs() <= slightest_shade)
+  }))
+}
+
+// `homes` has the palette of each cell that keeps its pixels. Of the others, those that have much
+// the same color overall are given the room in a palette between them, as far as any has room that
+// isn't locked. Each then takes whichever palette is truest to it.
+fn reduce_around(homes: Map<Int, Int>, fit: Fit) -> Picture {
+  (limits, locked) = (fit.limits, fit.locks.tileset.palettes)
+  var blocks = limits.blocks(fit.scene)
+  var palettes = List.filled_by(limits.palettes, number => locked.get(number)?.colors() else [])
+  open = grid.numbers(palettes.size).filter(number => palettes[number].is_empty())
+  for cell, home in homes {
+    packing.add_to(edit palettes[home], blocks.items[cell].items)
+  }
+
+  cells = grid.numbers(blocks.items.size).filter(cell => not homes.has(cell))
+  if cells.is_empty() { return fit.scene }
+  roomiest = open.sorted_by(number => palettes[number].size)
+  count = open.sum(number => limits.colors - palettes[number].size).ceil_div(limits.colors)
+  groups = clusters(cells.map(cell => average(blocks.items[cell].items)), count)
+  for rank, group in groups.first_items(count) {
+    pixels = group.flat_map(member => blocks.items[cells[member]].items)
+    edit palette = palettes[roomiest[rank]]
+    for cluster in clusters(pixels, limits.colors - palette.size) {
+      palette.push(average(cluster.map(i => pixels[i])))
+    }
+  }
+
+  palettes.retain(palette => not palette.is_empty())
+  for cell in cells { blocks.items[cell] = truest(blocks.items[cell], palettes) }
+  limits.join(blocks, fit.scene.width, fit.scene.height)
+}
+
+fn truest(block: Picture, palettes: [Group]) -> Picture {
   versions = palettes.map(palette => block.map(color => colors.nearest(color, palette)))
-  versions.min_by(version => {
-    grid.numbers(block.items.size).sum(i => colors.distance(block.items[i], version.items[i]))
-  }) else panic("there's a palette")
+  versions.min_by(version => error(block, version)) else panic("there's a palette")
+}
+
+fn error(picture: Picture, version: Picture) -> Int {
+  grid.numbers(picture.items.size).sum(i => colors.distance(picture.items[i], version.items[i]))
 }
 
 // Sorts the samples' positions into at most `count` groups of like colors, by splitting the most

@@ -29,7 +29,7 @@ pub fn small_repaints(report: Report) -> List<Suggestion> {
 pub fn full_repaint(report: Report) -> Suggestion? {
   (scene, limits, locks) = (report.fit.scene, report.fit.limits, report.fit.locks)
   var latest = if photos.is_photo(scene) {
-    Report(photos.reduce_colors(scene, limits, locks.tileset.palettes), limits, locks, report.order)
+    Report(photos.reduce_colors(report.fit), limits, locks, report.order)
   } else {
     copy report
   }
