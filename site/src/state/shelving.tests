@@ -1,7 +1,8 @@
 // Bringing back earlier scenes, from the page.
 import json
+import random
 import test_tabs { BrowserTab, css }
-import ../driving { choose, drop, open_example, press_button, saved_scene, settle }
+import ../driving { choose, drop, enter, open_example, press_button, saved_scene, settle }
 import ../rules/colors { Picture }
 import ../rules/games { four_text }
 import ../rules/shelf { Shelf }
@@ -62,4 +63,69 @@ test "Undo and Redo have them change places again" {
   press_button(tab, "Undo")
   if redoes { press_button(tab, "Redo") }
   expect after_reload(tab) == if redoes { ("C", "DBA") } else { ("D", "CBA") }
+}
+
+type Step = open | start_blank | set_slots | bring_back | undo | redo
+
+// The scenes that a reload would leave. A blank one has no letter, and needn't be kept.
+fn kept(tab: BrowserTab) -> Text {
+  scene = saved_scene(tab)
+  menu(tab) + if scene.items.all(color => color == scene.items[0]) { "" } else { letter_of(scene) }
+}
+
+// Takes those of the steps that can be taken, and checks what each one leaves.
+fn check_session(steps: [Step], seed: Int) {
+  tab = open_four()
+  var rng = random.new(seed), done = List<Step>(), undone = List<Step>()
+  for number, step in steps {
+    (before, was) = (kept(tab), tab.stored(:local, "project"))
+    outgoing = before[menu(tab).size..]
+    var taken = step
+    match step {
+      :open => open_scene(tab, u8('E' + number))
+      :start_blank => {
+        choose(tab, "New…")
+        enter(tab, "Width", "{8 + number}")
+      }
+      :set_slots => enter(tab, "Tile slots", "{2 + number}")
+      :bring_back => bring_back(tab, rng.choice(menu(tab).bytes) else continue)
+      :undo => {
+        taken = done.pop() else continue
+        undone.push(taken)
+        press_button(tab, "Undo")
+      }
+      :redo => {
+        taken = undone.pop() else continue
+        done.push(taken)
+        press_button(tab, "Redo")
+      }
+    }
+
+    if step is not :undo | :redo and tab.stored(:local, "project") != was {
+      done.push(step)
+      undone.clear()
+    }
+
+    // Only replacing a scene may push an older one out, and then the replaced one is kept.
+    if taken is :bring_back | :set_slots {
+      expect before.bytes.all(letter => kept(tab).has(letter))
+    } else if step is not :undo {
+      expect menu(tab).contains(outgoing) and menu(tab).size <= 3
+    }
+  }
+}
+
+test "in any session, bringing a scene back, or undoing or redoing that, loses none" {
+  set_time_limit(180s)
+  seed = each(0..4)
+  var rng = random.new(seed)
+  likely: List<Step> = Step.all.list() + [:bring_back, :bring_back, :undo, :undo, :redo]
+  check_session(List.filled(40, 0).map(_ => likely[rng.below(likely.size)]), seed)
+}
+
+test "nor does it when later scenes have since filled the menu" {
+  set_time_limit(180s)
+  start: List<Step> = [each(Step.start_blank, Step.set_slots), :bring_back]
+  there_and_back = List.filled(4, Step.open) + List.filled(5, Step.undo)
+  check_session(start + there_and_back + List.filled(5, Step.redo), 0)
 }
