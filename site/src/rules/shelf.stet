@@ -15,3 +15,13 @@ pub fn Shelf.add(edit self, project: Project) {
   @projects.truncate(most_projects - 1)
   @projects.insert(0, project)
 }
+
+// Takes a project off the shelf, and puts the one that it replaces there, if that's to be kept.
+// Undo can ask for one that has since been pushed off, and then the shelf is overfull for a while.
+pub fn Shelf.exchange(edit self, taken: Project, given: Project?) {
+  claim every project in old @projects { project == taken or @projects.has(project) }
+  claim if given is some(project) { @projects.has(project) }
+
+  @projects.retain(other => other != taken and other != given)
+  if given is some(project) { @projects.insert(0, project) }
+}

@@ -21,10 +21,10 @@ data Refusal { reason: Text }
 data Opened { project: Project, transparent_count: Int = 0 }
 
 // Each of these is one step for Undo, and what it replaces is kept, so nothing has to be confirmed.
-fn replace_with(project: Project, news: Str) {
+fn replace_with(project: Project, news: Str, how: work.Arrival = :opened) {
   if project == work.project { return }
   unlocks = project.locks.value.is_empty() and not work.locks.is_empty()
-  work.open(project)
+  work.open(project, how)
   toasts.show(
     "{news}{if unlocks { " Everything is unlocked." } else { "" }} Undo brings back what you had."
   )
@@ -34,7 +34,7 @@ pub fn open_castle() { replace_with(example.castle(), "Opened the example.") }
 
 pub fn bring_back(position: Int) {
   project = work.replaced.get(position) else return
-  replace_with(copy project, "Brought back an earlier scene.")
+  replace_with(copy project, "Brought back an earlier scene.", how: :brought_back)
 }
 
 // Starts a blank scene of this size, with the present one in its top left corner if that's kept.

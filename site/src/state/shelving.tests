@@ -129,3 +129,14 @@ test "nor does it when later scenes have since filled the menu" {
   there_and_back = List.filled(4, Step.open) + List.filled(5, Step.undo)
   check_session(start + there_and_back + List.filled(5, Step.redo), 0)
 }
+
+test "a large scene that gives way to a small one is kept when the browser has no room to spare" {
+  set_time_limit(120s)
+  tab = open_four()
+  choose(tab, "Resize…")
+  enter(tab, "Width", "320")
+  used = tab.stored_keys(:local).sum(key => key.size + (tab.stored(:local, key) else "").size)
+  tab.store(:local, "filler", "x".repeat(5 * 1024 * 1024 - used - 1000))
+  bring_back(tab, 'C')
+  expect after_reload(tab) == ("C", "DDB")
+}

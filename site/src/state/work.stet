@@ -22,7 +22,13 @@ task report_damage {
   toasts.show(notice, kind: :error, duration: 0s)
 }
 
-var history = History<Project>.new(max_steps: 100)
+// How a project took the place of the one before it, which says what Undo and Redo do to the shelf.
+pub type Arrival = edited | opened | brought_back
+
+data Step { project: Project, arrival: Arrival }
+
+var history = History<Step>.new(max_steps: 100)
+var arrival = Arrival.edited
 
 // The history is gone after a reload, so a project that's replaced whole is saved too.
 live saved_shelf = storage.slot("replaced", Shelf {})
@@ -72,30 +78,51 @@ pub fn apply(repaint: Repaint) -> Bool {
   is_applied
 }
 
-pub fn open(next: Project) {
-  outgoing = copy @project
-  if has_work(outgoing) { @saved_shelf.change(it => it.add(outgoing)) }
-  change_to(next)
+fn change_to(next: Project) {
+  if next == @project { return }
+  @history.record(present())
+  @arrival = :edited
+  @saved.set(next)
+}
+
+fn present() -> Step { Step { project: @project, arrival: @arrival } }
+
+pub fn open(next: Project, how: Arrival) {
+  @history.record(present())
+  go_to(Step { project: next, arrival: how }, how)
+}
+
+// Only undoing the bringing back of a scene changes the shelf.
+pub fn undo() {
+  var earlier = present()
+  if not @history.undo(edit earlier) { return }
+  go_to(earlier, if @arrival is :brought_back { :brought_back } else { :edited })
+}
+
+pub fn redo() {
+  var later = present()
+  if @history.redo(edit later) { go_to(later, later.arrival) }
+}
+
+fn go_to(step: Step, how: Arrival) {
+  outgoing = if how is not :edited and has_work(@project) { some(copy @project) } else { none }
+  if how is :brought_back {
+    @saved_shelf.change(it => it.exchange(step.project, outgoing))
+  } else if outgoing is some(painted) {
+    @saved_shelf.change(it => it.add(painted))
+  }
+
+  @arrival = step.arrival
+  @saved.set(step.project)
+
+  // A full browser has room for a large scene on the shelf only once a smaller one is the project.
+  if how is :brought_back and @saved_shelf.has_failed {
+    @saved_shelf.change(it => it.exchange(step.project, outgoing))
+  }
 }
 
 // The example and a blank scene can be had again, and would only push a painting off the shelf.
 fn has_work(candidate: Project) -> Bool {
   scene = candidate.scene
   scene != example.castle().scene and scene.items.any(color => color != scene.items[0])
-}
-
-fn change_to(next: Project) {
-  if next == @project { return }
-  @history.record(@project)
-  @saved.set(next)
-}
-
-pub fn undo() {
-  var earlier = copy @project
-  if @history.undo(edit earlier) { @saved.set(earlier) }
-}
-
-pub fn redo() {
-  var later = copy @project
-  if @history.redo(edit later) { @saved.set(later) }
 }
