@@ -68,3 +68,22 @@ pub const two_text = """
   tile 1 0000 0000 0001 0011
   map 0:0 1:1
   """
+
+// A scene in which freeing a slot can take a palette out of order.
+pub const tall_text = """
+  palette-fitter 1
+  scene 8 16
+  tile-size 4 4
+  limits 3 3 5
+  palette 0 #994b12 #b1d1d1 #329624
+  palette 1 #329624 #994b12 #000000
+  palette 2 #329624 #b1d1d1
+  tile 0 1111 1111 1111 1111
+  tile 1 1001 1010 1100 1111
+  tile 2 0011 1000 1111 1001
+  tile 3 0022 0202 0220 2222
+  map 1:1 0:0
+  map 2:0 2:2
+  map 3:1 0:1
+  map 0:0 1:0
+  """

@@ -4,7 +4,7 @@ import ../driving {
   choose, download_export, drop, enter, load_locks, open_example, paint, point_at, press_button,
   saved_scene, settle, verdict,
 }
-import ../rules/games { four_text, game_text, lines_of, scene_in, scene_text, two_text }
+import ../rules/games { four_text, game_text, lines_of, scene_in, scene_text, tall_text, two_text }
 
 with test_tabs
 
@@ -180,4 +180,69 @@ test "the help says what the box does" {
   tab = open_example()
   press_button(tab, "Help")
   expect tab.has_text(css("dialog"), "“Light to dark” to put each palette’s lightest color first")
+}
+
+// How many palettes the notes under the box name as out of order.
+fn named_count(tab: BrowserTab) -> Int {
+  notes(tab)
+    .filter(note => note.contains("out of order"))
+    .sum(note => { note.words().list().count(word => word[0].is_digit()) })
+}
+
+fn check_previews(tab: BrowserTab) {
+  offer_count = tab.count(css(".offer"))
+  expect offer_count > 0
+  for position in 1..=offer_count {
+    press_button(tab, css(".offer:nth-child({position}) > button"))
+    expect tab.texts(css(".decision dt"))[2..] == ["Palettes out of order"]
+    (title, figures) = (tab.texts(css(".open strong"))[0], tab.texts(css(".decision dd"))[2])
+    before = named_count(tab)
+    press_button(tab, "Apply")
+    expect figures == "{before} → {named_count(tab)}"
+    if title.starts_with("Put ") {
+      expect title.starts_with("Put {before - named_count(tab)} more")
+    }
+
+    press_button(tab, "Undo")
+  }
+}
+
+test "a preview counts the palettes that are out of order, if the box is ticked" {
+  set_time_limit(120s)
+  tab = open_ticked(tall_text)
+  check_previews(tab)
+  press_button(tab, box)
+  press_button(tab, css(".offer:first-child > button"))
+  expect tab.texts(css(".decision dt")) == ["Slots needed", "Tiles that don’t fit"]
+}
+
+test "so do its figures and its title where locks keep palettes out of order" {
+  set_time_limit(120s)
+  tab = open_ticked("""
+    palette-fitter 1
+    scene 16 4
+    tile-size 4 4
+    limits 3 3 6
+    palette 0 #000000 #994b12 #4ca589
+    palette 1 #4ca589 #994b12 #000000
+    tile 0 2222 2222 2222 2222
+    tile 1 0001 0110 0000 0111
+    tile 2 1001 0101 0000 1100
+    tile 3 0122 1011 0121 0111
+    map 2:1 0:0 3:1 1:0v
+    """)
+
+  load_locks(tab, """
+    palette-fitter 1
+    tile-size 4 4
+    limits 3 3 6
+    palette 0 - #994b12 -
+    palette 1 #4ca589 #994b12 -
+    tile 0 2222 2222 2222 2222
+    tile 1 0001 0110 0000 0111
+    tile 2 1221 2121 1222 1122
+    """)
+
+  expect named_count(tab) == 1
+  check_previews(tab)
 }
