@@ -144,6 +144,11 @@ pub fn Report.out_of_order(self, by_locks: Bool) -> List<Int> {
 pub fn Report.figures(self) -> Figures {
   claim result.slots_needed == @slots_needed and result.slots_used == @fit.tileset.tiles.size
   claim result.flaw_count == @fit.cells.items.count(cell => cell is none)
+  claim result.unordered_count == match @order {
+    :as_found => 0
+    :light_to_dark => @fit.tileset.palettes.count(palette => not format.runs_light_to_dark(palette))
+  }
+
   claim every cell: Point {
     result.miscolored.has(cell)
       == any flaw in @flaws { flaw.cell == cell and flaw.problem is not :no_slot }
