@@ -21,7 +21,11 @@ pub fn ordered(palette: Palette) -> Palette {
   Palette { entries: palette.entries.sorted_by(rank) }
 }
 
-pub fn is_ordered(palette: Palette) -> Bool { ordered(palette) == palette }
+pub fn is_ordered(palette: Palette) -> Bool {
+  claim result == format.runs_light_to_dark(palette)
+
+  ordered(palette) == palette
+}
 
 // Whether each palette is as it was, or has been ordered.
 pub fn only_orders(before: [Palette], after: [Palette]) -> Bool {

@@ -53,7 +53,7 @@ pub type Report {
 spec fn plan_of(fit: Fit) -> Tileset { planning.plan(fit.scene, fit.limits, fit.locks) }
 
 // How a scene stands. `miscolored` has the marked cells whose colors have no palette, and
-// `unordered_count` is how many palettes are left out of order for want of slots.
+// `unordered_count` is how many palettes are out of the order that was asked for, for any reason.
 pub data Figures {
   slots_needed: Int,
   slots_used: Int,
@@ -159,7 +159,7 @@ pub fn Report.figures(self) -> Figures {
     slots_used: @fit.tileset.tiles.size,
     flaw_count: @flaws.size,
     miscolored: @flaws.filter(flaw => flaw.problem.is_about_color()).map(flaw => flaw.cell),
-    unordered_count: @out_of_order(by_locks: false).size,
+    unordered_count: if @order is :as_found { 0 } else { @fit.unordered_count() },
   }
 }
 

@@ -211,7 +211,10 @@ test "a preview counts the palettes that are out of order, if the box is ticked"
   set_time_limit(120s)
   tab = open_ticked(tall_text)
   check_previews(tab)
+
+  // With the box off, that scene has no repaint to preview.
   press_button(tab, box)
+  choose(tab, "Open the example")
   press_button(tab, css(".offer:first-child > button"))
   expect tab.texts(css(".decision dt")) == ["Slots needed", "Tiles that don’t fit"]
 }

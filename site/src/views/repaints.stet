@@ -68,6 +68,10 @@ view Decision(suggestion: Suggestion) {
       <dd>"{before.slots_needed.with_commas()} → {after.slots_needed.with_commas()}"</dd>
       <dt>"Tiles that don’t fit"</dt>
       <dd>"{before.flaw_count.with_commas()} → {after.flaw_count.with_commas()}"</dd>
+      if suggestion.order is :light_to_dark {
+        <dt>"Palettes out of order"</dt>
+        <dd>"{before.unordered_count} → {after.unordered_count}"</dd>
+      }
     </dl>
     <div class="row">
       <ApplyButton/>
