@@ -249,3 +249,27 @@ test "so do its figures and its title where locks keep palettes out of order" {
   expect named_count(tab) == 1
   check_previews(tab)
 }
+
+test "locking the mended example's palettes leaves them in order, and as they began" {
+  set_time_limit(180s)
+  tab = open_example()
+  press_button(tab, css(".offer.full > button"))
+  press_button(tab, "Apply")
+  tab.type("Console", each("Super NES", "Mega Drive"))
+  press_button(tab, box)
+  beginnings = lines_of("palette", download_export(tab)).map(line => line.replace(" -", ""))
+  press_button(tab, "Lock palettes")
+  for stage in ["locked", "reloaded", "resized"] {
+    if stage == "reloaded" { tab.reload() }
+    if stage == "resized" {
+      choose(tab, "Resize…")
+      enter(tab, "Width", "152")
+    }
+
+    settle()
+    expect verdict(tab).starts_with("The scene fits") and named_count(tab) == 0
+    for number, line in lines_of("palette", download_export(tab)) {
+      expect line.starts_with(beginnings[number])
+    }
+  }
+}
