@@ -8,7 +8,7 @@ import ./tileset { Palette }
 pub type Order = as_found | light_to_dark
 
 // The lightest color has the least rank, and an empty entry the greatest.
-fn rank(entry: Color?) -> (Int, Int) {
+pub fn rank(entry: Color?) -> (Int, Int) {
   color = entry else return (1, 0)
   (red, green, blue) = colors.channels(color)
   (-(299 * Int(red) + 587 * Int(green) + 114 * Int(blue)), -color)

@@ -1,6 +1,7 @@
 // Groups the cells' colors into a few palettes. Doing that perfectly can take for ever, so the
 // search has a fixed allowance of work, and gives the same answer on every machine.
 import ../rules/colors { Color, Picture }
+import ../rules/lightness
 import ../rules/limits { Limits }
 import ../rules/tileset { Palette }
 import ./swapping
@@ -9,6 +10,15 @@ import ./swapping
 // it repeats is there each time, since it takes that much room.
 pub type Group = List<Color>
 
+// What the groups have room for. One that has a ceiling takes only colors that are darker than it.
+pub data Room { capacity: Int, ceilings: List<Color?> = [] }
+
+pub fn Room.takes(self, need: Group, group: Group, number: Int) -> Bool {
+  if group.size + missing(need, group) > @capacity { return false }
+  ceiling = (@ceilings.get(number) else none) else return true
+  need.all(color => group.has(color) or lightness.rank(color) > lightness.rank(ceiling))
+}
+
 // An allowance counts how often a color is looked for in a group.
 const first_search_allowance = 1_500_000
 const regrouping_allowance = 150_000
@@ -16,18 +26,24 @@ const total_regrouping_allowance = 3_000_000
 
 // Returns a group for each palette, of which some may be empty. If the blocks don't all fit, it
 // gives up on those that would take the fewest pixels to repaint.
-pub fn pack(blocks: [Picture], limits: Limits, locked: [Palette] = []) -> List<Group> {
+pub fn pack(
+  blocks: [Picture],
+  limits: Limits,
+  locked: [Palette] = [],
+  ceilings: List<Color?> = [],
+) -> List<Group> {
+  room = Room { capacity: limits.colors, ceilings }
   start = List.filled_by(limits.palettes, number => locked.get(number)?.colors() else [])
   var worth = worth_of_needs(blocks, limits)
-  worth.retain((need, _) => start.any(group => has_room(need, group, limits.colors)))
+  worth.retain((need, _) => not homes_for(need, start, room).is_empty())
   needs = worth.keys().sorted_by(need => -worth[need])
   var allowance = first_search_allowance
-  if pack_all(needs, start, limits, edit allowance) is some(packed) { return packed }
+  if pack_all(needs, start, room, edit allowance) is some(packed) { return packed }
 
-  var groups = pack_most(needs, start, limits)
-  fill_spare_room(edit groups, needs, limits)
-  var improved = swapping.improve(groups, worth, limits.colors, start) else return groups
-  fill_spare_room(edit improved, needs, limits)
+  var groups = pack_most(needs, start, room)
+  fill_spare_room(edit groups, needs, room)
+  var improved = swapping.improve(groups, worth, room, start) else return groups
+  fill_spare_room(edit improved, needs, room)
   improved
 }
 
@@ -44,21 +60,21 @@ fn worth_of_needs(blocks: [Picture], limits: Limits) -> Map<Group, Int> {
   worth
 }
 
-fn pack_all(needs: [Group], start: [Group], limits: Limits, edit allowance: Int) -> List<Group>? {
+fn pack_all(needs: [Group], start: [Group], room: Room, edit allowance: Int) -> List<Group>? {
   allowance -= needs.sum(need => need.size)
-  if Set.of(needs.flatten()).size > limits.palettes * limits.colors { return none }
-  search(start, needs, limits.colors, edit allowance)
+  if Set.of(needs.flatten()).size > start.size * room.capacity { return none }
+  search(start, needs, room, edit allowance)
 }
 
 // Takes the needs in order, and keeps each one that can be fitted beside those already kept.
-fn pack_most(needs: [Group], start: [Group], limits: Limits) -> List<Group> {
+fn pack_most(needs: [Group], start: [Group], room: Room) -> List<Group> {
   var groups = start.list(), kept = List<Group>()
   var total_allowance = total_regrouping_allowance
   for need in needs {
     kept.push(need)
-    if homes_for(need, groups, limits.colors).first() is some(home) {
+    if homes_for(need, groups, room).first() is some(home) {
       add_to(edit groups[home.number], need)
-    } else if regroup(kept, start, limits, edit total_allowance) is some(regrouped) {
+    } else if regroup(kept, start, room, edit total_allowance) is some(regrouped) {
       groups = regrouped
     } else {
       kept.pop()
@@ -69,37 +85,32 @@ fn pack_most(needs: [Group], start: [Group], limits: Limits) -> List<Group> {
 }
 
 // A regrouping or a swap may have made room for a need that was turned away before it.
-fn fill_spare_room(edit groups: List<Group>, needs: [Group], limits: Limits) {
+fn fill_spare_room(edit groups: List<Group>, needs: [Group], room: Room) {
   for need in needs {
-    if homes_for(need, groups, limits.colors).first() is some(home) {
+    if homes_for(need, groups, room).first() is some(home) {
       add_to(edit groups[home.number], need)
     }
   }
 }
 
-fn regroup(
-  needs: [Group],
-  start: [Group],
-  limits: Limits,
-  edit total_allowance: Int,
-) -> List<Group>? {
+fn regroup(needs: [Group], start: [Group], room: Room, edit total_allowance: Int) -> List<Group>? {
   if total_allowance <= 0 { return none }
   var allowance = regrouping_allowance
-  groups = pack_all(needs, start, limits, edit allowance)
+  groups = pack_all(needs, start, room, edit allowance)
   total_allowance -= regrouping_allowance - allowance
   groups
 }
 
 // Backtracks over where each need goes. The allowance only limits the going back, so a scene that's
 // packed by the first guesses is never refused for being large.
-fn search(groups: [Group], needs: [Group], capacity: Int, edit allowance: Int) -> List<Group>? {
+fn search(groups: [Group], needs: [Group], room: Room, edit allowance: Int) -> List<Group>? {
   allowance -= 2 * groups.size * needs.sum(need => need.size)
   unmet = needs.filter(need => not groups.any(group => missing(need, group) == 0))
-  next = unmet.min_by(need => urgency(need, groups, capacity)) else return groups.list()
-  for home in homes_for(next, groups, capacity) {
+  next = unmet.min_by(need => urgency(need, groups, room)) else return groups.list()
+  for home in homes_for(next, groups, room) {
     var grown = groups.list()
     add_to(edit grown[home.number], next)
-    if search(grown, unmet, capacity, edit allowance) is some(packed) { return packed }
+    if search(grown, unmet, room, edit allowance) is some(packed) { return packed }
     if allowance <= 0 { break }
   }
 
@@ -108,8 +119,8 @@ fn search(groups: [Group], needs: [Group], capacity: Int, edit allowance: Int) -
 
 // The least is settled first. That's a need that has no choice, so that a dead end shows early, and
 // otherwise the one that most clearly belongs in some group, so that a palette is gathered whole.
-fn urgency(need: Group, groups: [Group], capacity: Int) -> (Int, Int, Int) {
-  homes = homes_for(need, groups, capacity)
+fn urgency(need: Group, groups: [Group], room: Room) -> (Int, Int, Int) {
+  homes = homes_for(need, groups, room)
   (min(homes.size, 2), -(homes.first()?.affinity else 0), -need.size)
 }
 
@@ -118,14 +129,14 @@ data Home { number: Int, affinity: Int }
 
 // The groups that have room for a need, with the likeliest first. The empty ones are all alike, so
 // only one is worth trying, and it comes before any group that has only half of the need.
-fn homes_for(need: Group, groups: [Group], capacity: Int) -> List<Home> {
+fn homes_for(need: Group, groups: [Group], room: Room) -> List<Home> {
   first_empty = groups.find_where(group => group.is_empty())
   var homes = List<Home>()
   for number, group in groups {
     added = missing(need, group)
     if number == first_empty {
       homes.push(Home { number, affinity: 0 })
-    } else if not group.is_empty() and group.size + added <= capacity {
+    } else if not group.is_empty() and room.takes(need, group, number) {
       homes.push(Home { number, affinity: need.size - 2 * added })
     }
   }
@@ -134,10 +145,6 @@ fn homes_for(need: Group, groups: [Group], capacity: Int) -> List<Home> {
 }
 
 pub fn missing(need: Group, group: Group) -> Int { need.count(color => not group.has(color)) }
-
-pub fn has_room(need: Group, group: Group, capacity: Int) -> Bool {
-  group.size + missing(need, group) <= capacity
-}
 
 pub fn add_to(edit group: Group, need: Group) {
   for color in need { group.push_unique(color) }

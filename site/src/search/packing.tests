@@ -107,3 +107,11 @@ test "new colors go in the room that locked palettes leave, and a repeated color
   expect pack(blocks[..2], budget(3, 3, 9), locked) == ["abc", "xyx", "xz"].map(inks)
   expect pack(blocks, budget(2, 3, 9), locked) == ["abc", "xyx"].map(inks)
 }
+
+// In a sketch, a later letter is lighter.
+test "a palette that has a ceiling takes only darker colors" {
+  blocks = ["mz", "mc"].map(letters => block_of(inks(letters)))
+  (locked, ceiling) = ([palette("m__")], Color('m'))
+  expect pack(blocks, budget(1, 3, 9), locked) == [inks("mzc")]
+  expect pack(blocks, budget(1, 3, 9), locked, ceilings: [ceiling]) == [inks("mc")]
+}

@@ -4,7 +4,7 @@
 import random { Rng }
 import ../rules/colors { Color }
 import ../rules/grid
-import ./packing { Group }
+import ./packing { Group, Room }
 
 // The allowance counts how often a need is compared with a group. A small scene gets less.
 const most_allowance = 4_000_000
@@ -15,10 +15,10 @@ const allowance_for_pair_of_needs = 300
 pub fn improve(
   groups: [Group],
   worth: Map<Group, Int>,
-  capacity: Int,
+  room: Room,
   locked: [Group],
 ) -> List<Group>? {
-  var search = Search(groups, worth, capacity, locked)
+  var search = Search(groups, worth, room, locked)
   var best: List<Group>? = none, least_lost = search.lost
   while search.lost > 0 and search.allowance > 0 {
     search.allowance -= search.needs.size
@@ -48,7 +48,7 @@ data Need {
 type Search {
   groups: List<Group>,
   locked: List<Group>,
-  capacity: Int,
+  room: Room,
   needs: List<Need>,
 
   // The numbers of the needs that have each color.
@@ -62,7 +62,7 @@ type Search {
   dice: Rng = random.new(1),
 }
 
-fn Search.new(groups: [Group], worths: Map<Group, Int>, capacity: Int, locked: [Group]) -> Search {
+fn Search.new(groups: [Group], worths: Map<Group, Int>, room: Room, locked: [Group]) -> Search {
   var needs = List<Need>(), users = Map<Color, List<Int>>()
   for wanted, worth in worths {
     for color in wanted { users.get_or_insert(color, []).push(needs.size) }
@@ -70,7 +70,7 @@ fn Search.new(groups: [Group], worths: Map<Group, Int>, capacity: Int, locked: [
 
     // However little it lacks, a group whose locked colors leave no room is never the nearest.
     for home, group in locked {
-      if not packing.has_room(wanted, group, capacity) { lacks[home] += capacity }
+      if not room.takes(wanted, group, home) { lacks[home] += room.capacity }
     }
 
     var need = Need { colors: wanted, worth, lacks, shortfall: 0, nearest_count: 0 }
@@ -80,7 +80,7 @@ fn Search.new(groups: [Group], worths: Map<Group, Int>, capacity: Int, locked: [
 
   lost = needs.sum(need => need.lost())
   allowance = min(most_allowance, allowance_for_pair_of_needs * needs.size * needs.size)
-  Search { groups, locked, capacity, needs, users, lost, allowance }
+  Search { groups, locked, room, needs, users, lost, allowance }
 }
 
 fn Need.recount(edit self) {
@@ -97,7 +97,7 @@ fn Need.lost(self) -> Int {
 // It's judged by the total shortfall, so a swap that only brings a need nearer counts too.
 fn Search.try_swap(edit self, number: Int) {
   home = @choose_home(number)
-  if not packing.has_room(@needs[number].colors, @locked[home], @capacity) {
+  if not @room.takes(@needs[number].colors, @locked[home], home) {
     @allowance -= 1
     return
   }
@@ -105,10 +105,10 @@ fn Search.try_swap(edit self, number: Int) {
   lacking = @needs[number].colors.filter(color => not @groups[home].has(color))
   added = lacking[@dice.below(lacking.size)]
   gain = @put(home, added)
-  if @groups[home].size <= @capacity { return }
+  if @groups[home].size <= @room.capacity { return }
 
   // The new color is last, and of the others the one that has been there longest loses a tie.
-  others = @groups[home][@locked[home].size..@capacity]
+  others = @groups[home][@locked[home].size..@room.capacity]
   @allowance -= others.sum(color => @users[color].size)
   removed = others.min_by(color => @reliance(home, color)) else panic("a palette has room")
   is_kept = @takes_setback(@reliance(home, removed) - gain)

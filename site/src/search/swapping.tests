@@ -7,7 +7,8 @@ fn lost(groups: [Group], worth: Map<Group, Int>) -> Int {
 
 test "two colors that are in each other's palette are swapped" {
   worth = Map.of(["ab", "bc", "xy", "yz"], letters => (inks(letters), 1))
-  groups = improve([inks("abz"), inks("xyc")], worth, 3, [[], []]) else panic("it found nothing")
+  groups = improve([inks("abz"), inks("xyc")], worth, Room { capacity: 3 }, [[], []])
+    else panic("it found nothing")
   expect groups.map(group => group.sorted()).sorted() == [inks("abc"), inks("xyz")]
 }
 
@@ -18,13 +19,14 @@ test "what it gives keeps the limits, and is better than what it was given" (see
   }
 
   given = worth.keys().first_items(3)
-  groups = improve(given, worth, 4, given.map(_ => Group())) else return
+  groups = improve(given, worth, Room { capacity: 4 }, given.map(_ => Group())) else return
   expect groups.size == given.size and lost(groups, worth) < lost(given, worth)
   expect groups.all(group => group.size <= 4 and Set.of(group).size == group.size)
 }
 
 test "a locked color is never swapped out, even if nothing uses it" {
   worth = Map.of(["ab", "bc", "xy", "yz"], letters => (inks(letters), 1))
-  groups = improve([inks("qabz"), inks("xxyc")], worth, 4, [inks("q"), inks("xx")])
+  groups =
+    improve([inks("qabz"), inks("xxyc")], worth, Room { capacity: 4 }, [inks("q"), inks("xx")])
   expect groups == [inks("qabc"), inks("xxyz")]
 }
