@@ -222,12 +222,14 @@ pub spec fn Fit.is_reordering_of(self, plain: Fit) -> Bool {
         or (format.runs_light_to_dark(palette) and is_permutation(palette.entries, before.entries))
     }
 
-  marks_no_more = @cells.items.size == plain.cells.items.size
-    and every i, cell in @cells.items { cell is not none or plain.cells.items[i] is none }
+  keeps_numbers and @marks_no_more_than(plain)
+}
 
+// Whether this is a fit of the same scene, limits and locks, in which no more cells are unfitted.
+pub fn Fit.marks_no_more_than(self, plain: Fit) -> Bool {
   (@scene, @limits, @locks) == (plain.scene, plain.limits, plain.locks)
-    and keeps_numbers
-    and marks_no_more
+    and @cells.items.size == plain.cells.items.size
+    and numbers(@cells.items.size).all(i => @cells.items[i] is not none or plain.cells.items[i] is none)
 }
 
 pub fn Fit.unfitted_cells(self) -> List<Point> {

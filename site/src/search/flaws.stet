@@ -64,11 +64,11 @@ spec fn are_culprits(
   }
 }
 
-// `shown` is the fit, perhaps with its palettes reordered. That may happen to draw a cell that had
-// no slot, but the rest are blamed just as they were.
+// `shown` is the fit, or the one that has its palettes in order. That may happen to draw a cell that
+// was unfitted, but the rest are blamed just as they were.
 pub fn flaws_of(fit: Fit, shown: Fit) -> List<Flaw> {
   claim result.map(flaw => flaw.cell) == shown.unfitted_cells()
-  claim if shown.is_reordering_of(fit) {
+  claim if shown.marks_no_more_than(fit) {
     every flaw in result { flaw.is_true_of(fit) }
   }
 

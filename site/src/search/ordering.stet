@@ -21,12 +21,7 @@ pub fn order(
   limits: Limits,
   locked: [Palette] = [],
 ) -> List<Palette> {
-  var palettes = List<Palette>()
-  for number, group in groups {
-    var palette = (locked.get(number) else Palette { entries: [] }).resized(limits.colors)
-    palette.house(group)
-    palettes.push(palette)
-  }
+  palettes = packing.palettes_of(groups, limits, locked)
 
   // A family with many colors says the most about how the palettes should line up.
   shared = all_families

@@ -47,6 +47,15 @@ pub fn pack(
   improved
 }
 
+// Each group as a palette, with its new colors in the first entries that aren't locked.
+pub fn palettes_of(groups: [Group], limits: Limits, locked: [Palette]) -> List<Palette> {
+  List.filled_by(groups.size, number => {
+    var palette = (locked.get(number) else Palette { entries: [] }).resized(limits.colors)
+    palette.house(groups[number])
+    palette
+  })
+}
+
 // A need is a set of colors that have to share a palette. It can be got rid of by repainting the
 // rarest color in each of its blocks, so that's what it's worth.
 fn worth_of_needs(blocks: [Picture], limits: Limits) -> Map<Group, Int> {

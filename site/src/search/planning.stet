@@ -1,12 +1,13 @@
 // The whole search, from a painted scene to the palettes and tiles that are proposed for it.
 import ../rules/colors { Picture }
-import ../rules/fit
+import ../rules/fit { Fit }
+import ../rules/lightness
 import ../rules/limits { Limits }
 import ../rules/locks { Locks, unlocked }
 import ../rules/tileset { Palette, Tileset }
 import ./demand { Wanted }
 import ./edges
-import ./families
+import ./families { Family }
 import ./ordering
 import ./packing { Group }
 import ./ranking
@@ -28,6 +29,23 @@ pub fn plan(scene: Picture, limits: Limits, locks: Locks = unlocked) -> Tileset 
   }
 }
 
+// Another plan for a fit's scene, which starts from these palettes and has those that are numbered
+// in `ordered` run from light to dark. It's none if the slots are too few for that.
+pub fn plan_in_order(found: Fit, start: [Palette], ordered: [Int]) -> Tileset? {
+  (limits, locks, locked) = (found.limits, found.locks, found.locks.tileset)
+  var palettes = start.list()
+  for number in ordered { palettes[number] = lightness.ordered(palettes[number]) }
+  undrawn = fit.left_undrawn(limits.blocks(found.scene).items, locked)
+  blocks = weigh(undrawn.filter(block => palettes.any(palette => palette.has_all(block.items))))
+  first = first_tileset(palettes, whole_families(blocks.keys(), limits), limits, locks)
+  wanted = new_tiles(first, blocks, limits, locks)
+  if locked.tiles.size + wanted.size > limits.slots { return none }
+  Tileset {
+    palettes: worth_listing(palettes, undrawn, locks),
+    tiles: copy locked.tiles + ranking.rank(wanted, palettes, limits, locked.tiles),
+  }
+}
+
 // The second search goes on from the first one's palettes, and is only taken if it saves a tile.
 fn merge(
   blocks: Map<Picture, Int>,
@@ -37,18 +55,25 @@ fn merge(
 ) -> (List<Palette>, List<Wanted>) {
   housed =
     blocks.keys().filter(block => groups.any(group => block.items.all(color => group.has(color))))
-  all_families =
-    families.families_of(housed.filter(block => block.extent() == limits.tile_extent()))
+  all_families = whole_families(housed, limits)
   palettes = ordering.order(groups, all_families, limits, locks.tileset.palettes)
-  former = locks.former_tiles.filter(tile => tile.extent() == limits.tile_extent())
-  tiles = former + all_families.flat_map(family => family.tiles(palettes))
-  wanted = new_tiles(Tileset { palettes, tiles }, blocks, limits, locks)
+  wanted = new_tiles(first_tileset(palettes, all_families, limits, locks), blocks, limits, locks)
   fewest = if locks.is_empty() { all_families.size } else { 0 }
   if wanted.size == fewest { return (palettes, wanted) }
 
   shared = sharing.share(blocks.keys(), palettes, limits, locks)
   fewer = new_tiles(shared, blocks, limits, locks)
   if fewer.size < wanted.size { (shared.palettes, fewer) } else { (palettes, wanted) }
+}
+
+fn whole_families(blocks: [Picture], limits: Limits) -> List<Family> {
+  families.families_of(blocks.filter(block => block.extent() == limits.tile_extent()))
+}
+
+// The tiles that these palettes call for as they stand.
+fn first_tileset(palettes: [Palette], all: [Family], limits: Limits, locks: Locks) -> Tileset {
+  former = locks.former_tiles.filter(tile => tile.extent() == limits.tile_extent())
+  Tileset { palettes, tiles: former + all.flat_map(family => family.tiles(palettes)) }
 }
 
 // What the blocks need besides the locked tiles, going by those that a search has found.

@@ -1,12 +1,9 @@
 // What "Light to dark" owes to a scene, however the unticked search has grouped its colors.
-import ../rules/colors { Picture }
 import ../rules/fit { Lockable }
-import ../rules/lightness
 import ../rules/limits { Limits }
 import ../rules/locks { Locks, unlocked }
 import ../rules/screens { Screen, one_to_three }
 import ../rules/sketches { Doodle, LockedDoodle, budget, palette, sketch }
-import ../rules/tileset { Tileset }
 import ./report { Report }
 
 fn ticked(scene: Picture, limits: Limits, locks: Locks = unlocked) -> Report {

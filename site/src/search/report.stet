@@ -6,10 +6,10 @@ import ../rules/grid { Point }
 import ../rules/lightness { Order }
 import ../rules/limits { Limits, max_slots }
 import ../rules/locks { Locks, unlocked }
-import ../rules/tileset { Tileset }
+import ../rules/tileset { Palette, Tileset }
 import ./flaws { Flaw }
 import ./planning
-import ./reordering
+import ./regrouping
 import ./usage { TileUse }
 
 pub type Report {
@@ -23,7 +23,7 @@ pub type Report {
   pub readonly tiles: List<TileUse>,
   pub readonly slots_needed: Int,
 
-  // The fit that the search found, if `fit` is a reordering of it.
+  // The fit that the search found, if `fit` has been put in order.
   found: Fit?,
 }
   // The cells that are marked are exactly those that are unfitted.
@@ -32,13 +32,13 @@ pub type Report {
   // Each has the right reason, and some pixels to blame.
   claim every flaw in @flaws { flaw.is_true_of(@found else @fit) }
 
-  // The order only rearranges what the search found, and adds no mark.
+  // The order adds no mark.
   claim (@found is none) == (@order is :as_found)
-  claim if @found is some(plain) { @fit.is_reordering_of(plain) }
+  claim if @found is some(plain) { @fit.marks_no_more_than(plain) }
 
   // The same scene, limits, locks and order always get the same fit, marks and count.
   claim (@found else @fit) == Fit(@fit.scene, @fit.limits, plan_of(@fit), @fit.locks)
-  claim if @found is some(plain) { @fit == reordering.light_to_dark(plain) }
+  claim if @found is some(plain) { @fit == regrouping.light_to_dark(plain) }
   claim @flaws == flaws.flaws_of(@found else @fit, @fit)
   claim @slots_needed
     == if @found is some(plain) {
@@ -95,7 +95,7 @@ pub fn Report.new(
     }
   }
 
-  fit = reordering.light_to_dark(found)
+  fit = regrouping.light_to_dark(found)
   (tiles, slots_needed) = supply(plan, found, fit)
   Report { order, flaws: flaws.flaws_of(found, fit), tiles, slots_needed, fit, found }
 }
@@ -113,13 +113,24 @@ fn supply(plan: Tileset, found: Fit, fit: Fit) -> (List<TileUse>, Int) {
   (tiles, fit.tileset.tiles.size + waiting.size + unlisted_count)
 }
 
-// How many palettes differ from what they'd be as the search found them.
-pub fn Report.reordered_count(self) -> Int {
-  before = @found?.tileset.palettes else return 0
-  grid.numbers(before.size).count(number => @fit.tileset.palettes[number] != before[number])
+// Each palette as the search found it, and as it's shown. One that isn't listed is empty.
+fn Report.palette_pairs(self) -> List<(Palette, Palette)> {
+  before = @found?.tileset.palettes else return []
+  empty = Palette { entries: List.filled(@fit.limits.colors, none) }
+  List.filled_by(@fit.limits.palettes, number => {
+    (before.get(number) else empty, @fit.tileset.palettes.get(number) else empty)
+  })
 }
 
-// How many tiles the order added.
+// How many palettes differ from what they'd be as the search found them.
+pub fn Report.reordered_count(self) -> Int { @palette_pairs().count(pair => pair.0 != pair.1) }
+
+// Whether any of those has other colors, and not just another order.
+pub fn Report.is_regrouped(self) -> Bool {
+  @palette_pairs().any(pair => pair.0.colors().sorted() != pair.1.colors().sorted())
+}
+
+// How many tiles the order added. Grouping the colors afresh may even have saved some.
 pub fn Report.copy_count(self) -> Int {
   found = @found else return 0
   @fit.tileset.tiles.size - found.tileset.tiles.size

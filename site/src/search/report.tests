@@ -3,6 +3,7 @@ import ../rules/grid { Flip }
 import ../rules/screens { Screen, television }
 import ../rules/sketches { Doodle, LockedDoodle, budget, palette, sketch }
 import ../rules/tileset { Tile, Tileset }
+import ./reordering
 
 fn summary(report: Report) -> List<(flaws.Problem, List<Point>)> {
   report.flaws.map(flaw => (flaw.problem, flaw.culprits))

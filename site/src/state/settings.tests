@@ -273,3 +273,18 @@ test "locking the mended example's palettes leaves them in order, and as they be
     }
   }
 }
+
+test "the notes compare a fit that was grouped afresh with the unticked one" {
+  set_time_limit(120s)
+  tab = open_ticked(two_text.replace("2 2 2", "3 3 2"))
+  press_button(tab, "Lock palettes")
+  tab.type("Paint color", "#ffffff")
+  paint(tab, [(0, 0)])
+  expect notes(tab)
+    == ["2 palettes were reordered.", "To keep the order, the colors are grouped differently."]
+  (first, second) = ("palette 0 #00ff00 #ff0000", "palette 1 #ffff00 #0000ff -")
+  expect lines_of("palette", download_export(tab))
+    == ["{first} -", second, "palette 2 #ffffff #00ff00 #ff0000"]
+  press_button(tab, box)
+  expect lines_of("palette", download_export(tab)) == ["{first} #ffffff", second]
+}

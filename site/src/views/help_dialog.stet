@@ -24,8 +24,8 @@ pub view HelpDialog(on.close) {
     <p>
       "Tick “Light to dark” to put each palette’s lightest color first and its empty entries last, as "
       "the older Game Boy expects. The tiles’ digits follow, here and in the export. A tile that "
-      "palettes share may be copied into a free slot. A palette is left as it is if there’s no slot "
-      "for that, or if a locked color would move."
+      "palettes share may be copied into a free slot, and the colors may be grouped differently. A "
+      "palette is left out of order if the slots are too few, or if a locked color would move."
     </p>
     <p>
       "You can also drop a picture or an earlier export onto the page. On the canvas, the arrow keys "
