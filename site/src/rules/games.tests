@@ -87,3 +87,15 @@ pub const tall_text = """
   map 3:1 0:1
   map 0:0 1:0
   """
+
+// One tile in two ordered palettes, whose colors would all go in one.
+pub const pair_text = """
+  palette-fitter 1
+  scene 8 4
+  tile-size 4 4
+  limits 2 4 1
+  palette 0 #ffffff #ff0000 #000000
+  palette 1 #ffffff #00ff00 #000000
+  tile 0 2102 0111 1021 2111
+  map 0:0 0:1
+  """

@@ -4,7 +4,9 @@ import ../driving {
   choose, download_export, drop, enter, load_locks, open_example, paint, point_at, press_button,
   saved_scene, settle, verdict,
 }
-import ../rules/games { four_text, game_text, lines_of, scene_in, scene_text, tall_text, two_text }
+import ../rules/games {
+  four_text, game_text, lines_of, pair_text, scene_in, scene_text, tall_text, two_text,
+}
 
 with test_tabs
 
@@ -287,4 +289,18 @@ test "the notes compare a fit that was grouped afresh with the unticked one" {
     == ["{first} -", second, "palette 2 #ffffff #00ff00 #ff0000"]
   press_button(tab, box)
   expect lines_of("palette", download_export(tab)) == ["{first} #ffffff", second]
+}
+
+test "two palettes that can share a tile in order do so, and unticked are as they were" {
+  set_time_limit(120s)
+  tab = open_ticked(pair_text)
+  expect verdict(tab) == "The scene fits, 1 of 1 slot, 0 free" and named_count(tab) == 0
+  text = download_export(tab)
+  expect scene_in(text) == scene_in(pair_text)
+  expect lines_of("palette", text).map(line => Text(line[10..])).sorted()
+    == ["#ffffff #00ff00 #000000 -", "#ffffff #ff0000 #000000 -"]
+
+  press_button(tab, box)
+  expect lines_of("palette", download_export(tab))
+    == ["palette 0 #000000 #ff0000 #ffffff #00ff00", "palette 1 #000000 - #ffffff #ff0000"]
 }
