@@ -2,6 +2,7 @@
 import random { Rng }
 import ./colors { Color, Picture }
 import ./grid { Flip, Grid, Side }
+import ./lightness
 import ./limits { Limits }
 import ./presets { Preset }
 import ./tileset { Palette, Tileset }
@@ -23,6 +24,10 @@ pub data Screen {
 
   // Whether each palette has one of its colors in two entries.
   repeats_a_color: Bool = false,
+
+  // Whether each palette runs from light to dark. The colors are then scattered, so that their
+  // numbers say nothing of their lightness.
+  is_ordered: Bool = false,
 }
 
 // A handheld's whole screen, whose palettes have many colors in common.
@@ -107,7 +112,10 @@ fn Screen.random_palettes(self, edit rng: Rng) -> List<List<Color>> {
     if @stock_size is none { stock.remove_range(first, @limits.colors) }
   }
 
-  palettes
+  if not @is_ordered { return palettes }
+  palettes.map(row => {
+    lightness.ordered(Palette { entries: row.map(it => some(Color(it * 7919 % 0x1000000))) }).colors()
+  })
 }
 
 // A slot and a palette for each cell, with each tile in each of its palettes at least once. It's

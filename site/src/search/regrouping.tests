@@ -2,7 +2,7 @@
 import ../rules/fit { Lockable }
 import ../rules/limits { Limits }
 import ../rules/locks { Locks, unlocked }
-import ../rules/screens { Screen, one_to_three }
+import ../rules/screens { Screen, handheld, one_to_three, recolored }
 import ../rules/sketches { Doodle, LockedDoodle, budget, palette, sketch }
 import ./report { Report }
 
@@ -70,4 +70,34 @@ test "if new colors can't, they take as few palettes out of order as have room f
   scene = sketch(["bbbb dddd", "bzzb dddd", "bbbb dddd", "bbbb dddz"])
   report = ticked(scene, budget(2, 4, 9), locked_palettes(["ba__", "dc__"]))
   expect report.flaws.is_empty() and report.figures().unordered_count == 1
+}
+
+// How many of a screen's first scenes have a mark or a palette out of order, at these limits. Each
+// was drawn in order, so each is a miss. The search is repeatable, and the tests below allow just
+// the misses that it makes today. Lower a bound when it gets better, and never raise one.
+fn misses(screen: Screen, limits: Limits, scene_count: Size) -> Int {
+  grid.numbers(scene_count).count(seed => {
+    figures = ticked(Screen { ..screen, is_ordered: true }.draw(seed), limits).figures()
+    figures.flaw_count > 0 or figures.unordered_count > 0
+  })
+}
+
+test "a handheld's screen that was drawn in order is in order in as many slots" {
+  set_time_limit(180s)
+  screen = Screen { ..handheld, fewest_colors: 2, palette_counts: one_to_three }
+  expect misses(screen, screen.limits, 200) == 0
+  expect misses(Screen { ..screen, width: 156, height: 140 }, screen.limits, 50) == 0
+}
+
+test "so is a Super NES screen" {
+  set_time_limit(180s)
+  screen = Screen { ..recolored(:super_nes), stock_size: 68 }
+  expect misses(screen, screen.limits, 20) == 0
+}
+
+test "so is a small scene, even if its palettes have room that tempts the search to join them" {
+  set_time_limit(180s)
+  drawn = budget(each(2, 3), 3, each(1, 3))
+  screen = Screen { width: 16, height: 8, limits: drawn, stock_size: 5, fewest_colors: 2 }
+  expect misses(screen, Limits { ..drawn, colors: each(3, 5) }, 100) == 0
 }
