@@ -229,7 +229,8 @@ pub spec fn Fit.is_reordering_of(self, plain: Fit) -> Bool {
 pub fn Fit.marks_no_more_than(self, plain: Fit) -> Bool {
   (@scene, @limits, @locks) == (plain.scene, plain.limits, plain.locks)
     and @cells.items.size == plain.cells.items.size
-    and numbers(@cells.items.size).all(i => @cells.items[i] is not none or plain.cells.items[i] is none)
+    and numbers(@cells.items.size)
+      .all(i => @cells.items[i] is not none or plain.cells.items[i] is none)
 }
 
 pub fn Fit.unfitted_cells(self) -> List<Point> {

@@ -114,7 +114,8 @@ fn Screen.random_palettes(self, edit rng: Rng) -> List<List<Color>> {
 
   if not @is_ordered { return palettes }
   palettes.map(row => {
-    lightness.ordered(Palette { entries: row.map(it => some(Color(it * 7919 % 0x1000000))) }).colors()
+    lightness.ordered(Palette { entries: row.map(it => some(Color(it * 7919 % 0x1000000))) })
+      .colors()
   })
 }
 

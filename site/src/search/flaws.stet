@@ -64,8 +64,8 @@ spec fn are_culprits(
   }
 }
 
-// `shown` is the fit, or the one that has its palettes in order. That may happen to draw a cell that
-// was unfitted, but the rest are blamed just as they were.
+// `shown` is the fit, or the one that has its palettes in order. That may happen to draw a cell
+// that was unfitted, but the rest are blamed just as they were.
 pub fn flaws_of(fit: Fit, shown: Fit) -> List<Flaw> {
   claim result.map(flaw => flaw.cell) == shown.unfitted_cells()
   claim if shown.marks_no_more_than(fit) {

@@ -2,6 +2,8 @@
 // tie moves whatever has to move with it, in however many palettes, and so never undoes an old one.
 import random { Rng }
 import ../rules/colors { Color }
+import ../rules/grid
+import ../rules/lightness
 import ../rules/tileset { Palette }
 
 // How many other positions are tried, before a tie is given up.
@@ -133,6 +135,46 @@ fn Lineup.join(edit self, first: Int, second: Int, position: Int) {
   for number in 0..@circles.size {
     if both & only(number) != 0 { @circles[number][position] = both }
   }
+}
+
+// Moves each color as far forward as its ties and pins allow, so that the palettes with these
+// numbers run from light to dark, apart from gaps. The others keep the order that they have. If it
+// returns false, that can't be done, and nothing has moved.
+pub fn Lineup.put_in_order(edit self, ordered: [Int]) -> Bool {
+  if ordered.is_empty() { return true }
+  numbers = grid.numbers(@palettes.size)
+
+  // For each palette, the positions of the colors that are still to be placed, with the next last.
+  var waiting = numbers.map(number => {
+    entries = @palettes[number].entries
+    var filled = grid.numbers(entries.size).filter(position => entries[position] is not none)
+    if ordered.has(number) {
+      filled.sort_by(position => lightness.rank(entries[position]))
+    }
+
+    filled.reversed()
+  })
+
+  size = @palettes[0].entries.size
+  var next = Lineup(List.filled(numbers.size, Palette { entries: List.filled(size, none) }))
+  next.circles[@ruler()] = @circles[@ruler()]
+  for to in 0..size {
+    heads = waiting.map(positions => positions.last())
+    for number, head in heads {
+      // A color waits until all that are tied to it are next too.
+      from = head else continue
+      circle = @circles[number][from]
+      if @is_pinned(number, from) and from != to { continue }
+      if numbers.any(other => circle & only(other) != 0 and heads[other] != from) { continue }
+      next.palettes[number].entries[to] = @palettes[number].entries[from]
+      next.circles[number][to] = circle
+      waiting[number].pop()
+    }
+  }
+
+  if waiting.any(positions => not positions.is_empty()) { return false }
+  self = next
+  true
 }
 
 pub fn Lineup.position(self, number: Int, color: Color) -> Int {

@@ -59,3 +59,46 @@ test "pinning moves a color and what's tied to it, and copies one that's pinned 
   expect lineup.pin(0, palette("_ab"), edit dice)
   expect lineup.palettes[0] == palette("aab") and lineup.position(1, Color('d')) == 2
 }
+
+// In a sketch, a later letter is lighter.
+test "palettes are put in order with their ties, and skip an entry if a tie needs that" {
+  var lineup = Lineup(["abc", "_xy", "pq_"].map(palette))
+  expect lineup.tie_letters(1, "yx", 0, "ca") and lineup.put_in_order([0, 1])
+  expect lineup.palettes[..2] == ["cba", "y_x"].map(palette)
+  expect lineup.palettes[2] == palette("pq_")
+}
+
+test "ties that cross can't be put in order, unless one of the palettes needn't be" {
+  var lineup = Lineup(["ba", "xy"].map(palette))
+  expect lineup.tie_letters(1, "xy", 0, "ba") and not lineup.put_in_order([0, 1])
+  expect lineup.put_in_order([0]) and lineup.palettes == ["ba", "xy"].map(palette)
+}
+
+test "a locked palette can be put in order only if its new colors come after its own" {
+  locked = [palette("m__")]
+  var darker = Lineup([palette("mab")], locked), lighter = Lineup([palette("maz")], locked)
+  expect darker.put_in_order([0]) and darker.palettes == [palette("mba")]
+  expect not lighter.put_in_order([0]) and lighter.palettes == [palette("maz")]
+}
+
+test "putting palettes in order keeps every tie, locked color and other color" (seed: u8) {
+  (start, locked) =
+    (["dcba_", "gfe__", "ihea_", "jk___"].map(palette), ["dc___", "_f___"].map(palette))
+  var lineup = Lineup(start, locked), dice = random.new(seed), ties = List<List<(Int, Color)>>()
+  for _ in 0..12 {
+    ends = dice.sample([0, 1, 2, 3], 2).map(number => {
+      (number, start[number].colors()[dice.below(start[number].colors().size)])
+    })
+
+    var trial = copy lineup
+    if not trial.tie(ends[0].0, [ends[0].1], ends[1].0, [ends[1].1], edit dice) { continue }
+    if not trial.put_in_order([0, 1, 2]) { continue }
+    lineup = trial
+    ties.push(ends)
+  }
+
+  expect ties.all(tie => lineup.position(tie[0].0, tie[0].1) == lineup.position(tie[1].0, tie[1].1))
+  expect lineup.palettes[..3].map(it => it.colors()) == start[..3].map(it => it.colors())
+  expect lineup.palettes[3].colors().sorted() == inks("jk")
+  for number, kept in locked { expect lineup.palettes[number].keeps(kept) }
+}

@@ -46,7 +46,9 @@ view Reordering(report: Report) {
 
   <div class="reordering note" role="status">
     <p>"{report.reordered_count().with_noun("palette was", "palettes were")} reordered."</p>
-    if report.is_regrouped() { <p>"To keep the order, the colors are grouped differently."</p> }
+    if report.is_regrouped() {
+      <p>"To keep the order, the colors are grouped differently."</p>
+    }
     if report.copy_count() > 0 {
       <p>
         "That took {report.copy_count().with_noun("more slot", "more slots")}, to copy shared tiles."
