@@ -14,7 +14,10 @@ pub type Group = List<Color>
 pub data Room { capacity: Int, ceilings: List<Color?> = [] }
 
 pub fn Room.takes(self, need: Group, group: Group, number: Int) -> Bool {
-  if group.size + missing(need, group) > @capacity { return false }
+  group.size + missing(need, group) <= @capacity and @is_dark_enough(need, group, number)
+}
+
+fn Room.is_dark_enough(self, need: Group, group: Group, number: Int) -> Bool {
   ceiling = (@ceilings.get(number) else none) else return true
   need.all(color => group.has(color) or lightness.rank(color) > lightness.rank(ceiling))
 }
@@ -145,7 +148,9 @@ fn homes_for(need: Group, groups: [Group], room: Room) -> List<Home> {
     added = missing(need, group)
     if number == first_empty {
       homes.push(Home { number, affinity: 0 })
-    } else if not group.is_empty() and room.takes(need, group, number) {
+    } else if not group.is_empty()
+        and group.size + added <= room.capacity
+        and room.is_dark_enough(need, group, number) {
       homes.push(Home { number, affinity: need.size - 2 * added })
     }
   }

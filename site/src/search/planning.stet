@@ -1,7 +1,7 @@
 // The whole search, from a painted scene to the palettes and tiles that are proposed for it.
-import ../rules/colors { Picture }
+import ../rules/colors { Color, Picture }
 import ../rules/fit { Fit }
-import ../rules/lightness
+import ../rules/lightness { rank }
 import ../rules/limits { Limits }
 import ../rules/locks { Locks, unlocked }
 import ../rules/tileset { Palette, Tileset }
@@ -38,11 +38,36 @@ pub fn plan_in_order(found: Fit, start: [Palette], ordered: [Int]) -> Tileset? {
   undrawn = fit.left_undrawn(limits.blocks(found.scene).items, locked)
   blocks = weigh(undrawn.filter(block => palettes.any(palette => palette.has_all(block.items))))
   first = first_tileset(palettes, whole_families(blocks.keys(), limits), limits, locks)
-  wanted = new_tiles(first, blocks, limits, locks)
-  if locked.tiles.size + wanted.size > limits.slots { return none }
+  var wanted = new_tiles(first, blocks, limits, locks)
+
+  // Merging more tiles adds colors to the palettes, so it's done only if the slots call for it.
+  free_slots = limits.slots - locked.tiles.size
+  if wanted.size > free_slots {
+    shared = sharing.share(blocks.keys(), palettes, limits, locks, ordered: ordered)
+    palettes = shared.palettes
+    spare = Set.of(found.scene.items).keys()
+    for number in ordered { fill_gaps(edit palettes[number], spare) }
+    wanted = new_tiles(Tileset { ..shared, palettes }, blocks, limits, locks)
+  }
+
+  if wanted.size > free_slots { return none }
   Tileset {
     palettes: worth_listing(palettes, undrawn, locks),
     tiles: copy locked.tiles + ranking.rank(wanted, palettes, limits, locked.tiles),
+  }
+}
+
+// A palette may skip an entry to line up with another, but in order its empty entries come last. So
+// that one takes a spare color that belongs there, or else repeats the next.
+fn fill_gaps(edit palette: Palette, spare: [Color]) {
+  for gap in reverse 0..palette.entries.size - 1 {
+    (none, some(next)) = (palette.entries[gap], palette.entries[gap + 1]) else continue
+    previous = palette.entries[..gap].filter_map(entry => entry).last()
+    between = spare.filter(color => {
+      rank(color) < rank(next) and (previous is none or rank(previous) < rank(color))
+    })
+
+    palette.entries[gap] = between.max_by(color => rank(color)) else next
   }
 }
 
@@ -107,9 +132,9 @@ fn completed(
   limits: Limits,
   locks: Locks,
 ) -> List<Wanted> {
-  // With nothing locked, the searches leave no whole block without a tile.
-  open =
-    blocks.keys().filter(block => block.extent() != limits.tile_extent() or not locks.is_empty())
+  // With nothing locked and no color repeated, no whole block is left without a tile.
+  is_plain = locks.is_empty() and not found.palettes.any(palette => palette.repeats_a_color())
+  open = blocks.keys().filter(block => block.extent() != limits.tile_extent() or not is_plain)
   locked = locks.tileset.tiles
   all = edges.complete(Tileset { ..found, tiles: copy locked + found.tiles }, open, limits)
   demand.wanted(all, blocks, locked_count: locked.size)

@@ -101,3 +101,20 @@ test "so is a small scene, even if its palettes have room that tempts the search
   screen = Screen { width: 16, height: 8, limits: drawn, stock_size: 5, fewest_colors: 2 }
   expect misses(screen, Limits { ..drawn, colors: each(3, 5) }, 100) == 0
 }
+
+// Any one palette can be in order in the slots that a screen was drawn in, if all the others'
+// colors move as its own do.
+test "a locked palette keeps its order even if the slots are too few to order the others" {
+  set_time_limit(180s)
+  limits = Limits { ..small_screen.limits, colors: 6 }
+  miss_count = grid.numbers(60).count(seed => {
+    (scene, game) = small_screen.draw_with_tileset(seed)
+    locked = Locks {
+      tileset: Tileset { palettes: [lightness.ordered(game.palettes[0])], tiles: [] },
+    }
+
+    not keeps_locked_order(ticked(scene, limits, locked))
+  })
+
+  expect miss_count == 0
+}

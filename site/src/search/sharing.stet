@@ -36,6 +36,9 @@ data Seating { lineup: Lineup, seats: List<Seat?> }
 
 type Search {
   locked: List<Palette>,
+
+  // The numbers of the palettes that have to run from light to dark.
+  ordered: List<Int>,
   pieces: List<Piece>,
   models: List<List<Model>>,
 
@@ -48,12 +51,14 @@ type Search {
 }
 
 // The result has a palette for each block that had one, and for any other that there's room for. It
-// has tiles for the whole ones. The blocks have to start with the largest.
+// has tiles for the whole ones. The blocks have to start with the largest. If some palettes are
+// `ordered`, each block has to have a palette, and those stay in order, though they may get gaps.
 pub fn share(
   blocks: [Picture],
   palettes: [Palette],
   limits: Limits,
   locks: Locks = unlocked,
+  ordered: List<Int> = [],
 ) -> Tileset {
   var housed = List<Picture>(), homeless = List<Picture>()
   for block in blocks {
@@ -61,7 +66,7 @@ pub fn share(
     if has_palette { housed.push(block) } else { homeless.push(block) }
   }
 
-  var search = Search(housed, limits, locks.tileset)
+  var search = Search(housed, limits, locks.tileset, ordered)
   seating = search.run(palettes)
   var tiles = search.tiles(seating)
   var lineup = Lineup(search.palettes_for(grid.numbers(search.pieces.size), seating))
@@ -91,10 +96,11 @@ fn Search.run(edit self, palettes: [Palette]) -> Seating {
     seating = next
   }
 
-  seating
+  // The colors that have gone may have left gaps to close.
+  if @ordered.is_empty() { seating } else { @reseated(order, order, seating) else seating }
 }
 
-fn Search.new(blocks: [Picture], limits: Limits, locked: Tileset) -> Search {
+fn Search.new(blocks: [Picture], limits: Limits, locked: Tileset, ordered: [Int]) -> Search {
   extents = grid.extents_of(blocks)
   var pieces = List<Piece>(), found = Map<Shape, Map<Coloring, Int>>()
   for block in blocks {
@@ -119,6 +125,7 @@ fn Search.new(blocks: [Picture], limits: Limits, locked: Tileset) -> Search {
     found.map((_, colorings) => colorings.map((coloring, piece) => Model { piece, coloring }))
   Search {
     locked: copy locked.palettes,
+    ordered,
     pieces,
     models,
     recolorings: recolorings.of(pieces.map(piece => piece.block), locked.tiles, limits),
@@ -179,9 +186,17 @@ fn Search.reseat(edit self, seating: Seating, first: Int) -> Seating? {
 
   // Half the time their colors go too, which leaves room to group them in another way.
   housed = if @dice.below(2) == 0 { numbers } else { kept }
+  next = try @reseated(kept, housed, seating)
+  @allowance -= @pieces.sum(piece => piece.coloring.size)
+  order = @in_order(numbers.filter(number => is_dropped[owners[number]]))
+  @seat_all(next, order.sorted_by(number => owners[number] != first), seating.tile_count())
+}
+
+// The seating with only the seats of `kept`, and the colors of `housed`.
+fn Search.reseated(edit self, kept: [Int], housed: [Int], seating: Seating) -> Seating? {
   var next = Seating {
     lineup: Lineup(@palettes_for(housed, seating), @locked),
-    seats: List.filled(numbers.size, none),
+    seats: List.filled(@pieces.size, none),
   }
 
   for number in kept {
@@ -192,9 +207,7 @@ fn Search.reseat(edit self, seating: Seating, first: Int) -> Seating? {
     if not @line_up(edit next.lineup, number, seat, seating) { return none }
   }
 
-  @allowance -= @pieces.sum(piece => piece.coloring.size)
-  order = @in_order(numbers.filter(number => is_dropped[owners[number]]))
-  @seat_all(next, order.sorted_by(number => owners[number] != first), seating.tile_count())
+  if next.lineup.put_in_order(@ordered) { next } else { none }
 }
 
 // The palettes with only the locked colors and those that these pieces use, each where it is.
@@ -235,7 +248,7 @@ fn Search.seat_all(edit self, take seating: Seating, order: [Int], most_tiles: I
 // A way to borrow a tile. Its cost is the spare room that it takes, and then the colors to move.
 data Loan { seat: Seat, cost: (Int, Int) }
 
-// Borrows a tile if it can, and otherwise owns one. It's none if no palette has room.
+// Borrows a tile if it can, and otherwise owns one. It's none if no palette has room in order.
 fn Search.find_seat(edit self, edit seating: Seating, number: Int) -> Seat? {
   (coloring, shape) = (copy @pieces[number].coloring, @pieces[number].shape)
   homes = @homes_for(coloring, seating.lineup.palettes)
@@ -245,15 +258,24 @@ fn Search.find_seat(edit self, edit seating: Seating, number: Int) -> Seat? {
     @allowance -= seating.lineup.palettes.size * coloring.size
     var trial = copy seating.lineup
     trial.house(loan.seat.palette, coloring)
-    if @line_up(edit trial, number, loan.seat, seating) {
+    if @line_up(edit trial, number, loan.seat, seating) and trial.put_in_order(@ordered) {
       seating.lineup = trial
       return loan.seat
     }
   }
 
-  home = try homes.first()
-  seating.lineup.house(home.palette, coloring)
-  Seat { palette: home.palette, source: :own }
+  for home in homes {
+    if home.lacking > 0 {
+      var trial = copy seating.lineup
+      trial.house(home.palette, coloring)
+      if not trial.put_in_order(@ordered) { continue }
+      seating.lineup = trial
+    }
+
+    return Seat { palette: home.palette, source: :own }
+  }
+
+  none
 }
 
 // Ties or pins a piece's colors as this seat needs, and returns false if that can't be done.
