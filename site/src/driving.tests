@@ -74,6 +74,11 @@ pub fn choose(tab: BrowserTab, item: Str) {
   press_button(tab, item)
 }
 
+// Each repaint that's on offer, as its title and then how much it changes.
+pub fn offers(tab: BrowserTab) -> List<Text> {
+  tab.texts(css(".offer .words > *")).chunks(2).list().map(words => words.join(": "))
+}
+
 pub fn saved_scene(tab: BrowserTab) -> Picture {
   json.decode<Project>(tab.stored(:local, "project") else panic("nothing is saved")).scene
 }

@@ -99,3 +99,16 @@ pub const pair_text = """
   tile 0 2102 0111 1021 2111
   map 0:0 0:1
   """
+
+// Two tiles that are a pixel from being one, which their palettes can't share in order.
+pub const rise_text = """
+  palette-fitter 1
+  scene 12 4
+  tile-size 4 4
+  limits 2 3 2
+  palette 0 #000000 #0000FF #FF0000
+  palette 1 #00FF00 #FF0000
+  tile 0 0000 1001 1100 1100
+  tile 1 0000 1201 0011 0011
+  map 0:1 0:1 1:0
+  """

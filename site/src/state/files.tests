@@ -7,6 +7,7 @@ import ../driving {
 }
 import ../rules/colors { Color }
 import ../rules/exporting
+import ../rules/games { lines_of, pair_text, rise_text, scene_in }
 import ../rules/screens { Screen }
 import ../search/report { Report }
 import ./example
@@ -47,6 +48,39 @@ test "a file that can't be opened is explained, and changes nothing" {
   drop(tab, "fake.png", "image/png", "not a picture")
   expect tab.is_visible("fake.png wasn’t opened. This browser can’t read that picture.")
   expect tab.is_disabled("Undo")
+}
+
+test "a text that's too large to be an export is refused" {
+  tab = open_example()
+  drop(tab, "big.txt", "text/plain", "x".repeat(5_000_001))
+  expect tab.is_visible("big.txt wasn’t opened. It isn’t a picture or an export.")
+  expect tab.is_disabled("Undo")
+}
+
+test "capital hex digits are read, and are exported small" {
+  tab = open_example()
+  drop(tab, "rise.txt", "text/plain", rise_text)
+  expect lines_of("palette", download_export(tab))
+    == ["palette 0 #000000 #0000ff #ff0000", "palette 1 #00ff00 #ff0000 -"]
+}
+
+test "opening what's already open gives no notice, and is no step for Undo" {
+  tab = open_example()
+  for _ in 0..2 { drop(tab, "rise.txt", "text/plain", rise_text) }
+  expect tab.screen().split_text("Opened rise.txt.").list().size == 2
+  press_button(tab, "Undo")
+  expect verdict(tab) == example_verdict and tab.is_disabled("Undo")
+}
+
+test "of several files that are dropped together, only the first opens" {
+  tab = open_example()
+  tab.add_file("rise.txt", "text/plain", rise_text)
+  tab.add_file("pair.txt", "text/plain", pair_text)
+  tab.drop_files(css(".studio"), ["rise.txt", "pair.txt"])
+  settle()
+  expect scene_size(tab) == ("12", "4") and saved_scene(tab) == scene_in(rise_text)
+  press_button(tab, "Undo")
+  expect verdict(tab) == example_verdict and tab.is_disabled("Undo")
 }
 
 test "a scene that's saved as a PNG opens again with the same pixels" {

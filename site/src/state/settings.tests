@@ -1,11 +1,11 @@
 // The "Light to dark" box, from the page.
 import test_tabs { BrowserTab, css }
 import ../driving {
-  choose, download_export, drop, enter, load_locks, open_example, paint, point_at, press_button,
-  saved_scene, settle, verdict,
+  choose, download_export, drop, enter, load_locks, offers, open_example, paint, point_at,
+  press_button, saved_scene, settle, verdict,
 }
 import ../rules/games {
-  four_text, game_text, lines_of, pair_text, scene_in, scene_text, tall_text, two_text,
+  four_text, game_text, lines_of, pair_text, rise_text, scene_in, scene_text, tall_text, two_text,
 }
 
 with test_tabs
@@ -303,4 +303,37 @@ test "two palettes that can share a tile in order do so, and unticked are as the
   press_button(tab, box)
   expect lines_of("palette", download_export(tab))
     == ["palette 0 #000000 #ff0000 #ffffff #00ff00", "palette 1 #000000 - #ffffff #ff0000"]
+}
+
+test "a repaint that makes the scene fit may take a palette out of order, and says so" {
+  set_time_limit(120s)
+  tab = open_example()
+  press_button(tab, box)
+  drop(tab, "rise.txt", "text/plain", rise_text)
+  enter(tab, "Tile slots", "1")
+  expect verdict(tab) == "1 tile doesn’t fit, 2 of 1 slot, 1 over" and named_count(tab) == 0
+  expect offers(tab)[0] == "Make everything fit: 1 pixel in 1 tile at 8, 0"
+  press_button(tab, css(".offer.full > button"))
+  expect tab.texts(css(".decision dd")) == ["2 → 1", "1 → 0", "0 → 1"]
+  press_button(tab, "Apply")
+  expect verdict(tab) == "The scene fits, 1 of 1 slot, 0 free"
+  expect notes(tab).last()
+    == "Palette 1 is out of order, since too few slots are free to copy shared tiles."
+}
+
+test "a palette may get a color twice, to line up with another in order" {
+  set_time_limit(120s)
+  tab = open_example()
+  press_button(tab, box)
+  drop(tab, "tall.txt", "text/plain", tall_text)
+  expect verdict(tab) == "The scene fits, 5 of 5 slots, 0 free" and named_count(tab) == 0
+  expect lines_of("palette", download_export(tab)) == [
+    "palette 0 #329624 #994b12 #000000",
+    "palette 1 #b1d1d1 #b1d1d1 #994b12",
+    "palette 2 #b1d1d1 #b1d1d1 #329624",
+  ]
+
+  expect tab.texts(css(".offer strong")) == ["Free 1 slot"]
+  press_button(tab, css(".offer > button"))
+  expect tab.texts(css(".decision dd"))[2] == "0 → 0"
 }

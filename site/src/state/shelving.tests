@@ -39,12 +39,16 @@ fn bring_back(tab: BrowserTab, letter: u8) {
 }
 
 // The scene that's open, and those in the menu.
-fn after_reload(tab: BrowserTab) -> (Text, Text) {
-  reload(tab)
+fn shown(tab: BrowserTab) -> (Text, Text) {
   tab.click("Scene")
   expect tab.count(css(".replaced")) == menu(tab).size
   tab.press("escape")
   (letter_of(saved_scene(tab)), menu(tab))
+}
+
+fn after_reload(tab: BrowserTab) -> (Text, Text) {
+  reload(tab)
+  shown(tab)
 }
 
 test "a scene that's brought back changes places with the one that was open" {
@@ -63,6 +67,18 @@ test "Undo and Redo have them change places again" {
   press_button(tab, "Undo")
   if redoes { press_button(tab, "Redo") }
   expect after_reload(tab) == if redoes { ("C", "DBA") } else { ("D", "CBA") }
+}
+
+test "the menu holds a fourth scene that Undo puts there, until the next is replaced" {
+  set_time_limit(120s)
+  tab = open_example()
+  for letter in "ABCD".bytes { open_scene(tab, letter) }
+  bring_back(tab, 'C')
+  for letter in "EFGH".bytes { open_scene(tab, letter) }
+  for _ in 0..5 { press_button(tab, "Undo") }
+  expect shown(tab) == ("D", "CGFE")
+  open_scene(tab, 'I')
+  expect shown(tab) == ("I", "DCG")
 }
 
 type Step = open | start_blank | set_slots | bring_back | undo | redo

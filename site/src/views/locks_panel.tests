@@ -1,9 +1,9 @@
 import test_tabs { BrowserTab, css }
 import ../driving {
-  choose, color_at, download_export, drop, enter, load_locks, open_example, paint, press_button,
-  saved_scene, settle, verdict,
+  choose, color_at, download_export, drop, enter, load_locks, offers, open_example, paint,
+  press_button, saved_scene, settle, verdict,
 }
-import ../rules/games { game_text, lines_of, scene_in, scene_text, without_tiles }
+import ../rules/games { game_text, lines_of, rise_text, scene_in, scene_text, without_tiles }
 
 with test_tabs
 
@@ -125,6 +125,30 @@ test "a new scene starts in the first locked color, and is repainted as a locked
   make_everything_fit(tab)
   expect lines_of("map", download_export(tab)) == ["map 0:0"]
   expect tab.is_visible("No small repaint was found that frees a slot.")
+}
+
+// Its only tile has a digit past its limit on colors.
+const stuck_text = """
+  palette-fitter 1
+  tile-size 4 4
+  limits 2 3 1
+  palette 0 #000000 #ffffff
+  tile 0 0000 0550 0550 0000
+  """
+
+test "where the locks let only some of a scene fit, the repaint says so, and then there's none" {
+  set_time_limit(120s)
+  tab = open_locked(rise_text, stuck_text)
+  choose(tab, "Resize…")
+  enter(tab, "Width", "9")
+  expect verdict(tab).starts_with("3 tiles don’t fit")
+  expect offers(tab) == ["Make more of it fit: 33 pixels in 3 tiles"]
+  press_button(tab, css(".offer.full > button"))
+  expect tab.texts(css(".decision dd"))[1] == "3 → 2"
+  press_button(tab, "Apply")
+  expect tab.is_visible(
+    "No repaint was found that helps. Try painting over the blinking pixels, or raising a limit."
+  )
 }
 
 test "limits that couldn't hold the locks are refused with the reason, and change nothing" {

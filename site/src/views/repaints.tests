@@ -1,7 +1,7 @@
 import json
 import test_tabs { BrowserTab, becomes_true, css, wait }
 import ../driving {
-  color_at, enter, example_verdict, open_example, paint, press_button, settle, verdict,
+  color_at, enter, example_verdict, offers, open_example, paint, press_button, settle, verdict,
 }
 import ../rules/colors { Color }
 import ../rules/project { Project }
@@ -11,10 +11,6 @@ with test_tabs
 
 // The boat's pennant, which no palette has room for.
 const pennant = 0xf2766b
-
-fn offers(tab: BrowserTab) -> List<Text> {
-  tab.texts(css(".offer .words > *")).chunks(2).list().map(words => words.join(": "))
-}
 
 fn choose(tab: BrowserTab, position: Int) {
   press_button(tab, css(".offer:nth-child({position + 1}) > button"))
