@@ -12,6 +12,9 @@ pub const gold = 0xffd27a
 
 pub const example_verdict = "6 tiles don’t fit, 44 of 41 slots, 3 over"
 
+// Two pixels, of which the second is a transparent red.
+pub const sprite_png: [u8] = embed "state/samples/sprite.png"
+
 // Opens the page, and waits for the example to be fitted.
 pub fn open_example() -> BrowserTab {
   tab = open_tab("/")
@@ -79,9 +82,22 @@ pub fn offers(tab: BrowserTab) -> List<Text> {
   tab.texts(css(".offer .words > *")).chunks(2).list().map(words => words.join(": "))
 }
 
-pub fn saved_scene(tab: BrowserTab) -> Picture {
-  json.decode<Project>(tab.stored(:local, "project") else panic("nothing is saved")).scene
+pub fn make_everything_fit(tab: BrowserTab) {
+  press_button(tab, css(".offer.full > button"))
+  press_button(tab, "Apply")
 }
+
+pub fn open_mended_example() -> BrowserTab {
+  tab = open_example()
+  make_everything_fit(tab)
+  tab
+}
+
+pub fn saved_project(tab: BrowserTab) -> Project {
+  json.decode<Project>(tab.stored(:local, "project") else panic("nothing is saved"))
+}
+
+pub fn saved_scene(tab: BrowserTab) -> Picture { saved_project(tab).scene }
 
 pub fn download_export(tab: BrowserTab) -> Text {
   press_button(tab, "Export")

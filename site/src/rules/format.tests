@@ -1,6 +1,7 @@
 import ../search/planning
 import ./exporting
 import ./fit { Fit }
+import ./games { readme_text }
 import ./limits { Limits }
 import ./reading
 import ./screens { Screen }
@@ -38,23 +39,12 @@ fn rows_of(picture: Picture) -> List<List<Text>> {
   picture.items.map(color => "#{color.hex(6)}").chunks(picture.width).list().map(row => row.list())
 }
 
-const readme_example = """
-  palette-fitter 1
-  scene 8 4
-  tile-size 4 4
-  limits 2 2 3
-  palette 0 #000000 #ff0000
-  palette 1 #0000ff #ffffff
-  tile 0 1100 1100 0000 0000
-  map 0:0 0:1hv
-  """
-
 test "the example in README.md is a red square at the top left and a white one at the bottom right" {
   (black, red, blue, white) = ("#000000", "#ff0000", "#0000ff", "#ffffff")
   upper: List<Text> = [red, red, black, black, blue, blue, blue, blue]
   lower: List<Text> = [black, black, black, black, blue, blue, white, white]
-  expect load(readme_example) == [upper, upper, lower, lower]
-  expect reading.read_sheet(readme_example).rebuild().map(rows_of) == load(readme_example)
+  expect load(readme_text) == [upper, upper, lower, lower]
+  expect reading.read_sheet(readme_text).rebuild().map(rows_of) == load(readme_text)
 }
 
 test "a game that follows README.md shows exactly the painted pixels" (seed: u8) {

@@ -1,9 +1,10 @@
-// A small game's palettes and tiles, and a scene that they can draw.
+// The exports that tests share, and ways to read them.
 import ./colors { Picture }
 import ./limits { Limits }
 import ./locks { Locks }
 import ./reading
 
+// A small game's palettes and tiles.
 pub const game_text = """
   palette-fitter 1
   tile-size 4 4
@@ -14,6 +15,7 @@ pub const game_text = """
   tile 1 0012 0021 0011 0012
   """
 
+// A scene that the game can draw.
 pub const scene_text = """
   palette-fitter 1
   scene 8 4
@@ -45,6 +47,18 @@ pub fn lines_of(keyword: Str, text: Str) -> List<Text> {
   text.lines().filter(line => line.starts_with("{keyword} ")).map(line => Text(line))
 }
 
+// The sample export in README.md.
+pub const readme_text = """
+  palette-fitter 1
+  scene 8 4
+  tile-size 4 4
+  limits 2 2 3
+  palette 0 #000000 #ff0000
+  palette 1 #0000ff #ffffff
+  tile 0 1100 1100 0000 0000
+  map 0:0 0:1hv
+  """
+
 // One tile, in a palette of black, red, green and blue.
 pub const four_text = """
   palette-fitter 1
@@ -69,7 +83,7 @@ pub const two_text = """
   map 0:0 1:1
   """
 
-// A scene in which freeing a slot can take a palette out of order.
+// A scene that fills its slots. To be in order in them, two of its palettes get a color twice.
 pub const tall_text = """
   palette-fitter 1
   scene 8 16

@@ -55,6 +55,8 @@ pub fn television(preset: Preset, most_colors: Size) -> Screen {
 // As in real art, most tiles are in one palette, and the rest in two or three.
 pub const one_to_three: List<Size> = [1, 1, 1, 2, 3]
 
+pub const recolored_handheld = Screen { ..handheld, fewest_colors: 2, palette_counts: one_to_three }
+
 // A whole screen that recolors 100 tiles, in palettes that have no color in common.
 pub fn recolored(preset: Preset) -> Screen {
   Screen {

@@ -6,7 +6,8 @@ import ./limits { ColorCount, Limits, PaletteCount, SlotCount }
 import ./locks { Locks }
 import ./tileset { Palette, Tileset }
 
-// Each letter is a pixel, whose color is the letter's code. Spaces only help the reader.
+// Each letter is a pixel, whose color is the letter's code, so a later letter is lighter. Spaces
+// only help the reader.
 pub fn sketch(rows: [Str]) -> Picture {
   pixels = rows.flat_map(row => inks(row.replace(" ", "")))
   Grid { width: Side(pixels.size / rows.size), height: Side(rows.size), items: pixels }

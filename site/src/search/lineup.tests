@@ -60,7 +60,6 @@ test "pinning moves a color and what's tied to it, and copies one that's pinned 
   expect lineup.palettes[0] == palette("aab") and lineup.position(1, Color('d')) == 2
 }
 
-// In a sketch, a later letter is lighter.
 test "palettes are put in order with their ties, and skip an entry if a tie needs that" {
   var lineup = Lineup(["abc", "_xy", "pq_"].map(palette))
   expect lineup.tie_letters(1, "yx", 0, "ca") and lineup.put_in_order([0, 1])

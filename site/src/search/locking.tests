@@ -6,7 +6,7 @@ import ../rules/games { game_text, lines_of, locks_in, scene_in, scene_text, wit
 import ../rules/grid { Point }
 import ../rules/limits { Limits }
 import ../rules/locks { Locks }
-import ../rules/screens { Screen, handheld, one_to_three, recolored }
+import ../rules/screens { Screen, handheld, recolored, recolored_handheld }
 import ../rules/sketches { Doodle, LockedDoodle, budget, palette, sketch }
 import ../rules/tileset { Tileset }
 import ./planning
@@ -159,8 +159,6 @@ fn misses(screen: Screen, share: Share, scene_count: Size) -> List<Int> {
     if fits { none } else { some(plan.tiles.size - screen.limits.slots) }
   })
 }
-
-const recolored_handheld = Screen { ..handheld, fewest_colors: 2, palette_counts: one_to_three }
 
 test "a screen fits the limits that it was drawn in, however much of its game is locked" {
   set_time_limit(180s)

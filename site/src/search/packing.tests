@@ -108,7 +108,6 @@ test "new colors go in the room that locked palettes leave, and a repeated color
   expect pack(blocks, budget(2, 3, 9), locked) == ["abc", "xyx"].map(inks)
 }
 
-// In a sketch, a later letter is lighter.
 test "a palette that has a ceiling takes only darker colors" {
   blocks = ["mz", "mc"].map(letters => block_of(inks(letters)))
   (locked, ceiling) = ([palette("m__")], Color('m'))

@@ -3,7 +3,7 @@ import ../rules/colors { Color }
 import ../rules/fit { Fit }
 import ../rules/grid { Flip, Grid }
 import ../rules/reading
-import ../rules/screens { Screen, handheld, one_to_three, recolored }
+import ../rules/screens { Screen, handheld, one_to_three, recolored, recolored_handheld }
 import ../rules/sketches { Doodle, budget, inks, palette, sketch }
 
 fn fitted(scene: Picture, limits: Limits) -> Fit { Fit(scene, limits, plan(scene, limits)) }
@@ -149,8 +149,6 @@ test "merging a Mega Drive screen whose tiles are each in two palettes" {
   expect misses(Screen { ..recolored(:mega_drive), width: 320, palette_counts: [2] }, 40) == 0
 }
 
-const recolored_handheld = Screen { ..handheld, fewest_colors: 2, palette_counts: one_to_three }
-
 test "merging a handheld's screen whose palettes overlap, with each tile in one to three" {
   set_time_limit(180s)
   expect misses(recolored_handheld, 400) == 0
@@ -183,7 +181,6 @@ test "a screen still fits when it's cropped, however much of its last tiles is h
   }
 }
 
-// In a sketch, a later letter is lighter.
 test "a gap in an ordered palette takes a spare color that keeps the order, or repeats the next" {
   for (gapped, filled) in [("_m_c_", "xmfc_"), ("m__c", "mffc"), ("_z_y", "zzyy")] {
     var row = palette(gapped)

@@ -2,7 +2,7 @@
 import ../rules/fit { Lockable }
 import ../rules/limits { Limits }
 import ../rules/locks { Locks, unlocked }
-import ../rules/screens { Screen, handheld, one_to_three, recolored }
+import ../rules/screens { Screen, one_to_three, recolored, recolored_handheld }
 import ../rules/sketches { Doodle, LockedDoodle, budget, palette, sketch }
 import ./report { Report }
 
@@ -55,7 +55,6 @@ test "with palettes and slots to spare, no scene takes a locked palette out of o
   expect keeps_locked_order(report)
 }
 
-// In a sketch, a later letter is lighter.
 fn locked_palettes(letters: [Str]) -> Locks {
   Locks { tileset: Tileset { palettes: letters.map(palette), tiles: [] } }
 }
@@ -84,7 +83,7 @@ fn misses(screen: Screen, limits: Limits, scene_count: Size) -> Int {
 
 test "a handheld's screen that was drawn in order is in order in as many slots" {
   set_time_limit(180s)
-  screen = Screen { ..handheld, fewest_colors: 2, palette_counts: one_to_three }
+  screen = recolored_handheld
   expect misses(screen, screen.limits, 200) == 0
   expect misses(Screen { ..screen, width: 156, height: 140 }, screen.limits, 50) == 0
 }

@@ -12,7 +12,6 @@ import ./planning
 import ./report { Report }
 import ./suggestions
 
-// In a sketch, a later letter is lighter.
 fn tile(rows: [Str]) -> Tile { sketch(rows).map(digit => Size(digit - '0')) }
 
 fn fit_of(rows: [Str], palettes: [Str], tiles: List<Tile>, limits: Limits) -> Fit {

@@ -213,7 +213,7 @@ test "with locks too, no cell is refused a palette while one has room for it" (
   }
 }
 
-// In a sketch, a later letter is lighter, so only the second cell's palette starts out in order.
+// Only the second cell's palette starts out in order.
 test "a copy of a tile counts in the slots, and is listed with its cells" {
   scene = sketch(["baaa cddd", "aaaa dddd", "aaaa dddd", "aaaa dddd"])
   (roomy, cramped) = (budget(2, 2, 2), budget(2, 2, 1))

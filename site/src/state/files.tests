@@ -2,28 +2,18 @@ import json
 import random
 import test_tabs { BrowserTab, css }
 import ../driving {
-  choose, color_at, download_export, drop, enter, example_verdict, gold, open_example, paint,
-  press_button, saved_scene, scene, settle, verdict,
+  choose, color_at, download_export, drop, enter, example_verdict, gold, open_example,
+  open_mended_example, paint, press_button, saved_project, saved_scene, scene, settle, sprite_png,
+  verdict,
 }
 import ../rules/colors { Color }
 import ../rules/exporting
-import ../rules/games { lines_of, pair_text, rise_text, scene_in }
+import ../rules/games { lines_of, pair_text, readme_text, rise_text, scene_in }
 import ../rules/screens { Screen }
 import ../search/report { Report }
 import ./example
 
 with test_tabs
-
-const two_cells = """
-  palette-fitter 1
-  scene 8 4
-  tile-size 4 4
-  limits 2 2 3
-  palette 0 #000000 #ff0000
-  palette 1 #0000ff #ffffff
-  tile 0 1100 1100 0000 0000
-  map 0:0 0:1hv
-  """
 
 fn scene_size(tab: BrowserTab) -> (Text?, Text?) {
   (tab.attribute(scene, "width"), tab.attribute(scene, "height"))
@@ -31,7 +21,7 @@ fn scene_size(tab: BrowserTab) -> (Text?, Text?) {
 
 test "an export opens with its own limits, and Undo brings back what was there" {
   tab = open_example()
-  drop(tab, "two.txt", "text/plain", two_cells)
+  drop(tab, "two.txt", "text/plain", readme_text)
   expect verdict(tab) == "The scene fits, 1 of 3 slots, 2 free"
   expect [(1, 1), (2, 2), (5, 1), (6, 2)].map(((x, y)) => color_at(tab, x, y))
     == [0xff0000, 0, 0x0000ff, 0xffffff]
@@ -41,9 +31,9 @@ test "an export opens with its own limits, and Undo brings back what was there" 
 
 test "a file that can't be opened is explained, and changes nothing" {
   tab = open_example()
-  drop(tab, "short.txt", "text/plain", two_cells.replace(" 0:1hv", ""))
+  drop(tab, "short.txt", "text/plain", readme_text.replace(" 0:1hv", ""))
   expect tab.is_visible("short.txt wasn’t opened. Line 8 should have a map row of 2 cells.")
-  drop(tab, "greedy.txt", "text/plain", two_cells.replace("2 2 3", "1 2 3"))
+  drop(tab, "greedy.txt", "text/plain", readme_text.replace("2 2 3", "1 2 3"))
   expect tab.screen().contains("greedy.txt wasn’t opened. It breaks its own limits")
   drop(tab, "fake.png", "image/png", "not a picture")
   expect tab.is_visible("fake.png wasn’t opened. This browser can’t read that picture.")
@@ -87,9 +77,9 @@ test "a scene that's saved as a PNG opens again with the same pixels" {
   tab = open_example()
   choose(tab, "Save as PNG")
   png = tab.downloads()[0].body
-  drop(tab, "two.txt", "text/plain", two_cells)
+  drop(tab, "two.txt", "text/plain", readme_text)
   drop(tab, "scene.png", "image/png", png)
-  saved = json.decode<Project>(tab.stored(:local, "project") else "")
+  saved = saved_project(tab)
   expect saved.scene == example.castle().scene and saved.limits.slots == 3
 }
 
@@ -138,7 +128,7 @@ test "every pixel of a picture either opens as it was, or is counted in the noti
 
     name = "{alphas[1]}.bmp"
     drop(tab, name, "image/bmp", bitmap_of(pixels))
-    opened = json.decode<Project>(tab.stored(:local, "project") else "").scene
+    opened = saved_scene(tab)
     for i, pixel in pixels {
       expect pixel >> 24 < 255 or opened.items[i] == pixel & 0xffffff
     }
@@ -150,9 +140,6 @@ test "every pixel of a picture either opens as it was, or is counted in the noti
 }
 
 const wide_png: [u8] = embed "samples/wide.png"
-
-// Two pixels, of which the second is a transparent red.
-const sprite_png: [u8] = embed "samples/sprite.png"
 
 test "a new scene is blank, and a size that's left empty or too large starts none" {
   tab = open_example()
@@ -179,9 +166,7 @@ test "resizing keeps the top left of the art" {
 
 test "the example, once it's made to fit, still fits when it's cropped" {
   set_time_limit(180s)
-  tab = open_example()
-  press_button(tab, css(".offer.full > button"))
-  press_button(tab, "Apply")
+  tab = open_mended_example()
   whole = saved_scene(tab)
   for (width, height) in [(160, 143), (159, 144), (156, 140)] {
     choose(tab, "Resize…")
@@ -284,7 +269,7 @@ test "a painting outlasts a look at the example and a reload" {
   settle()
   expect is_saved(tab, painted)
   choose(tab, "Bring back earlier scene 1")
-  expect json.decode<Project>(tab.stored(:local, "project") else "").scene == painted
+  expect saved_scene(tab) == painted
 }
 
 test "the example and blank scenes aren't kept, so they never push a painting out" {
@@ -332,7 +317,7 @@ fn replace_by(tab: BrowserTab, replacement: Replacement) {
       enter(tab, "Width", "16")
     }
     :picture => drop(tab, "sprite.png", "image/png", sprite_png)
-    :export => drop(tab, "two.txt", "text/plain", two_cells)
+    :export => drop(tab, "two.txt", "text/plain", readme_text)
   }
 }
 

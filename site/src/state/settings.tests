@@ -1,8 +1,8 @@
 // The "Light to dark" box, from the page.
 import test_tabs { BrowserTab, css }
 import ../driving {
-  choose, download_export, drop, enter, load_locks, offers, open_example, paint, point_at,
-  press_button, saved_scene, settle, verdict,
+  choose, download_export, drop, enter, load_locks, offers, open_example, open_mended_example,
+  paint, point_at, press_button, saved_scene, settle, verdict,
 }
 import ../rules/games {
   four_text, game_text, lines_of, pair_text, rise_text, scene_in, scene_text, tall_text, two_text,
@@ -135,9 +135,7 @@ test "an open export follows the box in another tab, whether it's listed, copied
 
 test "the mended example says which palettes are short of slots, and is all in order with two more" {
   set_time_limit(180s)
-  tab = open_example()
-  press_button(tab, css(".offer.full > button"))
-  press_button(tab, "Apply")
+  tab = open_mended_example()
   press_button(tab, css(".offer:first-child > button"))
   press_button(tab, box)
   expect not tab.is_visible("Apply") and verdict(tab) == "The scene fits, 41 of 41 slots, 0 free"
@@ -254,9 +252,7 @@ test "so do its figures and its title where locks keep palettes out of order" {
 
 test "locking the mended example's palettes leaves them in order, and as they began" {
   set_time_limit(180s)
-  tab = open_example()
-  press_button(tab, css(".offer.full > button"))
-  press_button(tab, "Apply")
+  tab = open_mended_example()
   tab.type("Console", each("Super NES", "Mega Drive"))
   press_button(tab, box)
   beginnings = lines_of("palette", download_export(tab)).map(line => line.replace(" -", ""))

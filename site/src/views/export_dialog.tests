@@ -1,5 +1,5 @@
 import test_tabs { css }
-import ../driving { gold, open_example, paint, press_button, settle }
+import ../driving { gold, open_example, open_mended_example, paint, press_button, settle }
 import ../state/example
 
 with test_tabs
@@ -31,9 +31,7 @@ test "the download rebuilds to exactly what was painted" {
 }
 
 test "the export says what it holds" {
-  tab = open_example()
-  press_button(tab, css(".offer.full > button"))
-  press_button(tab, "Apply")
+  tab = open_mended_example()
   press_button(tab, "Export")
   expect tab.has_text(css(".rebuilt"), "which has 8 palettes, 41 tiles and a map of 20 by 18.")
 }

@@ -1,7 +1,7 @@
 import test_tabs { BrowserTab, css }
 import ../driving {
-  choose, color_at, download_export, drop, enter, load_locks, offers, open_example, paint,
-  press_button, saved_scene, settle, verdict,
+  choose, color_at, download_export, drop, enter, load_locks, make_everything_fit, offers,
+  open_example, open_mended_example, paint, press_button, saved_scene, settle, sprite_png, verdict,
 }
 import ../rules/games { game_text, lines_of, rise_text, scene_in, scene_text, without_tiles }
 
@@ -22,11 +22,6 @@ fn open_locked(scene: Str, game: Str) -> BrowserTab {
   drop(tab, "scene.txt", "text/plain", scene)
   load_locks(tab, game)
   tab
-}
-
-fn make_everything_fit(tab: BrowserTab) {
-  press_button(tab, css(".offer.full > button"))
-  press_button(tab, "Apply")
 }
 
 test "the locked example keeps its numbers through a stroke, a resize and a reload" {
@@ -60,8 +55,7 @@ test "the locked example keeps its numbers through a stroke, a resize and a relo
 
 test "locking, locking again and unlocking are each one step for Undo" {
   set_time_limit(120s)
-  tab = open_example()
-  make_everything_fit(tab)
+  tab = open_mended_example()
   steps = [
     ("Lock palettes and tiles", "8 palettes and 41 tiles locked"),
     ("Lock palettes", "8 palettes locked"),
@@ -221,8 +215,6 @@ test "with only palettes locked, the tile size can change, but not the room for 
   expect limits(tab) == "8 8 8 4 512" and status(tab) == "2 palettes locked"
 }
 
-const sprite_png: [u8] = embed "../state/samples/sprite.png"
-
 test "locks last through opening a picture, and a resize adds the first locked color" {
   set_time_limit(120s)
   tab = open_locked(scene_text, game_text.replace("0 #000000", "0 -"))
@@ -234,8 +226,7 @@ test "locks last through opening a picture, and a resize adds the first locked c
 
 test "a change of locks ends a preview" {
   set_time_limit(120s)
-  tab = open_example()
-  make_everything_fit(tab)
+  tab = open_mended_example()
   for button in ["Lock palettes", "Unlock"] {
     press_button(tab, css(".offer:first-child > button"))
     expect tab.is_visible("Apply")

@@ -1,10 +1,9 @@
-import json
 import test_tabs { BrowserTab, becomes_true, css, wait }
 import ../driving {
-  color_at, enter, example_verdict, offers, open_example, paint, press_button, settle, verdict,
+  color_at, enter, example_verdict, offers, open_example, open_mended_example, paint, press_button,
+  saved_scene, settle, verdict,
 }
 import ../rules/colors { Color }
-import ../rules/project { Project }
 import ../state/example
 
 with test_tabs
@@ -68,15 +67,9 @@ test "applying a repaint gives the figures that it promised, and can be undone" 
 }
 
 test "the full repaint makes the scene fit" {
-  tab = open_example()
-  choose(tab, 0)
-  press_button(tab, "Apply")
+  tab = open_mended_example()
   expect verdict(tab) == "The scene fits, 41 of 41 slots, 0 free"
   expect tab.attribute(css(".culprits"), "d") == ""
-}
-
-fn saved_scene(tab: BrowserTab) -> Picture {
-  json.decode<Project>(tab.stored(:local, "project") else panic("nothing is saved")).scene
 }
 
 test "Apply changes just the pixels that were outlined, to the colors that were previewed" {
