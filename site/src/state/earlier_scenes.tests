@@ -1,13 +1,111 @@
-// Bringing back earlier scenes, from the page.
+// Keeping earlier scenes and bringing them back, from the page.
 import json
 import random
 import test_tabs { BrowserTab, css }
-import ../driving { choose, drop, enter, open_example, press_button, saved_scene, settle }
-import ../rules/colors { Picture }
-import ../rules/games { four_text }
+import ../driving {
+  choose, drop, enter, gold, open_example, paint, press_button, saved_scene, settle, sprite_png,
+}
+import ../rules/colors { Color, Picture }
+import ../rules/exporting
+import ../rules/games { four_text, readme_text }
+import ../rules/grid
+import ../rules/limits { Limits }
+import ../rules/locks { Locks }
+import ../rules/project { Project }
+import ../rules/screens { Screen }
 import ../rules/shelf { Shelf }
+import ../search/report { Report }
+import ./example
 
 with test_tabs
+
+// Paints a dot on the example, and gives the scene that it makes.
+fn paint_dot(tab: BrowserTab) -> Picture {
+  paint(tab, [(66, 2)])
+  var painted = example.castle().scene
+  painted.put(66, 2, gold)
+  painted
+}
+
+fn is_saved(tab: BrowserTab, picture: Picture) -> Bool {
+  pixels = json.encode(picture.items)
+  tab.stored_keys(:local).any(key => (tab.stored(:local, key) else "").contains(pixels))
+}
+
+test "a painting outlasts a look at the example and a reload" {
+  set_time_limit(120s)
+  tab = open_example()
+  painted = paint_dot(tab)
+  expect is_saved(tab, painted)
+  choose(tab, "Open the example")
+  tab.reload()
+  settle()
+  expect is_saved(tab, painted)
+  choose(tab, "Bring back earlier scene 1")
+  expect saved_scene(tab) == painted
+}
+
+test "the example and blank scenes aren't kept, so they never push a painting out" {
+  set_time_limit(120s)
+  tab = open_example()
+  painted = paint_dot(tab)
+  for width in ["16", "24", "32"] {
+    choose(tab, "Open the example")
+    choose(tab, "New…")
+    enter(tab, "Width", width)
+  }
+
+  tab.click("Scene")
+  expect tab.count(css(".replaced")) == 1 and is_saved(tab, painted)
+}
+
+test "the browser has room for the largest scenes, open and all along the menu" {
+  set_time_limit(180s)
+  tab = open_example()
+  limits = example.castle().limits
+  scenes = List.filled_by(4, n => grid.filled_by(320, 320, (x, _) => Color(0xfffff0 + n + x / 160)))
+  for largest in scenes {
+    text = exporting.text_of(Report(largest, limits).fit) else panic("it fits")
+    drop(tab, "large.txt", "text/plain", text)
+  }
+
+  expect scenes.all(largest => is_saved(tab, largest))
+}
+
+test "the browser has room for the largest scenes with 2,048 locked tiles beside each" {
+  limits = Limits { tile_width: 8, tile_height: 8, palettes: 16, colors: 16, slots: 2048 }
+  (_, tileset) = Screen { width: 8, height: 8, limits }.draw_with_tileset(1)
+  largest: Picture = grid.filled_by(320, 320, (_, _) => Color(0xffffff))
+  project = Project { scene: largest, limits, locks: Frozen.of(Locks { tileset }) }
+  expect 4 * json.encode(project).size < 5_000_000
+}
+
+type Replacement = example | new_scene | crop | picture | export
+
+fn replace_by(tab: BrowserTab, replacement: Replacement) {
+  match replacement {
+    :example => choose(tab, "Open the example")
+    :new_scene | :crop => {
+      choose(tab, if replacement is :crop { "Resize…" } else { "New…" })
+      enter(tab, "Width", "16")
+    }
+    :picture => drop(tab, "sprite.png", "image/png", sprite_png)
+    :export => drop(tab, "two.txt", "text/plain", readme_text)
+  }
+}
+
+test "however a painting is replaced, it's still saved once Undo has forgotten it" {
+  set_time_limit(180s)
+  tab = open_example()
+  painted = paint_dot(tab)
+  replace_by(tab, each(Replacement.all))
+
+  // What took its place is replaced too, in another tab, which clears this one's history.
+  other = open_example()
+  choose(other, "New…")
+  enter(other, "Width", "24")
+  expect tab.is_disabled("Undo") and is_saved(tab, painted)
+}
 
 // Each scene is known by a letter, which is the color of its first pixel.
 fn open_scene(tab: BrowserTab, letter: u8) {
