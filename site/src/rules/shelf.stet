@@ -8,6 +8,8 @@ const most_projects = 3
 pub data Shelf { projects: List<Project> = [] }
 Shelf is Json
 
+// Puts a project first, and pushes the oldest out. There's room for so few that one with the same
+// pixels gives way to it, whatever its limits and locks.
 pub fn Shelf.add(edit self, project: Project) {
   claim @projects.size >= 1 and @projects[0] == project
 
@@ -16,8 +18,10 @@ pub fn Shelf.add(edit self, project: Project) {
   @projects.insert(0, project)
 }
 
-// Takes a project off the shelf, and puts the one that it replaces there, if that's to be kept.
-// Undo can ask for one that has since been pushed off, and then the shelf is overfull for a while.
+// Takes a project out, and puts the one that it replaces first, if that's to be kept. This must
+// lose nothing, so it compares whole projects, and one with the same pixels but other limits or
+// locks stays. Undo can take one that has since been pushed out, and then there are too many for a
+// while.
 pub fn Shelf.exchange(edit self, taken: Project, given: Project?) {
   claim every project in old @projects { project == taken or @projects.has(project) }
   claim if given is some(project) { @projects.has(project) }

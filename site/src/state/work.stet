@@ -89,40 +89,51 @@ fn present() -> Step { Step { project: @project, arrival: @arrival } }
 
 pub fn open(next: Project, how: Arrival) {
   @history.record(present())
-  go_to(Step { project: next, arrival: how }, how)
+  take_step(Step { project: next, arrival: how })
 }
 
-// Only undoing the bringing back of a scene changes the shelf.
+// Two scenes that changed places change back. Undoing anything else leaves the shelf alone.
 pub fn undo() {
-  var earlier = present()
-  if not @history.undo(edit earlier) { return }
-  go_to(earlier, if @arrival is :brought_back { :brought_back } else { :edited })
+  var previous = present()
+  if not @history.undo(edit previous) { return }
+  if @arrival is :brought_back { change_places_with(previous) } else { go_to(previous) }
 }
 
 pub fn redo() {
-  var later = present()
-  if @history.redo(edit later) { go_to(later, later.arrival) }
+  var next = present()
+  if @history.redo(edit next) { take_step(next) }
 }
 
-fn go_to(step: Step, how: Arrival) {
-  outgoing = if how is not :edited and has_work(@project) { some(copy @project) } else { none }
-  if how is :brought_back {
-    @saved_shelf.change(it => it.exchange(step.project, outgoing))
-  } else if outgoing is some(painted) {
-    @saved_shelf.change(it => it.add(painted))
+// Takes a step forward, for the first time or again.
+fn take_step(step: Step) {
+  match step.arrival {
+    :edited => go_to(step)
+    :opened => {
+      if worth_keeping() is some(outgoing) { @saved_shelf.change(it => it.add(outgoing)) }
+      go_to(step)
+    }
+    :brought_back => change_places_with(step)
   }
+}
 
+fn change_places_with(step: Step) {
+  outgoing = worth_keeping()
+  @saved_shelf.change(it => it.exchange(step.project, outgoing))
+  go_to(step)
+
+  // A full browser has room to keep a large scene only once a smaller one is the project.
+  if @saved_shelf.has_failed { @saved_shelf.set(@saved_shelf.value) }
+}
+
+fn go_to(step: Step) {
   @arrival = step.arrival
   @saved.set(step.project)
-
-  // A full browser has room for a large scene on the shelf only once a smaller one is the project.
-  if how is :brought_back and @saved_shelf.has_failed {
-    @saved_shelf.change(it => it.exchange(step.project, outgoing))
-  }
 }
 
-// The example and a blank scene can be had again, and would only push a painting off the shelf.
-fn has_work(candidate: Project) -> Bool {
-  scene = candidate.scene
-  scene != example.castle().scene and scene.items.any(color => color != scene.items[0])
+// The open project, unless it's the example or blank. Those can be had again, and would only push a
+// painting out.
+fn worth_keeping() -> Project? {
+  scene = @project.scene
+  is_blank = scene.items.all(color => color == scene.items[0])
+  if is_blank or scene == example.castle().scene { none } else { copy @project }
 }
