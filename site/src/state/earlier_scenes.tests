@@ -6,6 +6,7 @@ import ../driving {
   choose, drop, enter, gold, open_example, paint, press_button, saved_scene, settle, sprite_png,
 }
 import ../rules/colors { Color, Picture }
+import ../rules/earlier_scenes { EarlierScenes }
 import ../rules/exporting
 import ../rules/games { four_text, readme_text }
 import ../rules/grid
@@ -13,7 +14,6 @@ import ../rules/limits { Limits }
 import ../rules/locks { Locks }
 import ../rules/project { Project }
 import ../rules/screens { Screen }
-import ../rules/shelf { Shelf }
 import ../search/report { Report }
 import ./example
 
@@ -56,7 +56,7 @@ test "the example and blank scenes aren't kept, so they never push a painting ou
   }
 
   tab.click("Scene")
-  expect tab.count(css(".replaced")) == 1 and is_saved(tab, painted)
+  expect tab.count(css(".earlier-scene")) == 1 and is_saved(tab, painted)
 }
 
 test "the browser has room for the largest scenes, open and all along the menu" {
@@ -115,8 +115,8 @@ fn open_scene(tab: BrowserTab, letter: u8) {
 fn letter_of(scene: Picture) -> Text { "{Char(u8(scene.items[0]))}" }
 
 fn menu(tab: BrowserTab) -> Text {
-  shelf = json.decode<Shelf>(tab.stored(:local, "replaced") else panic("nothing is shelved"))
-  shelf.projects.map(project => letter_of(project.scene)).join("")
+  earlier = json.decode<EarlierScenes>(tab.stored(:local, "replaced") else panic("none is saved"))
+  earlier.projects.map(project => letter_of(project.scene)).join("")
 }
 
 fn reload(tab: BrowserTab) {
@@ -139,7 +139,7 @@ fn bring_back(tab: BrowserTab, letter: u8) {
 // The scene that's open, and those in the menu.
 fn shown(tab: BrowserTab) -> (Text, Text) {
   tab.click("Scene")
-  expect tab.count(css(".replaced")) == menu(tab).size
+  expect tab.count(css(".earlier-scene")) == menu(tab).size
   tab.press("escape")
   (letter_of(saved_scene(tab)), menu(tab))
 }

@@ -33,7 +33,7 @@ fn replace_with(project: Project, news: Str, how: work.Arrival = :opened) {
 pub fn open_castle() { replace_with(example.castle(), "Opened the example.") }
 
 pub fn bring_back(position: Int) {
-  project = work.replaced.get(position) else return
+  project = work.earlier_scenes.get(position) else return
   replace_with(copy project, "Brought back an earlier scene.", how: :brought_back)
 }
 

@@ -3,11 +3,11 @@
 import storage
 import extra/undo { History }
 import widgets/toasts
+import ../rules/earlier_scenes { EarlierScenes }
 import ../rules/limits { Limits }
 import ../rules/locks { Locks }
 import ../rules/project { Project }
 import ../rules/repaint { Repaint }
-import ../rules/shelf { Shelf }
 import ./example
 
 // Once another tab has changed the project, an Undo here would erase that tab's work.
@@ -22,7 +22,8 @@ task report_damage {
   toasts.show(notice, kind: :error, duration: 0s)
 }
 
-// How a project took the place of the one before it, which says what Undo and Redo do to the shelf.
+// How a project took the place of the one before it, which says what that does to the earlier
+// scenes.
 pub type Arrival = edited | opened | brought_back
 
 data Step { project: Project, arrival: Arrival }
@@ -30,10 +31,11 @@ data Step { project: Project, arrival: Arrival }
 var history = History<Step>.new(max_steps: 100)
 var arrival = Arrival.edited
 
-// The history is gone after a reload, so a project that's replaced whole is saved too.
-live saved_shelf = storage.slot("replaced", Shelf {})
+// The history is gone after a reload, so the earlier scenes are saved too. Browsers already have
+// them under this key.
+live saved_earlier_scenes = storage.slot("replaced", EarlierScenes {})
 
-pub live replaced = @saved_shelf.value.projects
+pub live earlier_scenes = @saved_earlier_scenes.value.projects
 
 pub live can_undo = @history.can_undo()
 pub live can_redo = @history.can_redo()
@@ -92,7 +94,8 @@ pub fn open(next: Project, how: Arrival) {
   take_step(Step { project: next, arrival: how })
 }
 
-// Two scenes that changed places change back. Undoing anything else leaves the shelf alone.
+// Two scenes that changed places change back. Undoing anything else leaves the earlier scenes
+// alone.
 pub fn undo() {
   var previous = present()
   if not @history.undo(edit previous) { return }
@@ -109,7 +112,7 @@ fn take_step(step: Step) {
   match step.arrival {
     :edited => go_to(step)
     :opened => {
-      if worth_keeping() is some(outgoing) { @saved_shelf.change(it => it.add(outgoing)) }
+      if worth_keeping() is some(outgoing) { @saved_earlier_scenes.change(it => it.add(outgoing)) }
       go_to(step)
     }
     :brought_back => change_places_with(step)
@@ -118,11 +121,11 @@ fn take_step(step: Step) {
 
 fn change_places_with(step: Step) {
   outgoing = worth_keeping()
-  @saved_shelf.change(it => it.exchange(step.project, outgoing))
+  @saved_earlier_scenes.change(it => it.exchange(step.project, outgoing))
   go_to(step)
 
   // A full browser has room to keep a large scene only once a smaller one is the project.
-  if @saved_shelf.has_failed { @saved_shelf.set(@saved_shelf.value) }
+  if @saved_earlier_scenes.has_failed { @saved_earlier_scenes.set(@saved_earlier_scenes.value) }
 }
 
 fn go_to(step: Step) {

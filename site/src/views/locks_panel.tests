@@ -247,5 +247,5 @@ test "work that was saved before there were locks opens unlocked" {
   settle()
   expect status(tab) == nothing and limits(tab) == "4 5 1 2 3" and color_at(tab, 0, 0) == 255
   tab.click("Scene")
-  expect tab.count(css(".replaced")) == 1
+  expect tab.count(css(".earlier-scene")) == 1
 }

@@ -1,2 +1,2 @@
-.replaced { display: flex; align-items: center; gap: 0.6rem; }
-.replaced :global(canvas) { width: 3rem; height: 3rem; object-fit: contain; }
+.earlier-scene { display: flex; align-items: center; gap: 0.6rem; }
+.earlier-scene :global(canvas) { width: 3rem; height: 3rem; object-fit: contain; }

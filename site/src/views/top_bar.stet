@@ -53,9 +53,9 @@ view SceneMenu() {
     <MenuItem on.click={dialogs.show(:resizing)}>"Resize…"</MenuItem>
     <MenuItem on.click={files.save_picture()}>"Save as PNG"</MenuItem>
     <MenuItem on.click={files.open_castle()}>"Open the example"</MenuItem>
-    for position, project in work.replaced key position {
+    for position, project in work.earlier_scenes key position {
       <MenuItem on.click={files.bring_back(position)}>
-        <span class="replaced">
+        <span class="earlier-scene">
           <Pixels picture={project.scene} aria-hidden="true"/>
           "Bring back earlier scene {position + 1}"
         </span>

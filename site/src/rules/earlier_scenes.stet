@@ -1,16 +1,17 @@
-// The projects that were last replaced, with the newest first.
+// The earlier scenes that the Scene menu brings back, with the newest first. Each is kept as a
+// whole project, with its limits and locks.
 import json { Json }
 import ./project { Project }
 
 // The largest scene is saved as almost 1 MB, and a browser keeps about 5 MB for a site.
 const most_projects = 3
 
-pub data Shelf { projects: List<Project> = [] }
-Shelf is Json
+pub data EarlierScenes { projects: List<Project> = [] }
+EarlierScenes is Json
 
 // Puts a project first, and pushes the oldest out. There's room for so few that one with the same
 // pixels gives way to it, whatever its limits and locks.
-pub fn Shelf.add(edit self, project: Project) {
+pub fn EarlierScenes.add(edit self, project: Project) {
   claim @projects.size >= 1 and @projects[0] == project
 
   @projects.retain(other => other.scene != project.scene)
@@ -22,7 +23,7 @@ pub fn Shelf.add(edit self, project: Project) {
 // lose nothing, so it compares whole projects, and one with the same pixels but other limits or
 // locks stays. Undo can take one that has since been pushed out, and then there are too many for a
 // while.
-pub fn Shelf.exchange(edit self, taken: Project, given: Project?) {
+pub fn EarlierScenes.exchange(edit self, taken: Project, given: Project?) {
   claim every project in old @projects { project == taken or @projects.has(project) }
   claim if given is some(project) { @projects.has(project) }
 
