@@ -137,18 +137,18 @@ fn Lineup.join(edit self, first: Int, second: Int, position: Int) {
   }
 }
 
-// Moves each color as far forward as its ties and pins allow, so that the palettes with these
-// numbers run from light to dark, apart from gaps. The others keep the order that they have. If it
+// Moves each color as far forward as its ties and pins allow, so that the chosen palettes
+// run from light to dark, apart from gaps. The others keep the order that they have. If it
 // returns false, that can't be done, and nothing has moved.
-pub fn Lineup.put_in_order(edit self, ordered: [Int]) -> Bool {
-  if ordered.is_empty() { return true }
+pub fn Lineup.sort_light_to_dark(edit self, chosen: [Int]) -> Bool {
+  if chosen.is_empty() { return true }
   numbers = grid.numbers(@palettes.size)
 
   // For each palette, the positions of the colors that are still to be placed, with the next last.
   var waiting = numbers.map(number => {
     entries = @palettes[number].entries
     var filled = grid.numbers(entries.size).filter(position => entries[position] is not none)
-    if ordered.has(number) {
+    if chosen.has(number) {
       filled.sort_by(position => lightness.rank(entries[position]))
     }
 

@@ -62,22 +62,22 @@ test "pinning moves a color and what's tied to it, and copies one that's pinned 
 
 test "palettes are put in order with their ties, and skip an entry if a tie needs that" {
   var lineup = Lineup(["abc", "_xy", "pq_"].map(palette))
-  expect lineup.tie_letters(1, "yx", 0, "ca") and lineup.put_in_order([0, 1])
+  expect lineup.tie_letters(1, "yx", 0, "ca") and lineup.sort_light_to_dark([0, 1])
   expect lineup.palettes[..2] == ["cba", "y_x"].map(palette)
   expect lineup.palettes[2] == palette("pq_")
 }
 
 test "ties that cross can't be put in order, unless one of the palettes needn't be" {
   var lineup = Lineup(["ba", "xy"].map(palette))
-  expect lineup.tie_letters(1, "xy", 0, "ba") and not lineup.put_in_order([0, 1])
-  expect lineup.put_in_order([0]) and lineup.palettes == ["ba", "xy"].map(palette)
+  expect lineup.tie_letters(1, "xy", 0, "ba") and not lineup.sort_light_to_dark([0, 1])
+  expect lineup.sort_light_to_dark([0]) and lineup.palettes == ["ba", "xy"].map(palette)
 }
 
 test "a locked palette can be put in order only if its new colors come after its own" {
   locked = [palette("m__")]
   var darker = Lineup([palette("mab")], locked), lighter = Lineup([palette("maz")], locked)
-  expect darker.put_in_order([0]) and darker.palettes == [palette("mba")]
-  expect not lighter.put_in_order([0]) and lighter.palettes == [palette("maz")]
+  expect darker.sort_light_to_dark([0]) and darker.palettes == [palette("mba")]
+  expect not lighter.sort_light_to_dark([0]) and lighter.palettes == [palette("maz")]
 }
 
 test "putting palettes in order keeps every tie, locked color and other color" (seed: u8) {
@@ -91,7 +91,7 @@ test "putting palettes in order keeps every tie, locked color and other color" (
 
     var trial = copy lineup
     if not trial.tie(ends[0].0, [ends[0].1], ends[1].0, [ends[1].1], edit dice) { continue }
-    if not trial.put_in_order([0, 1, 2]) { continue }
+    if not trial.sort_light_to_dark([0, 1, 2]) { continue }
     lineup = trial
     ties.push(ends)
   }

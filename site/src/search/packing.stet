@@ -24,8 +24,8 @@ fn Room.is_dark_enough(self, need: Group, group: Group, number: Int) -> Bool {
 
 // An allowance counts how often a color is looked for in a group.
 const first_search_allowance = 1_500_000
-const regrouping_allowance = 150_000
-const total_regrouping_allowance = 3_000_000
+const repacking_allowance = 150_000
+const total_repacking_allowance = 3_000_000
 
 // Returns a group for each palette, of which some may be empty. If the blocks don't all fit, it
 // gives up on those that would take the fewest pixels to repaint.
@@ -81,13 +81,13 @@ fn pack_all(needs: [Group], start: [Group], room: Room, edit allowance: Int) -> 
 // Takes the needs in order, and keeps each one that can be fitted beside those already kept.
 fn pack_most(needs: [Group], start: [Group], room: Room) -> List<Group> {
   var groups = start.list(), kept = List<Group>()
-  var total_allowance = total_regrouping_allowance
+  var total_allowance = total_repacking_allowance
   for need in needs {
     kept.push(need)
     if homes_for(need, groups, room).first() is some(home) {
       add_to(edit groups[home.number], need)
-    } else if regroup(kept, start, room, edit total_allowance) is some(regrouped) {
-      groups = regrouped
+    } else if repack(kept, start, room, edit total_allowance) is some(repacked) {
+      groups = repacked
     } else {
       kept.pop()
     }
@@ -96,7 +96,7 @@ fn pack_most(needs: [Group], start: [Group], room: Room) -> List<Group> {
   groups
 }
 
-// A regrouping or a swap may have made room for a need that was turned away before it.
+// A repacking or a swap may have made room for a need that was turned away before it.
 fn fill_spare_room(edit groups: List<Group>, needs: [Group], room: Room) {
   for need in needs {
     if homes_for(need, groups, room).first() is some(home) {
@@ -105,11 +105,11 @@ fn fill_spare_room(edit groups: List<Group>, needs: [Group], room: Room) {
   }
 }
 
-fn regroup(needs: [Group], start: [Group], room: Room, edit total_allowance: Int) -> List<Group>? {
+fn repack(needs: [Group], start: [Group], room: Room, edit total_allowance: Int) -> List<Group>? {
   if total_allowance <= 0 { return none }
-  var allowance = regrouping_allowance
+  var allowance = repacking_allowance
   groups = pack_all(needs, start, room, edit allowance)
-  total_allowance -= regrouping_allowance - allowance
+  total_allowance -= repacking_allowance - allowance
   groups
 }
 

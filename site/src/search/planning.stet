@@ -5,10 +5,10 @@ import ../rules/lightness { rank }
 import ../rules/limits { Limits }
 import ../rules/locks { Locks, unlocked }
 import ../rules/tileset { Palette, Tileset }
+import ./aligning
 import ./demand { Wanted }
 import ./edges
 import ./families { Family }
-import ./ordering
 import ./packing { Group }
 import ./ranking
 import ./sharing
@@ -43,7 +43,7 @@ pub fn plan_in_order(found: Fit, start: [Palette], ordered: [Int]) -> Tileset? {
   // Merging more tiles adds colors to the palettes, so it's done only if the slots call for it.
   free_slots = limits.slots - locked.tiles.size
   if wanted.size > free_slots {
-    shared = sharing.share(blocks.keys(), palettes, limits, locks, ordered: ordered)
+    shared = sharing.share(blocks.keys(), palettes, limits, locks, light_to_dark: ordered)
     palettes = shared.palettes
     spare = Set.of(found.scene.items).keys()
     for number in ordered { fill_gaps(edit palettes[number], spare) }
@@ -81,7 +81,7 @@ fn merge(
   housed =
     blocks.keys().filter(block => groups.any(group => block.items.all(color => group.has(color))))
   all_families = whole_families(housed, limits)
-  palettes = ordering.order(groups, all_families, limits, locks.tileset.palettes)
+  palettes = aligning.align(groups, all_families, limits, locks.tileset.palettes)
   wanted = new_tiles(first_tileset(palettes, all_families, limits, locks), blocks, limits, locks)
   fewest = if locks.is_empty() { all_families.size } else { 0 }
   if wanted.size == fewest { return (palettes, wanted) }

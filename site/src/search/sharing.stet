@@ -37,8 +37,8 @@ data Seating { lineup: Lineup, seats: List<Seat?> }
 type Search {
   locked: List<Palette>,
 
-  // The numbers of the palettes that have to run from light to dark.
-  ordered: List<Int>,
+  // The numbers of the palettes that have to run from light to dark. Unticked, there are none.
+  light_to_dark: List<Int>,
   pieces: List<Piece>,
   models: List<List<Model>>,
 
@@ -51,14 +51,15 @@ type Search {
 }
 
 // The result has a palette for each block that had one, and for any other that there's room for. It
-// has tiles for the whole ones. The blocks have to start with the largest. If some palettes are
-// `ordered`, each block has to have a palette, and those stay in order, though they may get gaps.
+// has tiles for the whole ones. The blocks have to start with the largest. Only a ticked fit
+// numbers any palettes in `light_to_dark`. Then each block has to have a palette, and those go on
+// running from light to dark, though they may get gaps.
 pub fn share(
   blocks: [Picture],
   palettes: [Palette],
   limits: Limits,
   locks: Locks = unlocked,
-  ordered: List<Int> = [],
+  light_to_dark: List<Int> = [],
 ) -> Tileset {
   var housed = List<Picture>(), homeless = List<Picture>()
   for block in blocks {
@@ -66,7 +67,7 @@ pub fn share(
     if has_palette { housed.push(block) } else { homeless.push(block) }
   }
 
-  var search = Search(housed, limits, locks.tileset, ordered)
+  var search = Search(housed, limits, locks.tileset, light_to_dark)
   seating = search.run(palettes)
   var tiles = search.tiles(seating)
   var lineup = Lineup(search.palettes_for(grid.numbers(search.pieces.size), seating))
@@ -85,8 +86,8 @@ pub fn share(
 
 fn Search.run(edit self, palettes: [Palette]) -> Seating {
   empty = Seating { lineup: Lineup(palettes, @locked), seats: List.filled(@pieces.size, none) }
-  order = @in_order(grid.numbers(@pieces.size))
-  var seating = @seat_all(empty, order, order.size) else panic("each piece has a palette")
+  queue = @most_colorful_first(grid.numbers(@pieces.size))
+  var seating = @seat_all(empty, queue, queue.size) else panic("each piece has a palette")
   var idle_rounds = 0
   while @allowance > 0 and idle_rounds < patience * @pieces.size {
     owner = @dice.choice(@rival_owners(seating)) else break
@@ -97,10 +98,10 @@ fn Search.run(edit self, palettes: [Palette]) -> Seating {
   }
 
   // The colors that have gone may have left gaps to close.
-  if @ordered.is_empty() { seating } else { @reseated(order, order, seating) else seating }
+  if @light_to_dark.is_empty() { seating } else { @reseated(queue, queue, seating) else seating }
 }
 
-fn Search.new(blocks: [Picture], limits: Limits, locked: Tileset, ordered: [Int]) -> Search {
+fn Search.new(blocks: [Picture], limits: Limits, locked: Tileset, light_to_dark: [Int]) -> Search {
   extents = grid.extents_of(blocks)
   var pieces = List<Piece>(), found = Map<Shape, Map<Coloring, Int>>()
   for block in blocks {
@@ -125,7 +126,7 @@ fn Search.new(blocks: [Picture], limits: Limits, locked: Tileset, ordered: [Int]
     found.map((_, colorings) => colorings.map((coloring, piece) => Model { piece, coloring }))
   Search {
     locked: copy locked.palettes,
-    ordered,
+    light_to_dark,
     pieces,
     models,
     recolorings: recolorings.of(pieces.map(piece => piece.block), locked.tiles, limits),
@@ -170,7 +171,7 @@ fn Search.tiles(self, seating: Seating) -> List<Tile> {
 
 // A piece with many colors says the most about how the palettes should line up, so it goes first.
 // Of two with as many, the larger has more to lend.
-fn Search.in_order(edit self, take numbers: List<Int>) -> List<Int> {
+fn Search.most_colorful_first(edit self, take numbers: List<Int>) -> List<Int> {
   @dice.shuffle(edit numbers)
   numbers.sorted_by(number => (-@pieces[number].coloring.size, -@pieces[number].block.items.size))
 }
@@ -188,8 +189,8 @@ fn Search.reseat(edit self, seating: Seating, first: Int) -> Seating? {
   housed = if @dice.below(2) == 0 { numbers } else { kept }
   next = try @reseated(kept, housed, seating)
   @allowance -= @pieces.sum(piece => piece.coloring.size)
-  order = @in_order(numbers.filter(number => is_dropped[owners[number]]))
-  @seat_all(next, order.sorted_by(number => owners[number] != first), seating.tile_count())
+  queue = @most_colorful_first(numbers.filter(number => is_dropped[owners[number]]))
+  @seat_all(next, queue.sorted_by(number => owners[number] != first), seating.tile_count())
 }
 
 // The seating with only the seats of `kept`, and the colors of `housed`.
@@ -207,7 +208,7 @@ fn Search.reseated(edit self, kept: [Int], housed: [Int], seating: Seating) -> S
     if not @line_up(edit next.lineup, number, seat, seating) { return none }
   }
 
-  if next.lineup.put_in_order(@ordered) { next } else { none }
+  if next.lineup.sort_light_to_dark(@light_to_dark) { next } else { none }
 }
 
 // The palettes with only the locked colors and those that these pieces use, each where it is.
@@ -234,9 +235,9 @@ fn Search.palettes_for(self, numbers: [Int], seating: Seating) -> List<Palette> 
   palettes
 }
 
-fn Search.seat_all(edit self, take seating: Seating, order: [Int], most_tiles: Int) -> Seating? {
+fn Search.seat_all(edit self, take seating: Seating, queue: [Int], most_tiles: Int) -> Seating? {
   var tile_count = seating.tile_count()
-  for number in order {
+  for number in queue {
     seating.seats[number] = try @find_seat(edit seating, number)
     if seating.is_owner(number) { tile_count += 1 }
     if tile_count > most_tiles { return none }
@@ -248,7 +249,7 @@ fn Search.seat_all(edit self, take seating: Seating, order: [Int], most_tiles: I
 // A way to borrow a tile. Its cost is the spare room that it takes, and then the colors to move.
 data Loan { seat: Seat, cost: (Int, Int) }
 
-// Borrows a tile if it can, and otherwise owns one. It's none if no palette has room in order.
+// Borrows a tile if it can, and otherwise owns one. It's none if no palette can take its colors.
 fn Search.find_seat(edit self, edit seating: Seating, number: Int) -> Seat? {
   (coloring, shape) = (copy @pieces[number].coloring, @pieces[number].shape)
   homes = @homes_for(coloring, seating.lineup.palettes)
@@ -258,7 +259,8 @@ fn Search.find_seat(edit self, edit seating: Seating, number: Int) -> Seat? {
     @allowance -= seating.lineup.palettes.size * coloring.size
     var trial = copy seating.lineup
     trial.house(loan.seat.palette, coloring)
-    if @line_up(edit trial, number, loan.seat, seating) and trial.put_in_order(@ordered) {
+    if @line_up(edit trial, number, loan.seat, seating)
+        and trial.sort_light_to_dark(@light_to_dark) {
       seating.lineup = trial
       return loan.seat
     }
@@ -268,7 +270,7 @@ fn Search.find_seat(edit self, edit seating: Seating, number: Int) -> Seat? {
     if home.lacking > 0 {
       var trial = copy seating.lineup
       trial.house(home.palette, coloring)
-      if not trial.put_in_order(@ordered) { continue }
+      if not trial.sort_light_to_dark(@light_to_dark) { continue }
       seating.lineup = trial
     }
 

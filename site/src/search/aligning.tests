@@ -1,10 +1,10 @@
 import ../rules/colors { Picture }
 import ../rules/sketches { budget, inks, palette, sketch }
 
-// Orders the groups for a scene, and gives the palettes and how many tiles they need.
-fn ordered(scene: Picture, groups: [Str], limits: Limits) -> (List<Palette>, Int) {
+// Aligns the groups for a scene, and gives the palettes and how many tiles they need.
+fn aligned(scene: Picture, groups: [Str], limits: Limits) -> (List<Palette>, Int) {
   all_families = families.families_of(limits.blocks(scene).items)
-  palettes = order(groups.map(inks), all_families, limits)
+  palettes = align(groups.map(inks), all_families, limits)
   (palettes, count_tiles(all_families, palettes))
 }
 
@@ -18,17 +18,17 @@ fn recolored_pair() -> Picture {
 }
 
 test "palettes are lined up so that a flipped recoloring shares a tile" {
-  (palettes, tile_count) = ordered(recolored_pair(), ["abc", "zxy"], budget(2, 3, 9))
+  (palettes, tile_count) = aligned(recolored_pair(), ["abc", "zxy"], budget(2, 3, 9))
   expect tile_count == 1
   expect palettes == [palette("cab"), palette("zxy")]
 }
 
 test "colors are copied into a spare palette to save a tile" {
-  expect ordered(recolored_pair(), ["abcxyz", ""], budget(2, 6, 9)).1 == 1
+  expect aligned(recolored_pair(), ["abcxyz", ""], budget(2, 6, 9)).1 == 1
 }
 
 test "a recoloring needs its own tile if there's only one palette" {
-  expect ordered(recolored_pair(), ["abcxyz"], budget(1, 6, 9)).1 == 2
+  expect aligned(recolored_pair(), ["abcxyz"], budget(1, 6, 9)).1 == 2
 }
 
 test "a symmetrical shape can be lined up either way round" {
@@ -39,7 +39,7 @@ test "a symmetrical shape can be lined up either way round" {
     "aabb xxyy bbbb xxxx",
   ])
 
-  expect ordered(scene, ["ab", "xy"], budget(2, 2, 9)).1 == 2
+  expect aligned(scene, ["ab", "xy"], budget(2, 2, 9)).1 == 2
 }
 
 test "palettes that agree in two pairs are lined up in one move" {
@@ -68,6 +68,6 @@ test "lining up keeps every color, and needs room for the new ones" {
 test "a locked palette stays as it is, and the other is lined up with it" {
   limits = budget(2, 3, 9)
   all_families = families.families_of(limits.blocks(recolored_pair()).items)
-  expect order(["bac", "zxy"].map(inks), all_families, limits, [palette("b_c")])
+  expect align(["bac", "zxy"].map(inks), all_families, limits, [palette("b_c")])
     == ["bac", "yxz"].map(palette)
 }

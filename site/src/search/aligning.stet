@@ -8,14 +8,14 @@ import ./families { Coloring, Family, Indexing }
 import ./packing { Group }
 
 // The allowance counts how often a member is tried against a palette.
-const ordering_allowance = 600_000
+const aligning_allowance = 600_000
 
 // The search ends after this many rounds in a row that save nothing.
 const patience = 20
 
-// Starts with the groups in any order, and keeps making the moves that save a tile. A move may copy
-// a color into a palette's spare room, but never takes one out or moves a locked one.
-pub fn order(
+// Starts with the colors wherever they fall, and keeps making the moves that save a tile. A move
+// may copy a color into a palette's spare room, but never takes one out or moves a locked one.
+pub fn align(
   groups: [Group],
   all_families: [Family],
   limits: Limits,
@@ -58,7 +58,7 @@ type Search {
   palettes: List<Palette>,
   locked: List<Palette> = [],
   tile_count: Int,
-  allowance: Int = ordering_allowance,
+  allowance: Int = aligning_allowance,
   is_stuck: Bool = false,
 
   // The seed is fixed, so that a scene always gets the same palettes.
