@@ -4,7 +4,7 @@ import ../rules/fit { Fit }
 import ../rules/grid { Flip, Grid }
 import ../rules/reading
 import ../rules/screens { Screen, handheld, one_to_three, recolored, recolored_handheld }
-import ../rules/sketches { Doodle, budget, inks, palette, sketch }
+import ../rules/sketches { Doodle, budget, sketch }
 
 fn fitted(scene: Picture, limits: Limits) -> Fit { Fit(scene, limits, plan(scene, limits)) }
 
@@ -178,13 +178,5 @@ test "a screen still fits when it's cropped, however much of its last tiles is h
   for (right, bottom) in [(hidden, 0), (0, hidden), (hidden, 8 - hidden)] {
     cropped = Screen { ..screen, width: screen.width - right, height: screen.height - bottom }
     expect misses(cropped, 2) == 0
-  }
-}
-
-test "a gap in an ordered palette takes a spare color that keeps the order, or repeats the next" {
-  for (gapped, filled) in [("_m_c_", "xmfc_"), ("m__c", "mffc"), ("_z_y", "zzyy")] {
-    var row = palette(gapped)
-    fill_gaps(edit row, inks("cfmxyz"))
-    expect row == palette(filled)
   }
 }

@@ -8,8 +8,8 @@ import ../rules/limits { Limits, max_slots }
 import ../rules/locks { Locks, unlocked }
 import ../rules/tileset { Palette, Tileset }
 import ./flaws { Flaw }
+import ./light_to_dark/ordering
 import ./planning
-import ./regrouping
 import ./usage { TileUse }
 
 pub type Report {
@@ -38,7 +38,7 @@ pub type Report {
 
   // The same scene, limits, locks and order always get the same fit, marks and count.
   claim (@found else @fit) == Fit(@fit.scene, @fit.limits, plan_of(@fit), @fit.locks)
-  claim if @found is some(plain) { @fit == regrouping.light_to_dark(plain) }
+  claim if @found is some(plain) { @fit == ordering.ordered_fit(plain) }
   claim @flaws == flaws.flaws_of(@found else @fit, @fit)
   claim @slots_needed
     == if @found is some(plain) {
@@ -95,7 +95,7 @@ pub fn Report.new(
     }
   }
 
-  fit = regrouping.light_to_dark(found)
+  fit = ordering.ordered_fit(found)
   (tiles, slots_needed) = supply(plan, found, fit)
   Report { order, flaws: flaws.flaws_of(found, fit), tiles, slots_needed, fit, found }
 }

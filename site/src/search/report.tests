@@ -3,7 +3,7 @@ import ../rules/grid { Flip }
 import ../rules/screens { Screen, television }
 import ../rules/sketches { Doodle, LockedDoodle, budget, palette, sketch }
 import ../rules/tileset { Tile, Tileset }
-import ./reordering
+import ./light_to_dark/reordering
 
 fn summary(report: Report) -> List<(flaws.Problem, List<Point>)> {
   report.flaws.map(flaw => (flaw.problem, flaw.culprits))
@@ -239,7 +239,7 @@ test "a cell that had no slot isn't marked or counted if a reordered tile draws 
   }
 
   found = Fit(scene, budget(2, 2, 1), plan)
-  fit = reordering.light_to_dark(found)
+  fit = reordering.reorder(found)
   expect flaws.flaws_of(found, found).size == 1 and flaws.flaws_of(found, fit).is_empty()
   (tiles, slots_needed) = supply(plan, found, fit)
   expect slots_needed == 1 and tiles.map(use => use.cells.size) == [2]

@@ -1,12 +1,12 @@
 // Orders as many of a fit's palettes from light to dark as its locks and slots allow. A tile can
 // follow only one palette's colors, so the cells that have it in another may need a copy.
-import ../rules/colors { Picture }
-import ../rules/fit { Fit }
-import ../rules/grid { Flip, Grid }
-import ../rules/lightness
-import ../rules/tileset { Placement, Tile, Tileset }
-import ./demand
-import ./edges
+import ../../rules/colors { Picture }
+import ../../rules/fit { Fit }
+import ../../rules/grid { Flip, Grid }
+import ../../rules/lightness
+import ../../rules/tileset { Placement, Tile, Tileset }
+import ../demand
+import ../edges
 
 // A set of palettes, with a bit for each.
 type Choice = u16
@@ -27,7 +27,7 @@ type Search {
   placements: Map<Picture, Placement>,
 }
 
-pub fn light_to_dark(fit: Fit) -> Fit {
+pub fn reorder(fit: Fit) -> Fit {
   claim result.is_reordering_of(fit)
 
   palettes = fit.tileset.palettes

@@ -1,10 +1,13 @@
 // What "Light to dark" owes to a scene, however the unticked search has grouped its colors.
-import ../rules/fit { Lockable }
-import ../rules/limits { Limits }
-import ../rules/locks { Locks, unlocked }
-import ../rules/screens { Screen, one_to_three, recolored, recolored_handheld }
-import ../rules/sketches { Doodle, LockedDoodle, budget, palette, sketch }
-import ./report { Report }
+import ../../rules/colors { Picture }
+import ../../rules/fit { Lockable }
+import ../../rules/grid
+import ../../rules/limits { Limits }
+import ../../rules/locks { Locks, unlocked }
+import ../../rules/screens { Screen, one_to_three, recolored, recolored_handheld }
+import ../../rules/sketches { Doodle, LockedDoodle, budget, palette, sketch }
+import ../../rules/tileset { Tileset }
+import ../report { Report }
 
 fn ticked(scene: Picture, limits: Limits, locks: Locks = unlocked) -> Report {
   Report(scene, limits, locks, :light_to_dark)

@@ -1,16 +1,16 @@
-import ../rules/colors { Color }
-import ../rules/exporting
-import ../rules/games { game_text, lines_of, locks_in, scene_in, scene_text }
-import ../rules/limits { Limits }
-import ../rules/locks { Locks, unlocked }
-import ../rules/reading
-import ../rules/screens { Screen, handheld, one_to_three }
-import ../rules/sketches { Doodle, LockedDoodle, budget, palette, sketch }
-import ../rules/tileset { Palette }
-import ../state/example
-import ./planning
-import ./report { Report }
-import ./suggestions
+import ../../rules/colors { Color }
+import ../../rules/exporting
+import ../../rules/games { game_text, lines_of, locks_in, scene_in, scene_text }
+import ../../rules/limits { Limits }
+import ../../rules/locks { Locks, unlocked }
+import ../../rules/reading
+import ../../rules/screens { Screen, handheld, one_to_three }
+import ../../rules/sketches { Doodle, LockedDoodle, budget, palette, sketch }
+import ../../rules/tileset { Palette }
+import ../../state/example
+import ../planning
+import ../report { Report }
+import ../suggestions
 
 fn tile(rows: [Str]) -> Tile { sketch(rows).map(digit => Size(digit - '0')) }
 
@@ -26,7 +26,7 @@ fn inverse() -> Tile { tile(["0111", "1111", "1111", "1111"]) }
 
 test "palettes that want the same digits in a tile go on sharing it" {
   rows = ["baaa cccd", "aaaa cccc", "aaaa cccc", "aaaa cccc"]
-  ordered = light_to_dark(fit_of(rows, ["ab", "cd"], [corner()], budget(2, 2, 1)))
+  ordered = reorder(fit_of(rows, ["ab", "cd"], [corner()], budget(2, 2, 1)))
   expect ordered.tileset == Tileset { palettes: ["ba", "dc"].map(palette), tiles: [inverse()] }
   expect map_of(ordered) == ["map 0:0 0:1h"]
 }
@@ -38,21 +38,21 @@ fn clashing_fit(limits: Limits) -> Fit {
 }
 
 test "a tile that two palettes want different digits in is copied into a free slot" {
-  ordered = light_to_dark(clashing_fit(budget(3, 2, 3)))
+  ordered = reorder(clashing_fit(budget(3, 2, 3)))
   expect ordered.tileset.palettes == ["ba", "dc", "fe"].map(palette)
   expect ordered.tileset.tiles == [inverse(), tile(["1100", "1100", "1100", "1100"]), corner()]
   expect map_of(ordered) == ["map 0:0 2:1 1:2"]
 }
 
 test "with no free slot, only the palette that needs the copy is left as it is" {
-  ordered = light_to_dark(clashing_fit(budget(3, 2, 2)))
+  ordered = reorder(clashing_fit(budget(3, 2, 2)))
   expect ordered.tileset.palettes == ["ab", "dc", "fe"].map(palette)
   expect map_of(ordered) == ["map 0:0 0:1 1:2"]
 }
 
 test "a cell that gets a copy keeps its palette, even if an earlier one comes out the same" {
   rows = ["baaa abbb", "aaaa bbbb", "aaaa bbbb", "aaaa bbbb"]
-  ordered = light_to_dark(fit_of(rows, ["ab", "ba"], [corner()], budget(2, 2, 2)))
+  ordered = reorder(fit_of(rows, ["ab", "ba"], [corner()], budget(2, 2, 2)))
   expect ordered.tileset.palettes == ["ba", "ba"].map(palette)
   expect map_of(ordered) == ["map 0:0 1:1"]
 }
@@ -64,21 +64,20 @@ test "no copy is made of a tile that another slot has" {
     "aaaa dddd bbbb cccc",
     "aaaa dddd bbbb cccc",
   ]
-  ordered = light_to_dark(fit_of(rows, ["ab", "dc"], [corner(), inverse()], budget(2, 2, 2)))
+  ordered = reorder(fit_of(rows, ["ab", "dc"], [corner(), inverse()], budget(2, 2, 2)))
   expect ordered.tileset.palettes == ["ba", "dc"].map(palette)
   expect map_of(ordered) == ["map 0:0 1:1 1:0 0:1"]
 }
 
 test "two tiles that come out the same both keep their slots and cells" {
   rows = ["baaa dccc", "aaaa cccc", "aaaa cccc", "aaaa cccc"]
-  ordered = light_to_dark(fit_of(rows, ["ab", "dc"], [corner(), inverse()], budget(2, 2, 2)))
+  ordered = reorder(fit_of(rows, ["ab", "dc"], [corner(), inverse()], budget(2, 2, 2)))
   expect ordered.tileset.tiles == [inverse(), inverse()] and map_of(ordered) == ["map 0:0 1:1"]
 }
 
 test "cells at the edge that show different parts of a slot each have their part follow them" {
   halves = tile(["1000", "0011", "0111", "1000"])
-  ordered =
-    light_to_dark(fit_of(["baaa cddd", "aabb dccc"], ["ab", "dc"], [halves], budget(2, 2, 1)))
+  ordered = reorder(fit_of(["baaa cddd", "aabb dccc"], ["ab", "dc"], [halves], budget(2, 2, 1)))
   expect ordered.tileset.palettes == ["ba", "dc"].map(palette)
   expect ordered.tileset.tiles == [tile(["0111", "1100", "0111", "1000"])]
   expect map_of(ordered) == ["map 0:0 0:1v"]
@@ -91,20 +90,20 @@ fn planned(scene: Picture, limits: Limits, locks: Locks = unlocked) -> Fit {
 test "a game's own palettes and tiles stay as they are" {
   (locked, limits) = locks_in(game_text)
   plain = planned(scene_in(scene_text), limits, locked)
-  expect light_to_dark(plain) == plain
+  expect reorder(plain) == plain
 }
 
 test "a recolored locked tile is copied if a slot is free, and is never changed" {
   scene = scene_in(scene_text.replace("#ff0000 #ffffff #000000", "#c00000 #800000 #400000"))
   (locked, limits) = locks_in(game_text)
-  text = exporting.text_of(light_to_dark(planned(scene, limits, locked))) else ""
+  text = exporting.text_of(reorder(planned(scene, limits, locked))) else ""
   expect lines_of("palette", text)
     == lines_of("palette", game_text) + ["palette 2 #c00000 #800000 #400000"]
   expect lines_of("tile", text) == lines_of("tile", game_text) + ["tile 2 2210 2201 2211 2210"]
   expect lines_of("map", text) == ["map 2:2 1:1h"]
 
   cramped = planned(scene, Limits { ..limits, slots: 2 }, locked)
-  expect light_to_dark(cramped) == cramped
+  expect reorder(cramped) == cramped
 }
 
 test "a locked palette's new colors are ordered if its locked ones are already in place" {
@@ -113,7 +112,7 @@ test "a locked palette's new colors are ordered if its locked ones are already i
   for (locked, expected) in [("z__", "zba"), ("za_", "zab")] {
     locks = Locks { tileset: Tileset { palettes: [palette(locked)], tiles: [] } }
     plain = Fit(scene, budget(1, 3, 1), Tileset { palettes: [palette("zab")], tiles }, locks)
-    expect light_to_dark(plain).tileset.palettes == [palette(expected)]
+    expect reorder(plain).tileset.palettes == [palette(expected)]
   }
 }
 
@@ -136,7 +135,7 @@ fn by_hand(unordered: Palette) -> Palette {
 }
 
 fn check(plain: Fit) {
-  ordered = light_to_dark(plain)
+  ordered = reorder(plain)
   has_room = plain.tileset.tiles.size + plain.cells.items.size <= plain.limits.slots
   locked = plain.locks.tileset
   for number, before in plain.tileset.palettes {
@@ -180,7 +179,7 @@ test "the mended example has more palettes in order with each free slot" {
   mended = suggestions.full_repaint(Report(castle.scene, castle.limits)) else panic("it's mended")
   for (slots, palette_count, tile_count) in [(41, 3, 41), (42, 7, 42), (43, 8, 43), (64, 8, 43)] {
     plain = planned(mended.repaint.after, Limits { ..castle.limits, slots })
-    tileset = light_to_dark(plain).tileset
+    tileset = reorder(plain).tileset
     expect ordered_count(plain.tileset) == 0
     expect (ordered_count(tileset), tileset.tiles.size) == (palette_count, tile_count)
   }
@@ -201,7 +200,7 @@ test "when slots are short, a screen gets as many palettes in order as any choic
     for slots in [12, 14, 16] {
       plain = planned(screen.draw(seed), Limits { ..limits, slots })
       check(plain)
-      expect ordered_count(light_to_dark(plain).tileset) == most_by_trial(plain)
+      expect ordered_count(reorder(plain).tileset) == most_by_trial(plain)
     }
   }
 }

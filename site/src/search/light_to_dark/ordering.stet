@@ -1,0 +1,39 @@
+// Finds the fit that's shown with "Light to dark" ticked, from the plain one that's shown without.
+// It reorders the plain fit's palettes. But the search saves slots by grouping colors in ways that
+// can't always be ordered, so if that leaves a palette out, it regroups the colors and replans.
+import ../../rules/fit { Fit }
+import ../../rules/lightness
+import ./regrouping { are_in_order, home_of }
+import ./reordering
+import ./replanning
+
+pub fn ordered_fit(plain: Fit) -> Fit {
+  claim result.marks_no_more_than(plain)
+
+  var best = reordering.reorder(plain)
+  if are_in_order(regrouping.orderable(plain), best.tileset) or lacks_slots(plain) { return best }
+
+  // If the slots are too few to order them all, the locked ones come first.
+  grouping = regrouping.regroup(plain)
+  locked = grouping.orderable.filter(number => number < plain.locks.tileset.palettes.size)
+  for wanted in Set.of([grouping.orderable, locked]) {
+    if are_in_order(wanted, best.tileset) { break }
+    plan = replanning.replan(plain, grouping.palettes, wanted) else continue
+    next = reordering.reorder(Fit(plain.scene, plain.limits, plan, plain.locks))
+    if next.marks_no_more_than(plain) and disorder(next) < disorder(best) { best = next }
+  }
+
+  best
+}
+
+// How many of the locked palettes are out of order, and how many in all.
+fn disorder(shown: Fit) -> (Int, Int) {
+  locked = shown.tileset.palettes.first_items(shown.locks.tileset.palettes.size)
+  (locked.count(palette => not lightness.is_ordered(palette)), shown.unordered_count())
+}
+
+fn lacks_slots(plain: Fit) -> Bool {
+  plain.unfitted_cells().any(cell => {
+    home_of(plain.limits.block(plain.scene, cell.x, cell.y), plain) is not none
+  })
+}
