@@ -123,6 +123,24 @@ pub fn Palette.decode(self, tile: Tile) -> Picture? {
   Grid { width: tile.width, height: tile.height, items: pixels }
 }
 
+// The number of the first palette that has all of a block's colors.
+pub fn home_of(block: Picture, palettes: [Palette]) -> Int? {
+  palettes.find_where(palette => palette.has_all(block.items))
+}
+
+pub fn is_housed(block: Picture, palettes: [Palette]) -> Bool {
+  claim result == any palette in palettes { palette.has_all(block.items) }
+
+  home_of(block, palettes) is not none
+}
+
+// Every palette that the limits allow, with all its entries. One that isn't listed is empty.
+pub fn all_palettes(listed: [Palette], limits: Limits) -> List<Palette> {
+  List.filled_by(limits.palettes, number => {
+    (listed.get(number) else Palette { entries: [] }).resized(limits.colors)
+  })
+}
+
 pub fn Tileset.obeys(self, limits: Limits) -> Bool {
   @palettes.size <= limits.palettes
     and @palettes.all(palette => palette.entries.size <= limits.colors)
@@ -229,6 +247,20 @@ pub proof fn Tileset.draws_what_a_game_shows(self, placement: Placement, block: 
     prove seen.at(x, y) == @tiles[placement.slot].flipped(placement.flip).at(x, y)
     prove palette.color(seen.at(x, y)) == block.items[i]
   }
+}
+
+test "a block's home is the first palette that has all its colors" {
+  block: Picture = Grid { width: 2, height: 1, items: [10, 11] }
+  palettes =
+    [(10, 20), (11, 10), (10, 11)].map(((a, b)) => Palette { entries: [Color(a), Color(b)] })
+  expect home_of(block, palettes) == 1 and is_housed(block, palettes)
+  expect home_of(block, palettes[..1]) is none and not is_housed(block, palettes[..1])
+}
+
+test "palettes and entries that aren't listed are empty" {
+  limits = Limits { tile_width: 4, tile_height: 4, palettes: 2, colors: 2, slots: 1 }
+  expect all_palettes([Palette { entries: [10] }], limits)
+    == [Palette { entries: [10, none] }, Palette { entries: [none, none] }]
 }
 
 test "a placement is drawn with its own palette and flip" {

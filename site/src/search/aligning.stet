@@ -2,10 +2,8 @@
 // tile only if their palettes hold the matching colors at the same positions.
 import random { Rng }
 import ../rules/grid
-import ../rules/limits { Limits }
 import ../rules/tileset { Palette }
 import ./families { Coloring, Family, Indexing }
-import ./packing { Group }
 
 // The allowance counts how often a member is tried against a palette.
 const aligning_allowance = 600_000
@@ -13,16 +11,9 @@ const aligning_allowance = 600_000
 // The search ends after this many rounds in a row that save nothing.
 const patience = 20
 
-// Starts with the colors wherever they fall, and keeps making the moves that save a tile. A move
+// Keeps making the moves that save a tile. A move
 // may copy a color into a palette's spare room, but never takes one out or moves a locked one.
-pub fn align(
-  groups: [Group],
-  all_families: [Family],
-  limits: Limits,
-  locked: [Palette] = [],
-) -> List<Palette> {
-  palettes = packing.palettes_of(groups, limits, locked)
-
+pub fn align(palettes: [Palette], all_families: [Family], locked: [Palette] = []) -> List<Palette> {
   // A family with many colors says the most about how the palettes should line up.
   shared = all_families
     .filter(family => family.members.size > 1)

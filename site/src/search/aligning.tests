@@ -1,10 +1,12 @@
 import ../rules/colors { Picture }
+import ../rules/limits { Limits }
 import ../rules/sketches { budget, inks, palette, sketch }
+import ./packing
 
 // Aligns the groups for a scene, and gives the palettes and how many tiles they need.
 fn aligned(scene: Picture, groups: [Str], limits: Limits) -> (List<Palette>, Int) {
   all_families = families.families_of(limits.blocks(scene).items)
-  palettes = align(groups.map(inks), all_families, limits)
+  palettes = align(packing.palettes_of(groups.map(inks), limits, []), all_families)
   (palettes, count_tiles(all_families, palettes))
 }
 
@@ -68,6 +70,7 @@ test "lining up keeps every color, and needs room for the new ones" {
 test "a locked palette stays as it is, and the other is lined up with it" {
   limits = budget(2, 3, 9)
   all_families = families.families_of(limits.blocks(recolored_pair()).items)
-  expect align(["bac", "zxy"].map(inks), all_families, limits, [palette("b_c")])
-    == ["bac", "yxz"].map(palette)
+  locked = [palette("b_c")]
+  start = packing.palettes_of(["bac", "zxy"].map(inks), limits, locked)
+  expect align(start, all_families, locked) == ["bac", "yxz"].map(palette)
 }

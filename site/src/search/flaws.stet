@@ -2,7 +2,7 @@
 import ../rules/colors { Color, Picture }
 import ../rules/fit { Fit }
 import ../rules/grid { Extent, Point }
-import ../rules/tileset { Palette }
+import ../rules/tileset { Palette, is_housed }
 import ./likeness { Gallery }
 
 pub type Problem = too_many_colors(count: Int) | no_palette | no_slot
@@ -101,7 +101,7 @@ fn diagnose(fit: Fit, gallery: Gallery, undrawable: [Extent], cell: Point) -> Fl
 fn problem_of(block: Picture, fit: Fit) -> Problem {
   claim result.is_true_of(block, fit)
 
-  if fit.tileset.palettes.any(palette => palette.has_all(block.items)) { return :no_slot }
+  if is_housed(block, fit.tileset.palettes) { return :no_slot }
   color_count = Set.of(block.items).size
   if color_count > fit.limits.colors { :too_many_colors(color_count) } else { :no_palette }
 }

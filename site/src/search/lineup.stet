@@ -5,20 +5,18 @@ import ../rules/colors { Color }
 import ../rules/grid
 import ../rules/lightness
 import ../rules/tileset { Palette }
+import ./palette_sets { PaletteSet, only }
 
 // How many other positions are tried, before a tie is given up.
 const most_detours = 16
 
-// A set of palettes, with a bit for each.
-type Circle = u32
-
 pub type Lineup {
   pub readonly palettes: List<Palette>,
 
-  // For each palette and position, the palettes whose colors there are tied together. After them
-  // comes a row for the ruler, which is like a palette that never moves. To be pinned is to be tied
-  // to it.
-  circles: List<List<Circle>>,
+  // For each palette and position, the circle of palettes whose colors there are tied together.
+  // After them comes a row for the ruler, which is like a palette that never moves. To be pinned is
+  // to be tied to it.
+  circles: List<List<PaletteSet>>,
 }
 
 data Entry { palette: Int, position: Int }
@@ -38,8 +36,6 @@ pub fn Lineup.new(take palettes: List<Palette>, locked: [Palette] = []) -> Lineu
 }
 
 fn Lineup.ruler(self) -> Int { @palettes.size }
-
-fn only(number: Int) -> Circle { Circle(1) << number }
 
 pub fn Lineup.house(edit self, number: Int, wanted: [Color]) { @palettes[number].house(wanted) }
 
@@ -182,7 +178,7 @@ pub fn Lineup.position(self, number: Int, color: Color) -> Int {
 }
 
 // The palettes that have to swap these two positions if this one does, for every tie to hold.
-fn Lineup.dragged(self, first: Int, a: Int, b: Int) -> Circle {
+fn Lineup.dragged(self, first: Int, a: Int, b: Int) -> PaletteSet {
   var found = only(first)
   loop {
     before = found
@@ -196,7 +192,7 @@ fn Lineup.dragged(self, first: Int, a: Int, b: Int) -> Circle {
 
 // If that would move the ruler, all the others swap instead, which lines them up just the same.
 // Each of `followed` goes on pointing at its color.
-fn Lineup.swap(edit self, circle: Circle, a: Int, b: Int, edit followed: [Entry]) {
+fn Lineup.swap(edit self, circle: PaletteSet, a: Int, b: Int, edit followed: [Entry]) {
   moving = if circle & only(@ruler()) == 0 { circle } else { ~circle }
   for number in 0..@palettes.size {
     if moving & only(number) == 0 { continue }

@@ -3,7 +3,7 @@
 import ../rules/colors { Color, Picture }
 import ../rules/lightness
 import ../rules/limits { Limits }
-import ../rules/tileset { Palette }
+import ../rules/tileset { Palette, all_palettes }
 import ./swapping
 
 // Different colors, in no order that matters yet. A locked palette's own come first, and one that
@@ -14,7 +14,17 @@ pub type Group = List<Color>
 pub data Room { capacity: Int, ceilings: List<Color?> = [] }
 
 pub fn Room.takes(self, need: Group, group: Group, number: Int) -> Bool {
-  group.size + missing(need, group) <= @capacity and @is_dark_enough(need, group, number)
+  @cost(need, group, number) is not none
+}
+
+// How many colors the group would gain from a need, or none if it can't take them.
+fn Room.cost(self, need: Group, group: Group, number: Int) -> Int? {
+  added = missing(need, group)
+  if group.size + added <= @capacity and @is_dark_enough(need, group, number) {
+    added
+  } else {
+    none
+  }
 }
 
 fn Room.is_dark_enough(self, need: Group, group: Group, number: Int) -> Bool {
@@ -36,7 +46,7 @@ pub fn pack(
   ceilings: List<Color?> = [],
 ) -> List<Group> {
   room = Room { capacity: limits.colors, ceilings }
-  start = List.filled_by(limits.palettes, number => locked.get(number)?.colors() else [])
+  start = groups_of(locked, limits)
   var worth = worth_of_needs(blocks, limits)
   worth.retain((need, _) => not homes_for(need, start, room).is_empty())
   needs = worth.keys().sorted_by(need => -worth[need])
@@ -50,13 +60,16 @@ pub fn pack(
   improved
 }
 
+// A group for each palette, with just its locked colors.
+pub fn groups_of(locked: [Palette], limits: Limits) -> List<Group> {
+  all_palettes(locked, limits).map(palette => palette.colors())
+}
+
 // Each group as a palette, with its new colors in the first entries that aren't locked.
 pub fn palettes_of(groups: [Group], limits: Limits, locked: [Palette]) -> List<Palette> {
-  List.filled_by(groups.size, number => {
-    var palette = (locked.get(number) else Palette { entries: [] }).resized(limits.colors)
-    palette.house(groups[number])
-    palette
-  })
+  var palettes = all_palettes(locked, limits)
+  for number, group in groups { palettes[number].house(group) }
+  palettes
 }
 
 // A need is a set of colors that have to share a palette. It can be got rid of by repainting the
@@ -145,12 +158,9 @@ fn homes_for(need: Group, groups: [Group], room: Room) -> List<Home> {
   first_empty = groups.find_where(group => group.is_empty())
   var homes = List<Home>()
   for number, group in groups {
-    added = missing(need, group)
     if number == first_empty {
       homes.push(Home { number, affinity: 0 })
-    } else if not group.is_empty()
-        and group.size + added <= room.capacity
-        and room.is_dark_enough(need, group, number) {
+    } else if not group.is_empty() and room.cost(need, group, number) is some(added) {
       homes.push(Home { number, affinity: need.size - 2 * added })
     }
   }

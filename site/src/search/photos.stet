@@ -3,6 +3,7 @@
 import ../rules/colors { Color, Picture }
 import ../rules/fit { Fit }
 import ../rules/grid
+import ../rules/tileset { home_of }
 import ./packing { Group }
 
 // No limits allow more colors than this.
@@ -21,9 +22,8 @@ pub fn reduce_colors(fit: Fit) -> Picture {
 
   var homes = Map<Int, Int>()
   for cell, block in blocks {
-    homes[cell] = fit.cells.items[cell]?.palette
-      else fit.tileset.palettes.find_where(palette => palette.has_all(block.items))
-      else continue
+    homes[cell] =
+      fit.cells.items[cell]?.palette else home_of(block, fit.tileset.palettes) else continue
   }
 
   // A few cells of a photo fit by chance, and their shades can fill every palette. Those give up
@@ -48,7 +48,7 @@ fn is_shaded(block: Picture) -> Bool {
 fn reduce_around(homes: Map<Int, Int>, fit: Fit) -> Picture {
   (limits, locked) = (fit.limits, fit.locks.tileset.palettes)
   var blocks = limits.blocks(fit.scene)
-  var palettes = List.filled_by(limits.palettes, number => locked.get(number)?.colors() else [])
+  var palettes = packing.groups_of(locked, limits)
   open = grid.numbers(palettes.size).filter(number => palettes[number].is_empty())
   for cell, home in homes {
     packing.add_to(edit palettes[home], blocks.items[cell].items)

@@ -5,12 +5,12 @@ import ../rules/colors { Picture }
 import ../rules/fit
 import ../rules/limits { Limits }
 import ../rules/locks { Locks, unlocked }
-import ../rules/tileset { Palette, Tileset }
+import ../rules/tileset { Palette, Tileset, is_housed }
 import ./aligning
 import ./demand { Wanted }
 import ./edges
 import ./families { Family }
-import ./packing { Group }
+import ./packing
 import ./ranking
 import ./sharing
 
@@ -21,7 +21,7 @@ pub fn plan(scene: Picture, limits: Limits, locks: Locks = unlocked) -> Tileset 
 
   planner = Planner(scene, limits, locks)
   groups = packing.pack(planner.undrawn, limits, locks.tileset.palettes)
-  (palettes, wanted) = planner.merge(groups)
+  (palettes, wanted) = planner.merge(packing.palettes_of(groups, limits, locks.tileset.palettes))
   planner.finish(palettes, wanted)
 }
 
@@ -43,12 +43,10 @@ pub fn Planner.finish(self, palettes: [Palette], wanted: [Wanted]) -> Tileset {
 }
 
 // The second search goes on from the first one's palettes, and is only taken if it saves a tile.
-fn Planner.merge(self, groups: [Group]) -> (List<Palette>, List<Wanted>) {
+fn Planner.merge(self, packed: [Palette]) -> (List<Palette>, List<Wanted>) {
   blocks = weigh(@undrawn)
-  housed =
-    blocks.keys().filter(block => groups.any(group => block.items.all(color => group.has(color))))
-  all_families = @whole_families(housed)
-  palettes = aligning.align(groups, all_families, @limits, @locks.tileset.palettes)
+  all_families = @whole_families(blocks.keys().filter(block => is_housed(block, packed)))
+  palettes = aligning.align(packed, all_families, @locks.tileset.palettes)
   wanted = @new_tiles(@first_tileset(palettes, all_families), blocks)
   fewest = if @locks.is_empty() { all_families.size } else { 0 }
   if wanted.size == fewest { return (palettes, wanted) }
@@ -100,9 +98,7 @@ fn Planner.completed(self, found: Tileset, blocks: Map<Picture, Int>) -> List<Wa
 // An empty palette is no addition to a game's own. But while some block has no palette, it's a
 // place for that block's remedy.
 fn Planner.worth_listing(self, palettes: [Palette]) -> List<Palette> {
-  if @locks.is_empty() or @undrawn.any(block => not palettes.any(it => it.has_all(block.items))) {
-    return palettes
-  }
+  if @locks.is_empty() or @undrawn.any(block => not is_housed(block, palettes)) { return palettes }
 
   locked_count = @locks.tileset.palettes.size
   palettes[..locked_count].list()

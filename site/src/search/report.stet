@@ -6,7 +6,7 @@ import ../rules/grid { Point }
 import ../rules/lightness { Order }
 import ../rules/limits { Limits, max_slots }
 import ../rules/locks { Locks, unlocked }
-import ../rules/tileset { Palette, Tileset }
+import ../rules/tileset { Palette, Tileset, all_palettes }
 import ./flaws { Flaw }
 import ./light_to_dark/ordering
 import ./planning
@@ -113,13 +113,12 @@ fn supply(plan: Tileset, found: Fit, fit: Fit) -> (List<TileUse>, Int) {
   (tiles, fit.tileset.tiles.size + waiting.size + unlisted_count)
 }
 
-// Each palette as the search found it, and as it's shown. One that isn't listed is empty.
+// Each palette as the search found it, and as it's shown.
 fn Report.palette_pairs(self) -> List<(Palette, Palette)> {
   before = @found?.tileset.palettes else return []
-  empty = Palette { entries: List.filled(@fit.limits.colors, none) }
-  List.filled_by(@fit.limits.palettes, number => {
-    (before.get(number) else empty, @fit.tileset.palettes.get(number) else empty)
-  })
+  (was, is_now) =
+    (all_palettes(before, @fit.limits), all_palettes(@fit.tileset.palettes, @fit.limits))
+  List.filled_by(was.size, number => (was[number], is_now[number]))
 }
 
 // How many palettes differ from what they'd be as the search found them.

@@ -7,7 +7,7 @@ import ../rules/colors { Picture }
 import ../rules/grid { Flip }
 import ../rules/limits { Limits }
 import ../rules/locks { Locks, unlocked }
-import ../rules/tileset { Palette, Tile, Tileset }
+import ../rules/tileset { Palette, Tile, Tileset, is_housed }
 import ./families { Coloring, Shape }
 import ./lineup { Lineup }
 import ./recolorings
@@ -63,8 +63,7 @@ pub fn share(
 ) -> Tileset {
   var housed = List<Picture>(), homeless = List<Picture>()
   for block in blocks {
-    has_palette = palettes.any(palette => palette.has_all(block.items))
-    if has_palette { housed.push(block) } else { homeless.push(block) }
+    if is_housed(block, palettes) { housed.push(block) } else { homeless.push(block) }
   }
 
   var search = Search(housed, limits, locks.tileset, light_to_dark)

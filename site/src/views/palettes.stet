@@ -1,6 +1,6 @@
 // The palettes that the scene's colors were grouped into.
 import icons { Icon }
-import ../rules/tileset { Palette }
+import ../rules/tileset { Palette, all_palettes }
 import ../search/report { Report }
 import ../state/analysis
 import ../state/focus
@@ -11,7 +11,6 @@ pub view Palettes(report: Report) {
   fit = report.fit
   (palettes, locked) = (fit.tileset.palettes, fit.locks.tileset.palettes)
   used = locked.size + palettes[locked.size..].count(palette => not palette.colors().is_empty())
-  empty = Palette { entries: List.filled(fit.limits.colors, none) }
 
   <section class.stale={not analysis.is_current}>
     <h2>"Palettes" <small>"{used} of {fit.limits.palettes} in use"</small></h2>
@@ -21,12 +20,8 @@ pub view Palettes(report: Report) {
       class.has-locks={not locked.is_empty()}
       on.pointerleave={focus.look_away()}
     >
-      for number in 0..fit.limits.palettes {
-        <PaletteRow
-          number={number}
-          palette={palettes.get(number) else empty}
-          locked={locked.get(number)}
-        />
+      for number, palette in all_palettes(palettes, fit.limits) key number {
+        <PaletteRow number={number} palette={palette} locked={locked.get(number)}/>
       }
     </ol>
     <label>

@@ -3,7 +3,8 @@
 // can't always be ordered, so if that leaves a palette out, it regroups the colors and replans.
 import ../../rules/fit { Fit }
 import ../../rules/lightness
-import ./regrouping { are_in_order, home_of }
+import ../../rules/tileset { is_housed }
+import ./regrouping { are_in_order }
 import ./reordering
 import ./replanning
 
@@ -34,6 +35,6 @@ fn disorder(shown: Fit) -> (Int, Int) {
 
 fn lacks_slots(plain: Fit) -> Bool {
   plain.unfitted_cells().any(cell => {
-    home_of(plain.limits.block(plain.scene, cell.x, cell.y), plain) is not none
+    is_housed(plain.limits.block(plain.scene, cell.x, cell.y), plain.tileset.palettes)
   })
 }

@@ -1,9 +1,8 @@
 // Groups a fit's colors into palettes that its locks allow to run from light to dark.
-import ../../rules/colors { Picture }
 import ../../rules/fit { Fit }
 import ../../rules/grid
 import ../../rules/lightness
-import ../../rules/tileset { Palette, Tileset }
+import ../../rules/tileset { Palette, Tileset, all_palettes, is_housed }
 import ../packing
 
 // Palettes that have the scene's colors, and the numbers of those that the locks allow in order.
@@ -19,15 +18,12 @@ pub fn are_in_order(numbers: [Int], tileset: Tileset) -> Bool {
   numbers.all(it => it >= tileset.palettes.size or lightness.is_ordered(tileset.palettes[it]))
 }
 
-pub fn home_of(block: Picture, plain: Fit) -> Int? {
-  plain.tileset.palettes.find_where(palette => palette.has_all(block.items))
-}
-
 // Where the search has given a locked palette a color that's too light to go last, the colors are
 // packed again without that. If some then have no room, those palettes give in, one at a time.
 pub fn regroup(plain: Fit) -> Grouping {
   (limits, locked) = (plain.limits, plain.locks.tileset.palettes)
-  blocks = limits.blocks(plain.scene).items.filter(block => home_of(block, plain) is not none)
+  blocks =
+    limits.blocks(plain.scene).items.filter(block => is_housed(block, plain.tileset.palettes))
   var kept = orderable(plain)
   while kept.any(number => plain.is_held_by_locks(number)) {
     ceilings = List.filled_by(locked.size, number => {
@@ -36,7 +32,7 @@ pub fn regroup(plain: Fit) -> Grouping {
 
     groups = packing.pack(blocks, limits, locked, ceilings)
     palettes = packing.palettes_of(groups, limits, locked)
-    homeless = blocks.filter(block => not palettes.any(palette => palette.has_all(block.items)))
+    homeless = blocks.filter(block => not is_housed(block, palettes))
     if homeless.is_empty() { return Grouping { palettes, orderable: kept } }
     neediest = kept.filter(number => plain.is_held_by_locks(number)).max_by(number => {
       homeless.count(block => plain.tileset.palettes[number].has_all(block.items))
@@ -45,9 +41,5 @@ pub fn regroup(plain: Fit) -> Grouping {
     kept.retain(number => number != neediest)
   }
 
-  palettes = List.filled_by(limits.palettes, number => {
-    (plain.tileset.palettes.get(number) else Palette { entries: [] }).resized(limits.colors)
-  })
-
-  Grouping { palettes, orderable: kept }
+  Grouping { palettes: all_palettes(plain.tileset.palettes, limits), orderable: kept }
 }

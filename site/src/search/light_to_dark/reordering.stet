@@ -7,9 +7,7 @@ import ../../rules/lightness
 import ../../rules/tileset { Placement, Tile, Tileset }
 import ../demand
 import ../edges
-
-// A set of palettes, with a bit for each.
-type Choice = u16
+import ../palette_sets { PaletteSet, only }
 
 // A palette that a tile is shown in, and the pixels of the tile that it shows.
 data Use { palette: Size, pixels: List<Int> }
@@ -39,8 +37,6 @@ pub fn reorder(fit: Fit) -> Fit {
   fit.reordered(Search(fit).best(movable.map(only)))
 }
 
-fn only(palette: Int) -> Choice { Choice(1) << palette }
-
 fn Search.new(fit: Fit) -> Search {
   (limits, blocks) = (fit.limits, fit.limits.blocks(fit.scene).items)
   pixels = Grid {
@@ -68,10 +64,10 @@ fn Search.new(fit: Fit) -> Search {
 
 // Tries all the palettes together. Failing that it tries a guess at the most that would fit, and
 // then adds any others that it can, one at a time.
-fn Search.best(self, singles: [Choice]) -> Tileset {
-  all = Choice(singles.sum())
+fn Search.best(self, singles: [PaletteSet]) -> Tileset {
+  all = PaletteSet(singles.sum())
   if @tileset_for(all) is some(found) { return found }
-  var chosen = Choice(0), best = copy @fit.tileset
+  var chosen = PaletteSet(0), best = copy @fit.tileset
   for wish in [@guess(all)] + singles {
     if wish & ~chosen == 0 { continue }
     best = @tileset_for(chosen | wish) else continue
@@ -82,11 +78,11 @@ fn Search.best(self, singles: [Choice]) -> Tileset {
 }
 
 // The palettes that call for a tile if they're ordered, and those that do if they're left.
-data Callers { if_ordered: Choice = 0, if_left: Choice = 0 }
+data Callers { if_ordered: PaletteSet = 0, if_left: PaletteSet = 0 }
 
 // Palettes that share many tiles may be cheap to order together and dear apart, so this counts the
 // different tiles for every choice. It's only a guess, since it takes each cell to be whole.
-fn Search.guess(self, movable: Choice) -> Choice {
+fn Search.guess(self, movable: PaletteSet) -> PaletteSet {
   var callers = Map<Tile, Callers>()
   for slot, tile in @fit.tileset.tiles {
     for Use { palette, .. } in @uses[slot] {
@@ -101,7 +97,7 @@ fn Search.guess(self, movable: Choice) -> Choice {
   var tile_counts = Map<Callers, Int>()
   for _, found in callers { tile_counts.increment(found) }
 
-  var best = Choice(0)
+  var best = PaletteSet(0)
   for choice in 1..=movable {
     if choice & ~movable != 0 or choice.count_ones() <= best.count_ones() { continue }
     var needed = locked.size
@@ -121,7 +117,7 @@ fn least_flip(tile: Tile) -> Tile {
 }
 
 // The palettes and tiles if just these palettes are ordered, or none if that takes too many slots.
-fn Search.tileset_for(self, chosen: Choice) -> Tileset? {
+fn Search.tileset_for(self, chosen: PaletteSet) -> Tileset? {
   palettes = List.filled_by(@destinations.size, number => {
     palette = @fit.tileset.palettes[number]
     if chosen & only(number) == 0 { palette } else { lightness.ordered(palette) }
@@ -144,7 +140,7 @@ fn Search.tileset_for(self, chosen: Choice) -> Tileset? {
 
 // Each tile that isn't locked follows one of its palettes. Two that came out the same would waste a
 // slot, so as many as can are given a look of their own.
-fn Search.followed_tiles(self, chosen: Choice) -> List<Tile> {
+fn Search.followed_tiles(self, chosen: PaletteSet) -> List<Tile> {
   looks = List.filled_by(@uses.size, slot => @looks(slot, chosen))
   var matching = Matching { tiles: looks.map(all => all[0]) }
   for slot in 0..looks.size {
@@ -176,7 +172,7 @@ fn Matching.settle(edit self, slot: Int, looks: [List<Tile>]) -> Bool {
 
 // What a tile becomes in each palette that shows it whole. If only cells at the edge have it, each
 // pixel follows the fullest one that shows it.
-fn Search.looks(self, slot: Int, chosen: Choice) -> List<Tile> {
+fn Search.looks(self, slot: Int, chosen: PaletteSet) -> List<Tile> {
   (tile, uses) = (@fit.tileset.tiles[slot], @uses[slot])
   if slot < @fit.locks.tileset.tiles.size { return [tile] }
   whole = uses.filter(use => use.pixels.size == tile.items.size)
@@ -195,7 +191,7 @@ fn Search.looks(self, slot: Int, chosen: Choice) -> List<Tile> {
 }
 
 // A hidden pixel may point past the palette's end, and then it has no color to follow.
-fn Search.follow(self, tile: Tile, palette: Size, chosen: Choice) -> Tile {
+fn Search.follow(self, tile: Tile, palette: Size, chosen: PaletteSet) -> Tile {
   if chosen & only(palette) == 0 { return tile }
   tile.map(position => @destinations[palette].get(position) else position)
 }

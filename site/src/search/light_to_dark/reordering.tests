@@ -189,7 +189,7 @@ test "the mended example has more palettes in order with each free slot" {
 fn most_by_trial(plain: Fit) -> Int {
   search = Search(plain)
   choices = grid.numbers(1 << plain.tileset.palettes.size)
-  choices.filter_map(it => search.tileset_for(Choice(it)).map(ordered_count)).max() else 0
+  choices.filter_map(it => search.tileset_for(PaletteSet(it)).map(ordered_count)).max() else 0
 }
 
 test "when slots are short, a screen gets as many palettes in order as any choice would" {

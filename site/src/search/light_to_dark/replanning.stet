@@ -2,7 +2,7 @@
 import ../../rules/colors { Color }
 import ../../rules/fit { Fit }
 import ../../rules/lightness { rank }
-import ../../rules/tileset { Palette, Tileset }
+import ../../rules/tileset { Palette, Tileset, is_housed }
 import ../planning { Planner }
 import ../sharing
 
@@ -13,8 +13,7 @@ pub fn replan(plain: Fit, start: [Palette], ordered: [Int]) -> Tileset? {
   planner = Planner(plain.scene, limits, locks)
   var palettes = start.list()
   for number in ordered { palettes[number] = lightness.ordered(palettes[number]) }
-  housed = planner.undrawn.filter(block => palettes.any(palette => palette.has_all(block.items)))
-  blocks = planning.weigh(housed)
+  blocks = planning.weigh(planner.undrawn.filter(block => is_housed(block, palettes)))
   first = planner.first_tileset(palettes, planner.whole_families(blocks.keys()))
   var wanted = planner.new_tiles(first, blocks)
 
