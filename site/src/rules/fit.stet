@@ -249,11 +249,6 @@ pub fn Fit.unfitted_cells(self) -> List<Point> {
   found
 }
 
-// How many palettes don't run from light to dark.
-pub fn Fit.unordered_count(self) -> Int {
-  @tileset.palettes.count(palette => not lightness.is_ordered(palette))
-}
-
 // Whether ordering this palette from light to dark would move a locked color.
 pub fn Fit.is_held_by_locks(self, number: Size) -> Bool {
   locked = @locks.tileset.palettes.get(number) else return false

@@ -27,6 +27,23 @@ pub fn is_ordered(palette: Palette) -> Bool {
   ordered(palette) == palette
 }
 
+// The numbers of the palettes that don't run from light to dark.
+pub fn out_of_order(palettes: [Palette]) -> List<Int> {
+  claim every number: Int {
+    result.has(number)
+      == (0 <= number < palettes.size and not format.runs_light_to_dark(palettes[number]))
+  }
+
+  claim result.size == palettes.count(palette => not format.runs_light_to_dark(palette))
+
+  var numbers = List<Int>()
+  for number, palette in palettes {
+    if not is_ordered(palette) { numbers.push(number) }
+  }
+
+  numbers
+}
+
 // Whether each palette is as it was, or has been ordered.
 pub fn only_orders(before: [Palette], after: [Palette]) -> Bool {
   after.size == before.size and grid.numbers(after.size).all(number => {

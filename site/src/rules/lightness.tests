@@ -27,3 +27,7 @@ test "each entry's destination has its color" (unordered: Palette) {
     expect ordered(unordered).entries[destination] == unordered.entries[source]
   }
 }
+
+test "a palette is out of order if a color comes after a darker one or a gap" {
+  expect out_of_order(["ba_", "ab_", "___", "b_a", "bba"].map(palette)) == [1, 3]
+}

@@ -135,20 +135,26 @@ pub fn Report.copy_count(self) -> Int {
   @fit.tileset.tiles.size - found.tileset.tiles.size
 }
 
-// The palettes that aren't in the order that was asked for, because of locks or else of slots.
-pub fn Report.out_of_order(self, by_locks: Bool) -> List<Int> {
-  // With the box ticked, a palette that's in neither list runs from light to dark.
+// The numbers of the palettes that aren't in the order that was asked for.
+pub fn Report.out_of_order(self) -> List<Int> {
+  if @order is :as_found { [] } else { lightness.out_of_order(@fit.tileset.palettes) }
+}
+
+// Those same palettes, by whether a locked color would have to move or too few slots are free.
+pub data Reasons { locks: List<Int>, slots: List<Int> }
+
+pub fn Report.why_out_of_order(self) -> Reasons {
+  // With the box ticked, each palette is listed under its reason, or runs from light to dark.
   claim every number, palette in @fit.tileset.palettes {
-    if @order is :light_to_dark and @fit.is_held_by_locks(number) == by_locks {
-      result.has(number) or format.runs_light_to_dark(palette)
-    }
+    listed = if @fit.is_held_by_locks(number) { result.locks } else { result.slots }
+    if @order is :light_to_dark { listed.has(number) or format.runs_light_to_dark(palette) }
   }
 
-  if @order is :as_found { return [] }
-  palettes = @fit.tileset.palettes
-  grid.numbers(palettes.size).filter(number => {
-    not lightness.is_ordered(palettes[number]) and @fit.is_held_by_locks(number) == by_locks
-  })
+  numbers = @out_of_order()
+  Reasons {
+    locks: numbers.filter(number => @fit.is_held_by_locks(number)),
+    slots: numbers.filter(number => not @fit.is_held_by_locks(number)),
+  }
 }
 
 pub fn Report.figures(self) -> Figures {
@@ -169,7 +175,7 @@ pub fn Report.figures(self) -> Figures {
     slots_used: @fit.tileset.tiles.size,
     flaw_count: @flaws.size,
     miscolored: @flaws.filter(flaw => flaw.problem.is_about_color()).map(flaw => flaw.cell),
-    unordered_count: if @order is :as_found { 0 } else { @fit.unordered_count() },
+    unordered_count: @out_of_order().size,
   }
 }
 

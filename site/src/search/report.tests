@@ -222,11 +222,11 @@ test "a copy of a tile counts in the slots, and is listed with its cells" {
   copied = Report(scene, roomy, order: :light_to_dark)
   expect (copied.slots_needed, copied.reordered_count(), copied.copy_count()) == (2, 1, 1)
   expect copied.tiles.map(use => (use.slot, use.cells.size)) == [(0, 1), (1, 1)]
-  expect copied.out_of_order(by_locks: false).is_empty()
+  expect copied.why_out_of_order().slots.is_empty()
 
   left = Report(scene, cramped, order: :light_to_dark)
   expect (left.slots_needed, left.reordered_count(), left.copy_count()) == (1, 0, 0)
-  expect left.flaws.is_empty() and left.out_of_order(by_locks: false).size == 1
+  expect left.flaws.is_empty() and left.why_out_of_order().slots.size == 1
 }
 
 test "a cell that had no slot isn't marked or counted if a reordered tile draws it" {

@@ -37,7 +37,7 @@ pub view Palettes(report: Report) {
 }
 
 view Reordering(report: Report) {
-  (locked, cramped) = (report.out_of_order(by_locks: true), report.out_of_order(by_locks: false))
+  why = report.why_out_of_order()
 
   <div class="reordering note" role="status">
     <p>"{report.reordered_count().with_noun("palette was", "palettes were")} reordered."</p>
@@ -49,12 +49,12 @@ view Reordering(report: Report) {
         "That took {report.copy_count().with_noun("more slot", "more slots")}, to copy shared tiles."
       </p>
     }
-    if not locked.is_empty() {
-      <p class="left">"{out_of_order(locked)}, since locked colors can’t move."</p>
+    if not why.locks.is_empty() {
+      <p class="left">"{out_of_order(why.locks)}, since locked colors can’t move."</p>
     }
-    if not cramped.is_empty() {
+    if not why.slots.is_empty() {
       <p class="left">
-        "{out_of_order(cramped)}, since too few slots are free to copy shared tiles."
+        "{out_of_order(why.slots)}, since too few slots are free to copy shared tiles."
       </p>
     }
   </div>

@@ -4,7 +4,7 @@
 import ../../rules/fit { Fit }
 import ../../rules/lightness
 import ../../rules/tileset { is_housed }
-import ./regrouping { are_in_order }
+import ./regrouping
 import ./reordering
 import ./replanning
 
@@ -12,13 +12,13 @@ pub fn ordered_fit(plain: Fit) -> Fit {
   claim result.marks_no_more_than(plain)
 
   var best = reordering.reorder(plain)
-  if are_in_order(regrouping.orderable(plain), best.tileset) or lacks_slots(plain) { return best }
+  if has_in_order(best, regrouping.orderable(plain)) or lacks_slots(plain) { return best }
 
   // If the slots are too few to order them all, the locked ones come first.
   grouping = regrouping.regroup(plain)
   locked = grouping.orderable.filter(number => number < plain.locks.tileset.palettes.size)
   for wanted in Set.of([grouping.orderable, locked]) {
-    if are_in_order(wanted, best.tileset) { break }
+    if has_in_order(best, wanted) { break }
     plan = replanning.replan(plain, grouping.palettes, wanted) else continue
     next = reordering.reorder(Fit(plain.scene, plain.limits, plan, plain.locks))
     if next.marks_no_more_than(plain) and disorder(next) < disorder(best) { best = next }
@@ -27,10 +27,14 @@ pub fn ordered_fit(plain: Fit) -> Fit {
   best
 }
 
+fn has_in_order(shown: Fit, wanted: [Int]) -> Bool {
+  not lightness.out_of_order(shown.tileset.palettes).any(number => wanted.has(number))
+}
+
 // How many of the locked palettes are out of order, and how many in all.
 fn disorder(shown: Fit) -> (Int, Int) {
-  locked = shown.tileset.palettes.first_items(shown.locks.tileset.palettes.size)
-  (locked.count(palette => not lightness.is_ordered(palette)), shown.unordered_count())
+  numbers = lightness.out_of_order(shown.tileset.palettes)
+  (numbers.count(number => number < shown.locks.tileset.palettes.size), numbers.size)
 }
 
 fn lacks_slots(plain: Fit) -> Bool {

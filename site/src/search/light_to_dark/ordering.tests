@@ -15,7 +15,7 @@ fn ticked(scene: Picture, limits: Limits, locks: Locks = unlocked) -> Report {
 
 fn keeps_locked_order(report: Report) -> Bool {
   locked = report.fit.locks.tileset.palettes
-  (report.out_of_order(by_locks: true) + report.out_of_order(by_locks: false)).all(number => {
+  report.out_of_order().all(number => {
     number >= locked.size or not lightness.is_ordered(locked[number])
   })
 }

@@ -2,7 +2,7 @@
 import ../../rules/fit { Fit }
 import ../../rules/grid
 import ../../rules/lightness
-import ../../rules/tileset { Palette, Tileset, all_palettes, is_housed }
+import ../../rules/tileset { Palette, all_palettes, is_housed }
 import ../packing
 
 // Palettes that have the scene's colors, and the numbers of those that the locks allow in order.
@@ -10,12 +10,8 @@ pub data Grouping { palettes: List<Palette>, orderable: List<Int> }
 
 // The palettes that aren't locked, or were locked in order.
 pub fn orderable(plain: Fit) -> List<Int> {
-  grid.numbers(plain.limits.palettes).filter(it => are_in_order([it], plain.locks.tileset))
-}
-
-// A palette that isn't listed is empty, and so is in order.
-pub fn are_in_order(numbers: [Int], tileset: Tileset) -> Bool {
-  numbers.all(it => it >= tileset.palettes.size or lightness.is_ordered(tileset.palettes[it]))
+  locked_out_of_order = lightness.out_of_order(plain.locks.tileset.palettes)
+  grid.numbers(plain.limits.palettes).filter(number => not locked_out_of_order.has(number))
 }
 
 // Where the search has given a locked palette a color that's too light to go last, the colors are

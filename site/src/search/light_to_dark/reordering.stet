@@ -28,11 +28,7 @@ type Search {
 pub fn reorder(fit: Fit) -> Fit {
   claim result.is_reordering_of(fit)
 
-  palettes = fit.tileset.palettes
-  movable = grid.numbers(palettes.size).filter(number => {
-    not lightness.is_ordered(palettes[number]) and not fit.is_held_by_locks(number)
-  })
-
+  movable = lightness.out_of_order(fit.tileset.palettes).filter(it => not fit.is_held_by_locks(it))
   if movable.is_empty() { return fit }
   fit.reordered(Search(fit).best(movable.map(only)))
 }
