@@ -64,20 +64,20 @@ spec fn are_culprits(
   }
 }
 
-// `shown` is the fit, or the one that has its palettes in order. That may happen to draw a cell
-// that was unfitted, but the rest are blamed just as they were.
-pub fn flaws_of(fit: Fit, shown: Fit) -> List<Flaw> {
+// `shown` is the plain fit, or the one that has its palettes in order. That may happen to draw a
+// cell that was unfitted, but the rest are blamed just as they were.
+pub fn flaws_of(plain: Fit, shown: Fit) -> List<Flaw> {
   claim result.map(flaw => flaw.cell) == shown.unfitted_cells()
-  claim if shown.marks_no_more_than(fit) {
-    every flaw in result { flaw.is_true_of(fit) }
+  claim if shown.marks_no_more_than(plain) {
+    every flaw in result { flaw.is_true_of(plain) }
   }
 
   cells = shown.unfitted_cells()
   if cells.is_empty() { return [] }
-  extents = fit.extents()
-  gallery = Gallery(fit.tileset.tiles, extents)
-  undrawable = extents.filter(visible => fit.tileset.draws_nothing(visible))
-  cells.map(cell => diagnose(fit, gallery, undrawable, cell))
+  extents = plain.extents()
+  gallery = Gallery(plain.tileset.tiles, extents)
+  undrawable = extents.filter(visible => plain.tileset.draws_nothing(visible))
+  cells.map(cell => diagnose(plain, gallery, undrawable, cell))
 }
 
 fn diagnose(fit: Fit, gallery: Gallery, undrawable: [Extent], cell: Point) -> Flaw {

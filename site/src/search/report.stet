@@ -4,10 +4,11 @@ import ../rules/fit { Fit }
 import ../rules/format
 import ../rules/grid { Point }
 import ../rules/lightness { Order }
-import ../rules/limits { Limits, max_slots }
+import ../rules/limits { Limits }
 import ../rules/locks { Locks, unlocked }
-import ../rules/tileset { Palette, Tileset, all_palettes }
+import ../rules/tileset { Tileset }
 import ./flaws { Flaw }
+import ./light_to_dark/changes { Changes }
 import ./light_to_dark/ordering
 import ./planning
 import ./usage { TileUse }
@@ -23,34 +24,33 @@ pub type Report {
   pub readonly tiles: List<TileUse>,
   pub readonly slots_needed: Int,
 
-  // The fit that the search found, if `fit` has been put in order.
-  found: Fit?,
+  // What the order changed. With the box off, that's nothing.
+  pub readonly changes: Changes = Changes {},
 }
   // The cells that are marked are exactly those that are unfitted.
   claim @flaws.map(flaw => flaw.cell) == @fit.unfitted_cells()
 
   // Each has the right reason, and some pixels to blame.
-  claim every flaw in @flaws { flaw.is_true_of(@found else @fit) }
+  claim every flaw in @flaws { flaw.is_true_of(plain_of(@fit)) }
 
   // The order adds no mark.
-  claim (@found is none) == (@order is :as_found)
-  claim if @found is some(plain) { @fit.marks_no_more_than(plain) }
+  claim @fit.marks_no_more_than(plain_of(@fit))
 
   // The same scene, limits, locks and order always get the same fit, marks and count.
-  claim (@found else @fit) == Fit(@fit.scene, @fit.limits, plan_of(@fit), @fit.locks)
-  claim if @found is some(plain) { @fit == ordering.ordered_fit(plain) }
-  claim @flaws == flaws.flaws_of(@found else @fit, @fit)
-  claim @slots_needed
-    == if @found is some(plain) {
-      supply(plan_of(@fit), plain, @fit).1
-    } else {
-      plan_of(@fit).tiles.size
-    }
+  claim @flaws == flaws.flaws_of(plain_of(@fit), @fit)
+  claim match @order {
+    :as_found => @fit == plain_of(@fit) and @slots_needed == plan_of(@fit).tiles.size
+    :light_to_dark => @fit == ordering.ordered_fit(plain_of(@fit))
+      and @slots_needed == changes.supply(plan_of(@fit), plain_of(@fit), @fit).1
+  }
 
   // The locked slots are always counted.
   claim @slots_needed >= @fit.locks.tileset.tiles.size
 
 spec fn plan_of(fit: Fit) -> Tileset { planning.plan(fit.scene, fit.limits, fit.locks) }
+
+// The plain fit is the one that the same scene, limits and locks get with the box off.
+spec fn plain_of(fit: Fit) -> Fit { Fit(fit.scene, fit.limits, plan_of(fit), fit.locks) }
 
 // How a scene stands. `miscolored` has the marked cells whose colors have no palette, and
 // `unordered_count` is how many palettes are out of the order that was asked for, for any reason.
@@ -83,56 +83,28 @@ pub fn Report.new(
   claim result.order == order
 
   plan = planning.plan(scene, limits, locks)
-  found = Fit(scene, limits, plan, locks)
-  if order is :as_found {
-    return Report {
+  plain = Fit(scene, limits, plan, locks)
+  match order {
+    :as_found => Report {
       order,
-      flaws: flaws.flaws_of(found, found),
-      tiles: usage.tile_uses(found, plan),
+      flaws: flaws.flaws_of(plain, plain),
+      tiles: usage.tile_uses(plain, plan),
       slots_needed: plan.tiles.size,
-      fit: found,
-      found: none,
+      fit: plain,
+    }
+    :light_to_dark => {
+      shown = ordering.ordered_fit(plain)
+      (tiles, slots_needed) = changes.supply(plan, plain, shown)
+      Report {
+        order,
+        flaws: flaws.flaws_of(plain, shown),
+        tiles,
+        slots_needed,
+        changes: changes.between(plain, shown),
+        fit: shown,
+      }
     }
   }
-
-  fit = ordering.ordered_fit(found)
-  (tiles, slots_needed) = supply(plan, found, fit)
-  Report { order, flaws: flaws.flaws_of(found, fit), tiles, slots_needed, fit, found }
-}
-
-// The tiles of a reordered fit, and how many slots they need. One that got no slot is needed while
-// a cell still waits for it.
-fn supply(plan: Tileset, found: Fit, fit: Fit) -> (List<TileUse>, Int) {
-  claim result.1 >= fit.tileset.tiles.size
-
-  waiting = usage.tile_uses(found, plan)
-    .map(use => TileUse { ..use, cells: use.cells.filter(cell => fit.placement_at(cell) is none) })
-    .filter(use => not use.cells.is_empty())
-  unlisted_count = max(plan.tiles.size - max_slots, 0)
-  tiles = usage.tile_uses(fit, fit.tileset) + waiting
-  (tiles, fit.tileset.tiles.size + waiting.size + unlisted_count)
-}
-
-// Each palette as the search found it, and as it's shown.
-fn Report.palette_pairs(self) -> List<(Palette, Palette)> {
-  before = @found?.tileset.palettes else return []
-  (was, is_now) =
-    (all_palettes(before, @fit.limits), all_palettes(@fit.tileset.palettes, @fit.limits))
-  List.filled_by(was.size, number => (was[number], is_now[number]))
-}
-
-// How many palettes differ from what they'd be as the search found them.
-pub fn Report.reordered_count(self) -> Int { @palette_pairs().count(pair => pair.0 != pair.1) }
-
-// Whether any of those has other colors, and not just another order.
-pub fn Report.is_regrouped(self) -> Bool {
-  @palette_pairs().any(pair => pair.0.colors().sorted() != pair.1.colors().sorted())
-}
-
-// How many tiles the order added. Grouping the colors afresh may even have saved some.
-pub fn Report.copy_count(self) -> Int {
-  found = @found else return 0
-  @fit.tileset.tiles.size - found.tileset.tiles.size
 }
 
 // The numbers of the palettes that aren't in the order that was asked for.

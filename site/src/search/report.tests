@@ -220,12 +220,13 @@ test "a copy of a tile counts in the slots, and is listed with its cells" {
   expect Report(scene, roomy).slots_needed == 1
 
   copied = Report(scene, roomy, order: :light_to_dark)
-  expect (copied.slots_needed, copied.reordered_count(), copied.copy_count()) == (2, 1, 1)
+  expect (copied.slots_needed, copied.changes.reordered_count, copied.changes.copy_count)
+    == (2, 1, 1)
   expect copied.tiles.map(use => (use.slot, use.cells.size)) == [(0, 1), (1, 1)]
   expect copied.why_out_of_order().slots.is_empty()
 
   left = Report(scene, cramped, order: :light_to_dark)
-  expect (left.slots_needed, left.reordered_count(), left.copy_count()) == (1, 0, 0)
+  expect (left.slots_needed, left.changes.reordered_count, left.changes.copy_count) == (1, 0, 0)
   expect left.flaws.is_empty() and left.why_out_of_order().slots.size == 1
 }
 
@@ -238,10 +239,10 @@ test "a cell that had no slot isn't marked or counted if a reordered tile draws 
     tiles: [corner, corner.map(digit => Size(1 - digit))],
   }
 
-  found = Fit(scene, budget(2, 2, 1), plan)
-  fit = reordering.reorder(found)
-  expect flaws.flaws_of(found, found).size == 1 and flaws.flaws_of(found, fit).is_empty()
-  (tiles, slots_needed) = supply(plan, found, fit)
+  plain = Fit(scene, budget(2, 2, 1), plan)
+  shown = reordering.reorder(plain)
+  expect flaws.flaws_of(plain, plain).size == 1 and flaws.flaws_of(plain, shown).is_empty()
+  (tiles, slots_needed) = changes.supply(plan, plain, shown)
   expect slots_needed == 1 and tiles.map(use => use.cells.size) == [2]
 }
 
@@ -250,7 +251,10 @@ fn compare_orders(scene: Picture, limits: Limits, locks: Locks) {
   expect on.flaws.all(flaw => off.flaws.has(flaw))
   expect (on.slots_needed > limits.slots) == on.flaws.any(flaw => flaw.problem is :no_slot)
   expect on.tiles.size == on.slots_needed
-  if on.flaws == off.flaws { expect on.slots_needed == off.slots_needed + on.copy_count() }
+  if on.flaws == off.flaws {
+    expect on.slots_needed == off.slots_needed + on.changes.copy_count
+  }
+
   for i, cell in on.fit.cells.items {
     if cell is some(placement) {
       expect on.tiles[placement.slot].cells.has(on.fit.cells.point_of(i))
@@ -264,7 +268,7 @@ fn compare_orders(scene: Picture, limits: Limits, locks: Locks) {
     expect Report(scene, limits, shown).flaws.is_empty()
     again = Report(scene, limits, shown, :light_to_dark)
     expect again.flaws.is_empty() and again.fit.tileset.keeps(shown.tileset)
-    if lockable is :palettes_and_tiles { expect again.reordered_count() == 0 }
+    if lockable is :palettes_and_tiles { expect again.changes.reordered_count == 0 }
   }
 }
 

@@ -37,16 +37,16 @@ pub view Palettes(report: Report) {
 }
 
 view Reordering(report: Report) {
-  why = report.why_out_of_order()
+  (changes, why) = (report.changes, report.why_out_of_order())
 
   <div class="reordering note" role="status">
-    <p>"{report.reordered_count().with_noun("palette was", "palettes were")} reordered."</p>
-    if report.is_regrouped() {
+    <p>"{changes.reordered_count.with_noun("palette was", "palettes were")} reordered."</p>
+    if changes.is_regrouped {
       <p>"To keep the order, the colors are grouped differently."</p>
     }
-    if report.copy_count() > 0 {
+    if changes.copy_count > 0 {
       <p>
-        "That took {report.copy_count().with_noun("more slot", "more slots")}, to copy shared tiles."
+        "That took {changes.copy_count.with_noun("more slot", "more slots")}, to copy shared tiles."
       </p>
     }
     if not why.locks.is_empty() {
