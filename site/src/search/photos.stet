@@ -1,5 +1,8 @@
-// Brings a photo's colors within the limits. A photo has no colors that an artist chose and that
-// ought to be kept, so it gets new ones, which are averages of its own.
+// Gives new colors to the photo in a scene, whether that's the whole scene or a patch in some art.
+// No artist chose a photo's colors, so it gets averages of its own, while art keeps its pixels.
+//
+// Telling the two apart is a guess. While at least half of the cells are unmarked, those that have
+// a palette are art, and the rest are the photo. Otherwise it's all a photo.
 import ../rules/colors { Color, Picture }
 import ../rules/fit { Fit }
 import ../rules/grid
@@ -12,26 +15,44 @@ const most_pixel_art_colors = 256
 // No old console has colors this close in every channel, so no artist would have chosen both.
 const slightest_shade = 4
 
-pub fn is_photo(scene: Picture) -> Bool { colors.tally(scene.items).size > most_pixel_art_colors }
+pub fn has_photo(scene: Picture) -> Bool { colors.tally(scene.items).size > most_pixel_art_colors }
 
-// While at least half of the cells are unmarked, the photo is taken to be just those that have no
-// palette. Otherwise it's the whole scene.
+// The cells that keep their pixels, each with the number of its palette.
+type Art = Map<Int, Int>
+
 pub fn reduce_colors(fit: Fit) -> Picture {
   blocks = fit.limits.blocks(fit.scene).items
-  if 2 * fit.unfitted_cells().size > blocks.size { return reduce_around(Map(), fit) }
+  is_mostly_marked = 2 * fit.unfitted_cells().size > blocks.size
+  if is_mostly_marked { return reduce_around(Art(), fit) }
 
-  var homes = Map<Int, Int>()
+  // A few cells of a photo fit by chance, and their shades can fill every palette. Those give up
+  // their room, but only if the scene comes out much truer for it.
+  var art = housed_cells(blocks, fit)
+  with_shaded_kept = reduce_around(art, fit)
+  art.retain((cell, _) => not is_shaded(blocks[cell]))
+  with_shaded_repainted = reduce_around(art, fit)
+  if is_much_truer(with_shaded_repainted, with_shaded_kept, fit.scene) {
+    with_shaded_repainted
+  } else {
+    with_shaded_kept
+  }
+}
+
+// Repainting a cell that fits risks spoiling art, so it has to take away over a third of the error.
+fn is_much_truer(version: Picture, other: Picture, scene: Picture) -> Bool {
+  other_error = error(scene, other)
+  saved_error = other_error - error(scene, version)
+  3 * saved_error > other_error
+}
+
+fn housed_cells(blocks: [Picture], fit: Fit) -> Art {
+  var homes = Art()
   for cell, block in blocks {
     homes[cell] =
       fit.cells.items[cell]?.palette else home_of(block, fit.tileset.palettes) else continue
   }
 
-  // A few cells of a photo fit by chance, and their shades can fill every palette. Those give up
-  // their room, but only if the scene comes out much truer for it.
-  careful = reduce_around(homes, fit)
-  homes.retain((cell, _) => not is_shaded(blocks[cell]))
-  bold = reduce_around(homes, fit)
-  if 3 * error(fit.scene, bold) < 2 * error(fit.scene, careful) { bold } else { careful }
+  homes
 }
 
 fn is_shaded(block: Picture) -> Bool {
@@ -42,34 +63,50 @@ fn is_shaded(block: Picture) -> Bool {
   }))
 }
 
-// `homes` has the palette of each cell that keeps its pixels. Of the others, those that have much
-// the same color overall are given the room in a palette between them, as far as any has room that
-// isn't locked. Each then takes whichever palette is truest to it.
-fn reduce_around(homes: Map<Int, Int>, fit: Fit) -> Picture {
-  (limits, locked) = (fit.limits, fit.locks.tileset.palettes)
-  var blocks = limits.blocks(fit.scene)
-  var palettes = packing.groups_of(locked, limits)
-  open = grid.numbers(palettes.size).filter(number => palettes[number].is_empty())
-  for cell, home in homes {
-    packing.add_to(edit palettes[home], blocks.items[cell].items)
-  }
+// Repaints each cell that isn't art, in whichever palette is truest to it once the room that the
+// art and the locks leave has been filled with new colors.
+fn reduce_around(art: Art, fit: Fit) -> Picture {
+  var blocks = fit.limits.blocks(fit.scene)
+  photo = grid.numbers(blocks.items.size).filter(cell => not art.has(cell))
+  if photo.is_empty() { return fit.scene }
 
-  cells = grid.numbers(blocks.items.size).filter(cell => not homes.has(cell))
-  if cells.is_empty() { return fit.scene }
-  roomiest = open.sorted_by(number => palettes[number].size)
-  count = open.sum(number => limits.colors - palettes[number].size).ceil_div(limits.colors)
-  groups = clusters(cells.map(cell => average(blocks.items[cell].items)), count)
-  for rank, group in groups.first_items(count) {
-    pixels = group.flat_map(member => blocks.items[cells[member]].items)
-    edit palette = palettes[roomiest[rank]]
-    for cluster in clusters(pixels, limits.colors - palette.size) {
-      palette.push(average(cluster.map(i => pixels[i])))
-    }
+  var palettes = kept_colors(art, blocks.items, fit)
+  for Share { palette, cells } in share_out_room(photo, blocks.items, palettes, fit) {
+    pixels = cells.flat_map(cell => blocks.items[cell].items)
+    palettes[palette] += new_colors(pixels, fit.limits.colors - palettes[palette].size)
   }
 
   palettes.retain(palette => not palette.is_empty())
-  for cell in cells { blocks.items[cell] = truest(blocks.items[cell], palettes) }
-  limits.join(blocks, fit.scene.width, fit.scene.height)
+  for cell in photo { blocks.items[cell] = truest(blocks.items[cell], palettes) }
+  fit.limits.join(blocks, fit.scene.width, fit.scene.height)
+}
+
+// Each palette's locked colors, and those that the art uses in it.
+fn kept_colors(art: Art, blocks: [Picture], fit: Fit) -> List<Group> {
+  var palettes = packing.groups_of(fit.locks.tileset.palettes, fit.limits)
+  for cell, home in art { packing.add_to(edit palettes[home], blocks[cell].items) }
+  palettes
+}
+
+// The cells that a palette's spare room goes to.
+data Share { palette: Int, cells: List<Int> }
+
+// Cells that have much the same color overall share a palette. There are as many shares as the
+// spare room would make whole palettes, and they go to the roomiest that have no locked color.
+fn share_out_room(photo: [Int], blocks: [Picture], kept: [Group], fit: Fit) -> List<Share> {
+  locked = packing.groups_of(fit.locks.tileset.palettes, fit.limits)
+  open = grid.numbers(kept.size).filter(number => locked[number].is_empty())
+  roomiest = open.sorted_by(number => kept[number].size)
+  count = open.sum(number => fit.limits.colors - kept[number].size).ceil_div(fit.limits.colors)
+  alike = clusters(photo.map(cell => average(blocks[cell].items)), count)
+  List.filled_by(min(alike.size, count), rank => {
+    Share { palette: roomiest[rank], cells: alike[rank].map(member => photo[member]) }
+  })
+}
+
+// Up to `count` colors, each of which is the average of some pixels that are alike.
+fn new_colors(pixels: [Color], count: Int) -> List<Color> {
+  clusters(pixels, count).map(cluster => average(cluster.map(i => pixels[i])))
 }
 
 fn truest(block: Picture, palettes: [Group]) -> Picture {

@@ -3,7 +3,7 @@ import ../rules/limits { ColorCount, Limits, PaletteCount }
 import ../rules/locks { Locks, unlocked }
 import ../rules/presets { Preset }
 import ../rules/screens { Screen }
-import ../rules/sketches { budget }
+import ../rules/sketches { budget, sketch }
 import ../rules/tileset { Tileset }
 import ../state/example
 import ./report { Report }
@@ -92,7 +92,7 @@ test "while at least half of the cells are unmarked, they keep their pixels" (se
   report = Report(scene, limits, each(unlocked, locked))
   full = suggestions.full_repaint(report) else panic("it has no repaint")
   expect 2 * report.flaws.size <= 48 and full.after.flaw_count == 0
-  if not is_photo(scene) and remedies_mark_another(report) { return }
+  if not has_photo(scene) and remedies_mark_another(report) { return }
   expect full.cells.all(cell => report.flaw_at(cell) is not none)
 }
 
@@ -114,4 +114,11 @@ test "a photo on white stays about as true when some of its own cells fit by cha
     expect mean_error(photo, full.repaint.after, corner, corner) <= 1.1 * errors[number]
     expect full.cells.all(cell => cell.x <= 12 and cell.y <= 12)
   }
+}
+
+test "a version is much truer only if it has under two thirds of the other's error" {
+  scene = sketch(["aaaaaa"])
+  expect is_much_truer(sketch(["bbbaaa"]), sketch(["bbbbbb"]), scene)
+  expect not is_much_truer(sketch(["bbbbaa"]), sketch(["bbbbbb"]), scene)
+  expect not is_much_truer(scene, scene, scene)
 }

@@ -28,7 +28,7 @@ pub fn small_repaints(report: Report) -> List<Suggestion> {
 // One repaint that mends every marked cell, or as many as it can.
 pub fn full_repaint(report: Report) -> Suggestion? {
   (scene, limits, locks) = (report.fit.scene, report.fit.limits, report.fit.locks)
-  var latest = if photos.is_photo(scene) {
+  var latest = if photos.has_photo(scene) {
     Report(photos.reduce_colors(report.fit), limits, locks, report.order)
   } else {
     copy report
