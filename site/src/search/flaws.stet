@@ -22,6 +22,8 @@ pub fn Problem.is_about_color(self) -> Bool { self is not :no_slot }
 
 // Whether a flaw is a true account of a cell of this fit.
 pub spec fn Flaw.is_true_of(self, fit: Fit) -> Bool {
+  opaque
+
   if not fit.cells.has(@cell.x, @cell.y) { return false }
   block = fit.limits.block(fit.scene, @cell.x, @cell.y)
   @problem.is_true_of(block, fit)
