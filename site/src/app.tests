@@ -1,5 +1,5 @@
 import test_tabs { css, wait }
-import ./driving { enter, open_example }
+import ./driving { enter, example_verdict, offers, open_example, point_at, press_button, verdict }
 
 with test_tabs
 
@@ -18,6 +18,27 @@ test "a first visit shows the example, and why it doesn't fit" {
     == "M112 40h8v8h-8zM88 96h8v8h-8zM56 112h8v8h-8z"
   expect tab.attribute(css(".marked.for-slot"), "d")
     == "M136 88h8v8h-8zM104 96h8v8h-8zM88 120h8v8h-8z"
+}
+
+test "the steps in README.md take the example from its marks to an export" {
+  set_time_limit(120s)
+  tab = open_example()
+  expect verdict(tab) == example_verdict
+  point_at(tab, 113, 41)
+  expect tab.has_text(css(".inspector"), "This tile has 5 colors")
+    and tab.has_text(css(".inspector"), ". 3 pixels are to blame.")
+
+  expect offers(tab)[0] == "Make everything fit: 20 pixels in 7 tiles"
+  press_button(tab, css(".offer.full > button"))
+  expect tab.texts(css(".decision dd")) == ["44 → 41", "6 → 0"]
+  press_button(tab, "Apply")
+  expect verdict(tab) == "The scene fits, 41 of 41 slots, 0 free"
+
+  press_button(tab, "Export")
+  expect tab.is_visible("All 23,040 pixels match")
+  expect tab.has_text(css(".rebuilt"), "which has 8 palettes, 41 tiles and a map of 20 by 18.")
+  press_button(tab, "Download")
+  expect tab.downloads().map(file => file.name) == ["scene.txt"]
 }
 
 test "the meter's bar is divided between the tiles that have a slot and those that don't" {

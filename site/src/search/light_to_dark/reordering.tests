@@ -126,7 +126,7 @@ test "a proposal that would mark a cell or shuffle a palette is turned down" {
   }) == plain
 }
 
-// This is written from the ticket's words, and shares nothing with lightness.stet.
+// This is written from README.md's words, and shares nothing with lightness.stet.
 fn by_hand(unordered: Palette) -> Palette {
   lightest_first = unordered.colors()
     .sorted_by(it => (299 * (it >> 16) + 587 * (it >> 8 & 255) + 114 * (it & 255), it))
