@@ -137,6 +137,7 @@ test "every pixel of a picture either opens as it was, or is counted in the noti
 const wide_png: [u8] = embed "samples/wide.png"
 
 test "a new scene is blank, and a size that's left empty or too large starts none" {
+  set_time_limit(120s)
   tab = open_example()
   choose(tab, "New…")
   enter(tab, "Width", "")

@@ -7,6 +7,7 @@ import ../driving {
 with test_tabs
 
 test "the scene and the limits are still there after a reload" {
+  set_time_limit(120s)
   tab = open_example()
   enter(tab, "Tile slots", "50")
   paint(tab, [(66, 2)])

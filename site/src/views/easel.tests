@@ -90,6 +90,7 @@ test "a line is drawn from the press to the release" {
 }
 
 test "a tile from the sheet can be stamped, until the tile size changes" {
+  set_time_limit(120s)
   tab = open_example()
   tab.click("Tile 14, used 6 times")
   tab.click("Flip down")

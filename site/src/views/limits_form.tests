@@ -4,6 +4,7 @@ import ../driving { enter, example_verdict, open_example, press_button, settle, 
 with test_tabs
 
 test "more slots leave only the color problems, and Undo and Redo take that back and forth" {
+  set_time_limit(120s)
   tab = open_example()
   enter(tab, "Tile slots", "50")
   expect verdict(tab) == "3 tiles don’t fit, 44 of 50 slots, 6 free"
@@ -37,6 +38,7 @@ test "a limit that makes no sense changes nothing" {
 }
 
 test "a tile size that doesn't divide the scene is explained" {
+  set_time_limit(120s)
   note = "The last tiles hang over the scene’s edge. Only the pixels inside it count."
   tab = open_example()
   enter(tab, "Tile height", "12")

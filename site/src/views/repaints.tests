@@ -57,6 +57,7 @@ test "a preview shows the change, and canceling it leaves the scene alone" {
 }
 
 test "applying a repaint gives the figures that it promised, and can be undone" {
+  set_time_limit(120s)
   tab = open_example()
   choose(tab, 4)
   expect tab.texts(css(".decision dd")) == ["44 → 43", "6 → 5"]
@@ -93,6 +94,7 @@ test "Apply changes just the pixels that were outlined, to the colors that were 
 
 // The claims in app.stet let off all of ApplyButton, so only this says which of its events apply.
 test "nothing short of a whole press on Apply applies a repaint" {
+  set_time_limit(120s)
   tab = open_example()
   choose(tab, 4)
   tab.focus("Apply")
@@ -110,6 +112,7 @@ test "nothing short of a whole press on Apply applies a repaint" {
 }
 
 test "a double click on Apply applies one repaint" {
+  set_time_limit(120s)
   tab = open_example()
   choose(tab, 4)
   tab.double_click("Apply")

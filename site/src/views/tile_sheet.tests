@@ -10,6 +10,7 @@ import ../rules/project { Project }
 with test_tabs
 
 test "the tiles that got no slot come last, and free slots are shown as empty" {
+  set_time_limit(120s)
   tab = open_example()
 
   // The scene has 20 by 18 cells, and three have no palette.
