@@ -11,8 +11,8 @@ const aligning_allowance = 600_000
 // The search ends after this many rounds in a row that save nothing.
 const patience = 20
 
-// Keeps making the moves that save a tile. A move
-// may copy a color into a palette's spare room, but never takes one out or moves a locked one.
+// Keeps making the moves that save a tile. A move may copy a color into a palette's spare room, but
+// never takes one out or moves a locked one.
 pub fn align(palettes: [Palette], all_families: [Family], locked: [Palette] = []) -> List<Palette> {
   // A family with many colors says the most about how the palettes should line up.
   shared = all_families
