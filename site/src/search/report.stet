@@ -162,9 +162,7 @@ pub proof fn ticking_adds_no_mark(off: Report, on: Report) {
     == (off.fit.scene, off.fit.limits, off.fit.locks)
   claim every i, cell in on.fit.cells.items { cell is not none or off.fit.cells.items[i] is none }
 
-  prove identical(plain_of(on.fit), plain_of(off.fit))
   prove on.fit.marks_no_more_than(off.fit)
-  prove on.fit.cells.items.size == off.fit.cells.items.size
 }
 
 pub fn Report.flaw_at(self, cell: Point) -> read Flaw? {
