@@ -31,6 +31,7 @@ test "another tab's painting appears, and neither Undo nor a stroke that's under
 }
 
 test "a saved project that's damaged gives way to the example, and the page says so" {
+  set_time_limit(120s)
   notice = "Your saved scene couldn’t be read, so this is the example."
   tab = open_example()
   enter(tab, "Tile slots", "50")

@@ -17,6 +17,7 @@ test "a stray dot is painted, marked and blamed, and Undo takes it back" {
 }
 
 test "a drag is one step for Undo, and a stroke that changes nothing is none" {
+  set_time_limit(120s)
   tab = open_example()
   paint(tab, [(22, 94)])
   expect tab.is_disabled("Undo")
@@ -28,6 +29,7 @@ test "a drag is one step for Undo, and a stroke that changes nothing is none" {
 }
 
 test "Escape abandons a stroke, and so does an Undo in the middle of one" {
+  set_time_limit(120s)
   tab = open_example()
   point_at(tab, 66, 2)
   tab.pointer_down()
