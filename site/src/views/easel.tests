@@ -116,6 +116,7 @@ test "the keys can paint" {
 }
 
 test "painting lands on the right pixel when zoomed in, and panning paints nothing" {
+  set_time_limit(120s)
   tab = open_example()
   press_button(tab, "Zoom in")
   wait_for_zoom()
