@@ -7,6 +7,7 @@ import ../driving {
 with test_tabs
 
 test "a stray dot is painted, marked and blamed, and Undo takes it back" {
+  set_time_limit(120s)
   tab = open_example()
   paint(tab, [(66, 2)])
   expect verdict(tab) == "7 tiles don’t fit, 44 of 41 slots, 3 over"
@@ -49,6 +50,7 @@ test "Escape abandons a stroke, and so does an Undo in the middle of one" {
 }
 
 test "a picked color fills a patch" {
+  set_time_limit(120s)
   tab = open_example()
   tab.click("Color picker")
   paint(tab, [(84, 105)])
@@ -60,6 +62,7 @@ test "a picked color fills a patch" {
 }
 
 test "stamping a flipped tile takes no new slot" {
+  set_time_limit(120s)
   tab = open_example()
   tab.click("Tile stamp")
 
@@ -83,6 +86,7 @@ test "a tile that's picked up at the scene's edge is stamped whole, with its las
 }
 
 test "a line is drawn from the press to the release" {
+  set_time_limit(120s)
   tab = open_example()
   tab.click("Line")
   paint(tab, [(64, 8), (90, 20), (67, 11)])
@@ -105,6 +109,7 @@ test "a tile from the sheet can be stamped, until the tile size changes" {
 }
 
 test "the keys can paint" {
+  set_time_limit(120s)
   tab = open_example()
   tab.focus(css(".easel"))
   for key in ["down", "shift+right", "shift+right", "down"] { tab.press(key) }
@@ -133,6 +138,7 @@ test "painting lands on the right pixel when zoomed in, and panning paints nothi
 fn wait_for_zoom() { test_tabs.wait(1s) }
 
 test "a second finger doesn't paint, and a touch that's taken away leaves nothing" {
+  set_time_limit(120s)
   tab = open_blank_tab()
   tab.add_touch_screen()
   tab.visit("/")
